@@ -1,0 +1,37 @@
+// Sizes and places, in whole pixels.
+
+// The widest cinema sensors have about 18,000 pixels.
+pub const most_pixels = 20_000
+
+pub type Length = Int where 1 <= it <= most_pixels, "Enter a whole number from 1 to 20,000."
+pub type Offset = Int where 0 <= it <= most_pixels, "Enter a whole number from 0 to 20,000."
+
+// One side of a recording or a delivery. It always has room for the largest multiple.
+pub type Side = Int where 16 <= it <= most_pixels, "Enter a whole number from 16 to 20,000."
+
+// What lengths have to divide by. Video with subsampled color needs 2, and some encoders need 16.
+pub type Multiple = Int where 1 <= it <= 16
+
+// The size of a whole image.
+pub data Raster { width: Side, height: Side }
+
+// The size of a part of an image.
+pub data Extent { width: Length, height: Length }
+
+pub fn Raster.extent(self) -> Extent { Extent { width: @width, height: @height } }
+
+pub fn Raster.divides_by(self, multiple: Multiple) -> Bool {
+  @width % multiple == 0 and @height % multiple == 0
+}
+
+pub fn Extent.covers(self, other: Extent) -> Bool {
+  @width >= other.width and @height >= other.height
+}
+
+pub fn round_down(pixels: Offset, multiple: Multiple) -> Offset {
+  claim result % multiple == 0 and pixels - multiple < result <= pixels
+
+  pixels / multiple * multiple
+}
+
+expect round_down(1080, 16) == 1072 and round_down(1088, 16) == 1088
