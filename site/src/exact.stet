@@ -40,6 +40,14 @@ pub fn Shape.largest_in(self, box: Extent) -> ExactSize {
   }
 }
 
+pub fn Fraction.times(self, over: Int, under: Int) -> Fraction {
+  Fraction { over: @over * over, under: @under * under }
+}
+
+pub fn ExactSize.times(self, over: Int, under: Int) -> ExactSize {
+  ExactSize { width: @width.times(over, under), height: @height.times(over, under) }
+}
+
 // The nearest multiple, where a tie goes up. It's never 0, and never more than `most`.
 pub fn Fraction.rounded(self, multiple: Multiple, most: Length) -> Length {
   require multiple <= most

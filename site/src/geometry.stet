@@ -18,6 +18,25 @@ pub data Raster { width: Side, height: Side }
 // The size of a part of an image.
 pub data Extent { width: Length, height: Length }
 
+// A run of pixels in one direction, counted from the left or the top.
+pub data Span { start: Offset, length: Length }
+
+pub data Rect { across: Span, down: Span }
+
+pub fn Span.end(self) -> Int { @start + @length }
+
+pub fn Span.contains(self, other: Span) -> Bool { @start <= other.start and other.end() <= @end() }
+
+pub fn Rect.new(x: Offset, y: Offset, width: Length, height: Length) -> Rect {
+  Rect { across: Span { start: x, length: width }, down: Span { start: y, length: height } }
+}
+
+pub fn Rect.extent(self) -> Extent { Extent { width: @across.length, height: @down.length } }
+
+pub fn Rect.is_inside(self, image: Raster) -> Bool {
+  @across.end() <= image.width and @down.end() <= image.height
+}
+
 pub fn Raster.extent(self) -> Extent { Extent { width: @width, height: @height } }
 
 pub fn Raster.divides_by(self, multiple: Multiple) -> Bool {

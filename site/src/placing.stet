@@ -1,0 +1,46 @@
+// Where a crop sits in the recorded image, in one direction at a time.
+import ./geometry {
+  Extent, Length, Multiple, Offset, Raster, Rect, Side, Span, most_pixels, round_down,
+}
+
+pub type Shift = Int where -most_pixels <= it <= most_pixels
+
+// How far a crop has been moved from the center, in recorded pixels, to the right and down.
+pub data Pan { across: Shift = 0, down: Shift = 0 }
+
+pub fn centered_start(length: Length, side: Side, multiple: Multiple) -> Offset {
+  require length <= side
+
+  round_down((side - length) / 2, multiple)
+}
+
+// Moves a span from the center by `shift`, or as far as the image allows.
+fn place_span(length: Length, side: Side, multiple: Multiple, shift: Shift) -> Span {
+  require length <= side
+  claim result.length == length and result.end() <= side and result.start % multiple == 0
+
+  wanted = centered_start(length, side, multiple) + shift
+  Span { start: round_down(wanted.clamp(0, side - length), multiple), length }
+}
+
+pub fn place(size: Extent, image: Raster, multiple: Multiple, pan: Pan) -> Rect {
+  require image.extent().covers(size)
+  claim result.extent() == size and result.is_inside(image)
+  claim result.across.start % multiple == 0 and result.down.start % multiple == 0
+
+  Rect {
+    across: place_span(size.width, image.width, multiple, pan.across),
+    down: place_span(size.height, image.height, multiple, pan.down),
+  }
+}
+
+test "a span starts in the center, on a multiple" {
+  expect place_span(100, 1000, 1, 0).start == 450
+  expect place_span(100, 1000, 4, 0).start == 448
+}
+
+test "a pan stops at the edges of the image" {
+  expect place_span(100, 1001, 2, -60).start == 390
+  expect place_span(100, 1001, 2, -9000).start == 0
+  expect place_span(100, 1001, 2, 9000).start == 900
+}

@@ -1,0 +1,69 @@
+// The footage, and what the editor wants from it. Every place is in recorded pixels.
+import ./aspect { Aspect }
+import ./exact { Shape }
+import ./geometry { Extent, Multiple, Raster, Rect }
+import ./placing { Pan, place }
+
+pub type Squeeze = Decimal(2) where 0.5 <= it <= 3, "Enter a squeeze from 0.5 to 3, such as 1.33."
+pub type Coverage = Decimal(1) where 25 <= it <= 100, "Enter a percentage from 25 to 100."
+pub type Zoom = Decimal(1) where 50 <= it <= 400, "Enter a percentage from 50 to 400."
+
+// A percentage is counted in tenths, and a squeeze in hundredths.
+pub const whole_percentage = 1000
+pub const no_squeeze = 100
+
+pub data Shot {
+  recorded: Raster,
+  // How much wider than tall a recorded pixel is meant to look.
+  squeeze: Squeeze,
+  frame_aspect: Aspect,
+  // The intended frame's size, out of the largest that fits. The rest is room to reframe.
+  frame_coverage: Coverage,
+  crop_multiple: Multiple,
+  // The region is kept while it's switched off, so that it can be switched on again.
+  region: Rect,
+  is_protecting: Bool,
+  zoom: Zoom,
+} where region.is_inside(recorded)
+
+pub fn Shot.protected(self) -> Rect? {
+  if @is_protecting { @region } else { none }
+}
+
+// The shape that something has in recorded pixels, given how it looks on a screen.
+pub fn Shot.squeezed(self, seen: Extent) -> Shape {
+  Shape { across: seen.width * no_squeeze, down: seen.height * @squeeze.units }
+}
+
+// The intended frame, which is centered in the recorded image.
+pub fn Shot.frame(self) -> Rect {
+  claim result.is_inside(@recorded)
+
+  whole = @recorded.extent()
+  shape = @squeezed(Extent { width: @frame_aspect.across, height: @frame_aspect.down })
+  size = shape.largest_in(whole).times(@frame_coverage.units, whole_percentage)
+  place(size.rounded(@crop_multiple, whole), @recorded, @crop_multiple, Pan {})
+}
+
+// What the page opens with: an ALEXA 35 in open gate behind a 1.33× lens, and two faces to keep.
+pub const sample = Shot {
+  recorded: Raster { width: 4608, height: 3164 },
+  squeeze: 1.33,
+  frame_aspect: aspect.scope,
+  frame_coverage: 90,
+  crop_multiple: 2,
+  region: Rect(2340, 1130, 880, 620),
+  is_protecting: true,
+  zoom: 100,
+}
+
+test "the intended frame allows for the squeeze" {
+  // 90% of 4608 is 4147.2, which unsqueezes to 5515.8, and that over 2.39 is 2307.9.
+  expect sample.frame() == Rect(230, 428, 4148, 2308)
+}
+
+test "a frame that's narrower than the image is limited by its height" {
+  // 3164 × 2.39 ÷ 2 is 3781.0.
+  shot = Shot { ..sample, squeeze: 2, frame_coverage: 100 }
+  expect shot.frame() == Rect(414, 0, 3780, 3164)
+}
