@@ -1,0 +1,60 @@
+import ./bars { Strip }
+import ./cases { Case }
+import ./geometry { Extent }
+import ./placing { Pan }
+import ./shot { sample }
+import ./version { square, vertical, widescreen }
+
+test "the widescreen version keeps the whole frame, between bars" {
+  plan = Plan(sample, widescreen)
+  expect plan.crop == Rect(230, 428, 4148, 2308)
+  expect plan.layout.down == Strip { before: 138, picture: 804, after: 138 }
+  expect (plan.scale_across(), plan.scale_down()) == (0.4629, 0.3484)
+
+  // The crop is 2.39031:1 once it's unsqueezed, and the picture is 2.38806:1.
+  expect plan.stretch == :taller(0.095)
+}
+
+test "the square version is cut from the frame, and the vertical one from the whole recording" {
+  // 2308 ÷ 1.33 is 1735.3, and 3164 × 9 ÷ 16 ÷ 1.33 is 1338.2.
+  expect Plan(sample, square).crop == Rect(1436, 428, 1736, 2308)
+  expect Plan(sample, vertical).crop == Rect(1634, 0, 1338, 3164)
+}
+
+test "zooming in shrinks a crop round its center" {
+  plan =
+    Plan(Shot { ..sample, zoom: 200 }, Version { ..square, pan: Pan { across: 100, down: -50 } })
+  expect plan.crop == Rect(1970, 954, 868, 1154)
+  expect plan.is_enlarged()
+}
+
+test "zooming out stops at the edges of the recording, and keeps the shape" {
+  expect Plan(Shot { ..sample, zoom: 50 }, widescreen).crop == Rect(0, 300, 4608, 2564)
+}
+
+test "at 100% a centered crop is inside the frame, and the whole frame is just that" (case: Case) {
+  shot = Shot { ..case.shot(), zoom: 100 }
+  version = Version { ..case.version(), pan: Pan {}, is_opened_up: false }
+  (crop, frame) = (Plan(shot, version).crop, shot.frame())
+  expect frame.across.contains(crop.across) and frame.down.contains(crop.down)
+  if version.picture == :intended { expect crop == frame }
+}
+
+test "a crop is the size that floating point gives, to within rounding" (case: Case) {
+  (shot, version) = (case.shot(), case.version())
+  (frame, whole) = (shot.frame().extent(), shot.recorded.extent())
+  seen = version.proportions(shot)
+  ratio = if version.picture == :intended {
+    F64(frame.width) / F64(frame.height)
+  } else {
+    F64(seen.width) / F64(seen.height) / (F64(shot.squeeze.units) / 100.0)
+  }
+
+  unzoomed = widest_in(if version.is_opened_up { whole } else { frame }, ratio)
+  width = min(unzoomed / (F64(shot.zoom.units) / 1000.0), widest_in(whole, ratio))
+  crop = Plan(shot, version).crop
+  expect (F64(crop.across.length) - width).abs() < F64(shot.crop_multiple)
+  expect (F64(crop.down.length) - width / ratio).abs() < F64(shot.crop_multiple)
+}
+
+fn widest_in(box: Extent, ratio: F64) -> F64 { min(F64(box.width), F64(box.height) * ratio) }
