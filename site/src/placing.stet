@@ -34,6 +34,25 @@ pub fn place(size: Extent, image: Raster, multiple: Multiple, pan: Pan) -> Rect 
   }
 }
 
+// The pan that puts a crop of this size at x and y, or as near as the image allows.
+pub fn pan_to(x: Int, y: Int, size: Extent, image: Raster, multiple: Multiple) -> Pan {
+  require image.extent().covers(size)
+
+  Pan {
+    across: shift_to(x, size.width, image.width, multiple),
+    down: shift_to(y, size.height, image.height, multiple),
+  }
+}
+
+fn shift_to(start: Int, length: Length, side: Side, multiple: Multiple) -> Shift {
+  require length <= side
+  claim if 0 <= start <= side - length and start % multiple == 0 {
+    place_span(length, side, multiple, result).start == start
+  }
+
+  round_down(start.clamp(0, side - length), multiple) - centered_start(length, side, multiple)
+}
+
 test "a span starts in the center, on a multiple" {
   expect place_span(100, 1000, 1, 0).start == 450
   expect place_span(100, 1000, 4, 0).start == 448

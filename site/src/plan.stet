@@ -2,7 +2,8 @@
 import ./bars { Layout, fills_exactly, lay_out }
 import ./exact { Shape }
 import ./geometry { Rect }
-import ./placing { place }
+import ./placing { Pan, pan_to, place }
+import ./protection { Margins, Travel, free_travel, overhang, room_within, safe_travel }
 import ./scaling { Factor, Stretch, scale_factor, states_stretch, stretch_of }
 import ./shot { Shot }
 import ./version { Version }
@@ -52,4 +53,61 @@ pub fn Plan.is_enlarged(self) -> Bool {
   claim result == (@scale_across() > 1 or @scale_down() > 1)
 
   not @crop.extent().covers(@layout.picture())
+}
+
+spec fn has_pixel(rect: Rect, x: Int, y: Int) -> Bool {
+  rect.across.start <= x < rect.across.start + rect.across.length
+    and rect.down.start <= y < rect.down.start + rect.down.length
+}
+
+spec fn loses_a_pixel(region: Rect, crop: Rect) -> Bool {
+  any x in region.across.start..region.across.start + region.across.length {
+    any y in region.down.start..region.down.start + region.down.length { not has_pixel(crop, x, y) }
+  }
+}
+
+// How far the protected region sticks out of the crop, or none if it's all kept.
+pub fn Plan.cut(self) -> Margins? {
+  claim (result is not none) == (@shot.is_protecting and loses_a_pixel(@shot.region, @crop))
+
+  margins = overhang(try @shot.protected(), @crop)
+  if margins.is_zero() { none } else { margins }
+}
+
+// How far the crop can move before it meets the edge of the recording.
+pub fn Plan.room(self) -> Margins {
+  (recorded, multiple) = (@shot.recorded, @shot.crop_multiple)
+  across = free_travel(@crop.across, recorded.width, multiple)
+  room_within(@crop, across, free_travel(@crop.down, recorded.height, multiple))
+}
+
+// How far it can move and still keep the protected region, or none if it isn't keeping one.
+pub fn Plan.safe_room(self) -> Margins? {
+  if @cut() is not none { return none }
+
+  (across, down) = try @safe_travels()
+  room_within(@crop, across, down)
+}
+
+fn Plan.safe_travels(self) -> (Travel, Travel)? {
+  (region, recorded, multiple) = (try @shot.protected(), @shot.recorded, @shot.crop_multiple)
+  across = try safe_travel(@crop.across, region.across, recorded.width, multiple)
+  (across, try safe_travel(@crop.down, region.down, recorded.height, multiple))
+}
+
+// The pan that moves the crop's corner to x and y, or as near as the recording allows.
+pub fn Plan.pan_to(self, x: Int, y: Int) -> Pan {
+  pan_to(x, y, @crop.extent(), @shot.recorded, @shot.crop_multiple)
+}
+
+// The smallest move that keeps the protected region, or none if no move would.
+pub fn Plan.rescuing_pan(self) -> Pan? {
+  claim if result is some(pan) {
+    moved = place(@crop.extent(), @shot.recorded, @shot.crop_multiple, pan)
+    moved.across.contains(@shot.region.across) and moved.down.contains(@shot.region.down)
+  }
+
+  (across, down) = try @safe_travels()
+  x = @crop.across.start.clamp(across.first, across.last)
+  @pan_to(x, @crop.down.start.clamp(down.first, down.last))
 }

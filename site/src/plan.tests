@@ -58,3 +58,34 @@ test "a crop is the size that floating point gives, to within rounding" (case: C
 }
 
 fn widest_in(box: Extent, ratio: F64) -> F64 { min(F64(box.width), F64(box.height) * ratio) }
+
+test "a version is flagged for one pixel, but not for touching the region" {
+  // The square crop ends at 3172.
+  touching = Shot { ..sample, region: Rect(2340, 1130, 832, 620) }
+  expect Plan(touching, square).cut() is none
+  one_over = Shot { ..sample, region: Rect(2340, 1130, 833, 620) }
+  expect Plan(one_over, square).cut() == Margins { left: 0, right: 1, top: 0, bottom: 0 }
+  expect Plan(Shot { ..one_over, is_protecting: false }, square).cut() is none
+}
+
+test "a cut is measured on each side" {
+  plan = Plan(Shot { ..sample, region: Rect(1400, 400, 1800, 2400) }, square)
+  expect plan.cut() == Margins { left: 36, right: 28, top: 28, bottom: 64 }
+  expect plan.rescuing_pan() is none and plan.safe_room() is none
+}
+
+test "there's less room while the region is kept" {
+  plan = Plan(sample, Version { ..square, pan: Pan { across: 200, down: 100 } })
+  expect plan.room() == Margins { left: 1636, right: 1236, top: 528, bottom: 328 }
+  expect plan.safe_room() == Margins { left: 152, right: 704, top: 528, bottom: 328 }
+}
+
+test "a rescue moves no further than it has to" {
+  expect Plan(sample, vertical).rescuing_pan() == Pan { across: 248, down: 0 }
+}
+
+test "a rescued version is no longer flagged" (case: Case) {
+  (shot, version) = (case.shot(), case.version())
+  pan = Plan(shot, version).rescuing_pan() else return
+  expect Plan(shot, Version { ..version, pan }).cut() is none
+}
