@@ -16,6 +16,10 @@ pub data Fraction {
   under: Int where 1 <= it <= largest_term * 10_000,
 }
 
+// A length that hasn't been scaled yet, as `largest_in` gives.
+pub type Unscaled = Fraction
+  where it.over <= largest_term * most_pixels and it.under <= largest_term
+
 pub data ExactSize { width: Fraction, height: Fraction }
 
 pub fn Shape.of(size: Extent) -> Shape { Shape { across: size.width, down: size.height } }
@@ -69,6 +73,20 @@ pub fn ExactSize.rounded(self, multiple: Multiple, most: Extent) -> Extent {
     width: @width.rounded(multiple, most.width),
     height: @height.rounded(multiple, most.height),
   }
+}
+
+pub proof fn rounds_up_to(length: Fraction, multiple: Multiple, most: Length, steps: Int) {
+  require steps >= 2 and steps * multiple <= most
+  claim (length.rounded(multiple, most) >= steps * multiple)
+    == (length.under * (2 * steps - 1) * multiple <= 2 * length.over)
+
+  fits_in_quotient(steps, most, multiple)
+  fits_in_quotient(steps, 2 * length.over + multiple * length.under, 2 * multiple * length.under)
+}
+
+pub proof fn fits_in_quotient(count: Int, whole: Int, part: Int) {
+  require whole >= 0 and part > 0
+  claim (count <= whole / part) == (count * part <= whole)
 }
 
 test "2.39:1 in HD is 803.3 pixels high, which goes to the nearest multiple" {

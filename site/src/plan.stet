@@ -29,6 +29,7 @@ pub type Plan {
   claim states_stretch(@stretch, @crop.extent(), @shot.squeeze, @layout.picture())
 
 pub fn Plan.new(shot: Shot, version: Version) -> Plan {
+  claim never panics
   claim result.shot == shot and result.version == version
 
   size = Window(shot, version).at(shot.zoom)

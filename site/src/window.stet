@@ -1,17 +1,19 @@
 // How large a version's crop is, at any zoom.
-import ./exact { ExactSize, Fraction, Shape }
+import ./exact { Shape, Unscaled }
 import ./geometry { Extent, Length, Multiple }
 import ./shot { Shot, Zoom, whole_percentage }
 import ./version { Version }
 
 // One side of a crop. It's `unzoomed` at 100%, and zooming out stops at `longest`, where the crop
 // has met the edges of the recording.
-pub data WindowSide { unzoomed: Fraction, longest: Length, multiple: Multiple }
+pub data WindowSide { unzoomed: Unscaled, longest: Length, multiple: Multiple }
   where multiple <= longest and longest % multiple == 0
 
 pub data Window { width: WindowSide, height: WindowSide }
 
 pub fn WindowSide.at(self, zoom: Zoom) -> Length {
+  claim never panics
+
   @unzoomed.times(whole_percentage, zoom.units).rounded(@multiple, @longest)
 }
 
