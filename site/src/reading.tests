@@ -1,0 +1,27 @@
+// Helpers that read the page back, for the page tests.
+import test_tabs { BrowserTab, css }
+import ./geometry { Rect }
+
+// Where something is drawn on the stage, in the pixels of a recording of this size.
+pub fn drawn(tab: BrowserTab, selector: Str, width: Int = 4608, height: Int = 3164) -> Rect {
+  style = tab.attribute(css(".stage {selector}"), "style") else panic("it should have a style")
+  Rect(
+    pixels(style, "left", width),
+    pixels(style, "top", height),
+    pixels(style, "width", width),
+    pixels(style, "height", height),
+  )
+}
+
+fn pixels(style: Str, property: Str, whole: Int) -> Int {
+  (percentage(style, property) * F64(whole) / 100.0).round().to_int() else panic("it's finite")
+}
+
+pub fn percentage(style: Str, property: Str) -> F64 {
+  for declaration in style.split(';') {
+    number = declaration.trim().strip_prefix("{property}:") else continue
+    return number.trim().strip_suffix("%")?.to_float() else panic("{property} isn't a percentage")
+  }
+
+  panic("there's no {property} in {style}")
+}
