@@ -37,7 +37,7 @@
 .masthead h1 { font-size: 1.25rem; }
 .masthead p { margin: 0; color: var(--muted-foreground); }
 
-.desk { display: grid; gap: 0.75rem; }
+.desk { display: grid; grid-template-columns: 18.5rem minmax(0, 1fr); gap: 0.75rem; }
 .viewer { display: grid; gap: 0.75rem; align-content: start; min-width: 0; }
 
 .panel {
@@ -52,3 +52,19 @@
 }
 
 .footage { position: absolute; inset: 0; width: 100%; max-width: none; height: 100%; }
+
+.panel h2 { font-size: 0.95rem; }
+
+/* Fields sit two to a row. An inline one has its label beside it. */
+.fields {
+  display: grid;
+  grid-template-columns: 1fr 1fr;
+  gap: 0.5rem;
+  margin: 0;
+  padding: 0;
+  border: 0;
+}
+
+.panel label { gap: 0.2rem; color: var(--muted-foreground); font-size: 0.85rem; font-weight: 400; }
+.panel label :is(input, select) { width: 100%; min-width: 0; color: var(--foreground); font-size: 1rem; }
+.panel :is(label.inline, .inline > label) { grid-template-columns: 1fr 1fr; gap: 0.5rem; align-items: center; }

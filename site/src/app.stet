@@ -1,3 +1,5 @@
+import widgets/toasts
+import ./shot_panel { ShotPanel }
 import ./stage { Stage }
 
 view Page() {
@@ -9,9 +11,11 @@ view Page() {
       </hgroup>
     </header>
     <main class="desk">
+      <ShotPanel/>
       <div class="viewer">
         <section class="panel" aria-label="Picture"><Stage/></section>
       </div>
     </main>
+    <toasts.ToastList/>
   </div>
 }

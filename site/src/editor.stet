@@ -11,3 +11,5 @@ pub live selected = @plans.first_where(plan => plan.version.id == @selected_id) 
 pub fn is_selected(id: u8) -> Bool { @selected?.version.id == id }
 
 pub fn select(id: u8) { @selected_id = id }
+
+pub fn change(make_change: fn(edit Project)) { make_change(edit @project) }

@@ -3,11 +3,11 @@
 // The widest cinema sensors have about 18,000 pixels.
 pub const most_pixels = 20_000
 
-pub type Length = Int where 1 <= it <= most_pixels, "Enter a whole number from 1 to 20,000."
-pub type Offset = Int where 0 <= it <= most_pixels, "Enter a whole number from 0 to 20,000."
+pub type Length = Int where 1 <= it <= most_pixels
+pub type Offset = Int where 0 <= it <= most_pixels
 
 // One side of a recording or a delivery. It always has room for the largest multiple.
-pub type Side = Int where 16 <= it <= most_pixels, "Enter a whole number from 16 to 20,000."
+pub type Side = Int where 16 <= it <= most_pixels
 
 // What lengths have to divide by. Video with subsampled color needs 2, and some encoders need 16.
 pub type Multiple = Int where 1 <= it <= 16

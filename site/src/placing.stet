@@ -8,7 +8,15 @@ pub type Shift = Int where -most_pixels <= it <= most_pixels
 // How far a crop has been moved from the center, in recorded pixels, to the right and down.
 pub data Pan { across: Shift = 0, down: Shift = 0 }
 
-pub fn centered_start(length: Length, side: Side, multiple: Multiple) -> Offset {
+// The same move, in a recording of another size.
+pub fn Pan.rescaled(self, from: Raster, to: Raster) -> Pan {
+  Pan {
+    across: (@across * to.width / from.width).clamp(-to.width, to.width),
+    down: (@down * to.height / from.height).clamp(-to.height, to.height),
+  }
+}
+
+fn centered_start(length: Length, side: Side, multiple: Multiple) -> Offset {
   require length <= side
 
   round_down((side - length) / 2, multiple)

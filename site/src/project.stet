@@ -1,6 +1,8 @@
 // Everything that the editor has entered: a shot, and the versions to deliver.
+import ./geometry { Raster, most_pixels }
 import ./placing { Pan }
 import ./plan { Plan }
+import ./region { rescaled }
 import ./shot { Shot }
 import ./version { Version, square, vertical, widescreen }
 
@@ -16,3 +18,16 @@ pub const sample = Project {
 }
 
 pub fn Project.plans(self) -> List<Plan> { @versions.map(version => Plan(@shot, version)) }
+
+// The region and the crops stay on the same parts of the picture.
+pub fn Project.set_recorded(edit self, recorded: Raster) {
+  before = @shot.recorded
+  @shot = Shot { ..@shot, recorded, region: rescaled(@shot.region, before, recorded) }
+  for edit version in @versions { version.pan = version.pan.rescaled(before, recorded) }
+}
+
+test "a pan is scaled with the recording" {
+  var project = sample
+  project.set_recorded(Raster { width: 2304, height: 3164 })
+  expect project.versions[1].pan == Pan { across: 160, down: 0 }
+}

@@ -2,6 +2,11 @@
 import test_tabs { BrowserTab, css }
 import ./geometry { Rect }
 
+pub fn enter(tab: BrowserTab, field: Str, text: Str) {
+  tab.type(field, text)
+  tab.press("enter")
+}
+
 // Where something is drawn on the stage, in the pixels of a recording of this size.
 pub fn drawn(tab: BrowserTab, selector: Str, width: Int = 4608, height: Int = 3164) -> Rect {
   style = tab.attribute(css(".stage {selector}"), "style") else panic("it should have a style")

@@ -4,10 +4,11 @@ import ./exact { Shape }
 import ./geometry { Extent, Multiple, Raster, Rect }
 import ./placing { Pan, place }
 
-pub type Squeeze = Decimal(2) where 0.5 <= it <= 3, "Enter a squeeze from 0.5 to 3, such as 1.33."
+pub type Hundredths = Decimal(2)
+pub type Squeeze = Hundredths where 0.5 <= it <= 3
 pub type Percentage = Decimal(1)
-pub type Coverage = Percentage where 25 <= it <= 100, "Enter a percentage from 25 to 100."
-pub type Zoom = Percentage where 50 <= it <= 400, "Enter a percentage from 50 to 400."
+pub type Coverage = Percentage where 25 <= it <= 100
+pub type Zoom = Percentage where 50 <= it <= 400
 
 // A percentage is counted in tenths, and a squeeze in hundredths.
 pub const whole_percentage = 1000
