@@ -7,6 +7,9 @@
   --radius: 8px;
   --font-size: 14px;
   --spacing: 3.5px;
+  --calm: #6fd39a;
+  --caution: #f7b955;
+  --alarm: #ff7b7b;
 }
 
 /* A version has the same color everywhere that it appears. */
@@ -37,7 +40,7 @@
 .masthead h1 { font-size: 1.25rem; }
 .masthead p { margin: 0; color: var(--muted-foreground); }
 
-.desk { display: grid; grid-template-columns: 18.5rem minmax(0, 1fr); gap: 0.75rem; }
+.desk { display: grid; grid-template-columns: 17.5rem minmax(0, 1fr) 24rem; gap: 0.75rem; }
 .viewer { display: grid; gap: 0.75rem; align-content: start; min-width: 0; }
 
 .panel {
@@ -53,7 +56,7 @@
 
 .footage { position: absolute; inset: 0; width: 100%; max-width: none; height: 100%; }
 
-.panel h2 { font-size: 0.95rem; }
+.panel h2 { margin: 0; font-size: 0.95rem; }
 
 /* Fields sit two to a row. An inline one has its label beside it. */
 .fields {
@@ -66,5 +69,5 @@
 }
 
 .panel label { gap: 0.2rem; color: var(--muted-foreground); font-size: 0.85rem; font-weight: 400; }
-.panel label :is(input, select) { width: 100%; min-width: 0; color: var(--foreground); font-size: 1rem; }
-.panel :is(label.inline, .inline > label) { grid-template-columns: 1fr 1fr; gap: 0.5rem; align-items: center; }
+.panel label :is(input:not([type]), select) { width: 100%; min-width: 0; color: var(--foreground); font-size: 1rem; }
+.panel :is(label.inline, .inline > label) { display: grid; grid-template-columns: 1fr 5.5rem; gap: 0.5rem; align-items: center; }

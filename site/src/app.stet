@@ -1,6 +1,7 @@
 import widgets/toasts
 import ./shot_panel { ShotPanel }
 import ./stage { Stage }
+import ./version_cards { VersionCards }
 
 view Page() {
   <div class="app dark">
@@ -15,6 +16,7 @@ view Page() {
       <div class="viewer">
         <section class="panel" aria-label="Picture"><Stage/></section>
       </div>
+      <VersionCards/>
     </main>
     <toasts.ToastList/>
   </div>

@@ -1,6 +1,6 @@
 // How a picture and its black bars share a delivery.
 import ./exact { Shape }
-import ./geometry { Extent, Length, Multiple, Offset, Raster, Side, round_down }
+import ./geometry { Extent, Length, Multiple, Offset, Raster, Rect, Side, round_down }
 
 // One direction of a delivery: a bar, the picture, and another bar.
 pub data Strip { before: Offset, picture: Length, after: Offset }
@@ -10,6 +10,11 @@ pub data Layout { across: Strip, down: Strip }
 pub fn Strip.has_bars(self) -> Bool { @before + @after > 0 }
 
 pub fn Layout.picture(self) -> Extent { Extent { width: @across.picture, height: @down.picture } }
+
+// Where the picture is in the delivery.
+pub fn Layout.place(self) -> Rect {
+  Rect(@across.before, @down.before, @across.picture, @down.picture)
+}
 
 // The parts add up to the side, each is a multiple, and the bars are as even as that allows.
 pub spec fn fills_exactly(strip: Strip, side: Int, multiple: Multiple) -> Bool {

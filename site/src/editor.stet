@@ -1,5 +1,6 @@
 // The page's state.
 import ./project { Project }
+import ./version { Version }
 
 pub var project = project.sample
 var selected_id: u8 = 2
@@ -13,3 +14,7 @@ pub fn is_selected(id: u8) -> Bool { @selected?.version.id == id }
 pub fn select(id: u8) { @selected_id = id }
 
 pub fn change(make_change: fn(edit Project)) { make_change(edit @project) }
+
+pub fn change_version(id: u8, make_change: fn(edit Version)) {
+  change(it => it.change_version(id, make_change))
+}

@@ -5,6 +5,7 @@ import ./plan { Plan }
 import ./region { rescaled }
 import ./shot { Shot }
 import ./version { Version, square, vertical, widescreen }
+import ./zoom_limit { zoom_to_keep_region }
 
 // Each version has a color, and more than this can't be told apart on the picture.
 pub const most_versions = 6
@@ -24,6 +25,21 @@ pub fn Project.set_recorded(edit self, recorded: Raster) {
   before = @shot.recorded
   @shot = Shot { ..@shot, recorded, region: rescaled(@shot.region, before, recorded) }
   for edit version in @versions { version.pan = version.pan.rescaled(before, recorded) }
+}
+
+pub fn Project.version(self, id: u8) -> Version? { @versions.first_where(it => it.id == id) }
+
+pub fn Project.change_version(edit self, id: u8, make_change: fn(edit Version)) {
+  index = @versions.find_where(it => it.id == id) else return
+  make_change(edit @versions[index])
+}
+
+// Slides a version to keep the protected region, and zooms out first if it has to.
+pub fn Project.rescue(edit self, id: u8) {
+  version = @version(id) else return
+  @shot.zoom = zoom_to_keep_region(@shot, version) else return
+  pan = Plan(@shot, version).rescuing_pan() else return
+  @change_version(id, it => it.pan = pan)
 }
 
 test "a pan is scaled with the recording" {

@@ -7,9 +7,12 @@ pub fn enter(tab: BrowserTab, field: Str, text: Str) {
   tab.press("enter")
 }
 
-// Where something is drawn on the stage, in the pixels of a recording of this size.
+// What a version's card says of it.
+pub fn checks(tab: BrowserTab, id: Int) -> List<Text> { tab.texts(css(".version-{id} .checks p")) }
+
+// Where an Overlay is drawn, in the pixels of an image of this size.
 pub fn drawn(tab: BrowserTab, selector: Str, width: Int = 4608, height: Int = 3164) -> Rect {
-  style = tab.attribute(css(".stage {selector}"), "style") else panic("it should have a style")
+  style = tab.attribute(css(selector), "style") else panic("it should have a style")
   Rect(
     pixels(style, "left", width),
     pixels(style, "top", height),

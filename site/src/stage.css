@@ -2,8 +2,6 @@
   --tallest: clamp(15rem, 100dvh - 27rem, 46rem);
   display: grid;
   place-items: center;
-  padding: 0.75rem;
-  border-radius: var(--radius);
   background: #000;
 }
 

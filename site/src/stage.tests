@@ -7,9 +7,9 @@ with test_tabs
 test "each outline is drawn where its crop is" {
   tab = open_tab("/")
   expect drawn(tab, ".frame") == Rect(230, 428, 4148, 2308)
-  expect drawn(tab, ".version-0") == Rect(230, 428, 4148, 2308)
-  expect drawn(tab, ".version-1") == Rect(1756, 428, 1736, 2308)
-  expect drawn(tab, ".version-2") == Rect(1634, 0, 1338, 3164)
+  expect drawn(tab, ".outline.version-0") == Rect(230, 428, 4148, 2308)
+  expect drawn(tab, ".outline.version-1") == Rect(1756, 428, 1736, 2308)
+  expect drawn(tab, ".outline.version-2") == Rect(1634, 0, 1338, 3164)
   expect drawn(tab, ".region") == Rect(2340, 1130, 880, 620)
 }
 

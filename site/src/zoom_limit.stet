@@ -79,5 +79,11 @@ fn length_to_keep(region: Span, side: Side, multiple: Multiple) -> Length? {
   if end > side { none } else { end - round_down(region.start, multiple) }
 }
 
+// The shot's own zoom if this version can keep the region there, or else the closest one that would
+// let it.
+pub fn zoom_to_keep_region(shot: Shot, version: Version) -> Zoom? {
+  zoom_within(min(region_limit(shot, version), shot.zoom))
+}
+
 // The closest zoom that's within the limit, if there is one.
 pub fn zoom_within(limit: Limit) -> Zoom? { Zoom.of(min(limit, 400)) }

@@ -1,0 +1,85 @@
+import test_tabs { BrowserTab, css, open_tab }
+import ./geometry { Rect }
+import ./reading { checks, drawn, enter, percentage }
+
+with test_tabs
+
+test "each card says what's kept, what's enlarged and what's stretched" {
+  tab = open_tab("/")
+  expect checks(tab, 0) == ["Keeps the region", "Not enlarged", "0.095% taller, from rounding"]
+
+  // 1736 × 1.33 is 2308.88, where a true square would have 2308.
+  expect checks(tab, 1) == ["Keeps the region", "Not enlarged", "0.039% taller, from rounding"]
+
+  // 1338 × 1.33 is 1779.54, where 9:16 would have 1779.75.
+  expect checks(tab, 2)
+    == ["Cuts the region by 248 px on the right", "Not enlarged", "0.012% wider, from rounding"]
+  expect tab.count(css(".cut-region")) == 1 and tab.count(css(".version-2 .cut-region")) == 1
+}
+
+test "a preview shows its crop, between its bars" {
+  tab = open_tab("/")
+  expect drawn(tab, ".version-0 .picture", width: 1920, height: 1080) == Rect(0, 138, 1920, 804)
+  style = tab.attribute(css(".version-1 .recording"), "style") else ""
+  in_pixels = [("left", 17.36), ("width", 17.36), ("top", 23.08), ("height", 23.08)].map(
+    ((property, scale)) => (percentage(style, property) * scale).round()
+  )
+  expect in_pixels == [-1756.0, 4608.0, -428.0, 3164.0]
+}
+
+test "sliding clears the flag, and centering brings it back" {
+  tab = open_tab("/")
+  expect tab.is_disabled("Center")
+  tab.click("Slide to keep it")
+  expect checks(tab, 2)[0] == "Keeps the region"
+  expect drawn(tab, ".outline.version-2") == Rect(1882, 0, 1338, 3164)
+  tab.click("Center")
+  expect checks(tab, 2)[0] == "Cuts the region by 248 px on the right"
+}
+
+test "where sliding isn't enough, the card offers the zoom that is" {
+  tab = open_tab("/")
+  tab.click("Open up to the whole recording")
+  enter(tab, "Region width", "1100")
+
+  // The crop is 976.1 wide at 100%, and rounds to 1100 from 1099.
+  tab.click("Zoom out to 88.8%")
+  expect checks(tab, 2)[0] == "Keeps the region"
+  expect drawn(tab, ".outline.version-2") == Rect(2340, 282, 1100, 2600)
+}
+
+test "a region that's too wide for any zoom can be kept with bars" {
+  tab = open_tab("/")
+  enter(tab, "Region left", "1500")
+  enter(tab, "Region width", "1700")
+  expect checks(tab, 2)[..2] == [
+    "Cuts the region by 134 px on the left, 228 px on the right",
+    "No zoom or move can keep it all.",
+  ]
+  tab.type("Picture shape", "4:5, with bars")
+  expect checks(tab, 2)[0] == "Keeps the region"
+  expect drawn(tab, ".version-2 .picture", width: 1080, height: 1920) == Rect(0, 284, 1080, 1350)
+}
+
+test "an enlargement gives its factor and its direction" {
+  tab = open_tab("/")
+  tab.click("Open up to the whole recording")
+  expect checks(tab, 2)[1] == "Enlarged ×1.1066 across"
+  enter(tab, "Frame size", "45")
+  expect checks(tab, 2).has("Enlarged ×2.2131 across, ×1.6638 down")
+}
+
+test "the controls are for the selected version alone" {
+  tab = open_tab("/")
+  tab.click("Select Square")
+  expect not tab.is_checked("Open up to the whole recording")
+  tab.click("Center")
+  expect drawn(tab, ".outline.version-1").across.start == 1436
+  expect checks(tab, 1)[0] == "Cuts the region by 48 px on the right"
+}
+
+test "with no region, nothing is flagged or said to be kept" {
+  tab = open_tab("/")
+  tab.click("Protect a region")
+  expect checks(tab, 2) == ["Not enlarged", "0.012% wider, from rounding"]
+}
