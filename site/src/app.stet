@@ -1,16 +1,32 @@
+import widgets/shortcuts { Command }
 import widgets/toasts
+import widgets/tooltips
+import ./editor
+import ./masthead { Masthead }
 import ./shot_panel { ShotPanel }
 import ./stage { Stage }
 import ./version_cards { VersionCards }
 
+type Shortcut = undo | redo
+
+const commands = [
+  Command { id: Shortcut.undo, label: "Undo", keys: "mod+z" },
+  Command { id: Shortcut.redo, label: "Redo", keys: "mod+shift+z" },
+]
+
 view Page() {
-  <div class="app dark">
-    <header class="masthead">
-      <hgroup>
-        <h1>"One Picture, Many Frames"</h1>
-        <p>"Unsqueeze, crop and scale one shot to every delivery, to the pixel."</p>
-      </hgroup>
-    </header>
+  var listener = shortcuts.Listener()
+
+  fn press(event: KeyEvent) {
+    shortcut = @listener.press(event, commands) else return
+    match shortcut {
+      :undo => editor.undo()
+      :redo => editor.redo()
+    }
+  }
+
+  <div class="app dark" on.keydown={press(event)}>
+    <Masthead/>
     <main class="desk">
       <ShotPanel/>
       <div class="viewer">
@@ -19,5 +35,6 @@ view Page() {
       <VersionCards/>
     </main>
     <toasts.ToastList/>
+    <tooltips.Tooltips/>
   </div>
 }

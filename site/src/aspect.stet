@@ -1,4 +1,5 @@
 // Aspect ratios, as people write them.
+import json { Json }
 import ./exact { Shape }
 import ./geometry { Length }
 
@@ -9,7 +10,7 @@ const most_extreme = 5
 
 // A shape as it's seen on a screen. One with decimals is kept in thousandths, so 2.39:1 is
 // 2390 to 1000.
-pub data Aspect { across: Length, down: Length }
+pub data Aspect is Json { across: Length, down: Length }
   where across <= down * most_extreme and down <= across * most_extreme
 
 pub const scope = Aspect { across: 2390, down: 1000 }

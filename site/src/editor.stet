@@ -1,20 +1,67 @@
-// The page's state.
+// The page's state. Every change to the project comes through here, to be saved and to be undone.
+import storage
+import extra/undo { History }
 import ./project { Project }
 import ./version { Version }
 
-pub var project = project.sample
-var selected_id: u8 = 2
+live saved = storage.slot("project", project.sample, on.outside_change: forget_history())
+var history = History<Project>.new(max_steps: 200)
 
+// What's shown in the middle of a gesture. It's saved, as one step, when the gesture ends.
+var draft: Project? = none
+var selected_id: u8 = version.vertical.id
+
+pub live project = @draft else @saved.value
 pub live shot = @project.shot
 pub live plans = @project.plans()
-pub live selected = @plans.first_where(plan => plan.version.id == @selected_id) else @plans.first()
+pub live selected = @plans.first_where(plan => plan.version.id == @selected_id) else @plans[0]
+pub live can_undo = @history.can_undo()
+pub live can_redo = @history.can_redo()
 
-pub fn is_selected(id: u8) -> Bool { @selected?.version.id == id }
+pub fn is_selected(id: u8) -> Bool { @selected.version.id == id }
 
 pub fn select(id: u8) { @selected_id = id }
 
-pub fn change(make_change: fn(edit Project)) { make_change(edit @project) }
+// Shows a change without saving it. `commit` or `cancel` has to follow.
+pub fn preview(make_change: fn(edit Project)) {
+  var next = @project
+  make_change(edit next)
+  @draft = next
+}
+
+pub fn commit() {
+  next = @draft.take() else return
+  if next == @saved.value { return }
+
+  @history.record(@saved.value)
+  @saved.set(next)
+}
+
+pub fn cancel() { @draft = none }
+
+pub fn change(make_change: fn(edit Project)) {
+  preview(make_change)
+  commit()
+}
 
 pub fn change_version(id: u8, make_change: fn(edit Version)) {
   change(it => it.change_version(id, make_change))
+}
+
+pub fn undo() {
+  commit()
+  var restored = copy @saved.value
+  if @history.undo(edit restored) { @saved.set(restored) }
+}
+
+pub fn redo() {
+  commit()
+  var restored = copy @saved.value
+  if @history.redo(edit restored) { @saved.set(restored) }
+}
+
+// After another tab has saved, an undo here would erase its work.
+fn forget_history() {
+  cancel()
+  @history.clear()
 }

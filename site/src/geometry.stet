@@ -1,4 +1,5 @@
 // Sizes and places, in whole pixels.
+import json { Json }
 
 // The widest cinema sensors have about 18,000 pixels.
 pub const most_pixels = 20_000
@@ -13,15 +14,15 @@ pub type Side = Int where 16 <= it <= most_pixels
 pub type Multiple = Int where 1 <= it <= 16
 
 // The size of a whole image.
-pub data Raster { width: Side, height: Side }
+pub data Raster is Json { width: Side, height: Side }
 
 // The size of a part of an image.
 pub data Extent { width: Length, height: Length }
 
 // A run of pixels in one direction, counted from the left or the top.
-pub data Span { start: Offset, length: Length }
+pub data Span is Json { start: Offset, length: Length }
 
-pub data Rect { across: Span, down: Span }
+pub data Rect is Json { across: Span, down: Span }
 
 pub fn Span.end(self) -> Int { @start + @length }
 

@@ -1,4 +1,5 @@
 // Where a crop sits in the recorded image, in one direction at a time.
+import json { Json }
 import ./geometry {
   Extent, Length, Multiple, Offset, Raster, Rect, Side, Span, most_pixels, round_down,
 }
@@ -6,7 +7,7 @@ import ./geometry {
 pub type Shift = Int where -most_pixels <= it <= most_pixels
 
 // How far a crop has been moved from the center, in recorded pixels, to the right and down.
-pub data Pan { across: Shift = 0, down: Shift = 0 }
+pub data Pan is Json { across: Shift = 0, down: Shift = 0 }
 
 // The same move, in a recording of another size.
 pub fn Pan.rescaled(self, from: Raster, to: Raster) -> Pan {

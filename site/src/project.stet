@@ -1,4 +1,5 @@
 // Everything that the editor has entered: a shot, and the versions to deliver.
+import json { Json }
 import ./geometry { Raster, most_pixels }
 import ./placing { Pan }
 import ./plan { Plan }
@@ -10,7 +11,15 @@ import ./zoom_limit { zoom_to_keep_region }
 // Each version has a color, and more than this can't be told apart on the picture.
 pub const most_versions = 6
 
-pub data Project { shot: Shot, versions: List<Version> }
+pub data Project is Json { shot: Shot, versions: List<Version> }
+  where not versions.is_empty() and have_distinct_colors(versions)
+
+// A version's id picks its color.
+fn have_distinct_colors(versions: [Version]) -> Bool {
+  versions.all(
+    version => version.id < most_versions and versions.count(it => it.id == version.id) == 1
+  )
+}
 
 // The vertical version is left cutting the faces, so that there's something to mend.
 pub const sample = Project {

@@ -1,4 +1,5 @@
 // The footage, and what the editor wants from it. Every place is in recorded pixels.
+import json { Json }
 import ./aspect { Aspect }
 import ./exact { Shape }
 import ./geometry { Extent, Multiple, Raster, Rect }
@@ -14,7 +15,7 @@ pub type Zoom = Percentage where 50 <= it <= 400
 pub const whole_percentage = 1000
 pub const no_squeeze = 100
 
-pub data Shot {
+pub data Shot is Json {
   recorded: Raster,
   // How much wider than tall a recorded pixel is meant to look.
   squeeze: Squeeze,

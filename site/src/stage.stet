@@ -11,9 +11,7 @@ pub view Stage() {
   <div class="stage-well">
     <div class="stage" style.--ratio={seen_ratio(shot)}>
       <Footage shot={shot}/>
-      if editor.selected is some(plan) {
-        <Overlay class="shade" rect={plan.crop} within={whole}></Overlay>
-      }
+      <Overlay class="shade" rect={editor.selected.crop} within={whole}></Overlay>
       <Overlay class="frame" rect={shot.frame()} within={whole}>
         <span class="caption">"Intended frame {shot.frame_aspect.text()}"</span>
       </Overlay>

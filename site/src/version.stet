@@ -1,4 +1,5 @@
 // One of the shapes that the shot has to be delivered in.
+import json { Json }
 import ./geometry { Extent, Multiple, Raster }
 import ./placing { Pan }
 import ./shot { Shot }
@@ -17,7 +18,7 @@ pub table Picture | label: Str {
   portrait        | "4:5, with bars"
 }
 
-pub data Version {
+pub data Version is Json {
   key id: u8,
   name: Name,
   delivery: Raster,

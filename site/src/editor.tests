@@ -1,0 +1,63 @@
+import test_tabs { open_tab }
+import ./reading { checks, enter }
+
+with test_tabs
+
+test "changes are undone and redone one at a time" {
+  tab = open_tab("/")
+  expect tab.is_disabled("Undo") and tab.is_disabled("Redo")
+  tab.click("2×")
+  tab.click("2×")
+  tab.click("16:9")
+  tab.click("Undo")
+  expect (tab.value("Squeeze"), tab.value("Ratio")) == ("2", "2.39:1")
+  tab.press("ctrl+z")
+  expect tab.value("Squeeze") == "1.33" and tab.is_disabled("Undo")
+  tab.press("ctrl+shift+z")
+  tab.click("Redo")
+  expect (tab.value("Squeeze"), tab.value("Ratio")) == ("2", "16:9")
+}
+
+test "the project outlasts a reload, and starting over can be undone" {
+  tab = open_tab("/")
+  tab.click("Slide to keep it")
+  enter(tab, "Frame size", "95.5")
+  tab.reload()
+  expect tab.value("Frame size") == "95.5" and checks(tab, 2)[0] == "Keeps the region"
+  tab.click("Start over")
+  expect tab.value("Frame size") == "90"
+  tab.click("Undo")
+  expect tab.value("Frame size") == "95.5"
+}
+
+test "two tabs build on each other's changes, and can't undo them" {
+  (first, second) = (open_tab("/"), open_tab("/"))
+  first.click("2×")
+  second.click("4:3")
+  expect (first.value("Squeeze"), first.value("Ratio")) == ("2", "4:3")
+  expect first.is_disabled("Undo") and second.is_enabled("Undo")
+}
+
+test "a saved project that breaks a rule gives way to the sample" {
+  (right, wrong) = each(
+    (`"start":2340`, `"start":4600`),
+    (`"width":1920`, `"width":1921`),
+    (`"id":1`, `"id":0`),
+    (`"id":1`, `"id":6`),
+  )
+  tab = open_tab("/")
+  tab.click("2×")
+  text = tab.stored(:local, "project") else ""
+  expect text.contains(right)
+  tab.store(:local, "project", text.replace(right, wrong))
+  tab.reload()
+  expect tab.value("Squeeze") == "1.33"
+}
+
+test "the page still calculates when nothing can be saved" {
+  tab = open_tab("/")
+  tab.set_storage_full(true)
+  tab.click("2×")
+  tab.click("4:3")
+  expect (tab.value("Squeeze"), tab.value("Ratio")) == ("2", "4:3")
+}

@@ -1,0 +1,42 @@
+// The page's title, and the buttons that act on the whole project.
+import icons { Icon }
+import widgets/toasts
+import ./editor
+import ./project
+
+fn start_over() {
+  editor.change(it => it = project.sample)
+  toasts.show("This is the sample again. Undo brings your shot back.")
+}
+
+pub view Masthead() {
+  <header class="masthead">
+    <hgroup>
+      <h1>"One Picture, Many Frames"</h1>
+      <p>"Unsqueeze, crop and scale one shot to every delivery, to the pixel."</p>
+    </hgroup>
+    <div class="row">
+      <button
+        class="ghost icon"
+        aria-label="Undo"
+        data-tip="Undo"
+        disabled={not editor.can_undo}
+        on.click={editor.undo()}
+      >
+        <Icon name={icons.undo_2}/>
+      </button>
+      <button
+        class="ghost icon"
+        aria-label="Redo"
+        data-tip="Redo"
+        disabled={not editor.can_redo}
+        on.click={editor.redo()}
+      >
+        <Icon name={icons.redo_2}/>
+      </button>
+      <button class="ghost" disabled={editor.project == project.sample} on.click={start_over()}>
+        "Start over"
+      </button>
+    </div>
+  </header>
+}
