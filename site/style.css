@@ -70,4 +70,12 @@
 
 .panel label { gap: 0.2rem; color: var(--muted-foreground); font-size: 0.85rem; font-weight: 400; }
 .panel label :is(input:not([type]), select) { width: 100%; min-width: 0; color: var(--foreground); font-size: 1rem; }
-.panel :is(label.inline, .inline > label) { display: grid; grid-template-columns: 1fr 5.5rem; gap: 0.5rem; align-items: center; }
+
+.panel :is(label.inline, .inline > label) {
+  display: flex;
+  gap: 0.4rem;
+  align-items: center;
+  justify-content: space-between;
+}
+
+.panel .inline :is(input:not([type]), select) { width: var(--field-width, 5.5rem); }

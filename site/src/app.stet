@@ -6,6 +6,7 @@ import ./masthead { Masthead }
 import ./shot_panel { ShotPanel }
 import ./stage { Stage }
 import ./version_cards { VersionCards }
+import ./zoom_panel { ZoomPanel }
 
 type Shortcut = undo | redo
 
@@ -31,6 +32,7 @@ view Page() {
       <ShotPanel/>
       <div class="viewer">
         <section class="panel" aria-label="Picture"><Stage/></section>
+        <ZoomPanel/>
       </div>
       <VersionCards/>
     </main>

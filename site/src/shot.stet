@@ -9,7 +9,10 @@ pub type Hundredths = Decimal(2)
 pub type Squeeze = Hundredths where 0.5 <= it <= 3
 pub type Percentage = Decimal(1)
 pub type Coverage = Percentage where 25 <= it <= 100
-pub type Zoom = Percentage where 50 <= it <= 400
+pub type Zoom = Percentage where widest_zoom <= it <= closest_zoom
+
+pub const widest_zoom: Percentage = 50
+pub const closest_zoom: Percentage = 400
 
 // A percentage is counted in tenths, and a squeeze in hundredths.
 pub const whole_percentage = 1000

@@ -3,7 +3,9 @@ import ./geometry { Extent }
 import ./plan { Plan }
 import ./protection { Margins }
 import ./scaling { Stretch }
-import ./shot
+import ./shot { Shot, closest_zoom, widest_zoom }
+import ./version { Version }
+import ./zoom_limit { Limit, shared_sharp_limit, sharp_limit, unlimited, unreachable }
 
 // A decimal with no zeros at its end.
 pub fn short<D: Decimal>(number: D) -> Text {
@@ -42,6 +44,49 @@ pub fn stretch_text(stretch: Stretch) -> Text {
     :wider(percentage) => "{percentage}% wider, from rounding"
     :taller(percentage) => "{percentage}% taller, from rounding"
   }
+}
+
+pub fn limit_text(limit: Limit) -> Text {
+  if limit == unreachable { "none" } else if limit >= unlimited { "any" } else { "{limit}%" }
+}
+
+pub fn zoom_verdict(shot: Shot, versions: [Version]) -> Text {
+  limit = shared_sharp_limit(shot, versions)
+  if limit < widest_zoom {
+    hopeless = versions.filter(it => sharp_limit(shot, it) < widest_zoom)
+    return "{must_invent(hopeless)} at any zoom from {short(widest_zoom)}% up."
+  }
+
+  if shot.zoom > limit {
+    enlarged = versions.filter(it => sharp_limit(shot, it) < shot.zoom)
+    return "{must_invent(enlarged)}. No version does at {limit}% or less."
+  }
+
+  if limit >= closest_zoom {
+    return "No version has to invent pixels, even at {short(closest_zoom)}%."
+  }
+
+  first_to_go = versions.filter(it => sharp_limit(shot, it) == limit)
+  opening = if shot.zoom == limit { "This is the limit," } else { "You can zoom to" }
+  "{opening} {limit}%. Any further, and {must_invent(first_to_go)}."
+}
+
+fn must_invent(versions: [Version]) -> Text {
+  names = versions.map(it => it.name)
+  last = names.last() else panic("a verdict names at least one version")
+  if names.size == 1 { return "{last} has to invent pixels" }
+
+  "{names[..names.size - 1].join(", ")} and {last} have to invent pixels"
+}
+
+test "a verdict names every version that shares the limit" {
+  versions = ["A", "B", "C"].map(name => Version { ..version.square, name })
+  expect zoom_verdict(shot.sample, versions).ends_with("and A, B and C have to invent pixels.")
+}
+
+test "a limit beyond the closest zoom isn't offered as one" {
+  thumbnail = Version { ..version.square, delivery: geometry.Raster { width: 200, height: 200 } }
+  expect zoom_verdict(shot.sample, [thumbnail]) == "No version has to invent pixels, even at 400%."
 }
 
 test "only the zeros after the point are dropped" {

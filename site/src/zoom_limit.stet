@@ -2,7 +2,7 @@
 import ./exact { fits_in_quotient, rounds_up_to }
 import ./geometry { Extent, Length, Multiple, Side, Span, round_down }
 import ./plan { Plan, layout_of }
-import ./shot { Percentage, Shot, Zoom, whole_percentage }
+import ./shot { Percentage, Shot, Zoom, closest_zoom, whole_percentage }
 import ./version { Version }
 import ./window { Window, WindowSide }
 
@@ -86,4 +86,4 @@ pub fn zoom_to_keep_region(shot: Shot, version: Version) -> Zoom? {
 }
 
 // The closest zoom that's within the limit, if there is one.
-pub fn zoom_within(limit: Limit) -> Zoom? { Zoom.of(min(limit, 400)) }
+pub fn zoom_within(limit: Limit) -> Zoom? { Zoom.of(min(limit, closest_zoom)) }
