@@ -2,27 +2,33 @@ import widgets/shortcuts { Command }
 import widgets/toasts
 import widgets/tooltips
 import ./editor
+import ./grabbing
 import ./masthead { Masthead }
 import ./shot_panel { ShotPanel }
 import ./stage { Stage }
 import ./version_cards { VersionCards }
 import ./zoom_panel { ZoomPanel }
 
-type Shortcut = undo | redo
+type Shortcut = undo | redo | abandon
 
-const commands = [
-  Command { id: Shortcut.undo, label: "Undo", keys: "mod+z" },
-  Command { id: Shortcut.redo, label: "Redo", keys: "mod+shift+z" },
-]
+live commands: List<Command<Shortcut>> = if grabbing.is_holding {
+  [Command { id: :abandon, label: "Put it back", keys: "escape" }]
+} else {
+  [
+    Command { id: :undo, label: "Undo", keys: "mod+z" },
+    Command { id: :redo, label: "Redo", keys: "mod+shift+z" },
+  ]
+}
 
 view Page() {
   var listener = shortcuts.Listener()
 
   fn press(event: KeyEvent) {
-    shortcut = @listener.press(event, commands) else return
+    shortcut = @listener.press(event, @commands) else return
     match shortcut {
       :undo => editor.undo()
       :redo => editor.redo()
+      :abandon => grabbing.abandon()
     }
   }
 

@@ -22,9 +22,10 @@ pub fn is_selected(id: u8) -> Bool { @selected.version.id == id }
 
 pub fn select(id: u8) { @selected_id = id }
 
-// Shows a change without saving it. `commit` or `cancel` has to follow.
+// Shows a change without saving it, in place of any earlier preview. `commit` or `cancel` has to
+// follow.
 pub fn preview(make_change: fn(edit Project)) {
-  var next = @project
+  var next = @saved.value
   make_change(edit next)
   @draft = next
 }

@@ -34,6 +34,8 @@ pub fn Rect.new(x: Offset, y: Offset, width: Length, height: Length) -> Rect {
 
 pub fn Rect.extent(self) -> Extent { Extent { width: @across.length, height: @down.length } }
 
+pub fn Rect.area(self) -> Int { @across.length * @down.length }
+
 pub fn Rect.is_inside(self, image: Raster) -> Bool {
   @across.end() <= image.width and @down.end() <= image.height
 }

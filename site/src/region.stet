@@ -1,6 +1,49 @@
 // Changes to the protected region. None of them lets it leave the recording.
 import ./geometry { Raster, Rect, Side, Span }
 
+pub table Corner | label: Str     | is_left: Bool | is_top: Bool {
+  top_left       | "top left"     | true          | true
+  top_right      | "top right"    | false         | true
+  bottom_left    | "bottom left"  | true          | false
+  bottom_right   | "bottom right" | false         | false
+}
+
+pub fn moved(region: Rect, across: i32, down: i32, image: Raster) -> Rect {
+  require region.is_inside(image)
+  claim result.is_inside(image) and result.extent() == region.extent()
+
+  Rect {
+    across: slide(region.across, across, image.width),
+    down: slide(region.down, down, image.height),
+  }
+}
+
+fn slide(span: Span, distance: Int, side: Side) -> Span {
+  Span { ..span, start: (span.start + distance).clamp(0, side - span.length) }
+}
+
+// Moves one corner, and leaves the opposite one where it is. A corner can be pulled past its
+// opposite.
+pub fn resized(region: Rect, corner: Corner, across: i32, down: i32, image: Raster) -> Rect {
+  require region.is_inside(image)
+  claim result.is_inside(image)
+
+  Rect {
+    across: pull(region.across, corner.is_left, across, image.width),
+    down: pull(region.down, corner.is_top, down, image.height),
+  }
+}
+
+fn pull(span: Span, is_start: Bool, distance: Int, side: Side) -> Span {
+  (held, fixed) = if is_start { (span.start, span.end()) } else { (span.end(), span.start) }
+  pulled = (held + distance).clamp(0, side)
+  if pulled == fixed {
+    return Span { start: if is_start { fixed - 1 } else { fixed }, length: 1 }
+  }
+
+  Span { start: min(pulled, fixed), length: (pulled - fixed).abs() }
+}
+
 // Keeps the corner that was asked for where it can, and cuts off what hangs over the edge.
 pub fn trimmed(region: Rect, image: Raster) -> Rect {
   claim result.is_inside(image)
@@ -37,6 +80,13 @@ fn rescale(span: Span, from: Side, to: Side) -> Span {
 
 const hd = Raster { width: 1920, height: 1080 }
 
+test "a corner stops at the edge, and can cross over" {
+  region = Rect(100, 100, 200, 200)
+  expect resized(region, :top_right, 50, -500, hd) == Rect(100, 0, 250, 300)
+  expect resized(region, :bottom_left, 250, -200, hd) == Rect(300, 100, 50, 1)
+}
+
+expect moved(Rect(100, 100, 200, 200), -500, 5000, hd) == Rect(0, 880, 200, 200)
 expect trimmed(Rect(1800, 5000, 400, 50), hd) == Rect(1800, 1079, 120, 1)
 
 expect rescaled(Rect(101, 300, 2, 60), hd, Raster { width: 960, height: 360 })

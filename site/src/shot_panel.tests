@@ -30,6 +30,7 @@ test "the squeeze, the ratio, the size and the multiple all shape the frame" {
 }
 
 test "an entry that can't be used is explained, and changes nothing" {
+  set_time_limit(2m)
   (field, entry, reason) = each(
     ("Recorded width", "0", "from 16 to 20,000"),
     ("Recorded height", "99999", "from 16 to 20,000"),

@@ -42,9 +42,15 @@
 /* This dims whatever the selected version leaves out. */
 .shade { box-shadow: 0 0 0 200vmax #0005; pointer-events: none; }
 
+.handle { position: absolute; cursor: grab; pointer-events: auto; touch-action: none; }
+.handle:active { cursor: grabbing; }
+.handle:focus-visible { outline: 2px solid #fff; outline-offset: 1px; }
+
+.body { inset: 0; width: 100%; height: 100%; min-height: 0; padding: 0; border-radius: 0; background: none; }
+.outline .body:focus-visible { outline: none; }
+
 .tag {
-  position: absolute;
-  z-index: 2;
+  z-index: 10;
   top: calc(var(--row) * 1.35rem);
   left: 0;
   display: flex;
@@ -59,13 +65,11 @@
   font-size: 0.75rem;
   font-weight: 650;
   white-space: nowrap;
-  pointer-events: auto;
 }
 
 .region {
-  z-index: 1;
-  border: 1.5px solid #fff;
-  box-shadow: 0 0 0 1px #0008;
+  z-index: 11;
+  box-shadow: 0 0 0 1px #000a, inset 0 0 0 1.5px #fff, inset 0 0 0 2.5px #0006;
 }
 
 .region .caption {
@@ -76,3 +80,19 @@
   background: #000b;
   translate: -50%;
 }
+
+/* A corner is easier to press than its small square suggests. */
+.corner { width: 1.25rem; height: 1.25rem; min-height: 0; padding: 0; background: none; translate: -50% -50%; }
+
+.corner::after {
+  position: absolute;
+  inset: 0.38rem;
+  background: #fff;
+  box-shadow: 0 0 0 1px #000c;
+  content: "";
+}
+
+.corner.top_left { top: 0; left: 0; cursor: nwse-resize; }
+.corner.top_right { top: 0; left: 100%; cursor: nesw-resize; }
+.corner.bottom_left { top: 100%; left: 0; cursor: nesw-resize; }
+.corner.bottom_right { top: 100%; left: 100%; cursor: nwse-resize; }

@@ -1,0 +1,75 @@
+// The pointer and the arrow keys on the stage.
+import ./dragging { Grip, drag }
+import ./editor
+import ./geometry { most_pixels }
+
+// With Shift, an arrow key moves this many times as far.
+const stride = 20
+
+data Hold { grip: Grip, pointer: Int, from_x: F64, from_y: F64 }
+
+var hold: Hold? = none
+
+pub live is_holding = @hold is not none
+
+// A button that's let go in another window is never reported.
+task watch_window {
+  loop {
+    await Window.wait_for(["blur"])
+    abandon()
+  }
+}
+
+pub fn grab(grip: Grip, event: PointerEvent) {
+  if event.button != 0 or @is_holding { return }
+
+  if grip is :crop(id) { editor.select(id) }
+  @hold = Hold { grip, pointer: event.id, from_x: event.client_x, from_y: event.client_y }
+}
+
+// The event has to be the stage's own, since its size gives the scale.
+pub fn follow(event: PointerEvent) {
+  held = @hold else return
+  if event.id != held.pointer { return }
+
+  recorded = editor.shot.recorded
+  across = in_pixels((event.client_x - held.from_x) / event.width, recorded.width)
+  down = in_pixels((event.client_y - held.from_y) / event.height, recorded.height)
+  editor.preview(it => drag(edit it, held.grip, across, down))
+}
+
+fn in_pixels(share: F64, side: Int) -> i32 {
+  i32((share * F64(side)).round().to_int_clamped(-most_pixels, most_pixels))
+}
+
+pub fn let_go(event: PointerEvent) {
+  if @hold?.pointer != event.id { return }
+
+  @hold = none
+  editor.commit()
+}
+
+// Puts back whatever is held.
+pub fn abandon() {
+  if not @is_holding { return }
+
+  @hold = none
+  editor.cancel()
+}
+
+pub fn nudge(grip: Grip, event: KeyEvent) {
+  if @is_holding or event.ctrl or event.alt or event.meta { return }
+
+  step: i32 = i32(editor.shot.crop_multiple * (if event.shift { stride } else { 1 }))
+  (across, down): (i32, i32) = match event.key {
+    "ArrowLeft" => (-step, 0)
+    "ArrowRight" => (step, 0)
+    "ArrowUp" => (0, -step)
+    "ArrowDown" => (0, step)
+    else => return
+  }
+
+  event.prevent_default()
+  if grip is :crop(id) { editor.select(id) }
+  editor.change(it => drag(edit it, grip, across, down))
+}

@@ -1,0 +1,93 @@
+import test_tabs { BrowserTab, css, open_blank_tab, open_tab }
+import ./geometry { Rect }
+import ./reading { checks, drawn }
+
+with test_tabs
+
+const vertical_at_first = Rect(1634, 0, 1338, 3164)
+
+// Points at a place in the recording.
+fn point(tab: BrowserTab, x: Int, y: Int) {
+  stage = tab.bounding_box(css(".stage"))
+  tab.point_at(css(".stage"), F64(x) * stage.width / 4608.0, F64(y) * stage.height / 3164.0)
+}
+
+fn start_drag(tab: BrowserTab, from: (Int, Int), to: (Int, Int)) {
+  point(tab, from.0, from.1)
+  tab.pointer_down()
+  point(tab, to.0, to.1)
+}
+
+// A start is rounded down to the crop's multiple of 2, and the pointer's place is rounded too.
+fn is_near(found: Rect, wanted: Rect) -> Bool {
+  [
+    found.across.start - wanted.across.start,
+    found.down.start - wanted.down.start,
+    found.across.length - wanted.across.length,
+    found.down.length - wanted.down.length,
+  ].all(error => error.abs() <= 2)
+}
+
+test "a crop follows the pointer, and the whole drag is one step to undo" {
+  tab = open_tab("/")
+  start_drag(tab, (2000, 2400), (2200, 2400))
+  point(tab, 2500, 2000)
+  expect checks(tab, 2)[0] == "Keeps the region"
+  tab.pointer_up()
+  point(tab, 100, 100)
+  expect is_near(drawn(tab, ".outline.version-2"), Rect(2134, 0, 1338, 3164))
+  tab.click("Undo")
+  expect drawn(tab, ".outline.version-2") == vertical_at_first and tab.is_disabled("Undo")
+}
+
+test "a press takes the smallest outline under it, which stops at the edges" {
+  tab = open_tab("/")
+  start_drag(tab, (3300, 2400), (4600, 100))
+  tab.pointer_up()
+  expect tab.texts(css(".outline.selected")) == ["Square"]
+  expect drawn(tab, ".outline.version-1") == Rect(2872, 0, 1736, 2308)
+}
+
+test "the region is moved by its middle, and resized by a corner" {
+  tab = open_tab("/")
+  start_drag(tab, (2700, 1400), (2300, 1700))
+  tab.pointer_up()
+  expect is_near(drawn(tab, ".region"), Rect(1940, 1430, 880, 620))
+  start_drag(tab, (1940, 2050), (1740, 2450))
+  tab.pointer_up()
+  expect is_near(drawn(tab, ".region"), Rect(1740, 1430, 1080, 1020))
+}
+
+test "Escape puts back what's being dragged" {
+  tab = open_tab("/")
+  start_drag(tab, (2000, 2400), (2500, 2400))
+  tab.press("escape")
+  point(tab, 2800, 2400)
+  tab.pointer_up()
+  expect drawn(tab, ".outline.version-2") == vertical_at_first and tab.is_disabled("Undo")
+}
+
+test "a touch that's interrupted changes nothing, and a second finger is ignored" {
+  tab = open_blank_tab()
+  tab.add_touch_screen()
+  tab.visit("/")
+  tab.finger_down("Vertical crop", 10.0, 10.0)
+  tab.finger_down("Widescreen crop", 10.0, 10.0, finger: 2)
+  tab.finger_move("Widescreen crop", 30.0, 30.0, finger: 2)
+  expect drawn(tab, ".outline.version-0") == Rect(230, 428, 4148, 2308)
+  expect drawn(tab, ".outline.version-2") == vertical_at_first
+  tab.finger_move("Vertical crop", 60.0, 10.0)
+  expect drawn(tab, ".outline.version-2").across.start > 1634
+  tab.cancel_touch()
+  expect drawn(tab, ".outline.version-2") == vertical_at_first and tab.is_disabled("Undo")
+}
+
+test "the arrow keys move by one multiple, or by twenty with Shift" {
+  tab = open_tab("/")
+  tab.press_in("Square crop", "left")
+  tab.press("shift+down")
+  expect drawn(tab, ".outline.version-1") == Rect(1754, 468, 1736, 2308)
+  tab.press_in("Move the region", "up")
+  tab.press_in("Region's bottom right corner", "shift+right")
+  expect drawn(tab, ".region") == Rect(2340, 1128, 920, 620)
+}
