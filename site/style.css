@@ -41,6 +41,7 @@
 .masthead p { margin: 0; color: var(--muted-foreground); }
 
 .desk { display: grid; grid-template-columns: 17.5rem minmax(0, 1fr) 24rem; gap: 0.75rem; }
+.working, .sheet { grid-column: 1 / -1; }
 .viewer { display: grid; gap: 0.75rem; align-content: start; min-width: 0; }
 
 .panel {

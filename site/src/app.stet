@@ -7,6 +7,7 @@ import ./masthead { Masthead }
 import ./shot_panel { ShotPanel }
 import ./stage { Stage }
 import ./version_cards { VersionCards }
+import ./working { Working }
 import ./zoom_panel { ZoomPanel }
 
 type Shortcut = undo | redo | abandon
@@ -41,6 +42,7 @@ view Page() {
         <ZoomPanel/>
       </div>
       <VersionCards/>
+      <Working/>
     </main>
     <toasts.ToastList/>
     <tooltips.Tooltips/>

@@ -53,7 +53,7 @@ view Outline(plan: Plan, row: Int) {
       class="body"
       style.z-index={layer_of(plan)}
       tabindex="-1"
-      aria-hidden="true"
+      aria-label="Inside the {name} crop"
     ></Handle>
     <Handle
       grip={:crop(id)}
