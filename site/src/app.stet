@@ -4,6 +4,7 @@ import widgets/tooltips
 import ./editor
 import ./grabbing
 import ./masthead { Masthead }
+import ./sheet_panel { SheetPanel }
 import ./shot_panel { ShotPanel }
 import ./stage { Stage }
 import ./version_cards { VersionCards }
@@ -43,6 +44,7 @@ view Page() {
       </div>
       <VersionCards/>
       <Working/>
+      <SheetPanel/>
     </main>
     <toasts.ToastList/>
     <tooltips.Tooltips/>

@@ -1,0 +1,45 @@
+// The table of all the versions.
+import browser
+import icons { Icon }
+import extra/data_table { column }
+import ./editor
+import ./sheet { csv_of, row_of }
+
+// The rows stay in the order of the cards.
+const headings = [
+  ("name", "Version"),
+  ("crop", "Crop"),
+  ("corner", "Left, top"),
+  ("scale", "Scale across, down"),
+  ("picture", "Picture"),
+  ("side_bars", "Bars left, right"),
+  ("end_bars", "Bars top, bottom"),
+  ("delivery", "Delivery"),
+  ("stretch", "Stretch"),
+  ("flags", "Flags"),
+]
+
+fn download() { Files.download(File([csv_of(editor.plans)], "framing.csv")) }
+
+pub view SheetPanel() {
+  live columns = headings.map(((field, label)) => column(field, label, sortable: false))
+  live table =
+    data_table.table(editor.plans.map(row_of), row => "{row.id}", @columns, is_paged: false)
+
+  <section class="panel sheet" aria-label="Delivery sheet">
+    <header>
+      <h2>"Delivery sheet"</h2>
+      <button on.click={download()}><Icon name={icons.download}/>"Download CSV"</button>
+    </header>
+    <data_table.Table table={@table} label="Every version's figures">
+      view cell(row, field) {
+        match field {
+          "name" => <strong class="name version-{row.id}">{row.name}</strong>
+          "flags" if row.flags.is_empty() => <span class="muted">"None"</span>
+          "flags" => <span class="flags">{row.flags}</span>
+          else => "{@table.cell_text(row, field)}"
+        }
+      }
+    </data_table.Table>
+  </section>
+}

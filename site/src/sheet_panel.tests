@@ -1,0 +1,35 @@
+import csv
+import test_tabs { css, open_tab }
+import ./reading { enter }
+
+with test_tabs
+
+test "the sheet has each version's figures and flags" {
+  tab = open_tab("/")
+  tab.type("Picture shape", "4:5, with bars")
+  enter(tab, "Zoom", "220")
+  expect tab.texts(css(".sheet tbody tr")).size == 3
+  cells = tab.texts(css(".sheet tbody td")).chunks(10).map(row => row.join(" | "))
+  expect cells == [
+    "Widescreen | 1886 × 1050 | 1360, 1056 | 1.0180, 0.7657 | 1920 × 804 | 0, 0 | 138, 138 | 1920 × 1080 | 0.037% taller | Enlarged",
+    "Square | 788 × 1050 | 2230, 1056 | 1.3706, 1.0286 | 1080 × 1080 | 0, 0 | 0, 0 | 1080 × 1080 | 0.188% wider | Cuts the region, Enlarged",
+    "Vertical | 866 × 1438 | 1870, 862 | 1.2471, 0.9388 | 1080 × 1350 | 0, 0 | 284, 286 | 1080 × 1920 | 0.120% taller | Cuts the region, Enlarged",
+  ]
+}
+
+test "the download has a line for each version, with a cell for each number" {
+  tab = open_tab("/")
+  tab.type("Picture shape", "4:5, with bars")
+  tab.click("Download CSV")
+  rows = csv.rows(tab.downloads()[0].text(), ',')
+  expect rows.size == 4 and rows[1][0] == "Widescreen"
+  vertical = List.filled_by(rows[0].size, i => "{rows[0][i]}={rows[3][i]}")
+  expect vertical[1..] == [
+    "Recorded width=4608", "Recorded height=3164", "Squeeze=1.33", "Zoom %=100.0",
+    "Crop left=1352", "Crop top=0", "Crop width=1904", "Crop height=3164",
+    "Scale across=0.5672", "Scale down=0.4267", "Picture width=1080", "Picture height=1350",
+    "Left bar=0", "Right bar=0", "Top bar=284", "Bottom bar=286",
+    "Delivery width=1080", "Delivery height=1920",
+    "Stretch=0.045% taller, from rounding", "Sharp to=176.3%", "Flags=",
+  ]
+}
