@@ -43,6 +43,34 @@ pub fn Project.change_version(edit self, id: u8, make_change: fn(edit Version)) 
   make_change(edit @versions[index])
 }
 
+// A version to begin from, with a color that's free, or none if they're all taken.
+pub fn Project.new_version(self) -> Version? {
+  for id in 0..most_versions {
+    if @version(u8(id)) is none {
+      return Version {
+        id: u8(id),
+        name: "Portrait",
+        delivery: Raster { width: 1080, height: 1350 },
+      }
+    }
+  }
+
+  none
+}
+
+// Replaces the version that has the same id, or else adds it.
+pub fn Project.put(edit self, version: Version) {
+  match @versions.find_where(it => it.id == version.id) {
+    some(index) => @versions[index] = version
+    none => @versions.push(version)
+  }
+}
+
+// The last version stays, since there would be nothing to work out without it.
+pub fn Project.remove(edit self, id: u8) {
+  if @versions.size > 1 { @versions.retain(it => it.id != id) }
+}
+
 // Slides a version to keep the protected region, and zooms out first if it has to.
 pub fn Project.rescue(edit self, id: u8) {
   version = @version(id) else return

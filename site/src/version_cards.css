@@ -6,9 +6,10 @@
 }
 
 article.selected { border-color: color-mix(in srgb, var(--tint) 60%, var(--border)); }
-article header { display: flex; gap: 0.6rem; align-items: center; }
+article { gap: 0.4rem; padding-block: 0.5rem 0.8rem; }
+article header { display: flex; gap: 0.1rem; align-items: center; margin-right: -0.4rem; }
 article h2 { overflow-wrap: anywhere; color: var(--tint); }
-article header span { white-space: nowrap; }
+article header span { margin-inline: 0.5rem auto; white-space: nowrap; }
 
 .summary { display: grid; grid-template-columns: 1fr 1fr; gap: 0.8rem; align-items: center; }
 
@@ -34,5 +35,7 @@ article header span { white-space: nowrap; }
 .caution { color: var(--caution); }
 .alarm { color: var(--alarm); }
 
-.framing { display: grid; grid-template-columns: minmax(0, 1fr) auto; gap: 0.6rem 0.5rem; }
+.framing { display: grid; margin-top: 0.4rem; grid-template-columns: minmax(0, 1fr) auto; gap: 0.6rem 0.5rem; }
 .framing label { grid-column: 1 / -1; gap: 0.5rem; }
+
+.add { border: 1px dashed var(--input); background: none; }

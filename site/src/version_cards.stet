@@ -5,24 +5,51 @@ import ./placing { Pan }
 import ./plan { Plan }
 import ./preview { Preview }
 import ./version { Picture, Version }
+import ./version_dialog { VersionDialog }
 import ./wording { cut_text, enlargement_text, size_text, stretch_text }
 import ./zoom_limit { zoom_to_keep_region }
 
 pub view VersionCards() {
-  <section class="versions" aria-label="Versions">
-    for plan in editor.plans key plan.version.id { <Card plan={plan}/> }
+  var is_adding = false
+  var editing_id: u8? = none
+  live next = editor.project.new_version()
+  live edited = editor.project.versions.first_where(it => it.id == @editing_id)
+
+  // If another tab takes away what a dialog is for, it mustn't open again by itself later.
+  task close_stale_dialogs {
+    restart on @next, @edited
+
+    if @next is none { @is_adding = false }
+    if @edited is none { @editing_id = none }
+  }
+
+  <section class="versions" aria-label="Versions" tabindex="-1">
+    for plan in editor.plans key plan.version.id {
+      <Card plan={plan} on.revise={@editing_id = plan.version.id}/>
+    }
+    <button class="add" disabled={@next is none} on.click={@is_adding = true}>
+      <Icon name={icons.plus}/>"Add a version"
+    </button>
+    if @is_adding and @next is some(version) {
+      <VersionDialog key="new" title="New version" version={version} on.close={@is_adding = false}/>
+    }
+    if @edited is some(version) {
+      <VersionDialog
+        key={version.id}
+        title="Edit version"
+        version={version}
+        on.close={@editing_id = none}
+      />
+    }
   </section>
 }
 
-view Card(plan: Plan) {
+view Card(plan: Plan, on.revise) {
   version = plan.version
   is_selected = editor.is_selected(version.id)
 
   <article class="panel version-{version.id}" class.selected={is_selected}>
-    <header>
-      <h2>{version.name}</h2>
-      <span class="muted">{size_text(version.delivery.extent())}</span>
-    </header>
+    <Heading version={version} on.revise={on.revise()}/>
     <div class="summary">
       <button
         class="plain thumbnail"
@@ -36,6 +63,30 @@ view Card(plan: Plan) {
     </div>
     if is_selected { <Framing version={version}/> }
   </article>
+}
+
+view Heading(version: Version, on.revise) {
+  <header>
+    <h2>{version.name}</h2>
+    <span class="muted">{size_text(version.delivery.extent())}</span>
+    <button
+      class="ghost icon small"
+      aria-label="Edit {version.name}"
+      data-tip="Name, size and multiple"
+      on.click={on.revise()}
+    >
+      <Icon name={icons.pencil}/>
+    </button>
+    <button
+      class="ghost icon small"
+      aria-label="Remove {version.name}"
+      data-tip="Remove"
+      disabled={editor.plans.size == 1}
+      on.click={editor.change(it => it.remove(version.id))}
+    >
+      <Icon name={icons.trash_2}/>
+    </button>
+  </header>
 }
 
 view Checks(plan: Plan) {
