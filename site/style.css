@@ -55,7 +55,7 @@
   background: var(--card);
 }
 
-.footage { position: absolute; inset: 0; width: 100%; max-width: none; height: 100%; }
+.footage { position: absolute; inset: 0; width: 100%; max-width: none; height: 100%; object-fit: fill; }
 
 .panel h2 { margin: 0; font-size: 0.95rem; }
 

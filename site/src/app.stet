@@ -4,9 +4,9 @@ import widgets/tooltips
 import ./editor
 import ./grabbing
 import ./masthead { Masthead }
+import ./picture_panel { PicturePanel }
 import ./sheet_panel { SheetPanel }
 import ./shot_panel { ShotPanel }
-import ./stage { Stage }
 import ./version_cards { VersionCards }
 import ./working { Working }
 import ./zoom_panel { ZoomPanel }
@@ -39,7 +39,7 @@ view Page() {
     <main class="desk">
       <ShotPanel/>
       <div class="viewer">
-        <section class="panel" aria-label="Picture"><Stage/></section>
+        <PicturePanel/>
         <ZoomPanel/>
       </div>
       <VersionCards/>

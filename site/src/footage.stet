@@ -1,19 +1,20 @@
 // The picture that stands for the footage, and boxes that are laid over it.
 import ./geometry { Extent, Rect }
-import ./shot { Shot, no_squeeze }
+import ./shot { Shot }
+import ./still
 
 pub fn percent(part: Int, whole: Int) -> F64 { 100.0 * F64(part) / F64(whole) }
 
-// The recording's width over its height, once it's unsqueezed.
-pub fn seen_ratio(shot: Shot) -> F64 {
-  F64(shot.recorded.width * shot.squeeze.units) / F64(shot.recorded.height * no_squeeze)
+// Fills its parent with the whole recording.
+pub view Footage(shot: Shot) {
+  match still.chosen {
+    some(chosen) => <img class="footage" file={chosen.file} alt="" draggable="false"/>
+    none => <SampleScene width={1000.0 * shot.unsqueezed_ratio()}/>
+  }
 }
 
-// Fills its parent with the whole recording. The sample scene is trimmed to the unsqueezed shape,
-// so its sun is round wherever the proportions are true.
-pub view Footage(shot: Shot) {
-  width = 1000.0 * seen_ratio(shot)
-
+// It's trimmed to the unsqueezed shape, so its sun is round wherever the proportions are true.
+view SampleScene(width: F64) {
   <svg class="footage" viewBox="0 0 {width} 1000" preserveAspectRatio="none" aria-hidden="true">
     <image href="/scene.svg" width={width} height="1000" preserveAspectRatio="xMidYMid slice"/>
   </svg>

@@ -42,6 +42,9 @@ pub fn Rect.is_inside(self, image: Raster) -> Bool {
 
 pub fn Raster.extent(self) -> Extent { Extent { width: @width, height: @height } }
 
+// This is only for drawing. No figure is worked out in floating point.
+pub fn Raster.ratio(self) -> F64 { F64(@width) / F64(@height) }
+
 pub fn Raster.divides_by(self, multiple: Multiple) -> Bool {
   @width % multiple == 0 and @height % multiple == 0
 }

@@ -5,7 +5,7 @@ import ./plan { Plan }
 pub view Preview(plan: Plan) {
   (shot, delivery, crop) = (plan.shot, plan.version.delivery, plan.crop)
 
-  <div class="screen" style.--ratio={F64(delivery.width) / F64(delivery.height)}>
+  <div class="screen" style.--ratio={delivery.ratio()}>
     <Overlay class="picture" rect={plan.layout.place()} within={delivery.extent()}>
       <div
         class="recording"

@@ -41,6 +41,15 @@ pub fn Shot.squeezed(self, seen: Extent) -> Shape {
   Shape { across: seen.width * no_squeeze, down: seen.height * @squeeze.units }
 }
 
+pub fn Shot.unsqueezed_ratio(self) -> F64 {
+  @recorded.ratio() * F64(@squeeze.units) / F64(no_squeeze)
+}
+
+// Whether a picture of this size could be the whole recording, squeezed or not, to within 1%.
+pub fn Shot.has_shape_of(self, size: Raster) -> Bool {
+  [@recorded.ratio(), @unsqueezed_ratio()].any(ratio => (size.ratio() / ratio - 1.0).abs() <= 0.01)
+}
+
 // The intended frame, which is centered in the recorded image.
 pub fn Shot.frame(self) -> Rect {
   claim result.is_inside(@recorded)
@@ -72,4 +81,10 @@ test "a frame that's narrower than the image is limited by its height" {
   // 3164 × 2.39 ÷ 2 is 3781.0.
   shot = Shot { ..sample, squeeze: 2, frame_coverage: 100 }
   expect shot.frame() == Rect(414, 0, 3780, 3164)
+}
+
+test "a smaller copy of the recording has its shape, whether or not it's been unsqueezed" {
+  expect sample.has_shape_of(Raster { width: 1152, height: 791 })
+  expect sample.has_shape_of(Raster { width: 1920, height: 991 })
+  expect not sample.has_shape_of(Raster { width: 1920, height: 1080 })
 }

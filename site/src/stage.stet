@@ -2,20 +2,20 @@
 import icons { Icon }
 import ./dragging { Grip }
 import ./editor
-import ./footage { Footage, Overlay, seen_ratio }
+import ./footage { Footage, Overlay }
 import ./geometry { Extent, Rect }
 import ./grabbing
 import ./plan { Plan }
 import ./region { Corner }
 
-pub view Stage() {
+pub view Stage(is_unsqueezed: Bool) {
   shot = editor.shot
   whole = shot.recorded.extent()
 
   <div class="stage-well">
     <div
       class="stage"
-      style.--ratio={seen_ratio(shot)}
+      style.--ratio={if is_unsqueezed { shot.unsqueezed_ratio() } else { shot.recorded.ratio() }}
       on.pointermove={grabbing.follow(event)}
       on.pointerup={grabbing.let_go(event)}
       on.pointercancel={grabbing.abandon()}

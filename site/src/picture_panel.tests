@@ -1,0 +1,43 @@
+import codec
+import test_tabs { BrowserTab, becomes_true, css, open_tab }
+
+with test_tabs
+
+// A white PNG of 64 × 32.
+const white_png = "iVBORw0KGgoAAAANSUhEUgAAAEAAAAAgAQAAAACK5kMpAAAAEElEQVR42mP4DwUMowxsDAB5gf8BCzqC0wAAAABJRU5ErkJggg=="
+
+fn stage_ratio(tab: BrowserTab) -> Text {
+  stage = tab.bounding_box(css(".stage"))
+  (stage.width / stage.height).to_fixed(2)
+}
+
+fn drop(tab: BrowserTab, name: Str, contents: [u8]) {
+  tab.add_file(name, "image/png", contents)
+  tab.drop_files(css(".stage"), [name])
+}
+
+test "the picture is shown unsqueezed, or as it was recorded" {
+  tab = open_tab("/")
+  expect stage_ratio(tab) == "1.94"
+  tab.click("As recorded")
+  expect stage_ratio(tab) == "1.46"
+}
+
+test "a still takes the scene's place everywhere, and can give the recorded size" {
+  tab = open_tab("/")
+  drop(tab, "still.png", codec.from_base64(white_png) else [])
+  expect becomes_true(5s, () => tab.count(css("img.footage")) == 4)
+  expect tab.screen().contains("This still is 64 × 32")
+  tab.click("Make that the recorded size")
+  expect (tab.value("Recorded width"), tab.value("Recorded height")) == ("64", "32")
+  expect not tab.screen().contains("This still is")
+  tab.click("Remove the still")
+  expect tab.count(css("img.footage")) == 0 and tab.count(css("svg.footage")) == 4
+}
+
+test "a file that isn't a picture is turned down" {
+  tab = open_tab("/")
+  drop(tab, "notes.png", "These are notes.")
+  expect becomes_true(5s, () => tab.screen().contains("That couldn't be opened."))
+  expect tab.count(css("svg.footage")) == 4
+}
