@@ -3,6 +3,7 @@ import icons { Icon }
 import widgets/toasts
 import ./editor
 import ./project
+import ./sharing
 
 fn start_over() {
   editor.change(it => it = project.sample)
@@ -37,6 +38,7 @@ pub view Masthead() {
       <button class="ghost" disabled={editor.project == project.sample} on.click={start_over()}>
         "Start over"
       </button>
+      <button on.click={sharing.copy_link()}><Icon name={icons.link}/>"Copy link"</button>
     </div>
   </header>
 }

@@ -1,0 +1,26 @@
+import test_tabs { open_tab }
+import ./reading { checks, enter }
+
+with test_tabs
+
+test "a link opens the same figures elsewhere, once, and can be undone" {
+  mine = open_tab("/")
+  mine.click("Slide to keep it")
+  enter(mine, "Zoom", "112.5")
+  mine.click("Copy link")
+  (_, packed) = (mine.copied() else "").cut('#')
+
+  theirs = open_tab("/", browser: "colleague")
+  theirs.click("2×")
+  theirs.visit("/#{packed else ""}")
+  expect (theirs.value("Zoom"), theirs.value("Squeeze")) == ("112.5", "1.33")
+  expect checks(theirs, 2) == checks(mine, 2)
+  theirs.click("Undo")
+  theirs.reload()
+  expect (theirs.value("Zoom"), theirs.value("Squeeze")) == ("100", "2")
+}
+
+test "a link that's been cut short changes nothing" {
+  tab = open_tab("/#eyJzaG90Ijp7InJlY29yZGVk")
+  expect tab.is_visible("That link is damaged, so nothing was changed.") and tab.is_disabled("Undo")
+}
