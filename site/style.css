@@ -40,12 +40,43 @@
 .masthead h1 { font-size: 1.25rem; }
 .masthead p { margin: 0; color: var(--muted-foreground); }
 
-.desk { display: grid; grid-template-columns: 17.5rem minmax(0, 1fr) 24rem; gap: 0.75rem; }
-.working, .sheet { grid-column: 1 / -1; }
-.viewer { display: grid; gap: 0.75rem; align-content: start; min-width: 0; }
+.desk {
+  display: grid;
+  grid-template-areas: "viewer" "versions" "shot" "working" "sheet";
+  grid-template-columns: minmax(0, 1fr);
+  gap: 0.75rem;
+}
+
+.shot { grid-area: shot; }
+.viewer { display: grid; grid-area: viewer; gap: 0.75rem; align-content: start; }
+.versions { grid-area: versions; }
+.working { grid-area: working; }
+.sheet { grid-area: sheet; }
+
+@media (width >= 54rem) {
+  .desk {
+    grid-template-areas: "shot viewer" "versions versions" "working working" "sheet sheet";
+    grid-template-columns: 17.5rem minmax(0, 1fr);
+  }
+}
+
+@media (width >= 76rem) {
+  .desk {
+    grid-template-areas: "shot viewer versions" "working working working" "sheet sheet sheet";
+    grid-template-columns: 17.5rem minmax(0, 1fr) clamp(21rem, 26vw, 27rem);
+  }
+
+  /* The picture stays in sight beside a long list of versions. */
+  .viewer { position: sticky; top: 0.75rem; align-self: start; }
+}
+
+@media (width < 42rem) {
+  .app { padding-inline: 0.5rem; }
+}
 
 .panel {
   display: grid;
+  grid-template-columns: minmax(0, 1fr);
   gap: 0.7rem;
   align-content: start;
   min-width: 0;

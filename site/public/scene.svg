@@ -1,4 +1,4 @@
-<svg xmlns="http://www.w3.org/2000/svg" viewBox="0 0 3200 1652" width="3200" height="1652">
+<svg xmlns="http://www.w3.org/2000/svg" viewBox="0 0 3200 1652" width="3200" height="1652" preserveAspectRatio="xMidYMid slice">
   <title>Two people on a pier at sunset</title>
   <defs>
     <linearGradient id="sky" x2="0" y2="1">

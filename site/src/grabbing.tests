@@ -44,7 +44,7 @@ test "a press takes the smallest outline under it, which stops at the edges" {
   tab = open_tab("/")
   start_drag(tab, (3300, 2400), (4600, 100))
   tab.pointer_up()
-  expect tab.texts(css(".outline.selected")) == ["Square"]
+  expect tab.texts(css(".ruler[aria-pressed=true]")) == ["Square"]
   expect drawn(tab, ".outline.version-1") == Rect(2872, 0, 1736, 2308)
 }
 

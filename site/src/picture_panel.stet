@@ -27,7 +27,7 @@ pub view PicturePanel() {
           <button class="ghost" on.click={still.close()}>"Remove the still"</button>
         }
         <FileButton class="ghost" accept="image/*" multiple={false} on.files={open_first(value)}>
-          <Icon name={icons.image_plus}/>"Use your own still"
+          <Icon name={icons.image_plus}/>"Open a still"
         </FileButton>
       </div>
     </header>
@@ -38,7 +38,7 @@ pub view PicturePanel() {
       <Misfit size={chosen.size}/>
     }
     <p class="hint">
-      "Drag an outline to reframe it, and the white box to choose what must stay visible. The arrow keys move them too."
+      "Drag an outline to reframe it, or the white box to choose what must stay visible. Arrow keys work too."
     </p>
   </section>
 }

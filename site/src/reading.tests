@@ -8,7 +8,9 @@ pub fn enter(tab: BrowserTab, field: Str, text: Str) {
 }
 
 // What a version's card says of it.
-pub fn checks(tab: BrowserTab, id: Int) -> List<Text> { tab.texts(css(".version-{id} .checks p")) }
+pub fn checks(tab: BrowserTab, id: Int) -> List<Text> {
+  tab.texts(css(".version-{id} .checks p")).map(text => text.replace("\u{a0}", " "))
+}
 
 // Where an Overlay is drawn, in the pixels of an image of this size.
 pub fn drawn(tab: BrowserTab, selector: Str, width: Int = 4608, height: Int = 3164) -> Rect {

@@ -1,18 +1,23 @@
 .stage-well {
-  --tallest: clamp(15rem, 100dvh - 27rem, 46rem);
+  --tallest: clamp(20rem, 100dvh - 31rem, 46rem);
+  --ruler-height: 1.45rem;
   display: grid;
+  grid-template-columns: 100%;
   place-items: center;
-  background: #000;
+  padding-bottom: calc(var(--rulers) * var(--ruler-height) + 3px);
 }
+
+@media (pointer: coarse) { .stage-well { --ruler-height: 1.9rem; } }
 
 .stage {
   position: relative;
   width: min(100%, var(--tallest) * var(--ratio));
   aspect-ratio: var(--ratio);
-  overflow: hidden;
   isolation: isolate;
   user-select: none;
 }
+
+.gate { position: absolute; inset: 0; overflow: hidden; background: #000; }
 
 .frame {
   outline: 1px dashed #fffc;
@@ -30,7 +35,7 @@
   pointer-events: none;
 }
 
-.frame .caption { right: 0.4rem; bottom: 0.25rem; }
+.frame .caption { top: 0.25rem; left: 0.45rem; max-width: 90%; overflow: hidden; }
 
 .outline {
   box-shadow: inset 0 0 0 1.5px var(--tint);
@@ -49,23 +54,29 @@
 .body { inset: 0; width: 100%; height: 100%; min-height: 0; padding: 0; border-radius: 0; background: none; }
 .outline .body:focus-visible { outline: none; }
 
-.tag {
-  z-index: 10;
-  top: calc(var(--row) * 1.35rem);
-  left: 0;
+.rulers { position: absolute; top: 100%; display: grid; grid-template-columns: 100%; gap: 3px; width: 100%; padding-top: 6px; }
+
+.ruler {
+  position: relative;
+  left: var(--along);
   display: flex;
   gap: 0.25rem;
   align-items: center;
-  width: auto;
-  min-height: 1.35rem;
-  padding: 0 0.45rem;
-  border-radius: 0 0 0.3rem;
-  background: var(--tint);
-  color: #0b0c10;
+  justify-content: center;
+  min-width: max-content;
+  height: calc(var(--ruler-height) - 3px);
+  min-height: 0;
+  padding: 0 0.35rem;
+  border-radius: 3px;
+  background: color-mix(in srgb, var(--tint) 18%, transparent);
+  box-shadow: inset 1.5px 0 var(--tint), inset -1.5px 0 var(--tint);
+  color: var(--tint);
   font-size: 0.75rem;
   font-weight: 650;
-  white-space: nowrap;
+  translate: calc(-1 * var(--along));
 }
+
+.ruler[aria-pressed="true"] { background: var(--tint); color: #0b0c10; }
 
 .region {
   z-index: 11;
@@ -96,3 +107,5 @@
 .corner.top_right { top: 0; left: 100%; cursor: nesw-resize; }
 .corner.bottom_left { top: 100%; left: 0; cursor: nesw-resize; }
 .corner.bottom_right { top: 100%; left: 100%; cursor: nwse-resize; }
+
+@media (width < 42rem) { .caption { font-size: 0.6rem; } }

@@ -2,7 +2,7 @@
 import icons { Icon }
 import ./dragging { Grip }
 import ./editor
-import ./footage { Footage, Overlay }
+import ./footage { Footage, Overlay, percent }
 import ./geometry { Extent, Rect }
 import ./grabbing
 import ./plan { Plan }
@@ -12,7 +12,7 @@ pub view Stage(is_unsqueezed: Bool) {
   shot = editor.shot
   whole = shot.recorded.extent()
 
-  <div class="stage-well">
+  <div class="stage-well" style.--rulers={editor.plans.size}>
     <div
       class="stage"
       style.--ratio={if is_unsqueezed { shot.unsqueezed_ratio() } else { shot.recorded.ratio() }}
@@ -20,13 +20,18 @@ pub view Stage(is_unsqueezed: Bool) {
       on.pointerup={grabbing.let_go(event)}
       on.pointercancel={grabbing.abandon()}
     >
-      <Footage shot={shot}/>
-      <Overlay class="shade" rect={editor.selected.crop} within={whole}></Overlay>
+      <div class="gate">
+        <Footage shot={shot}/>
+        <Overlay class="shade" rect={editor.selected.crop} within={whole}></Overlay>
+      </div>
       <Overlay class="frame" rect={shot.frame()} within={whole}>
         <span class="caption">"Intended frame {shot.frame_aspect.text()}"</span>
       </Overlay>
-      for row, plan in editor.plans key plan.version.id { <Outline plan={plan} row={row}/> }
+      for plan in editor.plans key plan.version.id { <Outline plan={plan}/> }
       if shot.protected() is some(region) { <Region region={region} within={whole}/> }
+      <div class="rulers">
+        for plan in editor.plans key plan.version.id { <Ruler plan={plan}/> }
+      </div>
     </div>
   </div>
 }
@@ -38,9 +43,8 @@ fn layer_of(plan: Plan) -> Int {
   editor.plans.count(other => other.crop.area() > plan.crop.area())
 }
 
-// Each tag has its own row, since outlines often share a corner.
-view Outline(plan: Plan, row: Int) {
-  (id, name) = (plan.version.id, plan.version.name)
+view Outline(plan: Plan) {
+  id = plan.version.id
 
   <Overlay
     class="outline version-{id}"
@@ -53,20 +57,28 @@ view Outline(plan: Plan, row: Int) {
       class="body"
       style.z-index={layer_of(plan)}
       tabindex="-1"
-      aria-label="Inside the {name} crop"
+      aria-label="Inside the {plan.version.name} crop"
     ></Handle>
-    <Handle
-      grip={:crop(id)}
-      class="tag"
-      style.--row={row}
-      aria-label="{name} crop"
-      aria-pressed={editor.is_selected(id)}
-      on.click={editor.select(id)}
-    >
-      if plan.cut() is not none { <Icon name={icons.triangle_alert}/> }
-      {name}
-    </Handle>
   </Overlay>
+}
+
+// A bar under the picture, as wide as its crop. Names on the outlines would cover each other.
+// It's placed by its share of the spare width, so that a long name can't push it off the stage.
+view Ruler(plan: Plan) {
+  (id, span, side) = (plan.version.id, plan.crop.across, plan.shot.recorded.width)
+
+  <Handle
+    grip={:crop(id)}
+    class="ruler version-{id}"
+    style.width="{percent(span.length, side)}%"
+    style.--along="{percent(span.start, max(side - span.length, 1))}%"
+    aria-label="{plan.version.name} crop"
+    aria-pressed={editor.is_selected(id)}
+    on.click={editor.select(id)}
+  >
+    if plan.cut() is not none { <Icon name={icons.triangle_alert}/> }
+    {plan.version.name}
+  </Handle>
 }
 
 view Region(region: Rect, within: Extent) {

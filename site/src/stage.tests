@@ -13,9 +13,18 @@ test "each outline is drawn where its crop is" {
   expect drawn(tab, ".region") == Rect(2340, 1130, 880, 620)
 }
 
-test "a tag selects its version" {
+test "a ruler selects its version" {
   tab = open_tab("/")
-  expect tab.texts(css(".outline.selected")) == ["Vertical"]
+  expect tab.texts(css(".ruler[aria-pressed=true]")) == ["Vertical"]
   tab.click("Square crop")
-  expect tab.texts(css(".outline.selected")) == ["Square"]
+  expect tab.texts(css(".ruler[aria-pressed=true]")) == ["Square"]
+}
+
+test "each ruler lies under its outline" {
+  tab = open_tab("/")
+  for id in 0..3 {
+    outline = tab.bounding_box(css(".outline.version-{id}"))
+    ruler = tab.bounding_box(css(".ruler.version-{id}"))
+    expect (ruler.x - outline.x).abs() < 0.5 and (ruler.width - outline.width).abs() < 0.5
+  }
 }

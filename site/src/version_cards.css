@@ -18,7 +18,7 @@ article header span { margin-inline: 0.5rem auto; white-space: nowrap; }
   display: grid;
   place-items: center;
   width: 100%;
-  height: 8.75rem;
+  height: 9.75rem;
   padding: 0;
   background: none;
 }
@@ -38,4 +38,4 @@ article header span { margin-inline: 0.5rem auto; white-space: nowrap; }
 .framing { display: grid; margin-top: 0.4rem; grid-template-columns: minmax(0, 1fr) auto; gap: 0.6rem 0.5rem; }
 .framing label { grid-column: 1 / -1; gap: 0.5rem; }
 
-.add { border: 1px dashed var(--input); background: none; }
+.add { grid-column: 1 / -1; border: 1px dashed var(--input); background: none; }

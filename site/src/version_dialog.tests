@@ -65,7 +65,7 @@ test "a mistake is explained, and a form that's left changes nothing" {
 test "there are from one to six versions, and a removal can be undone" {
   tab = open_tab("/")
   tab.click("Remove Vertical")
-  expect tab.texts(css(".outline.selected")) == ["Widescreen"]
+  expect tab.texts(css(".ruler[aria-pressed=true]")) == ["Widescreen"]
   tab.click("Remove Widescreen")
   expect names(tab) == ["Square"] and tab.is_disabled("Remove Square")
   tab.click("Undo")

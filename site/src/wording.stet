@@ -19,6 +19,7 @@ pub fn short<D: Decimal>(number: D) -> Text {
 
 pub fn size_text(size: Extent) -> Text { "{size.width} × {size.height}" }
 
+// The space before "px" doesn't break.
 pub fn cut_text(cut: Margins) -> Text {
   sides = [
     (cut.left, "on the left"),
@@ -26,7 +27,8 @@ pub fn cut_text(cut: Margins) -> Text {
     (cut.top, "at the top"),
     (cut.bottom, "at the bottom"),
   ]
-  parts = sides.filter(((pixels, _)) => pixels > 0).map(((pixels, side)) => "{pixels} px {side}")
+  parts =
+    sides.filter(((pixels, _)) => pixels > 0).map(((pixels, side)) => "{pixels}\u{a0}px {side}")
   "Cuts the region by {parts.join(", ")}"
 }
 

@@ -36,4 +36,5 @@ header :global([role="tablist"]) { max-width: 100%; }
 .step .muted { margin-top: 0.25rem; }
 
 @media (width < 82rem) { .steps { --steps-to-a-row: 3; } }
-@media (width < 42rem) { .steps { --steps-to-a-row: 2; } }
+@media (width < 50rem) { .steps { --steps-to-a-row: 2; } }
+@media (width < 34rem) { .steps { --steps-to-a-row: 1; } }

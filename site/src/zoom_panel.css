@@ -1,8 +1,9 @@
-header { display: flex; gap: 1rem; align-items: start; justify-content: space-between; }
-header button { flex: none; }
+.zoom { gap: 0.4rem; }
+header { display: flex; align-items: center; justify-content: space-between; min-height: 2rem; }
 
-/* There's always room for two lines, so that the slider stays under the pointer as the words change. */
-.verdict { min-height: 2.8em; margin: 0.2rem 0 0; line-height: 1.4; }
+/* A narrow panel keeps room for two lines, so that the slider stays put as the words change. */
+.verdict { margin: 0 0 0.3rem; line-height: 1.4; }
+@media (width < 88rem) { .verdict { min-height: 2.8em; } }
 .verdict.over, .over .limit { color: var(--caution); }
 
 .gauge {
@@ -58,3 +59,5 @@ header button { flex: none; }
 
 .legend li { display: flex; gap: 0.45rem; align-items: center; }
 .swatch { width: 1.1rem; height: 0.6rem; border-radius: 2px; }
+
+@media (width < 42rem) { .ticks span:nth-child(1), .ticks span:nth-child(4) { display: none; } }

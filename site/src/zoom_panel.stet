@@ -29,16 +29,14 @@ pub view ZoomPanel() {
 
   <section class="panel zoom" aria-label="Zoom and its limit">
     <header>
-      <div>
-        <h2>"Zoom"</h2>
-        <p class="verdict" class.over={shot.zoom > limit}>{zoom_verdict(shot, versions)}</p>
-      </div>
+      <h2>"Zoom"</h2>
       if zoom_within(limit) is some(furthest) {
-        <button disabled={shot.zoom == furthest} on.click={set_zoom(furthest)}>
+        <button class="small" disabled={shot.zoom == furthest} on.click={set_zoom(furthest)}>
           "Go to {furthest}%"
         </button>
       }
     </header>
+    <p class="verdict" class.over={shot.zoom > limit}>{zoom_verdict(shot, versions)}</p>
     <div class="gauge">
       <div class="inline">
         <Field
