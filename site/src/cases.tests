@@ -1,7 +1,7 @@
 // Shots and versions for generated tests. A random Shot or Version would seldom meet its `where`,
 // so these are drawn as loose parts and then made to fit.
 import ./aspect { Aspect }
-import ./geometry { Length, Multiple, Offset, Raster, Rect, Side, Span }
+import ./geometry { Multiple, Raster, Rect, Side, Span }
 import ./placing { Pan }
 import ./shot { Coverage, Shot, Squeeze, Zoom }
 import ./version { Picture, Version }

@@ -1,6 +1,6 @@
 // Sizes that haven't been rounded yet. They're fractions of whole numbers, so that a size is only
 // rounded once, and nothing depends on floating point.
-import ./geometry { Extent, Length, Multiple, Side, most_pixels, round_down }
+import ./geometry { Extent, Length, Multiple, most_pixels }
 
 // There's room for the longest side times the strongest squeeze, in hundredths.
 const largest_term = most_pixels * 300

@@ -1,7 +1,7 @@
 // All the working for one version of a shot. Whatever the page says of a version comes from here.
 import ./bars { Layout, fills_exactly, lay_out }
 import ./exact { Shape }
-import ./geometry { Rect }
+import ./geometry { Extent, Rect, Span }
 import ./placing { Pan, pan_to, place }
 import ./protection { Margins, Travel, free_travel, overhang, room_within, safe_travel }
 import ./scaling { Factor, Stretch, scale_factor, states_stretch, stretch_of }
@@ -26,7 +26,12 @@ pub type Plan {
     and @crop.across.length % @shot.crop_multiple == 0
   claim @crop.down.start % @shot.crop_multiple == 0 and @crop.down.length % @shot.crop_multiple == 0
   // Any stretch is stated.
-  claim states_stretch(@stretch, @crop.extent(), @shot.squeeze, @layout.picture())
+  claim states_stretch(
+    @stretch,
+    Extent { width: @crop.across.length, height: @crop.down.length },
+    @shot.squeeze,
+    Extent { width: @layout.across.picture, height: @layout.down.picture },
+  )
 
 pub fn Plan.new(shot: Shot, version: Version) -> Plan {
   claim never panics
@@ -51,6 +56,8 @@ pub fn Plan.scale_down(self) -> Factor { scale_factor(@crop.down.length, @layout
 
 // Whether the picture has more pixels than were recorded for it, in either direction.
 pub fn Plan.is_enlarged(self) -> Bool {
+  claim result
+    == (@layout.across.picture > @crop.across.length or @layout.down.picture > @crop.down.length)
   claim result == (@scale_across() > 1 or @scale_down() > 1)
 
   not @crop.extent().covers(@layout.picture())
@@ -75,8 +82,20 @@ pub fn Plan.cut(self) -> Margins? {
   if margins.is_zero() { none } else { margins }
 }
 
+// Moving by `before` or `after` stays in the image, and one more multiple wouldn't.
+spec fn is_all_the_room(crop: Span, before: Int, after: Int, side: Int, multiple: Int) -> Bool {
+  before == crop.start and after >= 0 and side - multiple < crop.start + crop.length + after <= side
+}
+
 // How far the crop can move before it meets the edge of the recording.
 pub fn Plan.room(self) -> Margins {
+  claim is_all_the_room(
+    @crop.across, result.left, result.right, @shot.recorded.width, @shot.crop_multiple,
+  )
+  claim is_all_the_room(
+    @crop.down, result.top, result.bottom, @shot.recorded.height, @shot.crop_multiple,
+  )
+
   (recorded, multiple) = (@shot.recorded, @shot.crop_multiple)
   across = free_travel(@crop.across, recorded.width, multiple)
   room_within(@crop, across, free_travel(@crop.down, recorded.height, multiple))

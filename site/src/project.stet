@@ -1,6 +1,6 @@
 // Everything that the editor has entered: a shot, and the versions to deliver.
 import json { Json }
-import ./geometry { Raster, most_pixels }
+import ./geometry { Raster }
 import ./placing { Pan }
 import ./plan { Plan }
 import ./region { rescaled }

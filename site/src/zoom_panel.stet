@@ -64,7 +64,7 @@ pub view ZoomPanel() {
   </section>
 }
 
-// A slide that ends where it began sends no change, so letting go commits too.
+// A slide that ends where it began sends no change, so any way of letting go commits too.
 view Slider(zoom: Zoom) {
   <input
     type="range"
@@ -76,6 +76,7 @@ view Slider(zoom: Zoom) {
     on.input={slide_to(value)}
     on.change={editor.commit()}
     on.pointerup={editor.commit()}
+    on.pointercancel={editor.commit()}
   />
 }
 
