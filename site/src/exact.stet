@@ -75,18 +75,11 @@ pub fn ExactSize.rounded(self, multiple: Multiple, most: Extent) -> Extent {
   }
 }
 
+// A length reaches a multiple just when it's within half a multiple of it.
 pub proof fn rounds_up_to(length: Fraction, multiple: Multiple, most: Length, steps: Int) {
   require steps >= 2 and steps * multiple <= most
   claim (length.rounded(multiple, most) >= steps * multiple)
     == (length.under * (2 * steps - 1) * multiple <= 2 * length.over)
-
-  fits_in_quotient(steps, most, multiple)
-  fits_in_quotient(steps, 2 * length.over + multiple * length.under, 2 * multiple * length.under)
-}
-
-pub proof fn fits_in_quotient(count: Int, whole: Int, part: Int) {
-  require whole >= 0 and part > 0
-  claim (count <= whole / part) == (count * part <= whole)
 }
 
 test "2.39:1 in HD is 803.3 pixels high, which goes to the nearest multiple" {

@@ -1,5 +1,5 @@
 // How far a shot can be zoomed before something is lost.
-import ./exact { fits_in_quotient, rounds_up_to }
+import ./exact { rounds_up_to }
 import ./geometry { Extent, Length, Multiple, Side, Span, round_down }
 import ./plan { Plan, layout_of }
 import ./shot { Percentage, Shot, Zoom, closest_zoom, whole_percentage }
@@ -32,8 +32,6 @@ fn side_limit(side: WindowSide, needed: Length) -> Limit {
       steps,
     )
     prove (side.at(zoom) >= needed) == (side.at(zoom) >= steps * side.multiple)
-    prove (side.at(zoom) >= needed) == (zoom.units * under <= over)
-    fits_in_quotient(zoom.units, over, under)
   }
 
   Percentage.units(over / under)
