@@ -33,3 +33,15 @@ test "the download has a line for each version, with a cell for each number" {
     "Stretch=0.045% taller, from rounding", "Sharp to=176.3%", "Flags=",
   ]
 }
+
+test "uneven bars are given the same way round in the sheet, the download and the filter" {
+  tab = open_tab("/")
+  tab.click("Edit Square")
+  tab.type("Picture and bars in multiples of", "8 px")
+  tab.click("Save")
+  tab.type("Picture shape", "4:5, with bars")
+  expect tab.texts(css(".sheet tbody td"))[14..17] == ["864 × 1080", "104, 112", "0, 0"]
+  expect tab.screen().contains("scale=864:1080,setsar=1,pad=1080:1080:104:0")
+  tab.click("Download CSV")
+  expect tab.downloads()[0].text().contains(",864,1080,104,112,0,0,1080,1080,")
+}

@@ -18,6 +18,7 @@ test "a ruler selects its version" {
   expect tab.texts(css(".ruler[aria-pressed=true]")) == ["Vertical"]
   tab.click("Square crop")
   expect tab.texts(css(".ruler[aria-pressed=true]")) == ["Square"]
+  expect drawn(tab, ".shade") == Rect(1756, 428, 1736, 2308)
 }
 
 test "each ruler lies under its outline" {

@@ -83,3 +83,25 @@ test "with no region, nothing is flagged or said to be kept" {
   tab.click("Protect a region")
   expect checks(tab, 2) == ["Not enlarged", "0.012% wider, from rounding"]
 }
+
+test "a cut above and below is measured, and the preview marks the region" {
+  tab = open_tab("/")
+  enter(tab, "Region top", "400")
+  enter(tab, "Region height", "2400")
+  expect checks(tab, 0)[0] == "Cuts the region by 28 px at the top, 64 px at the bottom"
+  expect drawn(tab, ".version-0 .cut-region") == Rect(2340, 400, 880, 2400)
+}
+
+test "each picture shape has the proportions that its name gives" {
+  tab = open_tab("/")
+  for (shape, picture) in [
+    ("Whole frame, with bars", Rect(0, 734, 1080, 452)),
+    ("16:9, with bars", Rect(0, 656, 1080, 608)),
+    ("4:3, with bars", Rect(0, 554, 1080, 810)),
+    ("1:1, with bars", Rect(0, 420, 1080, 1080)),
+    ("Fills the screen", Rect(0, 0, 1080, 1920)),
+  ] {
+    tab.type("Picture shape", shape)
+    expect drawn(tab, ".version-2 .picture", width: 1080, height: 1920) == picture
+  }
+}
