@@ -17,7 +17,7 @@
   user-select: none;
 }
 
-.gate { position: absolute; inset: 0; overflow: hidden; background: #000; }
+.gate { position: absolute; inset: 0; overflow: hidden; }
 
 .frame {
   outline: 1px dashed #fffc;
