@@ -1,5 +1,6 @@
 // Sizes that haven't been rounded yet. They're fractions of whole numbers, so that a size is only
 // rounded once, and nothing depends on floating point.
+import ./asked { Ratio, are_equal, is_nearest, scaled, tallest, widest }
 import ./geometry { Extent, Length, Multiple, most_pixels }
 
 // There's room for the longest side times the strongest squeeze, in hundredths.
@@ -22,6 +23,10 @@ pub type Unscaled = Fraction
 
 pub data ExactSize { width: Fraction, height: Fraction }
 
+pub spec fn Shape.ratio(self) -> Ratio { Ratio { over: @across, under: @down } }
+
+pub spec fn Fraction.ratio(self) -> Ratio { Ratio { over: @over, under: @under } }
+
 pub fn Shape.of(size: Extent) -> Shape { Shape { across: size.width, down: size.height } }
 
 // The largest rectangle of this shape that fits in the box.
@@ -31,6 +36,8 @@ pub fn Shape.largest_in(self, box: Extent) -> ExactSize {
   claim width.under == height.under and width.over * @down == height.over * @across
   claim width.over <= box.width * width.under and height.over <= box.height * height.under
   claim width.over == box.width * width.under or height.over == box.height * height.under
+  claim are_equal(width.ratio(), widest(@ratio(), box.width, box.height))
+  claim are_equal(height.ratio(), tallest(@ratio(), box.width, box.height))
 
   (side, under) = if @across * box.height >= @down * box.width {
     (box.width, @across)
@@ -73,6 +80,24 @@ pub fn ExactSize.rounded(self, multiple: Multiple, most: Extent) -> Extent {
     width: @width.rounded(multiple, most.width),
     height: @height.rounded(multiple, most.height),
   }
+}
+
+// Rounding goes by what a fraction is worth, and not by how it's written.
+pub proof fn rounds_to_nearest(length: Fraction, exact: Ratio, multiple: Multiple, most: Length) {
+  require multiple <= most and are_equal(length.ratio(), exact)
+  claim is_nearest(length.rounded(multiple, most), exact, multiple, most)
+
+  pixels = length.rounded(multiple, most)
+  compare_alike(length.ratio(), exact, 2 * pixels - multiple)
+  compare_alike(length.ratio(), exact, 2 * pixels + multiple)
+}
+
+proof fn compare_alike(a: Ratio, b: Ratio, halves: Int) {
+  require are_equal(a, b)
+  claim (halves * a.under <= 2 * a.over) == (halves * b.under <= 2 * b.over)
+
+  scaling_keeps_order(halves * a.under, 2 * a.over, b.under)
+  scaling_keeps_order(halves * b.under, 2 * b.over, a.under)
 }
 
 // A length reaches a multiple just when it's within half a multiple of it.

@@ -1,5 +1,6 @@
 // Where a crop sits in the recorded image, in one direction at a time.
 import json { Json }
+import ./asked { is_placed }
 import ./geometry {
   Extent, Length, Multiple, Offset, Raster, Rect, Side, Span, most_pixels, round_down,
 }
@@ -27,6 +28,7 @@ fn centered_start(length: Length, side: Side, multiple: Multiple) -> Offset {
 fn place_span(length: Length, side: Side, multiple: Multiple, shift: Shift) -> Span {
   require length <= side
   claim result.length == length and result.end() <= side and result.start % multiple == 0
+  claim is_placed(result, shift, side, multiple)
 
   wanted = centered_start(length, side, multiple) + shift
   Span { start: round_down(wanted.clamp(0, side - length), multiple), length }

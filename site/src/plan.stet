@@ -1,4 +1,5 @@
 // All the working for one version of a shot. Whatever the page says of a version comes from here.
+import ./asked { is_asked_picture }
 import ./bars { Layout, fills_exactly, lay_out }
 import ./exact { Shape }
 import ./geometry { Extent, Rect, Span }
@@ -19,6 +20,8 @@ pub type Plan {
   // Picture and bars add up exactly to the delivery size, in the multiples that it requires.
   claim fills_exactly(@layout.across, @version.delivery.width, @version.multiple)
   claim fills_exactly(@layout.down, @version.delivery.height, @version.multiple)
+  // The picture has the shape that was asked for, and is as large as the delivery allows.
+  claim is_asked_picture(@layout.across.picture, @layout.down.picture, @shot, @version)
   // The crop stays inside the recorded image, with its edges on the shot's multiple.
   claim @crop.across.start + @crop.across.length <= @shot.recorded.width
   claim @crop.down.start + @crop.down.length <= @shot.recorded.height

@@ -1,7 +1,8 @@
 // The footage, and what the editor wants from it. Every place is in recorded pixels.
 import json { Json }
+import ./asked { Ratio, is_asked_frame, scaled, tallest, widest }
 import ./aspect { Aspect }
-import ./exact { Shape }
+import ./exact { Shape, rounds_to_nearest }
 import ./geometry { Extent, Multiple, Raster, Rect }
 import ./placing { Pan, place }
 
@@ -53,10 +54,16 @@ pub fn Shot.has_shape_of(self, size: Raster) -> Bool {
 // The intended frame, which is centered in the recorded image.
 pub fn Shot.frame(self) -> Rect {
   claim result.is_inside(@recorded)
+  claim is_asked_frame(result, self)
 
   whole = @recorded.extent()
   shape = @squeezed(Extent { width: @frame_aspect.across, height: @frame_aspect.down })
   size = shape.largest_in(whole).times(@frame_coverage.units, whole_percentage)
+  spec width = scaled(widest(shape.ratio(), whole.width, whole.height), @frame_coverage.units, 1000)
+  spec height =
+    scaled(tallest(shape.ratio(), whole.width, whole.height), @frame_coverage.units, 1000)
+  proof rounds_to_nearest(size.width, width, @crop_multiple, whole.width)
+  proof rounds_to_nearest(size.height, height, @crop_multiple, whole.height)
   place(size.rounded(@crop_multiple, whole), @recorded, @crop_multiple, Pan {})
 }
 
