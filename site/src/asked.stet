@@ -1,7 +1,7 @@
 // What the editor's entries ask for, as the claims state it. None of this runs, and it calls none
 // of the code that it judges, so that one slip can't change both.
 import ./geometry { Extent, Multiple, Raster, Rect, Span }
-import ./shot { Shot }
+import ./shot { Shot, Zoom }
 import ./version { Version }
 
 // `over / under`, with no limit on either.
@@ -19,6 +19,16 @@ pub spec fn least(a: Ratio, b: Ratio) -> Ratio {
 
 pub spec fn are_equal(a: Ratio, b: Ratio) -> Bool {
   a.under > 0 and b.under > 0 and a.over * b.under == b.over * a.under
+}
+
+// The lesser of two lengths reaches a number of half pixels just when both do.
+pub proof fn reaches_least(a: Ratio, b: Ratio, halves: Int) {
+  require a.under > 0 and b.under > 0
+  claim (halves * least(a, b).under <= 2 * least(a, b).over)
+    == (halves * a.under <= 2 * a.over and halves * b.under <= 2 * b.over)
+
+  scaling_keeps_order(halves * a.under, 2 * a.over, b.under)
+  scaling_keeps_order(halves * b.under, 2 * b.over, a.under)
 }
 
 // The width of the largest rectangle of this shape, as its width to its height, that fits in a box.
@@ -92,4 +102,35 @@ pub spec fn is_asked_frame(frame: Rect, shot: Shot) -> Bool {
     and is_nearest(frame.down.length, height, multiple, whole.height)
     and is_placed(frame.across, 0, whole.width, multiple)
     and is_placed(frame.down, 0, whole.height, multiple)
+}
+
+// The crop's shape, in recorded pixels. A version of the whole frame takes the frame's own shape,
+// as that was rounded.
+pub spec fn shape_to_crop(frame: Extent, shot: Shot, version: Version) -> Ratio {
+  if version.picture == :intended { return Ratio { over: frame.width, under: frame.height } }
+
+  as_recorded(seen_shape(shot, version), shot)
+}
+
+// One side of a crop is `unzoomed` over the zoom, until that's the `longest` that the recording has
+// room for.
+pub spec fn zoomed(unzoomed: Ratio, zoom: Zoom, longest: Ratio) -> Ratio {
+  least(scaled(unzoomed, 1000, zoom.units), longest)
+}
+
+// At 100%, the crop is the largest of its shape in the frame, or in the recording if it's opened
+// up.
+pub spec fn is_asked_size(crop: Extent, frame: Extent, shot: Shot, version: Version) -> Bool {
+  (shape, whole) = (shape_to_crop(frame, shot, version), shot.recorded)
+  (across, down) = if version.is_opened_up {
+    (whole.width, whole.height)
+  } else {
+    (frame.width, frame.height)
+  }
+
+  width = zoomed(widest(shape, across, down), shot.zoom, widest(shape, whole.width, whole.height))
+  height =
+    zoomed(tallest(shape, across, down), shot.zoom, tallest(shape, whole.width, whole.height))
+  is_nearest(crop.width, width, shot.crop_multiple, whole.width)
+    and is_nearest(crop.height, height, shot.crop_multiple, whole.height)
 }

@@ -32,7 +32,11 @@ pub fn Rect.new(x: Offset, y: Offset, width: Length, height: Length) -> Rect {
   Rect { across: Span { start: x, length: width }, down: Span { start: y, length: height } }
 }
 
-pub fn Rect.extent(self) -> Extent { Extent { width: @across.length, height: @down.length } }
+pub fn Rect.extent(self) -> Extent {
+  claim result.width == @across.length and result.height == @down.length
+
+  Extent { width: @across.length, height: @down.length }
+}
 
 pub fn Rect.area(self) -> Int { @across.length * @down.length }
 

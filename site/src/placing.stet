@@ -34,6 +34,20 @@ fn place_span(length: Length, side: Side, multiple: Multiple, shift: Shift) -> S
   Span { start: round_down(wanted.clamp(0, side - length), multiple), length }
 }
 
+pub proof fn longer_holds_shorter(
+  short: Span,
+  long: Span,
+  shift: Shift,
+  side: Side,
+  multiple: Multiple,
+) {
+  require is_placed(short, shift, side, multiple) and is_placed(long, shift, side, multiple)
+  require short.length <= long.length
+    and short.length % multiple == 0
+    and long.length % multiple == 0
+  claim long.contains(short) by { cases multiple }
+}
+
 pub fn place(size: Extent, image: Raster, multiple: Multiple, pan: Pan) -> Rect {
   require image.extent().covers(size)
   claim result.extent() == size and result.is_inside(image)

@@ -1,14 +1,14 @@
 // All the working for one version of a shot. Whatever the page says of a version comes from here.
-import ./asked { is_asked_picture }
+import ./asked { is_asked_picture, is_asked_size, is_placed }
 import ./bars { Layout, fills_exactly, lay_out }
 import ./exact { Shape }
 import ./geometry { Extent, Rect, Span }
-import ./placing { Pan, pan_to, place }
+import ./placing { Pan, longer_holds_shorter, pan_to, place }
 import ./protection { Margins, Travel, free_travel, overhang, room_within, safe_travel }
 import ./scaling { Factor, Stretch, scale_factor, states_stretch, stretch_of }
-import ./shot { Shot }
+import ./shot { Shot, Zoom }
 import ./version { Version }
-import ./window { Window }
+import ./window { Window, crop_size, grows_further_out }
 
 pub type Plan {
   pub readonly shot: Shot,
@@ -28,6 +28,11 @@ pub type Plan {
   claim @crop.across.start % @shot.crop_multiple == 0
     and @crop.across.length % @shot.crop_multiple == 0
   claim @crop.down.start % @shot.crop_multiple == 0 and @crop.down.length % @shot.crop_multiple == 0
+  // The crop has the shape and size that were asked for. `Shot.frame` has its own claim.
+  claim is_asked_size(@crop.extent(), @shot.frame().extent(), @shot, @version)
+  // It's as far from the center as it was moved, unless an edge of the recording stopped it.
+  claim is_placed(@crop.across, @version.pan.across, @shot.recorded.width, @shot.crop_multiple)
+  claim is_placed(@crop.down, @version.pan.down, @shot.recorded.height, @shot.crop_multiple)
   // Any stretch is stated.
   claim states_stretch(
     @stretch,
@@ -40,10 +45,39 @@ pub fn Plan.new(shot: Shot, version: Version) -> Plan {
   claim never panics
   claim result.shot == shot and result.version == version
 
-  size = Window(shot, version).at(shot.zoom)
+  size = crop_size(shot, version)
   crop = place(size, shot.recorded, shot.crop_multiple, version.pan)
   layout = layout_of(shot, version)
   Plan { shot, version, crop, layout, stretch: stretch_of(size, shot.squeeze, layout.picture()) }
+}
+
+// A crop that hasn't been moved has the same room on both sides, as nearly as the multiple allows.
+pub proof fn unmoved_is_centered(plan: Plan) {
+  require plan.version.pan == Pan {}
+
+  spec (shot, across, down) = (plan.shot, plan.crop.across, plan.crop.down)
+  claim 0 <= (shot.recorded.width - across.end()) - across.start < 2 * shot.crop_multiple
+  claim 0 <= (shot.recorded.height - down.end()) - down.start < 2 * shot.crop_multiple
+}
+
+// Zooming out never loses a pixel that a version had, wherever it's been moved to.
+pub proof fn zooming_out_loses_nothing(shot: Shot, version: Version, wider: Zoom) {
+  require wider <= shot.zoom
+
+  spec before = Plan(shot, version).crop
+  spec after = Plan(Shot { ..shot, zoom: wider }, version).crop
+  claim after.across.contains(before.across) and after.down.contains(before.down)
+
+  spec window = Window(shot, version)
+  prove Window(Shot { ..shot, zoom: wider }, version) == window
+  grows_further_out(window.width, shot.zoom, wider)
+  grows_further_out(window.height, shot.zoom, wider)
+  longer_holds_shorter(
+    before.across, after.across, version.pan.across, shot.recorded.width, shot.crop_multiple,
+  )
+  longer_holds_shorter(
+    before.down, after.down, version.pan.down, shot.recorded.height, shot.crop_multiple,
+  )
 }
 
 pub fn layout_of(shot: Shot, version: Version) -> Layout {

@@ -53,6 +53,7 @@ pub fn Shot.has_shape_of(self, size: Raster) -> Bool {
 
 // The intended frame, which is centered in the recorded image.
 pub fn Shot.frame(self) -> Rect {
+  claim never panics
   claim result.is_inside(@recorded)
   claim is_asked_frame(result, self)
 

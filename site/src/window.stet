@@ -1,5 +1,9 @@
 // How large a version's crop is, at any zoom.
-import ./exact { Shape, Unscaled }
+import ./asked {
+  Ratio, are_equal, is_asked_size, is_nearest, reaches_least, scaled, shape_to_crop, tallest,
+  widest, zoomed,
+}
+import ./exact { Shape, Unscaled, rounds_to_nearest, rounds_up_to }
 import ./geometry { Extent, Length, Multiple }
 import ./shot { Shot, Zoom, whole_percentage }
 import ./version { Version }
@@ -15,6 +19,28 @@ pub fn WindowSide.at(self, zoom: Zoom) -> Length {
   claim never panics
 
   @unzoomed.times(whole_percentage, zoom.units).rounded(@multiple, @longest)
+}
+
+pub proof fn grows_further_out(side: WindowSide, zoom: Zoom, wider: Zoom) {
+  require wider <= zoom
+  claim side.at(wider) >= side.at(zoom)
+
+  steps = side.at(zoom) / side.multiple
+  if steps >= 2 {
+    rounds_up_to(
+      side.unzoomed.times(whole_percentage, zoom.units),
+      side.multiple,
+      side.longest,
+      steps,
+    )
+    rounds_up_to(
+      side.unzoomed.times(whole_percentage, wider.units),
+      side.multiple,
+      side.longest,
+      steps,
+    )
+    mul_monotonic(wider.units, zoom.units, side.unzoomed.under * (2 * steps - 1) * side.multiple)
+  }
 }
 
 pub fn Window.at(self, zoom: Zoom) -> Extent {
@@ -36,6 +62,55 @@ pub fn Window.new(shot: Shot, version: Version) -> Window {
     width: WindowSide { unzoomed: unzoomed.width, longest: largest.width, multiple },
     height: WindowSide { unzoomed: unzoomed.height, longest: largest.height, multiple },
   }
+}
+
+// The size of the version's crop, at the shot's own zoom.
+pub fn crop_size(shot: Shot, version: Version) -> Extent {
+  claim is_asked_size(result, shot.frame().extent(), shot, version)
+
+  window = Window(shot, version)
+  spec whole = shot.recorded.extent()
+  spec source = if version.is_opened_up { whole } else { shot.frame().extent() }
+  spec shape = shape_to_crop(shot.frame().extent(), shot, version)
+  proof zooms_to_nearest(
+    window.width,
+    shot.zoom,
+    widest(shape, source.width, source.height),
+    widest(shape, whole.width, whole.height),
+    whole.width,
+  )
+  proof zooms_to_nearest(
+    window.height,
+    shot.zoom,
+    tallest(shape, source.width, source.height),
+    tallest(shape, whole.width, whole.height),
+    whole.height,
+  )
+  window.at(shot.zoom)
+}
+
+// Stopping at the rounded `longest` is the same as stopping at the exact one, and rounding once.
+proof fn zooms_to_nearest(
+  side: WindowSide,
+  zoom: Zoom,
+  unzoomed: Ratio,
+  longest: Ratio,
+  most: Int,
+) {
+  require are_equal(side.unzoomed.ratio(), unzoomed)
+  require longest.under > 0 and is_nearest(side.longest, longest, side.multiple, most)
+  claim is_nearest(side.at(zoom), zoomed(unzoomed, zoom, longest), side.multiple, most)
+
+  rounds_to_nearest(
+    side.unzoomed.times(whole_percentage, zoom.units),
+    scaled(unzoomed, 1000, zoom.units),
+    side.multiple,
+    side.longest,
+  )
+  spec exact = scaled(unzoomed, 1000, zoom.units)
+  reaches_least(exact, longest, 2 * side.at(zoom) - side.multiple)
+  reaches_least(exact, longest, 2 * side.at(zoom) + side.multiple)
+  scaling_keeps_order(side.at(zoom), side.longest, longest.under)
 }
 
 // The frame has already been rounded, and a version of the whole frame takes it as it is.
