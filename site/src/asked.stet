@@ -104,10 +104,12 @@ pub spec fn is_asked_frame(frame: Rect, shot: Shot) -> Bool {
     and is_placed(frame.down, 0, whole.height, multiple)
 }
 
-// The crop's shape, in recorded pixels. A version of the whole frame takes the frame's own shape,
+// The crop's shape, in recorded pixels. To cut out the whole frame, it has the frame's own shape,
 // as that was rounded.
 pub spec fn shape_to_crop(frame: Extent, shot: Shot, version: Version) -> Ratio {
-  if version.picture == :intended { return Ratio { over: frame.width, under: frame.height } }
+  if version.picture == :intended and not version.is_opened_up {
+    return Ratio { over: frame.width, under: frame.height }
+  }
 
   as_recorded(seen_shape(shot, version), shot)
 }

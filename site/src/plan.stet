@@ -6,7 +6,7 @@ import ./geometry { Extent, Rect, Span }
 import ./placing { Pan, longer_holds_shorter, pan_to, place }
 import ./protection { Margins, Travel, free_travel, overhang, room_within, safe_travel }
 import ./scaling { Factor, Stretch, scale_factor, states_stretch, stretch_of }
-import ./shot { Shot, Zoom }
+import ./shot { Coverage, Shot, Zoom }
 import ./version { Version }
 import ./window { Window, crop_size, grows_further_out }
 
@@ -58,6 +58,12 @@ pub proof fn unmoved_is_centered(plan: Plan) {
   spec (shot, across, down) = (plan.shot, plan.crop.across, plan.crop.down)
   claim 0 <= (shot.recorded.width - across.end()) - across.start < 2 * shot.crop_multiple
   claim 0 <= (shot.recorded.height - down.end()) - down.start < 2 * shot.crop_multiple
+}
+
+// A version that's opened up is cut from the recording, so the size of the frame is nothing to it.
+pub proof fn opening_up_ignores_the_frame(shot: Shot, version: Version, frame_coverage: Coverage) {
+  require version.is_opened_up
+  claim Plan(Shot { ..shot, frame_coverage }, version).crop == Plan(shot, version).crop
 }
 
 // Zooming out never loses a pixel that a version had, wherever it's been moved to.

@@ -1,6 +1,6 @@
 import ./bars { Strip }
 import ./cases { Case }
-import ./geometry { Extent }
+import ./geometry { Extent, Raster }
 import ./placing { Pan }
 import ./shot { sample }
 import ./version { square, vertical, widescreen }
@@ -32,6 +32,21 @@ test "zooming out stops at the edges of the recording, and keeps the shape" {
   expect Plan(Shot { ..sample, zoom: 50 }, widescreen).crop == Rect(0, 300, 4608, 2564)
 }
 
+test "a small frame's rounding isn't magnified when the whole frame is opened up" {
+  shot = Shot {
+    ..sample,
+    recorded: Raster { width: 2048, height: 1080 },
+    squeeze: 1,
+    frame_coverage: 27,
+    crop_multiple: 16,
+    region: Rect(0, 0, 9, 9),
+  }
+
+  // The frame rounds to 560 × 224, which is 2.5:1, but 2048 ÷ 2.39 is 856.9.
+  expect shot.frame().extent() == Extent { width: 560, height: 224 }
+  expect Plan(shot, Version { ..widescreen, is_opened_up: true }).crop == Rect(0, 96, 2048, 864)
+}
+
 test "at 100% a centered crop is inside the frame, and the whole frame is just that" (case: Case) {
   shot = Shot { ..case.shot(), zoom: 100 }
   version = Version { ..case.version(), pan: Pan {}, is_opened_up: false }
@@ -44,7 +59,7 @@ test "a crop is the size that floating point gives, to within rounding" (case: C
   (shot, version) = (case.shot(), case.version())
   (frame, whole) = (shot.frame().extent(), shot.recorded.extent())
   seen = version.proportions(shot)
-  ratio = if version.picture == :intended {
+  ratio = if version.picture == :intended and not version.is_opened_up {
     F64(frame.width) / F64(frame.height)
   } else {
     F64(seen.width) / F64(seen.height) / (F64(shot.squeeze.units) / 100.0)

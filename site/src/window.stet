@@ -114,9 +114,12 @@ proof fn zooms_to_nearest(
 }
 
 // The frame has already been rounded, and a version of the whole frame takes it as it is.
-// Going by its ratio again could shave a line off it.
+// Going by its ratio again could shave a line off it. One that's opened up isn't cut from the
+// frame, and would only magnify its rounding.
 fn crop_shape(shot: Shot, version: Version) -> Shape {
-  if version.picture == :intended { return Shape.of(shot.frame().extent()) }
+  if version.picture == :intended and not version.is_opened_up {
+    return Shape.of(shot.frame().extent())
+  }
 
   shot.squeezed(version.proportions(shot))
 }
