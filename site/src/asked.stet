@@ -81,14 +81,17 @@ pub spec fn centered(length: Int, side: Int, multiple: Multiple) -> Int {
   (side - length) / (2 * multiple) * multiple
 }
 
-// The span starts on the last multiple that isn't past where it was moved to, or else at the edge
-// that stopped it.
-pub spec fn is_placed(span: Span, shift: Int, side: Int, multiple: Multiple) -> Bool {
-  wanted = centered(span.length, side, multiple) + shift
+// The span starts on the last multiple that isn't past `wanted`, or else at the edge that stopped
+// it.
+pub spec fn is_as_near(span: Span, wanted: Int, side: Int, multiple: Multiple) -> Bool {
   span.start % multiple == 0
     and span.start + span.length <= side
     and (span.start <= wanted or span.start == 0)
     and (wanted < span.start + multiple or span.start + span.length + multiple > side)
+}
+
+pub spec fn is_placed(span: Span, shift: Int, side: Int, multiple: Multiple) -> Bool {
+  is_as_near(span, centered(span.length, side, multiple) + shift, side, multiple)
 }
 
 // The intended frame is its share of the largest of its shape that fits the recording, and is

@@ -1,6 +1,6 @@
 // Where a crop sits in the recorded image, in one direction at a time.
 import json { Json }
-import ./asked { is_placed }
+import ./asked { is_as_near, is_placed }
 import ./geometry {
   Extent, Length, Multiple, Offset, Raster, Rect, Side, Span, most_pixels, round_down,
 }
@@ -62,6 +62,9 @@ pub fn place(size: Extent, image: Raster, multiple: Multiple, pan: Pan) -> Rect 
 // The pan that puts a crop of this size at x and y, or as near as the image allows.
 pub fn pan_to(x: Int, y: Int, size: Extent, image: Raster, multiple: Multiple) -> Pan {
   require image.extent().covers(size)
+  spec placed = place(size, image, multiple, result)
+  claim is_as_near(placed.across, x, image.width, multiple)
+  claim is_as_near(placed.down, y, image.height, multiple)
 
   Pan {
     across: shift_to(x, size.width, image.width, multiple),
@@ -71,6 +74,7 @@ pub fn pan_to(x: Int, y: Int, size: Extent, image: Raster, multiple: Multiple) -
 
 fn shift_to(start: Int, length: Length, side: Side, multiple: Multiple) -> Shift {
   require length <= side
+  claim is_as_near(place_span(length, side, multiple, result), start, side, multiple)
   claim if 0 <= start <= side - length and start % multiple == 0 {
     place_span(length, side, multiple, result).start == start
   }

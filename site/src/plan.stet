@@ -2,9 +2,9 @@
 import ./asked { is_asked_picture, is_asked_size, is_placed }
 import ./bars { Layout, fills_exactly, lay_out }
 import ./exact { Shape }
-import ./geometry { Extent, Rect, Span }
+import ./geometry { Extent, Multiple, Rect, Side, Span }
 import ./placing { Pan, longer_holds_shorter, pan_to, place }
-import ./protection { Margins, Travel, free_travel, overhang, room_within, safe_travel }
+import ./protection { Margins, Travel, free_travel, keeps, overhang, room_within, safe_travel }
 import ./scaling { Factor, Stretch, scale_factor, states_stretch, stretch_of }
 import ./shot { Coverage, Shot, Zoom }
 import ./version { Version }
@@ -33,6 +33,8 @@ pub type Plan {
   // It's as far from the center as it was moved, unless an edge of the recording stopped it.
   claim is_placed(@crop.across, @version.pan.across, @shot.recorded.width, @shot.crop_multiple)
   claim is_placed(@crop.down, @version.pan.down, @shot.recorded.height, @shot.crop_multiple)
+  // Two plans of the same shot and version have the same crop.
+  claim @crop == crop_of(@shot, @version)
   // Any stretch is stated.
   claim states_stretch(
     @stretch,
@@ -45,10 +47,13 @@ pub fn Plan.new(shot: Shot, version: Version) -> Plan {
   claim never panics
   claim result.shot == shot and result.version == version
 
-  size = crop_size(shot, version)
-  crop = place(size, shot.recorded, shot.crop_multiple, version.pan)
-  layout = layout_of(shot, version)
-  Plan { shot, version, crop, layout, stretch: stretch_of(size, shot.squeeze, layout.picture()) }
+  (crop, layout) = (crop_of(shot, version), layout_of(shot, version))
+  stretch = stretch_of(crop.extent(), shot.squeeze, layout.picture())
+  Plan { shot, version, crop, layout, stretch }
+}
+
+fn crop_of(shot: Shot, version: Version) -> Rect {
+  place(crop_size(shot, version), shot.recorded, shot.crop_multiple, version.pan)
 }
 
 // A crop that hasn't been moved has the same room on both sides, as nearly as the multiple allows.
@@ -117,9 +122,24 @@ spec fn loses_a_pixel(region: Rect, crop: Rect) -> Bool {
   }
 }
 
+// The crop would hold the region if it were this much longer at each end, and not with any less.
+spec fn is_just_short(crop: Span, before: Int, after: Int, region: Span) -> Bool {
+  (start, end) = (crop.start - before, crop.start + crop.length + after)
+  before >= 0
+    and after >= 0
+    and start <= region.start
+    and region.start + region.length <= end
+    and (before == 0 or start == region.start)
+    and (after == 0 or end == region.start + region.length)
+}
+
 // How far the protected region sticks out of the crop, or none if it's all kept.
 pub fn Plan.cut(self) -> Margins? {
   claim (result is not none) == (@shot.is_protecting and loses_a_pixel(@shot.region, @crop))
+  claim if result is some(cut) {
+    is_just_short(@crop.across, cut.left, cut.right, @shot.region.across)
+      and is_just_short(@crop.down, cut.top, cut.bottom, @shot.region.down)
+  }
 
   margins = overhang(try @shot.protected(), @crop)
   if margins.is_zero() { none } else { margins }
@@ -144,8 +164,42 @@ pub fn Plan.room(self) -> Margins {
   room_within(@crop, across, free_travel(@crop.down, recorded.height, multiple))
 }
 
+// Of the starts that are on a multiple, just those from `before` back to `after` on keep the
+// region.
+spec fn is_all_the_safe_room(
+  crop: Span,
+  before: Int,
+  after: Int,
+  region: Span,
+  side: Side,
+  multiple: Multiple,
+) -> Bool {
+  (first, last) = (crop.start - before, crop.start + after)
+  first % multiple == 0
+    and last % multiple == 0
+    and 0 <= first <= crop.start <= last <= side
+    and every start in 0..=side {
+      if start % multiple == 0 {
+        keeps(start, crop.length, region, side) == (first <= start <= last)
+      }
+    }
+}
+
 // How far it can move and still keep the protected region, or none if it isn't keeping one.
 pub fn Plan.safe_room(self) -> Margins? {
+  spec region = @shot.region
+  spec recorded = @shot.recorded
+  spec multiple = @shot.crop_multiple
+  claim (result is not none) == (@shot.is_protecting and not loses_a_pixel(region, @crop))
+  claim if result is some(room) {
+    is_all_the_safe_room(
+      @crop.across, room.left, room.right, region.across, recorded.width, multiple,
+    )
+      and is_all_the_safe_room(
+        @crop.down, room.top, room.bottom, region.down, recorded.height, multiple,
+      )
+  }
+
   if @cut() is not none { return none }
 
   (across, down) = try @safe_travels()
@@ -163,14 +217,78 @@ pub fn Plan.pan_to(self, x: Int, y: Int) -> Pan {
   pan_to(x, y, @crop.extent(), @shot.recorded, @shot.crop_multiple)
 }
 
+// Whether the version loses nothing that's protected, once it's been given this pan.
+pub spec fn is_whole_at(pan: Pan, shot: Shot, version: Version) -> Bool {
+  Plan(shot, Version { ..version, pan }).cut() is none
+}
+
+pub spec fn can_be_whole(shot: Shot, version: Version) -> Bool {
+  any pan: Pan { is_whole_at(pan, shot, version) }
+}
+
+// A pan changes where a crop is, and not its size.
+pub proof fn whole_when_held(pan: Pan, shot: Shot, version: Version) {
+  require shot.is_protecting
+
+  spec moved = place(crop_size(shot, version), shot.recorded, shot.crop_multiple, pan)
+  claim is_whole_at(pan, shot, version)
+    == (moved.across.contains(shot.region.across) and moved.down.contains(shot.region.down))
+
+  prove Window(shot, Version { ..version, pan }) == Window(shot, version)
+  prove Plan(shot, Version { ..version, pan }).crop == moved
+}
+
+// No start that keeps the region is nearer to the crop than `moved` is.
+spec fn is_least_move(
+  crop: Span,
+  moved: Span,
+  region: Span,
+  side: Side,
+  multiple: Multiple,
+) -> Bool {
+  every start in 0..=side {
+    if start % multiple == 0 and keeps(start, crop.length, region, side) {
+      (moved.start - crop.start).abs() <= (start - crop.start).abs()
+    }
+  }
+}
+
 // The smallest move that keeps the protected region, or none if no move would.
 pub fn Plan.rescuing_pan(self) -> Pan? {
+  spec region = @shot.region
+  spec recorded = @shot.recorded
+  spec multiple = @shot.crop_multiple
+  claim (result is not none) == (@shot.is_protecting and can_be_whole(@shot, @version))
+  claim if result is some(pan) { is_whole_at(pan, @shot, @version) }
   claim if result is some(pan) {
-    moved = place(@crop.extent(), @shot.recorded, @shot.crop_multiple, pan)
-    moved.across.contains(@shot.region.across) and moved.down.contains(@shot.region.down)
+    moved = place(@crop.extent(), recorded, multiple, pan)
+    moved.across.contains(region.across)
+      and moved.down.contains(region.down)
+      and is_least_move(@crop.across, moved.across, region.across, recorded.width, multiple)
+      and is_least_move(@crop.down, moved.down, region.down, recorded.height, multiple)
   }
 
+  proof travels_are_found(self)
   (across, down) = try @safe_travels()
   x = @crop.across.start.clamp(across.first, across.last)
-  @pan_to(x, @crop.down.start.clamp(down.first, down.last))
+  pan = @pan_to(x, @crop.down.start.clamp(down.first, down.last))
+  proof whole_when_held(pan, @shot, @version)
+  prove is_whole_at(pan, @shot, @version)
+  pan
+}
+
+proof fn travels_are_found(plan: Plan) {
+  claim if plan.shot.is_protecting and can_be_whole(plan.shot, plan.version) {
+    plan.safe_travels() is not none
+  }
+
+  (shot, version, size) = (plan.shot, plan.version, plan.crop.extent())
+  prove every pan: Pan {
+    if shot.is_protecting and is_whole_at(pan, shot, version) { plan.safe_travels() is not none }
+  } by {
+    whole_when_held(pan, shot, version)
+    moved = place(size, shot.recorded, shot.crop_multiple, pan)
+    prove keeps(moved.across.start, size.width, shot.region.across, shot.recorded.width)
+    prove keeps(moved.down.start, size.height, shot.region.down, shot.recorded.height)
+  }
 }

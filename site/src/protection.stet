@@ -26,7 +26,8 @@ pub fn free_travel(crop: Span, side: Side, multiple: Multiple) -> Travel {
   Travel { first: 0, last: round_down(side - crop.length, multiple) }
 }
 
-spec fn keeps(start: Int, length: Int, region: Span, side: Int) -> Bool {
+// Whether a crop that starts here is inside the recording, and holds the region.
+pub spec fn keeps(start: Int, length: Int, region: Span, side: Int) -> Bool {
   0 <= start <= region.start and region.start + region.length <= start + length <= side
 }
 
