@@ -4,7 +4,10 @@ import ./bars { Layout, fills_exactly, lay_out }
 import ./exact { Shape }
 import ./geometry { Extent, Multiple, Rect, Side, Span }
 import ./placing { Pan, longer_holds_shorter, pan_to, place }
-import ./protection { Margins, Travel, free_travel, keeps, overhang, room_within, safe_travel }
+import ./protection {
+  Margins, Travel, can_hold, free_travel, keeps, overhang, room_within, safe_travel,
+  travels_when_long_enough,
+}
 import ./scaling { Factor, Stretch, scale_factor, states_stretch, stretch_of }
 import ./shot { Coverage, Shot, Zoom }
 import ./version { Version }
@@ -291,4 +294,24 @@ proof fn travels_are_found(plan: Plan) {
     prove keeps(moved.across.start, size.width, shot.region.across, shot.recorded.width)
     prove keeps(moved.down.start, size.height, shot.region.down, shot.recorded.height)
   }
+}
+
+pub spec fn is_long_enough(size: Extent, shot: Shot) -> Bool {
+  can_hold(size.width, shot.region.across, shot.recorded.width, shot.crop_multiple)
+    and can_hold(size.height, shot.region.down, shot.recorded.height, shot.crop_multiple)
+}
+
+pub proof fn whole_when_long_enough(plan: Plan) {
+  spec shot = plan.shot
+  claim can_be_whole(shot, plan.version)
+    == (not shot.is_protecting or is_long_enough(plan.crop.extent(), shot))
+
+  travels_when_long_enough(
+    plan.crop.across, shot.region.across, shot.recorded.width, shot.crop_multiple,
+  )
+  travels_when_long_enough(
+    plan.crop.down, shot.region.down, shot.recorded.height, shot.crop_multiple,
+  )
+  prove if not shot.is_protecting { is_whole_at(Pan {}, shot, plan.version) }
+  prove (plan.rescuing_pan() is not none) == (plan.safe_travels() is not none)
 }

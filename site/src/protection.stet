@@ -1,5 +1,5 @@
 // Whether a crop keeps the protected region, and how far it can move.
-import ./geometry { Multiple, Offset, Rect, Side, Span, round_down }
+import ./geometry { Length, Multiple, Offset, Rect, Side, Span, round_down }
 
 // A number of recorded pixels on each side of a rectangle.
 pub data Margins { left: Int, right: Int, top: Int, bottom: Int }
@@ -53,6 +53,24 @@ pub fn safe_travel(crop: Span, region: Span, side: Side, multiple: Multiple) -> 
   last = round_down(min(region.start, side - crop.length), multiple)
   if first > last { return none }
   Travel { first, last }
+}
+
+// The shortest crop that holds the region, or none if the region goes past the last multiple.
+pub fn length_to_keep(region: Span, side: Side, multiple: Multiple) -> Length? {
+  end = region.end().ceil_div(multiple) * multiple
+  if end > side { none } else { end - round_down(region.start, multiple) }
+}
+
+pub spec fn can_hold(length: Length, region: Span, side: Side, multiple: Multiple) -> Bool {
+  length_to_keep(region, side, multiple) is some(needed) and length >= needed
+}
+
+pub proof fn travels_when_long_enough(crop: Span, region: Span, side: Side, multiple: Multiple) {
+  require crop.length <= side and crop.length % multiple == 0
+  claim (safe_travel(crop, region, side, multiple) is not none)
+      == can_hold(crop.length, region, side, multiple) by {
+    cases multiple
+  }
 }
 
 // How far a crop can move each way, within these limits.

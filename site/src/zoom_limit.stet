@@ -1,7 +1,8 @@
 // How far a shot can be zoomed before something is lost.
 import ./exact { rounds_up_to }
 import ./geometry { Extent, Length, Multiple, Side, Span, round_down }
-import ./plan { Plan, layout_of }
+import ./plan { Plan, can_be_whole, is_long_enough, layout_of, whole_when_long_enough }
+import ./protection { length_to_keep }
 import ./shot { Percentage, Shot, Zoom, closest_zoom, whole_percentage }
 import ./version { Version }
 import ./window { Window, WindowSide }
@@ -64,6 +65,18 @@ pub fn shared_sharp_limit(shot: Shot, versions: [Version]) -> Limit {
 
 // The last zoom at which this version can be moved to keep the protected region.
 pub fn region_limit(shot: Shot, version: Version) -> Limit {
+  claim every zoom: Zoom {
+    can_be_whole(Shot { ..shot, zoom }, version) == (zoom <= result)
+  }
+
+  prove every zoom: Zoom {
+    can_be_whole(Shot { ..shot, zoom }, version)
+      == (not shot.is_protecting or is_long_enough(Window(shot, version).at(zoom), shot))
+  } by {
+    whole_when_long_enough(Plan(Shot { ..shot, zoom }, version))
+    prove Window(Shot { ..shot, zoom }, version) == Window(shot, version)
+  }
+
   region = shot.protected() else return unlimited
   (recorded, multiple) = (shot.recorded, shot.crop_multiple)
   width = length_to_keep(region.across, recorded.width, multiple) else return unreachable
@@ -71,17 +84,27 @@ pub fn region_limit(shot: Shot, version: Version) -> Limit {
   window_limit(Window(shot, version), Extent { width, height })
 }
 
-// The shortest crop that holds the region, or none if the region goes past the last multiple.
-fn length_to_keep(region: Span, side: Side, multiple: Multiple) -> Length? {
-  end = region.end().ceil_div(multiple) * multiple
-  if end > side { none } else { end - round_down(region.start, multiple) }
+// The version can keep the region at this zoom, and at none between it and the shot's own.
+pub spec fn is_closest_to_keep(zoom: Zoom, shot: Shot, version: Version) -> Bool {
+  zoom <= shot.zoom and can_be_whole(Shot { ..shot, zoom }, version) and every closer: Zoom {
+    if zoom < closer <= shot.zoom { not can_be_whole(Shot { ..shot, zoom: closer }, version) }
+  }
 }
 
 // The shot's own zoom if this version can keep the region there, or else the closest one that would
 // let it.
 pub fn zoom_to_keep_region(shot: Shot, version: Version) -> Zoom? {
+  claim (result is none) == every zoom: Zoom { not can_be_whole(Shot { ..shot, zoom }, version) }
+  claim if result is some(zoom) { is_closest_to_keep(zoom, shot, version) }
+
   zoom_within(min(region_limit(shot, version), shot.zoom))
 }
 
 // The closest zoom that's within the limit, if there is one.
-pub fn zoom_within(limit: Limit) -> Zoom? { Zoom.of(min(limit, closest_zoom)) }
+pub fn zoom_within(limit: Limit) -> Zoom? {
+  claim every zoom: Zoom {
+    (zoom <= limit) == (result is some(closest) and zoom <= closest)
+  }
+
+  Zoom.of(min(limit, closest_zoom))
+}
