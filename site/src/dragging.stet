@@ -18,7 +18,7 @@ pub fn drag(edit project: Project, grip: Grip, across: i32, down: i32) {
     :crop(id) => {
       plan = Plan(shot, project.version(id) else return)
       pan = plan.pan_to(plan.crop.across.start + across, plan.crop.down.start + down)
-      project.change_version(id, it => it.pan = pan)
+      project.set_pan(id, pan)
     }
   }
 }

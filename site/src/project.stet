@@ -2,11 +2,11 @@
 import json { Json }
 import ./geometry { Raster }
 import ./placing { Pan }
-import ./plan { Plan }
+import ./plan { Plan, can_be_whole, zooming_out_loses_nothing }
 import ./region { rescaled }
-import ./shot { Shot }
+import ./shot { Shot, Zoom }
 import ./version { Version, square, vertical, widescreen }
-import ./zoom_limit { zoom_to_keep_region }
+import ./zoom_limit { is_closest_to_keep, sharp_limit, zoom_to_keep_region }
 
 // Each version has a color, and more than this can't be told apart on the picture.
 pub const most_versions = 6
@@ -27,7 +27,12 @@ pub const sample = Project {
   versions: [widescreen, Version { ..square, pan: Pan { across: 320 } }, vertical],
 }
 
-pub fn Project.plans(self) -> List<Plan> { @versions.map(version => Plan(@shot, version)) }
+pub fn Project.plans(self) -> List<Plan> {
+  claim result.size == @versions.size
+  claim every i, plan in result { plan.shot == @shot and plan.version == @versions[i] }
+
+  @versions.map(version => Plan(@shot, version))
+}
 
 // The region and the crops stay on the same parts of the picture.
 pub fn Project.set_recorded(edit self, recorded: Raster) {
@@ -41,6 +46,21 @@ pub fn Project.version(self, id: u8) -> Version? { @versions.first_where(it => i
 pub fn Project.change_version(edit self, id: u8, make_change: fn(edit Version)) {
   index = @versions.find_where(it => it.id == id) else return
   make_change(edit @versions[index])
+}
+
+// All that can differ is the pan of the version with this id.
+pub spec fn differ_by_a_pan(after: [Version], before: [Version], id: u8) -> Bool {
+  after.size == before.size and every i, was in before {
+    after[i] == if was.id == id { Version { ..was, pan: after[i].pan } } else { was }
+  }
+}
+
+pub fn Project.set_pan(edit self, id: u8, pan: Pan) {
+  claim never panics
+  claim @shot == old @shot and differ_by_a_pan(@versions, old @versions, id)
+  claim if old @version(id) is some(was) { @version(id) == Version { ..was, pan } }
+
+  @change_version(id, it => it.pan = pan)
 }
 
 // A version to begin from, with a color that's free, or none if they're all taken.
@@ -71,12 +91,49 @@ pub fn Project.remove(edit self, id: u8) {
   if @versions.size > 1 { @versions.retain(it => it.id != id) }
 }
 
+spec fn is_no_worse(after: Plan, before: Plan) -> Bool {
+  (after.cut() is none or before.cut() is not none)
+    and (not after.is_enlarged() or before.is_enlarged())
+}
+
+proof fn zooming_out_spoils_nothing(shot: Shot, version: Version, zoom: Zoom) {
+  require zoom <= shot.zoom
+  claim is_no_worse(Plan(Shot { ..shot, zoom }, version), Plan(shot, version))
+
+  zooming_out_loses_nothing(shot, version, zoom)
+  prove Plan(Shot { ..shot, zoom }, version).is_enlarged() == (zoom > sharp_limit(shot, version))
+}
+
 // Slides a version to keep the protected region, and zooms out first if it has to.
 pub fn Project.rescue(edit self, id: u8) {
+  spec shot = old @shot
+  spec is_possible = old @version(id) is some(version)
+    and any zoom: Zoom { can_be_whole(Shot { ..shot, zoom }, version) }
+  claim never panics
+
+  // The flag is cleared whenever that can be done, and with as little zooming out as will do.
+  claim if is_possible {
+    @version(id) is some(version) and Plan(@shot, version).cut() is none
+  } else {
+    self == old self
+  }
+
+  claim if is_possible and old @version(id) is some(version) {
+    is_closest_to_keep(@shot.zoom, shot, version)
+  }
+
+  // Nothing changes but the zoom and that version's pan.
+  claim @shot == Shot { ..shot, zoom: @shot.zoom } and differ_by_a_pan(@versions, old @versions, id)
+
+  // Mending one version never spoils another.
+  claim every other in old @versions { is_no_worse(Plan(@shot, other), Plan(shot, other)) } by {
+    zooming_out_spoils_nothing(shot, other, @shot.zoom)
+  }
+
   version = @version(id) else return
   @shot.zoom = zoom_to_keep_region(@shot, version) else return
   pan = Plan(@shot, version).rescuing_pan() else return
-  @change_version(id, it => it.pan = pan)
+  @set_pan(id, pan)
 }
 
 test "a pan is scaled with the recording" {
