@@ -1,12 +1,49 @@
 // What it does to a project to take hold of something on the picture and move it.
+import ./asked { is_as_near }
+import ./geometry { Rect }
 import ./plan { Plan }
-import ./project { Project }
+import ./project { Project, differ_by_a_pan }
 import ./region { Corner, moved, resized }
+import ./shot { Shot }
 
 pub type Grip = crop(id: u8) | region | corner(Corner)
 
+spec fn has_followed(after: Rect, before: Rect, across: Int, down: Int, shot: Shot) -> Bool {
+  after.extent() == before.extent()
+    and is_as_near(
+      after.across,
+      before.across.start + across,
+      shot.recorded.width,
+      shot.crop_multiple,
+    )
+    and is_as_near(after.down, before.down.start + down, shot.recorded.height, shot.crop_multiple)
+}
+
 // The distances are in recorded pixels, to the right and down.
 pub fn drag(edit project: Project, grip: Grip, across: i32, down: i32) {
+  spec before = old project
+  claim never panics
+
+  // A crop keeps its size and follows the pointer, and nothing else moves.
+  claim if grip is :crop(id) {
+    project.shot == before.shot and differ_by_a_pan(project.versions, before.versions, id)
+  }
+
+  claim if grip is :crop(id) and before.version(id) is some(was) {
+    project.version(id) is some(now)
+      and has_followed(
+        Plan(before.shot, now).crop,
+        Plan(before.shot, was).crop,
+        across,
+        down,
+        before.shot,
+      )
+  }
+
+  claim if grip is not :crop(_) {
+    project == Project { ..before, shot: Shot { ..before.shot, region: project.shot.region } }
+  }
+
   // A crop that's held at an edge remembers its pan, and a mere click mustn't lose that.
   if across == 0 and down == 0 { return }
 

@@ -10,6 +10,14 @@ pub type Shift = Int where -most_pixels <= it <= most_pixels
 // How far a crop has been moved from the center, in recorded pixels, to the right and down.
 pub data Pan is Json { across: Shift = 0, down: Shift = 0 }
 
+// It's the same share of the side, to within a pixel. A move that's longer than the side has gone
+// as far as it can, and still has.
+pub spec fn is_same_move(after: Int, before: Int, from: Int, to: Int) -> Bool {
+  if before > from { return after == to }
+  if before < -from { return after == -to }
+  (after * from - before * to).abs() < from
+}
+
 // The same move, in a recording of another size.
 pub fn Pan.rescaled(self, from: Raster, to: Raster) -> Pan {
   Pan {

@@ -1,9 +1,9 @@
 // Everything that the editor has entered: a shot, and the versions to deliver.
 import json { Json }
 import ./geometry { Raster }
-import ./placing { Pan }
+import ./placing { Pan, is_same_move }
 import ./plan { Plan, can_be_whole, zooming_out_loses_nothing }
-import ./region { rescaled }
+import ./region { is_rescaled, rescaled }
 import ./shot { Shot, Zoom }
 import ./version { Version, square, vertical, widescreen }
 import ./zoom_limit { is_closest_to_keep, sharp_limit, zoom_to_keep_region }
@@ -36,6 +36,19 @@ pub fn Project.plans(self) -> List<Plan> {
 
 // The region and the crops stay on the same parts of the picture.
 pub fn Project.set_recorded(edit self, recorded: Raster) {
+  spec from = old @shot.recorded
+  claim never panics
+  claim @shot == Shot { ..old @shot, recorded, region: @shot.region }
+  claim is_rescaled(@shot.region.across, old @shot.region.across, from.width, recorded.width)
+  claim is_rescaled(@shot.region.down, old @shot.region.down, from.height, recorded.height)
+  claim @versions.size == old @versions.size
+  claim every i, was in old @versions {
+    pan = @versions[i].pan
+    @versions[i] == Version { ..was, pan }
+      and is_same_move(pan.across, was.pan.across, from.width, recorded.width)
+      and is_same_move(pan.down, was.pan.down, from.height, recorded.height)
+  }
+
   before = @shot.recorded
   @shot = Shot { ..@shot, recorded, region: rescaled(@shot.region, before, recorded) }
   for edit version in @versions { version.pan = version.pan.rescaled(before, recorded) }

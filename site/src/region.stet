@@ -8,9 +8,20 @@ pub table Corner | label: Str     | is_left: Bool | is_top: Bool {
   bottom_right   | "bottom right" | false         | false
 }
 
+// It's at `wanted`, or else at the edge that's in the way.
+spec fn is_held_at(edge: Int, wanted: Int, most: Int) -> Bool {
+  if wanted < 0 { edge == 0 } else if wanted > most { edge == most } else { edge == wanted }
+}
+
 pub fn moved(region: Rect, across: i32, down: i32, image: Raster) -> Rect {
   require region.is_inside(image)
   claim result.is_inside(image) and result.extent() == region.extent()
+  claim is_held_at(
+    result.across.start,
+    region.across.start + across,
+    image.width - region.across.length,
+  )
+  claim is_held_at(result.down.start, region.down.start + down, image.height - region.down.length)
 
   Rect {
     across: slide(region.across, across, image.width),
@@ -22,11 +33,37 @@ fn slide(span: Span, distance: Int, side: Side) -> Span {
   Span { ..span, start: (span.start + distance).clamp(0, side - span.length) }
 }
 
+// One end is still at `fixed`. The other has followed the pointer, unless that would leave nothing.
+spec fn is_pulled(span: Span, fixed: Int, wanted: Int, side: Int) -> Bool {
+  other = if span.start == fixed { span.start + span.length } else { span.start }
+  (span.start == fixed or span.start + span.length == fixed)
+    and if is_held_at(fixed, wanted, side) {
+      span.length == 1
+    } else {
+      is_held_at(other, wanted, side)
+    }
+}
+
 // Moves one corner, and leaves the opposite one where it is. A corner can be pulled past its
 // opposite.
 pub fn resized(region: Rect, corner: Corner, across: i32, down: i32, image: Raster) -> Rect {
   require region.is_inside(image)
+  spec left = region.across.start
+  spec right = left + region.across.length
+  spec top = region.down.start
+  spec bottom = top + region.down.length
   claim result.is_inside(image)
+  claim if corner is :top_left | :bottom_left {
+    is_pulled(result.across, right, left + across, image.width)
+  } else {
+    is_pulled(result.across, left, right + across, image.width)
+  }
+
+  claim if corner is :top_left | :top_right {
+    is_pulled(result.down, bottom, top + down, image.height)
+  } else {
+    is_pulled(result.down, top, bottom + down, image.height)
+  }
 
   Rect {
     across: pull(region.across, corner.is_left, across, image.width),
@@ -57,6 +94,12 @@ fn trim(span: Span, side: Side) -> Span {
   Span { start, length: min(span.length, side - start) }
 }
 
+// Each end is on the same part of the picture, or less than a pixel outside it.
+pub spec fn is_rescaled(after: Span, before: Span, from: Int, to: Int) -> Bool {
+  0 <= before.start * to - after.start * from < from
+    and 0 <= (after.start + after.length) * from - (before.start + before.length) * to < from
+}
+
 // The same part of the picture, in a recording of another size. It's rounded outward, so that
 // nothing that was protected is let go.
 pub fn rescaled(region: Rect, from: Raster, to: Raster) -> Rect {
@@ -73,6 +116,7 @@ fn rescale(span: Span, from: Side, to: Side) -> Span {
   require span.end() <= from
   claim result.end() <= to
   claim result.start * from <= span.start * to and span.end() * to <= result.end() * from
+  claim is_rescaled(result, span, from, to)
 
   start = span.start * to / from
   Span { start, length: (span.end() * to).ceil_div(from) - start }
