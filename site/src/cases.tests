@@ -1,10 +1,14 @@
-// Shots and versions for generated tests. A random Shot or Version would seldom meet its `where`,
-// so these are drawn as loose parts and then made to fit.
+// Shots, versions and projects for generated tests. A random one would seldom meet its `where`, so
+// these are drawn as loose parts and then made to fit.
+import random { Rng }
 import ./aspect { Aspect }
+import ./cameras { Camera }
 import ./geometry { Multiple, Raster, Rect, Side, Span }
 import ./placing { Pan }
-import ./shot { Coverage, Shot, Squeeze, Zoom }
-import ./version { Picture, Version }
+import ./project { Project, most_versions }
+import ./shot { Coverage, Percentage, Shot, Squeeze, Zoom }
+import ./version { Name, Picture, Version }
+import ./version_form { Preset }
 
 pub data Case {
   recorded: Raster,
@@ -60,4 +64,102 @@ fn wrapped(span: Span, side: Side) -> Span {
 fn dividing(side: Side, multiple: Multiple) -> Side {
   below = side - side % multiple
   Side.of(below) else (below + multiple)
+}
+
+pub data LooseProject {
+  first: (Name, Case),
+  others: List<(Name, Case)> where it.size < most_versions,
+  first_id: u8,
+  frame_aspect: Aspect,
+  is_protecting: Bool,
+}
+
+// Generated values lean toward the ends of their ranges, where nearly every version is flagged. So
+// the other kind has a real camera and real deliveries.
+pub type ProjectCase = extreme(LooseProject) | usual(seed: u32)
+
+pub fn ProjectCase.project(self) -> Project {
+  match self {
+    :extreme(loose) => fitted(loose)
+    :usual(seed) => usual_project(seed)
+  }
+}
+
+fn fitted(loose: LooseProject) -> Project {
+  var versions = List<Version>()
+  for index, (name, case) in [loose.first] + loose.others {
+    id = u8((Int(loose.first_id) + index) % most_versions)
+    versions.push(Version { ..case.version(), id, name })
+  }
+
+  (frame_aspect, is_protecting) = (loose.frame_aspect, loose.is_protecting)
+  Project { shot: Shot { ..loose.first.1.shot(), frame_aspect, is_protecting }, versions }
+}
+
+// Each needs some care in a spreadsheet, in JSON or in an address.
+const awkward_names: List<Name> = [
+  "Scope, 2K",
+  "The \"TV\" cut",
+  "=1+1",
+  "Carré ???>>>",
+  "縦型 🎬",
+  `a\b #1/2 100%`,
+]
+
+pub fn usual_project(seed: u32) -> Project {
+  var rng = random.new(seed)
+  var ids: List<u8> = [0, 1, 2, 3, 4, 5]
+  rng.shuffle(edit ids)
+  var versions = List<Version>()
+  for id in ids[..rng.between(1, most_versions)] { versions.push(usual_version(id, edit rng)) }
+  Project { shot: usual_shot(edit rng), versions }
+}
+
+fn usual_shot(edit rng: Rng) -> Shot {
+  recorded = one_of(Camera.all, edit rng).recorded()
+  squeezes: List<Squeeze> = [1, 1.33, 1.5, 1.8, 2]
+  aspects = [aspect.scope, Aspect { across: 1850, down: 1000 }, Aspect { across: 16, down: 9 }]
+  Shot {
+    recorded,
+    squeeze: one_of(squeezes, edit rng),
+    frame_aspect: one_of(aspects, edit rng),
+    frame_coverage: Percentage.units(rng.between(700, 1000)),
+    crop_multiple: one_of([1, 2, 4, 8, 16], edit rng),
+    region: Rect {
+      across: near_the_middle(recorded.width, edit rng),
+      down: near_the_middle(recorded.height, edit rng),
+    },
+    is_protecting: rng.chance(0.85),
+    zoom: Percentage.units(rng.between(700, 1800)),
+  }
+}
+
+fn near_the_middle(side: Side, edit rng: Rng) -> Span {
+  Span { start: rng.between(side / 4, side / 2), length: rng.between(1, side / 3) }
+}
+
+fn usual_version(id: u8, edit rng: Rng) -> Version {
+  preset = one_of(Preset.all, edit rng)
+  multiple: Multiple = one_of([1, 2, 4, 8, 16], edit rng)
+  Version {
+    id,
+    name: awkward_names[id],
+    delivery: Raster {
+      width: dividing(preset.width, multiple),
+      height: dividing(preset.height, multiple),
+    },
+    multiple,
+    picture: one_of(Picture.all, edit rng),
+    is_opened_up: rng.chance(0.5),
+    pan: Pan { across: rng.between(-600, 600), down: rng.between(-300, 300) },
+  }
+}
+
+fn one_of<T: Copy>(choices: [T], edit rng: Rng) -> T { choices[rng.below(choices.size)] }
+
+test "the usual projects have plenty of each flag, and of none" {
+  plans = List.filled_by(200, seed => usual_project(u32(seed))).flat_map(it => it.plans())
+  (is_cut, is_enlarged) = (each(false, true), each(false, true))
+  alike = plans.count(it => (it.cut() is not none, it.is_enlarged()) == (is_cut, is_enlarged))
+  expect alike > plans.size / 20
 }
