@@ -157,6 +157,41 @@ fn usual_version(id: u8, edit rng: Rng) -> Version {
 
 fn one_of<T: Copy>(choices: [T], edit rng: Rng) -> T { choices[rng.below(choices.size)] }
 
+// Chromium takes a second or two over each project, so the page tests get just these. The last
+// three are at the limits, where the page's JavaScript has its largest numbers.
+pub const page_projects: List<Project> = List.filled_by(8, seed => usual_project(u32(seed))) + [
+  at_the_limits(Raster { width: 20_000, height: 20_000 }, 3, 1, 400),
+  at_the_limits(Raster { width: 20_000, height: 17 }, 3, 16, 50),
+  at_the_limits(Raster { width: 16, height: 19_999 }, 0.5, 7, 100),
+]
+
+fn at_the_limits(
+  recorded: Raster,
+  squeeze: Squeeze,
+  crop_multiple: Multiple,
+  zoom: Zoom,
+) -> Project {
+  deliveries = [(20_000, 20_000), (16, 20_000), (20_000, 16), (16, 16), (19_999, 17), (17, 19_999)]
+  var versions = List<Version>()
+  for id, (width, height) in deliveries {
+    shift = if id % 2 == 0 { -20_000 } else { 20_000 }
+    versions.push(Version {
+      id: u8(id),
+      name: awkward_names[id],
+      delivery: Raster { width, height },
+      multiple: if id < 4 { 16 } else { 1 },
+      picture: Picture.all[id],
+      is_opened_up: id < 3,
+      pan: Pan { across: shift, down: -shift },
+    })
+  }
+
+  Project {
+    shot: Shot { ..shot.sample, recorded, squeeze, crop_multiple, zoom, region: Rect(0, 3, 9, 9) },
+    versions,
+  }
+}
+
 test "the usual projects have plenty of each flag, and of none" {
   plans = List.filled_by(200, seed => usual_project(u32(seed))).flat_map(it => it.plans())
   (is_cut, is_enlarged) = (each(false, true), each(false, true))

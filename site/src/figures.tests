@@ -1,5 +1,6 @@
 // Judges the figures that are handed on, once they've been read back from text. It works from
-// SPEC.md and those figures, and only asks the proved Plan where the crop and the picture should be.
+// SPEC.md and those figures, and only asks the proved Plan where the crop and the picture should
+// be.
 import ./bars { Layout, Strip }
 import ./geometry { Extent, Rect }
 import ./plan { Plan }
@@ -12,7 +13,10 @@ pub data Figures { crop: Rect, layout: Layout, delivery: Extent }
 // The numbers in a text, as they're written.
 pub fn numbers_in(text: Str) -> List<Text> {
   var spaced = ""
-  for byte in text.bytes { spaced.push(if byte is '0'..='9' | '.' | '-' { byte } else { ' ' }) }
+  for byte in text.bytes {
+    spaced.push(if byte is '0'..='9' | '.' | '-' { byte } else { ' ' })
+  }
+
   spaced.words().list().map(it => Text(it.strip_suffix(".") else it)).filter(it => it != "")
 }
 
@@ -44,9 +48,11 @@ pub fn Figures.check(self, shot: Shot, version: Version) {
 }
 
 pub fn Figures.cuts(self, shot: Shot) -> Bool {
-  shot.is_protecting and [(@crop.across, shot.region.across), (@crop.down, shot.region.down)].any(
-    ((crop, region)) => region.start < crop.start or region.start + region.length > crop.start + crop.length
-  )
+  shot.is_protecting
+    and [(@crop.across, shot.region.across), (@crop.down, shot.region.down)].any(
+      ((crop, region)) => region.start < crop.start
+        or region.start + region.length > crop.start + crop.length
+    )
 }
 
 pub fn Figures.enlarges(self) -> Bool {

@@ -1,18 +1,10 @@
-// Links that hold a whole project. It goes after the "#", so it's never sent to a server.
+// Copies and opens links. The project goes after the "#", so it's never sent to a server.
 import browser
-import codec
-import json
 import router
 import widgets/toasts
 import ./editor
+import ./link { pack, unpack }
 import ./project { Project }
-
-fn pack(shared: Project) -> Text { codec.base64_url(json.encode(shared)) }
-
-fn unpack(text: Str) -> Project? {
-  bytes = try codec.from_base64_exact(text, codec.base64_url_safe)
-  json.try_decode<Project>(try bytes.utf8())
-}
 
 pub action copy_link() {
   skip if running

@@ -1,4 +1,5 @@
 import test_tabs { open_tab }
+import ./cases { page_projects }
 import ./reading { checks, enter }
 
 with test_tabs
@@ -23,4 +24,14 @@ test "a link opens the same figures elsewhere, once, and can be undone" {
 test "a link that's been cut short changes nothing" {
   tab = open_tab("/#eyJzaG90Ijp7InJlY29yZGVk")
   expect tab.is_visible("That link is damaged, so nothing was changed.") and tab.is_disabled("Undo")
+}
+
+test "a project is the same once it's been opened, saved and copied again" {
+  set_time_limit(3m)
+  sent = page_projects[each(0..page_projects.size)]
+  tab = open_tab("/#{pack(sent)}")
+  tab.reload()
+  tab.click("Copy link")
+  (_, packed) = (tab.copied() else "").cut('#')
+  expect unpack(packed else "") == sent
 }
