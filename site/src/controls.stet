@@ -35,6 +35,9 @@ pub view Field<T: Owned + Copy>(
   </label>
 }
 
-pub view MultipleOptions() {
-  for multiple in usual_multiples { <option value="{multiple}">"{multiple} px"</option> }
+// A link can bring a multiple that isn't one of the usual ones, and the list still has to show it.
+pub view MultipleOptions(in_use: Multiple) {
+  choices = (usual_multiples.filter(it => it != in_use) + [in_use]).sorted()
+
+  for multiple in choices { <option value="{multiple}">"{multiple} px"</option> }
 }

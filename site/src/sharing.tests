@@ -35,3 +35,13 @@ test "a project is the same once it's been opened, saved and copied again" {
   (_, packed) = (tab.copied() else "").cut('#')
   expect unpack(packed else "") == sent
 }
+
+test "an unusual multiple from a link is shown, and isn't left blank" {
+  var sent = project.sample
+  sent.shot.crop_multiple = 7
+  sent.versions[1].multiple = 3
+  tab = open_tab("/#{pack(sent)}")
+  expect tab.value("Crop in multiples of") == "7"
+  tab.click("Edit Square")
+  expect tab.value("Picture and bars in multiples of") == "3"
+}

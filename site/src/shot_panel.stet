@@ -66,7 +66,7 @@ view RecordingFields(shot: Shot) {
         value={shot.crop_multiple}
         on.change={editor.change(it => it.shot.crop_multiple = value)}
       >
-        <MultipleOptions/>
+        <MultipleOptions in_use={shot.crop_multiple}/>
       </select>
     </label>
   </section>

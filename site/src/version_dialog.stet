@@ -43,7 +43,7 @@ pub view VersionDialog(title: Str, version: Version, on.close) {
       </div>
       <label>
         "Picture and bars in multiples of"
-        <select value={edit @entries.multiple}><MultipleOptions/></select>
+        <select value={edit @entries.multiple}><MultipleOptions in_use={version.multiple}/></select>
       </label>
       if not @advice.is_empty() { <p class="alert danger" role="alert">{@advice}</p> }
       <footer>
