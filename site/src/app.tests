@@ -1,5 +1,11 @@
-import test_tabs { css, open_tab }
-import ./reading { enter }
+import test_tabs { BrowserTab, css, open_tab }
+import ./cases { page_projects }
+import ./link { pack }
+import ./plan { Plan }
+import ./reading { checks, drawn, enter }
+import ./sheet { check_download, check_limit, check_row }
+import ./steps { check_filter }
+import ./wording { cut_text, enlargement_text, stretch_text }
 
 with test_tabs
 
@@ -26,6 +32,47 @@ test "the smallest and the largest shots can be drawn" {
     expect tab.count(css(".step")) == 6 and tab.count(css(".screen")) == 3
     expect not tab.overflows_horizontally(css("html"))
   }
+}
+
+// The page runs as JavaScript, and this side of the test as native code.
+test "all that the page shows and hands on is right for each version" {
+  set_time_limit(3m)
+  opened = page_projects[each(0..page_projects.size)]
+  tab = open_tab("/#{pack(opened)}")
+  tab.click("Download CSV")
+  check_download(tab.downloads()[0].text(), opened)
+
+  cells: List<Text> =
+    tab.texts(css(".sheet tbody td")).map(it => if it == "None" { "" } else { it })
+  expect cells.size == 10 * opened.versions.size
+  for index, version in opened.versions {
+    check_row(cells[10 * index..10 * index + 10], opened.shot, version)
+    check_limit(tab.texts(css(".lane.version-{version.id} .limit"))[0], opened.shot, version)
+    check_card_and_outline(tab, Plan(opened.shot, version))
+    tab.click(css(".version-{version.id} .thumbnail"))
+    check_filter(shown_filter(tab), opened.shot, version)
+  }
+}
+
+fn check_card_and_outline(tab: BrowserTab, plan: Plan) {
+  (id, recorded, delivery) = (plan.version.id, plan.shot.recorded, plan.version.delivery)
+  expect drawn(tab, ".outline.version-{id}", width: recorded.width, height: recorded.height)
+    == plan.crop
+  expect drawn(tab, ".version-{id} .picture", width: delivery.width, height: delivery.height)
+    == plan.layout.place()
+
+  said = checks(tab, id)
+  expect said[said.size - 2..] == [enlargement_text(plan), stretch_text(plan.stretch)]
+  expect said.has("Keeps the region") == (plan.shot.is_protecting and plan.cut() is none)
+  if plan.cut() is some(cut) { expect said[0] == cut_text(cut).replace("\u{a0}", " ") }
+  for flag in [".ruler.version-{id} svg", ".version-{id} .cut-region", ".version-{id} .alarm"] {
+    expect tab.count(css(flag)) == if plan.cut() is none { 0 } else { 1 }
+  }
+}
+
+fn shown_filter(tab: BrowserTab) -> Text {
+  (_, some(rest)) = tab.texts(css(".working"))[0].cut_text("crop=") else panic("there's a filter")
+  "crop={rest.trim()}"
 }
 
 test "random use never breaks the page" {
