@@ -28,7 +28,6 @@ pub proof fn reaches_least(a: Ratio, b: Ratio, halves: Int) {
     == (halves * a.under <= 2 * a.over and halves * b.under <= 2 * b.over)
 
   scaling_keeps_order(halves * a.under, 2 * a.over, b.under)
-  scaling_keeps_order(halves * b.under, 2 * b.over, a.under)
 }
 
 // The width of the largest rectangle of this shape, as its width to its height, that fits in a box.

@@ -95,9 +95,6 @@ pub proof fn rounds_to_nearest(length: Fraction, exact: Ratio, multiple: Multipl
 proof fn compare_alike(a: Ratio, b: Ratio, halves: Int) {
   require are_equal(a, b)
   claim (halves * a.under <= 2 * a.over) == (halves * b.under <= 2 * b.over)
-
-  scaling_keeps_order(halves * a.under, 2 * a.over, b.under)
-  scaling_keeps_order(halves * b.under, 2 * b.over, a.under)
 }
 
 // A length reaches a multiple just when it's within half a multiple of it.

@@ -53,7 +53,7 @@ pub proof fn longer_holds_shorter(
   require short.length <= long.length
     and short.length % multiple == 0
     and long.length % multiple == 0
-  claim long.contains(short) by { cases multiple }
+  claim long.contains(short)
 }
 
 pub fn place(size: Extent, image: Raster, multiple: Multiple, pan: Pan) -> Rect {

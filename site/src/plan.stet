@@ -236,9 +236,6 @@ pub proof fn whole_when_held(pan: Pan, shot: Shot, version: Version) {
   spec moved = place(crop_size(shot, version), shot.recorded, shot.crop_multiple, pan)
   claim is_whole_at(pan, shot, version)
     == (moved.across.contains(shot.region.across) and moved.down.contains(shot.region.down))
-
-  prove Window(shot, Version { ..version, pan }) == Window(shot, version)
-  prove Plan(shot, Version { ..version, pan }).crop == moved
 }
 
 // No start that keeps the region is nearer to the crop than `moved` is.
@@ -312,6 +309,5 @@ pub proof fn whole_when_long_enough(plan: Plan) {
   travels_when_long_enough(
     plan.crop.down, shot.region.down, shot.recorded.height, shot.crop_multiple,
   )
-  prove if not shot.is_protecting { is_whole_at(Pan {}, shot, plan.version) }
   prove (plan.rescuing_pan() is not none) == (plan.safe_travels() is not none)
 }

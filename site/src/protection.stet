@@ -68,9 +68,7 @@ pub spec fn can_hold(length: Length, region: Span, side: Side, multiple: Multipl
 pub proof fn travels_when_long_enough(crop: Span, region: Span, side: Side, multiple: Multiple) {
   require crop.length <= side and crop.length % multiple == 0
   claim (safe_travel(crop, region, side, multiple) is not none)
-      == can_hold(crop.length, region, side, multiple) by {
-    cases multiple
-  }
+    == can_hold(crop.length, region, side, multiple)
 }
 
 // How far a crop can move each way, within these limits.

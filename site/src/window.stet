@@ -28,12 +28,6 @@ pub proof fn grows_further_out(side: WindowSide, zoom: Zoom, wider: Zoom) {
   steps = side.at(zoom) / side.multiple
   if steps >= 2 {
     rounds_up_to(
-      side.unzoomed.times(whole_percentage, zoom.units),
-      side.multiple,
-      side.longest,
-      steps,
-    )
-    rounds_up_to(
       side.unzoomed.times(whole_percentage, wider.units),
       side.multiple,
       side.longest,
@@ -108,7 +102,6 @@ proof fn zooms_to_nearest(
     side.longest,
   )
   spec exact = scaled(unzoomed, 1000, zoom.units)
-  reaches_least(exact, longest, 2 * side.at(zoom) - side.multiple)
   reaches_least(exact, longest, 2 * side.at(zoom) + side.multiple)
   scaling_keeps_order(side.at(zoom), side.longest, longest.under)
 }
