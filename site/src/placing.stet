@@ -42,6 +42,7 @@ fn place_span(length: Length, side: Side, multiple: Multiple, shift: Shift) -> S
   Span { start: round_down(wanted.clamp(0, side - length), multiple), length }
 }
 
+// With the same move, a span that grows covers all that it did.
 pub proof fn longer_holds_shorter(
   short: Span,
   long: Span,

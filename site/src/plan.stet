@@ -13,6 +13,8 @@ import ./shot { Coverage, Shot, Zoom }
 import ./version { Version }
 import ./window { Window, crop_size, grows_further_out }
 
+part lemmas/plan
+
 pub type Plan {
   pub readonly shot: Shot,
   pub readonly version: Version,
@@ -167,8 +169,8 @@ pub fn Plan.room(self) -> Margins {
   room_within(@crop, across, free_travel(@crop.down, recorded.height, multiple))
 }
 
-// Of the starts that are on a multiple, just those from `before` back to `after` on keep the
-// region.
+// Of the starts that are on a multiple, the region is kept at just those from `before` pixels back
+// to `after` pixels ahead.
 spec fn is_all_the_safe_room(
   crop: Span,
   before: Int,
@@ -225,17 +227,9 @@ pub spec fn is_whole_at(pan: Pan, shot: Shot, version: Version) -> Bool {
   Plan(shot, Version { ..version, pan }).cut() is none
 }
 
+// Whether any move at all would do that.
 pub spec fn can_be_whole(shot: Shot, version: Version) -> Bool {
   any pan: Pan { is_whole_at(pan, shot, version) }
-}
-
-// A pan changes where a crop is, and not its size.
-pub proof fn whole_when_held(pan: Pan, shot: Shot, version: Version) {
-  require shot.is_protecting
-
-  spec moved = place(crop_size(shot, version), shot.recorded, shot.crop_multiple, pan)
-  claim is_whole_at(pan, shot, version)
-    == (moved.across.contains(shot.region.across) and moved.down.contains(shot.region.down))
 }
 
 // No start that keeps the region is nearer to the crop than `moved` is.
@@ -275,39 +269,4 @@ pub fn Plan.rescuing_pan(self) -> Pan? {
   proof whole_when_held(pan, @shot, @version)
   prove is_whole_at(pan, @shot, @version)
   pan
-}
-
-proof fn travels_are_found(plan: Plan) {
-  claim if plan.shot.is_protecting and can_be_whole(plan.shot, plan.version) {
-    plan.safe_travels() is not none
-  }
-
-  (shot, version, size) = (plan.shot, plan.version, plan.crop.extent())
-  prove every pan: Pan {
-    if shot.is_protecting and is_whole_at(pan, shot, version) { plan.safe_travels() is not none }
-  } by {
-    whole_when_held(pan, shot, version)
-    moved = place(size, shot.recorded, shot.crop_multiple, pan)
-    prove keeps(moved.across.start, size.width, shot.region.across, shot.recorded.width)
-    prove keeps(moved.down.start, size.height, shot.region.down, shot.recorded.height)
-  }
-}
-
-pub spec fn is_long_enough(size: Extent, shot: Shot) -> Bool {
-  can_hold(size.width, shot.region.across, shot.recorded.width, shot.crop_multiple)
-    and can_hold(size.height, shot.region.down, shot.recorded.height, shot.crop_multiple)
-}
-
-pub proof fn whole_when_long_enough(plan: Plan) {
-  spec shot = plan.shot
-  claim can_be_whole(shot, plan.version)
-    == (not shot.is_protecting or is_long_enough(plan.crop.extent(), shot))
-
-  travels_when_long_enough(
-    plan.crop.across, shot.region.across, shot.recorded.width, shot.crop_multiple,
-  )
-  travels_when_long_enough(
-    plan.crop.down, shot.region.down, shot.recorded.height, shot.crop_multiple,
-  )
-  prove (plan.rescuing_pan() is not none) == (plan.safe_travels() is not none)
 }

@@ -61,6 +61,7 @@ pub fn length_to_keep(region: Span, side: Side, multiple: Multiple) -> Length? {
   if end > side { none } else { end - round_down(region.start, multiple) }
 }
 
+// Whether a crop of this length is at least that long.
 pub spec fn can_hold(length: Length, region: Span, side: Side, multiple: Multiple) -> Bool {
   length_to_keep(region, side, multiple) is some(needed) and length >= needed
 }
