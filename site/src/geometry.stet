@@ -26,7 +26,12 @@ pub data Rect is Json { across: Span, down: Span }
 
 pub fn Span.end(self) -> Int { @start + @length }
 
-pub fn Span.contains(self, other: Span) -> Bool { @start <= other.start and other.end() <= @end() }
+pub fn Span.contains(self, other: Span) -> Bool {
+  spec last = other.start + other.length - 1
+  claim result == (@start <= other.start and last < @start + @length)
+
+  @start <= other.start and other.end() <= @end()
+}
 
 pub fn Rect.new(x: Offset, y: Offset, width: Length, height: Length) -> Rect {
   Rect { across: Span { start: x, length: width }, down: Span { start: y, length: height } }

@@ -66,8 +66,8 @@ pub proof fn unmoved_is_centered(plan: Plan) {
   require plan.version.pan == Pan {}
 
   spec (shot, across, down) = (plan.shot, plan.crop.across, plan.crop.down)
-  claim 0 <= (shot.recorded.width - across.end()) - across.start < 2 * shot.crop_multiple
-  claim 0 <= (shot.recorded.height - down.end()) - down.start < 2 * shot.crop_multiple
+  claim 0 <= shot.recorded.width - across.length - 2 * across.start < 2 * shot.crop_multiple
+  claim 0 <= shot.recorded.height - down.length - 2 * down.start < 2 * shot.crop_multiple
 }
 
 // A version that's opened up is cut from the recording, so the size of the frame is nothing to it.
@@ -100,12 +100,23 @@ pub fn layout_of(shot: Shot, version: Version) -> Layout {
   lay_out(Shape.of(version.proportions(shot)), version.delivery, version.multiple)
 }
 
+// The factor is the picture over the crop, to the nearest ten-thousandth.
+spec fn is_factor(factor: Factor, crop: Span, picture: Int) -> Bool {
+  2 * (factor.units * crop.length - picture * 10_000).abs() <= crop.length
+}
+
 // This includes the unsqueezing.
 pub fn Plan.scale_across(self) -> Factor {
+  claim is_factor(result, @crop.across, @layout.across.picture)
+
   scale_factor(@crop.across.length, @layout.across.picture)
 }
 
-pub fn Plan.scale_down(self) -> Factor { scale_factor(@crop.down.length, @layout.down.picture) }
+pub fn Plan.scale_down(self) -> Factor {
+  claim is_factor(result, @crop.down, @layout.down.picture)
+
+  scale_factor(@crop.down.length, @layout.down.picture)
+}
 
 // Whether the picture has more pixels than were recorded for it, in either direction.
 pub fn Plan.is_enlarged(self) -> Bool {
@@ -151,8 +162,17 @@ pub fn Plan.cut(self) -> Margins? {
 }
 
 // Moving by `before` or `after` stays in the image, and one more multiple wouldn't.
-spec fn is_all_the_room(crop: Span, before: Int, after: Int, side: Int, multiple: Int) -> Bool {
-  before == crop.start and after >= 0 and side - multiple < crop.start + crop.length + after <= side
+spec fn is_all_the_room(
+  crop: Span,
+  before: Int,
+  after: Int,
+  side: Int,
+  multiple: Multiple,
+) -> Bool {
+  before == crop.start
+    and after >= 0
+    and after % multiple == 0
+    and side - multiple < crop.start + crop.length + after <= side
 }
 
 // How far the crop can move before it meets the edge of the recording.

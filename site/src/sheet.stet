@@ -39,6 +39,9 @@ pub fn row_of(plan: Plan) -> Row {
 }
 
 fn flags_of(plan: Plan) -> Text {
+  claim result.starts_with("Cuts the region") == (plan.cut() is not none)
+  claim result.ends_with("Enlarged") == plan.is_enlarged()
+
   var flags = List<Text>()
   if plan.cut() is not none { flags.push("Cuts the region") }
   if plan.is_enlarged() { flags.push("Enlarged") }
