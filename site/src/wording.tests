@@ -7,10 +7,7 @@ fn enlarged_at(zoom: Zoom, shot: Shot, versions: [Version]) -> List<Text> {
   versions.filter(it => Plan(Shot { ..shot, zoom }, it).is_enlarged()).map(it => it.name)
 }
 
-test "the verdict gives the true limit, and names the versions at fault" (case: ProjectCase) {
-  project = case.project()
-  shot = project.shot
-  versions = project.versions.map(it => Version { ..it, name: "<{Char('A' + it.id)}>" })
+fn check_verdict(shot: Shot, versions: [Version]) {
   verdict = zoom_verdict(shot, versions)
   named = versions.map(it => it.name).filter(name => verdict.contains(name))
   stated = Zoom.of(Percentage.read(numbers_in(verdict)[0]) else 0) else panic("it gives a zoom")
@@ -31,6 +28,17 @@ test "the verdict gives the true limit, and names the versions at fault" (case: 
   expect named == enlarged_at(max(next, shot.zoom), shot, versions)
   expect verdict.starts_with("You can zoom to") == (shot.zoom < stated)
   expect verdict.starts_with("This is the limit") == (shot.zoom == stated)
+}
+
+test "the verdict gives the true limit, and names the versions at fault" (case: ProjectCase) {
+  project = case.project()
+  versions = project.versions.map(it => Version { ..it, name: "<{Char('A' + it.id)}>" })
+  check_verdict(project.shot, versions)
+
+  // A generated zoom is seldom just at a version's limit.
+  for zoom in versions.filter_map(it => Zoom.of(sharp_limit(project.shot, it))) {
+    check_verdict(Shot { ..project.shot, zoom }, versions)
+  }
 }
 
 test "a cut names each side that loses pixels, and no other" {
