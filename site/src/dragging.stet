@@ -44,6 +44,14 @@ pub fn drag(edit project: Project, grip: Grip, across: i32, down: i32) {
     project == Project { ..before, shot: Shot { ..before.shot, region: project.shot.region } }
   }
 
+  // `moved` and `resized` claim where the region goes.
+  spec region = before.shot.region
+  spec recorded = before.shot.recorded
+  claim if grip is :region { project.shot.region == moved(region, across, down, recorded) }
+  claim if grip is :corner(corner) {
+    project.shot.region == resized(region, corner, across, down, recorded)
+  }
+
   // A crop that's held at an edge remembers its pan, and a mere click mustn't lose that.
   if across == 0 and down == 0 { return }
 

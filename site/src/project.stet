@@ -135,6 +135,11 @@ pub fn Project.rescue(edit self, id: u8) {
     is_closest_to_keep(@shot.zoom, shot, version)
   }
 
+  // The move is the one that `rescuing_pan` proves to be the smallest.
+  claim if is_possible and @shot.is_protecting and old @version(id) is some(version) {
+    @version(id)?.pan == Plan(@shot, version).rescuing_pan()
+  }
+
   // Nothing changes but the zoom and that version's pan.
   claim @shot == Shot { ..shot, zoom: @shot.zoom } and differ_by_a_pan(@versions, old @versions, id)
 
