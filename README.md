@@ -27,30 +27,73 @@ isn't in a link.
 
 ## The rules that it keeps
 
-These are **proved**, for every shot and version that the page accepts. The claims are in
-[plan.stet](site/src/plan.stet) and [zoom_limit.stet](site/src/zoom_limit.stet), and in the files
-that those import.
+### Proved
+
+These hold for every shot and version that the page accepts.
+
+**The figures** ([plan.stet](site/src/plan.stet) and [zoom_limit.stet](site/src/zoom_limit.stet)).
+[asked.stet](site/src/asked.stet) says what "asked for" means, apart from the code that works it out.
 
 - Picture and bars add up exactly to the delivery size. The picture and each bar are multiples of
   the number that the version requires, and opposite bars differ by at most one multiple.
 - A crop stays inside the recorded image, with its edges on the shot's multiple.
+- The frame, each crop and each picture have the shape and size that you asked for. Each side is the
+  nearest multiple that fits.
+- The frame is centered, and a crop is as far from the center as you moved it, unless an edge stops
+  it. Places are rounded down to the multiple.
+- Zooming out never loses a pixel that a version had, and the frame's size makes no difference to a
+  version that's opened up.
 - Any stretch between the unsqueezed crop and the picture is stated, in the right direction, and
   rounded up to a thousandth of a percent. There's said to be none only when there's exactly none.
-- While a region is protected, a version is flagged if and only if it loses a pixel of that region.
+- A scale factor is right to four decimals, and is over 1 just when it enlarges.
 - The zoom limit is exact. At any zoom from 50% to 400%, in tenths of a percent, some version is
   enlarged if and only if that zoom is past the limit. The same goes for each version's own limit.
 - The room to reframe reaches each edge of the recording, to within one multiple, and no further.
-- Working out a version's crop, bars and stretch, or the zoom limit, never overflows or panics.
 
-These are **only tested**.
+**The protected region** (those files, and [project.stet](site/src/project.stet)).
 
-- That the frame, a crop and a picture have the size and place that you asked for. The rounding of
-  one length is proved. The whole is compared with answers worked out by hand, and crop sizes with
-  floating point, on generated shots.
-- How many pixels a cut takes, the room that keeps the region, and the last zoom that has room for it.
-- That "Slide to keep it" is offered whenever a move would do, and that it clears the flag.
-- All that the page draws, says, saves and downloads, and how it reads what you type. The page tests
-  read the figures and outlines back in Chromium.
+- While a region is protected, a version is flagged if and only if it loses a pixel of that region.
+  The size of the cut on each side is exact.
+- The room that keeps the region has every place that keeps it, and no other.
+- The last zoom that has room for the region is exact, as the zoom limit is.
+- A rescue ("Slide to keep it" or "Zoom out to…") is found whenever some zoom and move would do. It
+  clears the flag, with the least zooming out and then the smallest move. It changes nothing else,
+  and never makes another version cut the region or invent pixels.
+
+**Changes and links** ([dragging.stet](site/src/dragging.stet), project.stet and
+[link.stet](site/src/link.stet)).
+
+- A crop, the region or its corner moves by the pixels that it's dragged, as far as the edges and a
+  crop's multiple allow, and nothing else changes.
+- A new recorded size keeps the region and the moves on the same things, to within a pixel, and lets
+  go of nothing that was protected.
+- Any project comes back the same from the text in its link.
+- Working out a crop, its bars and stretch, or the zoom limit never overflows or panics. Nor does a
+  rescue, a drag or a new recorded size.
+
+The proofs stop at these values. They don't cover how a figure is put into words or drawn, or that a
+control calls the right rule with the right numbers.
+
+### Checked at run time
+
+- A project from a link or from the browser's storage is checked against the limits as it's read. One
+  that breaks them is refused whole.
+- That there are one to six versions, each with its own color, is checked when one is added, edited
+  or removed.
+
+### Only tested
+
+- **What you hand on.** The sheet, the CSV, the FFmpeg filter and the working are read back from
+  their text, on generated projects both usual and extreme. Their figures have to add up, stay inside
+  the recording and match the proved ones, with the right stretch and flags where they give those.
+- **The wording** of the zoom's verdict and of an enlargement, on generated projects, and of a cut.
+- **What the page shows.** Eleven projects, three of them at the limits, are opened in Chromium, and
+  each version's outline, card, limit, row, download and filter are read back. The same projects go
+  through the address bar, a reload and the clipboard.
+- That a link from today still opens later, and that one that's cut short is refused. A link has no
+  checksum, so a changed character can give other valid figures.
+- How the page reads what you type, and turns the pointer's travel into pixels. Adding, editing and
+  removing versions, undo, saving, two tabs at once, and stills.
 
 The FFmpeg filter's text is tested, but it hasn't been run through FFmpeg. The cameras' sizes
 haven't been checked against their makers' documents, so compare them with your footage.
@@ -62,6 +105,10 @@ haven't been checked against their makers' documents, so compare them with your 
 - **Crops and the region are in recorded pixels,** from the top left. The footage is scaled once,
   so the scale across includes the squeeze.
 - **Each side is rounded to the nearest multiple,** and the stretch that results is stated.
+- **"Whole frame, with bars" keeps the shape of the rounded frame,** so at 100% it's just that frame,
+  and zooming doesn't undo the frame's rounding. Once it's opened up, it goes by the ratio itself.
+- **A cut is how far the region sticks out** past the crop's edge. If the region is wholly outside,
+  that's more than its own size.
 - **Each bar is a multiple too.** If they can't be equal, the bottom or right one is the larger.
 - **A delivery size that isn't a multiple is refused,** and the two nearest are suggested.
 - **The intended frame is centered.** Each version is moved by itself, and one zoom applies to all.
@@ -79,7 +126,8 @@ It's all in site/src. The rules have no vars or views, and work out every figure
 | Sizes and rounding | geometry, exact, aspect |
 | What's entered | shot, version, project, region, dragging, entries, version_form, cameras |
 | The calculation | window, placing, bars, scaling, protection, plan, zoom_limit |
-| Its wording | wording, steps, sheet |
+| What the claims ask of it | asked, and the lemmas in lemmas/ |
+| Its wording, and links | wording, steps, sheet, link |
 | State | editor, grabbing, still, sharing |
 | Views | app, masthead, stage, footage, preview, controls, working, version_cards, version_dialog and each `_panel` |
 
