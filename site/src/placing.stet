@@ -54,7 +54,9 @@ pub proof fn longer_holds_shorter(
   require short.length <= long.length
     and short.length % multiple == 0
     and long.length % multiple == 0
-  claim long.contains(short)
+
+  // For any one multiple, the sums are linear.
+  claim long.contains(short) by { cases multiple }
 }
 
 pub fn place(size: Extent, image: Raster, multiple: Multiple, pan: Pan) -> Rect {

@@ -227,6 +227,12 @@ pub fn Plan.safe_room(self) -> Margins? {
 
   if @cut() is not none { return none }
 
+  // The place where the crop is now is one that keeps the region.
+  prove if @shot.is_protecting {
+    keeps(@crop.across.start, @crop.across.length, region.across, recorded.width)
+      and keeps(@crop.down.start, @crop.down.length, region.down, recorded.height)
+  }
+
   (across, down) = try @safe_travels()
   room_within(@crop, across, down)
 }
