@@ -21,6 +21,16 @@ test "a link opens the same figures elsewhere, once, and can be undone" {
   expect (theirs.value("Zoom"), theirs.value("Squeeze")) == ("100", "2")
 }
 
+test "my own shot outlasts a link that's opened in a new tab, looked at and closed" {
+  mine = open_tab("/")
+  enter(mine, "Zoom", "112.5")
+  open_tab("/#{pack(page_projects[1])}").close()
+  expect mine.value("Zoom") == "137.2" and mine.is_disabled("Undo")
+  mine.click("Earlier shots")
+  mine.click("4608 × 3164 at 112.5%: Widescreen, Square, Vertical")
+  expect mine.value("Zoom") == "112.5"
+}
+
 test "a link that's been cut short changes nothing" {
   tab = open_tab("/#eyJzaG90Ijp7InJlY29yZGVk")
   expect tab.is_visible("That link is damaged, so nothing was changed.") and tab.is_disabled("Undo")
