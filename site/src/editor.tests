@@ -1,4 +1,6 @@
-import test_tabs { open_tab }
+import test_tabs { BrowserTab, css, open_tab }
+import ./cases { page_projects }
+import ./link { pack }
 import ./reading { checks, enter }
 
 with test_tabs
@@ -28,6 +30,38 @@ test "the project outlasts a reload, and starting over can be undone" {
   expect tab.value("Frame size") == "90"
   tab.click("Undo")
   expect tab.value("Frame size") == "95.5"
+}
+
+type Replacement = link_here | link_in_a_new_tab | starting_over
+
+test "however her work is replaced, all of it can be brought back in a later visit" {
+  set_time_limit(3m)
+  tab = open_tab("/")
+  for index, way in [each(Replacement.all), each(Replacement.all)] {
+    enter(tab, "Zoom", "{201 + index}")
+    address = "/#{pack(page_projects[index])}"
+    match way {
+      :link_here => tab.visit(address)
+      :link_in_a_new_tab => open_tab(address).close()
+      :starting_over => tab.click("Start over")
+    }
+
+    expect tab.value("Zoom") != "{201 + index}"
+  }
+
+  // Bringing one back replaces her work too.
+  enter(tab, "Zoom", "203")
+  for zoom in ["201", "202", "203", "201"] {
+    tab.reload()
+    bring_back(tab, zoom)
+    expect tab.value("Zoom") == zoom
+  }
+}
+
+fn bring_back(tab: BrowserTab, zoom: Str) {
+  tab.click("Earlier shots")
+  label = tab.texts(css("[role=menuitem]")).first_where(it => it.contains(" at {zoom}%"))
+  tab.click(label else panic("the shot at {zoom}% has been lost"))
 }
 
 test "two tabs build on each other's changes, and can't undo them" {
