@@ -22,8 +22,9 @@ only been tried in Chromium.
    up to the whole recording. Its pencil sets the name, the delivery size and the pixel multiple.
 6. Read **the working**, copy it as an FFmpeg filter, download the sheet, or copy a link.
 
-The figures are saved in the browser, and Ctrl+Z or ⌘Z undoes a change. A still isn't saved, and
-isn't in a link.
+The figures are saved in the browser, and Ctrl+Z or ⌘Z undoes a change. A link or **Start over**
+replaces them in every tab, and what you had stays under **Earlier shots** until you clear the
+browser's data for the site. A still isn't saved, and isn't in a link.
 
 ## The rules that it keeps
 
@@ -93,7 +94,7 @@ control calls the right rule with the right numbers.
 - That a link from today still opens later, and that one that's cut short is refused. A link has no
   checksum, so a changed character can give other valid figures.
 - How the page reads what you type, and turns the pointer's travel into pixels. Adding, editing and
-  removing versions, undo, saving, two tabs at once, and stills.
+  removing versions, undo, saving, Earlier shots, two tabs at once, and stills.
 
 The FFmpeg filter's text is tested, but it hasn't been run through FFmpeg. The cameras' sizes
 haven't been checked against their makers' documents, so compare them with your footage.
@@ -124,18 +125,18 @@ It's all in site/src. The rules have no vars or views, and work out every figure
 | Part | Files |
 |-|-|
 | Sizes and rounding | geometry, exact, aspect |
-| What's entered | shot, version, project, region, dragging, entries, version_form, cameras |
+| What's entered | shot, version, project, earlier, region, dragging, entries, version_form, cameras |
 | The calculation | window, placing, bars, scaling, protection, plan, zoom_limit |
 | What the claims ask of it | asked, and the lemmas in lemmas/ |
 | Its wording, and links | wording, steps, sheet, link |
 | State | editor, grabbing, still, sharing |
 | Views | app, masthead, stage, footage, preview, controls, working, version_cards, version_dialog and each `_panel` |
 
-The page uses Stet's look, data_table, code_view, undo, uploads, icons, dialog, toasts, tabs, tooltips
-and shortcuts. It leaves these parts:
+The page uses Stet's look, data_table, code_view, undo, uploads, icons, dialog, toasts, tabs, menus,
+tooltips and shortcuts. It leaves these parts:
 
 - **zoomable and its cropper** move a picture behind one frame, in fractions. Here several frames
   move over one picture, in whole pixels.
 - **panes** would let the three columns be resized, but they have to rearrange on a small screen.
 - **sortable** isn't needed, since the order of the versions changes no figure.
-- **combobox and menus** aren't needed either. Each list is short and plain, so it's a `<select>`.
+- **combobox** isn't needed either. Each list of choices is short and plain, so it's a `<select>`.

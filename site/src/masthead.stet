@@ -1,13 +1,15 @@
 // The page's title, and the buttons that act on the whole project.
 import icons { Icon }
+import widgets/menus
 import widgets/toasts
 import ./editor
 import ./project
 import ./sharing
+import ./wording { project_text }
 
 fn start_over() {
-  editor.change(it => it = project.sample)
-  toasts.show("This is the sample again. Undo brings your shot back.")
+  editor.open(project.sample)
+  toasts.show("This is the sample again. Your work is under Earlier shots.")
 }
 
 pub view Masthead() {
@@ -35,10 +37,22 @@ pub view Masthead() {
       >
         <Icon name={icons.redo_2}/>
       </button>
+      <EarlierShots/>
       <button class="ghost" disabled={editor.project == project.sample} on.click={start_over()}>
         "Start over"
       </button>
       <button on.click={sharing.copy_link()}><Icon name={icons.link}/>"Copy link"</button>
     </div>
   </header>
+}
+
+view EarlierShots() {
+  <menus.Menu class="ghost" disabled={editor.earlier_shots.is_empty()}>
+    view label() { "Earlier shots" }
+    for i, earlier in editor.earlier_shots key i {
+      <menus.MenuItem style.white-space="normal" on.click={editor.open(earlier)}>
+        {project_text(earlier)}
+      </menus.MenuItem>
+    }
+  </menus.Menu>
 }

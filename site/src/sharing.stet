@@ -34,6 +34,6 @@ task open_link {
 fn open(shared: Project) {
   if shared == editor.project { return }
 
-  editor.change(it => it = shared)
-  toasts.show("This is the shot from the link. Undo brings back what you had.")
+  editor.open(shared)
+  toasts.show("This is the shot from the link. Any work of yours is under Earlier shots.")
 }

@@ -1,6 +1,7 @@
 // Puts figures into words.
 import ./geometry { Extent }
 import ./plan { Plan }
+import ./project { Project }
 import ./protection { Margins }
 import ./scaling { Stretch }
 import ./shot { Shot, closest_zoom, widest_zoom }
@@ -18,6 +19,12 @@ pub fn short<D: Decimal>(number: D) -> Text {
 }
 
 pub fn size_text(size: Extent) -> Text { "{size.width} × {size.height}" }
+
+// Enough to tell one project from another, in a list.
+pub fn project_text(project: Project) -> Text {
+  names = project.versions.map(it => it.name).join(", ")
+  "{size_text(project.shot.recorded.extent())} at {short(project.shot.zoom)}%: {names}"
+}
 
 // The space before "px" doesn't break.
 pub fn cut_text(cut: Margins) -> Text {
