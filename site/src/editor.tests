@@ -20,6 +20,13 @@ test "changes are undone and redone one at a time" {
   expect (tab.value("Squeeze"), tab.value("Ratio")) == ("2", "16:9")
 }
 
+test "Ctrl+Z undoes an entry while the caret is still in its field" {
+  tab = open_tab("/")
+  enter(tab, "Zoom", "200")
+  tab.press("ctrl+z")
+  expect (tab.value("Zoom"), tab.value("Zoom slider")) == ("100", "100")
+}
+
 test "the project outlasts a reload, and starting over can be undone" {
   tab = open_tab("/")
   tab.click("Slide to keep it")
