@@ -27,6 +27,40 @@ test "Ctrl+Z undoes an entry while the caret is still in its field" {
   expect (tab.value("Zoom"), tab.value("Zoom slider")) == ("100", "100")
 }
 
+test "from any field, the keys undo what's half typed, and then undo and redo the whole page" {
+  set_time_limit(2m)
+  entries = [
+    ("Recorded width", "4000"),
+    ("Recorded height", "3000"),
+    ("Squeeze", "1,5x"),
+    ("Ratio", "1.66"),
+    ("Frame size", "80"),
+    ("Region left", "2000"),
+    ("Region top", "1000"),
+    ("Region width", "500"),
+    ("Region height", "400"),
+    ("Zoom", "150"),
+  ]
+  tab = open_tab("/")
+  expect tab.count(css("input:not([type])")) == entries.size
+  for (field, entry) in entries {
+    before = figures(tab)
+    enter(tab, field, entry)
+    after = figures(tab)
+    expect after != before
+    tab.type(field, "7")
+    for (keys, shown) in [("ctrl+z", after), ("ctrl+z", before), ("ctrl+shift+z", after)] {
+      tab.press(keys)
+      expect figures(tab) == shown
+    }
+  }
+}
+
+// All that the page shows below its masthead, with what's in the fields.
+fn figures(tab: BrowserTab) -> Text {
+  tab.screen().cut_text("[Copy link]").1 else panic("the masthead ends with that button")
+}
+
 test "the project outlasts a reload, and starting over can be undone" {
   tab = open_tab("/")
   tab.click("Slide to keep it")
