@@ -25,8 +25,10 @@ live commands: List<Command<Shortcut>> = if grabbing.is_holding {
 view Page() {
   var listener = shortcuts.Listener()
 
+  // A field keeps these keys to itself while it has typing to undo. The browser's own undo would
+  // otherwise change its text, and leave the figures as they were.
   fn press(event: KeyEvent) {
-    shortcut = @listener.press(event, @commands) else return
+    shortcut = @listener.press(KeyEvent { ..event, in_text_field: false }, @commands) else return
     match shortcut {
       :undo => editor.undo()
       :redo => editor.redo()

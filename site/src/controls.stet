@@ -30,6 +30,7 @@ pub view Field<T: Owned + Copy>(
       inputmode="decimal"
       value={text}
       on.change={enter(value)}
+      on.keydown={if value != text and (event.ctrl or event.meta) { event.stop_propagation() }}
       ...
     />
   </label>

@@ -73,6 +73,18 @@ test "the project outlasts a reload, and starting over can be undone" {
   expect tab.value("Frame size") == "95.5"
 }
 
+test "typing that runs on from an entry is undone back to that entry, and no further" {
+  tab = open_tab("/")
+  tab.focus("Region left")
+  for key in ["ctrl+a", "2", "0", "0", "enter", "5"] { tab.press(key) }
+  expect tab.value("Region left") == "2005"
+  tab.press("ctrl+z")
+  expect tab.value("Region left") == "200"
+  tab.press("ctrl+z")
+  tab.press("tab")
+  expect tab.value("Region left") == "2340" and tab.is_disabled("Undo")
+}
+
 type Replacement = link_here | link_in_a_new_tab | starting_over
 
 test "however her work is replaced, all of it can be brought back in a later visit" {
