@@ -99,3 +99,14 @@ test "a dialog closes for good when another tab removes its version" {
   second.click("Undo")
   expect first.count(css("dialog")) == 0 and names(first).has("Square")
 }
+
+test "renaming a version doesn't take back the size that another tab has given it" {
+  (first, second) = (open_tab("/"), open_tab("/"))
+  first.click("Edit Square")
+  first.type("Name", "Social")
+  second.click("Edit Square")
+  second.type("Delivery width", "2160")
+  second.click("Save")
+  first.click("Save")
+  expect second.texts(css("article.version-1 header")) == ["Social 2160 × 1080"]
+}
