@@ -110,3 +110,22 @@ test "renaming a version doesn't take back the size that another tab has given i
   first.click("Save")
   expect second.texts(css("article.version-1 header")) == ["Social 2160 × 1080"]
 }
+
+test "an open dialog keeps what was typed in it, and follows another tab in all the rest" {
+  set_time_limit(2m)
+  fields = ["Name", "Delivery width", "Delivery height", multiple]
+  typed = each(0..fields.size)
+  (first, second) = (open_tab("/"), open_tab("/"))
+  first.click("Edit Square")
+  first.type(fields[typed], ["Mine", "800", "600", "4 px"][typed])
+  second.click("Edit Square")
+  for index, entry in ["Theirs", "1600", "1200", "8 px"] { second.type(fields[index], entry) }
+  second.click("Save")
+
+  var wanted: List<Text> = ["Theirs", "1600", "1200", "8"]
+  wanted[typed] = ["Mine", "800", "600", "4"][typed]
+  expect fields.map(it => first.value(it)) == wanted
+  first.click("Save")
+  second.click("Edit {wanted[0]}")
+  expect fields.map(it => second.value(it)) == wanted
+}
