@@ -8,7 +8,15 @@ import ./version_form { Form, Preset }
 // `version` has to follow the project, which another tab may change while the dialog is open.
 pub view VersionDialog(title: Str, version: Version, on.close) {
   var entries = Form.of(version)
+  var followed = Form.of(version)
   var advice = ""
+
+  task follow_other_tabs {
+    restart on version
+
+    @entries.follow(@followed, Form.of(version))
+    @followed = Form.of(version)
+  }
 
   fn save() {
     edited = @entries.applied_to(version, editor.project.versions) catch mistake {

@@ -29,6 +29,14 @@ pub fn Form.of(version: Version) -> Form {
   }
 }
 
+// The version has changed under the form. Only what's been typed over stays as it is.
+pub fn Form.follow(edit self, before: Form, after: Form) {
+  if @name == before.name { @name = after.name }
+  if @width == before.width { @width = after.width }
+  if @height == before.height { @height = after.height }
+  if @multiple == before.multiple { @multiple = after.multiple }
+}
+
 pub fn Form.preset(self) -> Preset? {
   Preset.all.first_where(it => "{it.width}" == @width and "{it.height}" == @height)
 }
