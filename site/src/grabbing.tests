@@ -1,6 +1,6 @@
 import test_tabs { BrowserTab, css, open_blank_tab, open_tab }
 import ./geometry { Rect }
-import ./reading { checks, drawn }
+import ./reading { checks, drawn, enter }
 
 with test_tabs
 
@@ -90,4 +90,22 @@ test "the arrow keys move by one multiple, or by twenty with Shift" {
   tab.press_in("Move the region", "up")
   tab.press_in("Region's bottom right corner", "shift+right")
   expect drawn(tab, ".region") == Rect(2340, 1128, 920, 620)
+}
+
+test "sliding a crop sideways, while it's zoomed out, doesn't forget that it was raised" {
+  tab = open_tab("/")
+  enter(tab, "Zoom", "120")
+  tab.press_in("Vertical crop", "shift+up")
+  expect drawn(tab, ".outline.version-2").down.start == 224
+
+  // At 100% it's as tall as the recording.
+  enter(tab, "Zoom", "100")
+  if each(true, false) {
+    tab.click("Slide to keep it")
+  } else {
+    tab.press_in("Vertical crop", "left")
+  }
+
+  enter(tab, "Zoom", "120")
+  expect drawn(tab, ".outline.version-2").down.start == 224
 }
