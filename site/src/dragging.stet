@@ -1,7 +1,7 @@
 // What it does to a project to take hold of something on the picture and move it.
 import ./asked { is_as_near }
 import ./geometry { Rect }
-import ./plan { Plan }
+import ./plan { Plan, forgets_no_move }
 import ./project { Project, differ_by_a_pan }
 import ./region { Corner, moved, resized }
 import ./shot { Shot }
@@ -38,6 +38,10 @@ pub fn drag(edit project: Project, grip: Grip, across: i32, down: i32) {
         down,
         before.shot,
       )
+  }
+
+  claim if grip is :crop(id) and before.version(id) is some(was) {
+    project.version(id) is some(now) and forgets_no_move(now.pan, Plan(before.shot, was))
   }
 
   claim if grip is not :crop(_) {

@@ -243,6 +243,15 @@ fn Plan.safe_travels(self) -> (Travel, Travel)? {
   (across, try safe_travel(@crop.down, region.down, recorded.height, multiple))
 }
 
+// A crop that's held at an edge remembers how far it was moved, for when a zoom gives it room
+// again. So in a direction where this pan leaves the crop where it is, the move has to be as it
+// was.
+pub spec fn forgets_no_move(pan: Pan, plan: Plan) -> Bool {
+  moved = place(plan.crop.extent(), plan.shot.recorded, plan.shot.crop_multiple, pan)
+  (moved.across != plan.crop.across or pan.across == plan.version.pan.across)
+    and (moved.down != plan.crop.down or pan.down == plan.version.pan.down)
+}
+
 // The pan that moves the crop's corner to x and y, or as near as the recording allows.
 pub fn Plan.pan_to(self, x: Int, y: Int) -> Pan {
   pan_to(x, y, @crop.extent(), @shot.recorded, @shot.crop_multiple)
@@ -280,6 +289,7 @@ pub fn Plan.rescuing_pan(self) -> Pan? {
   spec multiple = @shot.crop_multiple
   claim (result is not none) == (@shot.is_protecting and can_be_whole(@shot, @version))
   claim if result is some(pan) { is_whole_at(pan, @shot, @version) }
+  claim if result is some(pan) { forgets_no_move(pan, self) }
   claim if result is some(pan) {
     moved = place(@crop.extent(), recorded, multiple, pan)
     moved.across.contains(region.across)
