@@ -56,9 +56,6 @@ pub fn drag(edit project: Project, grip: Grip, across: i32, down: i32) {
     project.shot.region == resized(region, corner, across, down, recorded)
   }
 
-  // A crop that's held at an edge remembers its pan, and a mere click mustn't lose that.
-  if across == 0 and down == 0 { return }
-
   shot = project.shot
   match grip {
     :region => project.shot.region = moved(shot.region, across, down, shot.recorded)

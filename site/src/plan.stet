@@ -254,7 +254,14 @@ pub spec fn forgets_no_move(pan: Pan, plan: Plan) -> Bool {
 
 // The pan that moves the crop's corner to x and y, or as near as the recording allows.
 pub fn Plan.pan_to(self, x: Int, y: Int) -> Pan {
-  pan_to(x, y, @crop.extent(), @shot.recorded, @shot.crop_multiple)
+  claim forgets_no_move(result, self)
+
+  pan = pan_to(x, y, @crop.extent(), @shot.recorded, @shot.crop_multiple)
+  moved = place(@crop.extent(), @shot.recorded, @shot.crop_multiple, pan)
+  Pan {
+    across: if moved.across == @crop.across { @version.pan.across } else { pan.across },
+    down: if moved.down == @crop.down { @version.pan.down } else { pan.down },
+  }
 }
 
 // Whether the version loses nothing that's protected, once it's been given this pan.
