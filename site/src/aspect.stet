@@ -49,6 +49,12 @@ test "a ratio can be written in the usual ways" {
   expect scope.text() == "2.39:1"
 }
 
+test "both terms may have decimals" {
+  expect Aspect.parse("20.5:9")?.text() == "41:18"
+  expect Aspect.parse("19.5:9")?.text() == "13:6"
+  expect Aspect.parse("24.89 x 18.66")?.text() == "2489:1866"
+}
+
 test "what isn't a usable ratio is refused" {
   text = each("", "wide", "0", "16:0", "-2", "-16:-9", "16:9:1", "5.001", "1:6", "90000:90000")
   expect Aspect.parse(text) is none
