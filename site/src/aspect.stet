@@ -64,3 +64,12 @@ test "a ratio reads back as the same shape" (aspect: Aspect) {
   again = Aspect.parse(aspect.text()) else panic("it should read")
   expect again.across * aspect.down == again.down * aspect.across
 }
+
+test "any ratio of terms up to 200.00 is read exactly, unless it's past 5:1 or 1:5" (
+  across: Length,
+  down: Length,
+) {
+  parsed = Aspect.parse("{Thousandths.units(across * 10)}:{Thousandths.units(down * 10)}")
+  expect (parsed is none) == (across > 5 * down or down > 5 * across)
+  if parsed is some(aspect) { expect aspect.across * down == aspect.down * across }
+}
