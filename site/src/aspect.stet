@@ -8,8 +8,8 @@ type Thousandths = Decimal(3)
 // How much wider than tall, or taller than wide, a frame can be.
 const most_extreme = 5
 
-// A shape as it's seen on a screen. One with decimals is kept in thousandths, so 2.39:1 is
-// 2390 to 1000.
+// A shape as it's seen on a screen. A decimal to 1 is kept in thousandths, so 2.39:1 is 2390 to
+// 1000. Any other with decimals is kept in its lowest terms, so 19.5:9 is 13 to 6.
 pub data Aspect is Json { across: Length, down: Length }
   where across <= down * most_extreme and down <= across * most_extreme
 
@@ -20,7 +20,10 @@ pub fn Aspect.parse(text: Str) -> Aspect? {
   (first, second) = text.replace("×", ":").replace("x", ":").replace("/", ":").cut(':')
   across = try parse_term(first)
   down = try parse_term(second else "1")
-  per_term = if across % 1000 == 0 and down % 1000 == 0 { 1000 } else { 1 }
+  if across <= 0 or down <= 0 { return none }
+
+  are_whole = across % 1000 == 0 and down % 1000 == 0
+  per_term = if are_whole { 1000 } else if down == 1000 { 1 } else { across.gcd(down) }
   Aspect.between(try Length.of(across / per_term), try Length.of(down / per_term))
 }
 

@@ -35,7 +35,7 @@ pub const zoom = Reader<Zoom> {
 
 pub const ratio = Reader<Aspect> {
   read: read_ratio,
-  advice: "Enter a ratio from 1:5 to 5:1, such as 2.39 or 16:9.",
+  advice: "Enter a ratio from 1:5 to 5:1, such as 2.39 or 16:9, with up to three decimals.",
 }
 
 fn read_side(text: Str) -> Side? { Side.of(try read_pixels(text)) }
