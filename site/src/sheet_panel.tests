@@ -1,5 +1,7 @@
 import csv
 import test_tabs { css, open_tab }
+import ./link { pack }
+import ./project
 import ./reading { enter }
 
 with test_tabs
@@ -44,4 +46,15 @@ test "uneven bars are given the same way round in the sheet, the download and th
   expect tab.screen().contains("scale=864:1080,setsar=1,pad=1080:1080:104:0")
   tab.click("Download CSV")
   expect tab.downloads()[0].text().contains(",864,1080,104,112,0,0,1080,1080,")
+}
+
+test "a spreadsheet is told that the download is UTF-8, and that a name is only a name" {
+  var sent = project.sample
+  sent.versions[1].name = "Carré"
+  sent.versions[2].name = "9:16"
+  tab = open_tab("/#{pack(sent)}")
+  tab.click("Download CSV")
+  file = tab.downloads()[0]
+  expect (file.body.starts_with("\u{feff}"), csv.rows(file.text(), ',')[1..].map(row => row[0]))
+    == (true, ["Widescreen", "Carré", "'9:16"])
 }
