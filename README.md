@@ -115,6 +115,8 @@ haven't been checked against their makers' documents, so compare them with your 
 - **The intended frame is centered.** Each version is moved by itself, and one zoom applies to all.
 - **Zooming out stops at the edge of the recording,** for each version, and adds no bars.
 - **A new recorded size rescales the region and the moves,** so they stay on the same things.
+- **The CSV is for a spreadsheet.** It begins with a byte-order mark, and a name that could be taken
+  for a formula, a number or a time, such as 9:16, has a `'` before it.
 - **Limits.** A side has 16 to 20,000 pixels, a squeeze is 0.5 to 3 with two decimals, and a frame
   is from 1:5 to 5:1. Its terms can have three decimals, if they reduce to whole numbers of up to
   20,000. Delivered pixels are square.

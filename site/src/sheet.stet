@@ -78,13 +78,15 @@ fn cells_of(plan: Plan) -> List<(Text, Text)> {
   ]
 }
 
+// The first column has the names, which a spreadsheet mustn't take for times or dates. The
+// byte-order mark tells Excel that they're in UTF-8.
 pub fn csv_of(plans: [Plan]) -> Text {
-  var writer = csv.Writer.for_people(',')
+  var writer = csv.Writer.for_people(',', [:words])
   for index, plan in plans {
     cells = cells_of(plan)
     if index == 0 { writer.write_row(cells.map(cell => cell.0)) }
     writer.write_row(cells.map(cell => cell.1))
   }
 
-  writer.take_text()
+  "\u{feff}{writer.take_text()}"
 }
