@@ -1,4 +1,4 @@
-import test_tabs { BrowserTab, css, open_tab }
+import test_tabs { BrowserTab, becomes_true, css, open_tab }
 import ./geometry { Rect }
 import ./reading { checks, drawn, enter, percentage }
 
@@ -55,4 +55,10 @@ test "a recording that's too small has no zoom to offer" {
   expect tab.texts(css(".limit")) == ["151.7%", "112.8%", "none"]
   expect verdict(tab) == "Vertical has to invent pixels at any zoom from 50% up."
   expect tab.count(css(".zoom header button")) == 0
+}
+
+test "the keyboard can reach the last zoom that has room for the region" {
+  tab = open_tab("/")
+  tab.press_in("Zoom slider", "tab")
+  expect becomes_true(2s, () => tab.is_visible("Room for the region up to 372.8%"))
 }
