@@ -21,6 +21,12 @@ test "nothing runs off the side, from a phone to a wide screen" {
   }
 }
 
+test "whatever has a tooltip can take the keyboard's focus" {
+  tab = open_tab("/")
+  expect tab.count(css("[data-tip]")) > 0
+  expect tab.count(css(`[data-tip]:not(button):not([tabindex="0"])`)) == 0
+}
+
 test "the smallest and the largest shots can be drawn" {
   tab = open_tab("/")
   for (width, height, squeeze) in [
