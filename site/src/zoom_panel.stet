@@ -91,6 +91,7 @@ view Lane(shot: Shot, version: Version) {
         <i
           class="region-mark"
           role="img"
+          tabindex="0"
           aria-label="{version.name} has room for the region up to {keeping}%"
           data-tip="Room for the region up to {keeping}%"
           style.left="{along(keeping)}%"
