@@ -10,6 +10,27 @@ only been tried in Chromium.
     stet prove          # proves the claims
     stet release        # writes the site to site/dist
 
+## Questions for the owner
+
+The brief settles none of these. Each says what the page does today.
+
+1. **Should a zoomed "Whole frame, with bars" go by the ratio itself?** It's worked out from the
+   rounded frame, so it's rounded twice. On usual cameras that adds up to 0.16% of stretch with a
+   multiple of 2, and 1% with 16. The stretch is stated. Rounding once would change about a quarter
+   of such crops, in saved shots and old links too, by up to two multiples.
+2. **Should a cut stop at the region's own size?** A region 880 wide that's wholly outside a crop
+   can be "cut by 1508 px", which is how far the crop has to slide. The card could say that it misses
+   the whole region.
+3. **Should the FFmpeg filter allow for odd sizes?** With a multiple of 1 it can ask for a picture
+   803 high, or an odd bar. FFmpeg's `pad` may round those on footage with subsampled color, and put
+   the picture a line out. It needs a trial in FFmpeg.
+4. **Should a link have a checksum?** One that's cut short is refused, but about one changed
+   character in twenty opens as another valid project, with no warning.
+5. **Should a field take effect as it's typed in?** It waits for Enter, or for the focus to leave.
+   So a click straight from a field can miss **Download CSV**, if the new figures move that button.
+6. **Should 2.39:1 fill a DCI Scope delivery?** 2048 × 858 is 2.387:1, so the whole frame comes out
+   856 high, with a bar of 2 below it. A ratio of 2048:858, or "Fills the screen", leaves no bar.
+
 ## Using it
 
 1. Enter the **recorded size**, the **lens squeeze** and the **intended frame**. A frame of less
@@ -39,7 +60,7 @@ These hold for every shot and version that the page accepts.
   the number that the version requires, and opposite bars differ by at most one multiple.
 - A crop stays inside the recorded image, with its edges on the shot's multiple.
 - The frame, each crop and each picture have the shape and size that you asked for. Each side is the
-  nearest multiple that fits.
+  nearest multiple that fits. Unless it's opened up, a crop is measured from the frame as rounded.
 - The frame is centered, and a crop is as far from the center as you moved it, unless an edge stops
   it. Places are rounded down to the multiple.
 - Zooming out never loses a pixel that a version had, and the frame's size makes no difference to a
@@ -54,7 +75,7 @@ These hold for every shot and version that the page accepts.
 **The protected region** (those files, and [project.stet](site/src/project.stet)).
 
 - While a region is protected, a version is flagged if and only if it loses a pixel of that region.
-  The size of the cut on each side is exact.
+  How far the region sticks out on each side is exact.
 - The room that keeps the region has every place that keeps it, and no other.
 - The last zoom that has room for the region is exact, as the zoom limit is.
 - A rescue ("Slide to keep it" or "Zoom out to…") is found whenever some zoom and move would do. It
@@ -66,8 +87,10 @@ These hold for every shot and version that the page accepts.
 
 - A crop, the region or its corner moves by the pixels that it's dragged, as far as the edges and a
   crop's multiple allow, and nothing else changes.
-- A new recorded size keeps the region and the moves on the same things, to within a pixel, and lets
-  go of nothing that was protected.
+- A crop that's held at an edge remembers how far it was moved. A drag or a rescue keeps that, in a
+  direction where it leaves the crop in place.
+- A new recorded size keeps the region and the moves at the same share of each side, to within a
+  pixel. The region is rounded outward.
 - Any project comes back the same from the text in its link.
 - Working out a crop, its bars and stretch, or the zoom limit never overflows or panics. Nor does a
   rescue, a drag or a new recorded size.
@@ -114,7 +137,8 @@ haven't been checked against their makers' documents, so compare them with your 
 - **A delivery size that isn't a multiple is refused,** and the two nearest are suggested.
 - **The intended frame is centered.** Each version is moved by itself, and one zoom applies to all.
 - **Zooming out stops at the edge of the recording,** for each version, and adds no bars.
-- **A new recorded size rescales the region and the moves,** so they stay on the same things.
+- **A new recorded size rescales the region and the moves,** as if it showed the same picture. So
+  enter it first.
 - **The CSV is for a spreadsheet.** It begins with a byte-order mark, and a name that could be taken
   for a formula, a number or a time, such as 9:16, has a `'` before it.
 - **Limits.** A side has 16 to 20,000 pixels, a squeeze is 0.5 to 3 with two decimals, and a frame
