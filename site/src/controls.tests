@@ -1,4 +1,5 @@
-import test_tabs { BrowserTab, open_tab, wait }
+import test_tabs { BrowserTab, css, open_tab, role, wait }
+import ./reading { entry_for_each_field }
 
 with test_tabs
 
@@ -45,4 +46,101 @@ test "a click straight from an entry that's refused goes by the figures as they 
   expect tab.screen().contains("Zoom can't be “999”.") and tab.value("Zoom") == "100"
   expect tab.downloads().size == 1
   expect tab.downloads()[0].text().contains("Vertical,4608,3164,1.33,100.0,1634,0,1338,3164,")
+}
+
+type Pointer = mouse | finger
+
+// Two browsers that take the same steps, except that only one has Enter pressed after an entry.
+data Twins { hasty: BrowserTab, careful: BrowserTab, pointer: Pointer }
+
+fn Twins.new(width: Int, pointer: Pointer) -> Twins {
+  (hasty, careful) = (open_tab("/"), open_tab("/", browser: "careful"))
+  for tab in [hasty, careful] { tab.resize(width, 1080) }
+  Twins { hasty, careful, pointer }
+}
+
+fn Twins.check_click(self, field: Str, entry: Str, control: Str) {
+  for tab in [@hasty, @careful] {
+    tab.type(field, entry)
+    if tab == @careful { tab.press("enter") }
+    match @pointer {
+      :mouse => click_slowly(tab, control)
+      :finger => tab.tap(control)
+    }
+  }
+
+  expect (field, control, outcome(@hasty)) == (field, control, outcome(@careful))
+}
+
+// Each browser has a host of its own, so that's left out of a link.
+fn outcome(tab: BrowserTab) -> (Text?, List<Text>, Text) {
+  copied: Text? = tab.copied().map(it => Text(it.cut('#').1 else it))
+  (copied, tab.downloads().map(it => it.text()), tab.screen())
+}
+
+test "from any field, at any width, she hands on what she would have after Enter" {
+  set_time_limit(5m)
+  (width, pointer) = each((360, Pointer.finger), (900, Pointer.mouse), (1920, Pointer.mouse))
+  twins = Twins(width, pointer)
+  for (field, entry) in entry_for_each_field {
+    before = twins.hasty.value(field)
+    twins.check_click(field, entry, "Copy code")
+    twins.check_click(field, before, "Download CSV")
+  }
+}
+
+// One of each kind on the page, in an order that leaves each with something to do.
+const clickable: List<Text> = [
+  css(".version-2 .checks button"), "Center", css(".zoom button"), css(".framing label"),
+  "Zoom slider", "Square crop", "Select Widescreen", role(:tab, "Vertical"), "Edit Square",
+  "Remove Square", "Undo", "Add a version", "1.5×", "16:9", "Protect a region", "Copy code",
+  "Download CSV", "Copy link", "Start over", "Earlier shots", "As recorded",
+]
+
+test "any control does straight from a field what it does after Enter" {
+  set_time_limit(5m)
+  (width, pointer) = each((1920, Pointer.mouse), (390, Pointer.finger))
+  twins = Twins(width, pointer)
+  for index, control in clickable {
+    // The picture's height follows the squeeze, and moves all that's below it.
+    twins.check_click("Squeeze", if index % 2 == 0 { "1.6" } else { "1" }, control)
+    for tab in [twins.hasty, twins.careful] { tab.press("escape") }
+  }
+}
+
+test "a button that the entry enables takes the click too" {
+  set_time_limit(2m)
+  twins = Twins(1920, :mouse)
+  twins.check_click("Squeeze", "2", "Undo")
+  twins.check_click("Squeeze", "2", "Start over")
+
+  // Once the zoom is at its limit, this button is disabled until that changes.
+  for squeeze in ["1.6", "1"] { twins.check_click("Squeeze", squeeze, css(".zoom button")) }
+}
+
+test "a button that the entry disables or removes does nothing, and nor does any other" {
+  tab = open_wide()
+  tab.click("2×")
+  tab.type("Squeeze", "1.33")
+  click_slowly(tab, "Start over")
+  expect tab.is_disabled("Start over") and tab.is_disabled("Earlier shots")
+  expect tab.count(css(".toast")) == 0
+  tab.click("Select Square")
+  tab.type("Region left", "2000")
+  click_slowly(tab, "Slide to keep it")
+  expect tab.texts(css(".ruler[aria-pressed=true]")) == ["Square"]
+  tab.click("Undo")
+  expect tab.value("Region left") == "2340"
+}
+
+test "an entry waits while she types, and a press that slides off a button only takes the entry" {
+  tab = open_wide()
+  tab.type("Zoom", "110")
+  wait(2s)
+  expect tab.value("Zoom slider") == "100"
+  tab.hover("2×")
+  tab.pointer_down()
+  tab.point_at("2×", 0.0, 200.0)
+  tab.pointer_up()
+  expect (tab.value("Zoom slider"), tab.value("Squeeze")) == ("110", "1.33")
 }

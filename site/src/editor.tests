@@ -1,7 +1,7 @@
 import test_tabs { BrowserTab, css, open_tab }
 import ./cases { page_projects }
 import ./link { pack }
-import ./reading { checks, enter }
+import ./reading { checks, enter, entry_for_each_field }
 
 with test_tabs
 
@@ -29,21 +29,9 @@ test "Ctrl+Z undoes an entry while the caret is still in its field" {
 
 test "from any field, the keys undo what's half typed, and then undo and redo the whole page" {
   set_time_limit(2m)
-  entries = [
-    ("Recorded width", "4000"),
-    ("Recorded height", "3000"),
-    ("Squeeze", "1,5x"),
-    ("Ratio", "1.66"),
-    ("Frame size", "80"),
-    ("Region left", "2000"),
-    ("Region top", "1000"),
-    ("Region width", "500"),
-    ("Region height", "400"),
-    ("Zoom", "150"),
-  ]
   tab = open_tab("/")
-  expect tab.count(css("input:not([type])")) == entries.size
-  for (field, entry) in entries {
+  expect tab.count(css("input:not([type])")) == entry_for_each_field.size
+  for (field, entry) in entry_for_each_field {
     before = figures(tab)
     enter(tab, field, entry)
     after = figures(tab)

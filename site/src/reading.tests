@@ -2,6 +2,19 @@
 import test_tabs { BrowserTab, css }
 import ./geometry { Rect }
 
+pub const entry_for_each_field = [
+  ("Recorded width", "4000"),
+  ("Recorded height", "3000"),
+  ("Squeeze", "1,5x"),
+  ("Ratio", "1.66"),
+  ("Frame size", "80"),
+  ("Region left", "2000"),
+  ("Region top", "1000"),
+  ("Region width", "500"),
+  ("Region height", "400"),
+  ("Zoom", "150"),
+]
+
 pub fn enter(tab: BrowserTab, field: Str, text: Str) {
   tab.type(field, text)
   tab.press("enter")
