@@ -5,6 +5,7 @@ import ./editor
 import ./grabbing
 import ./masthead { Masthead }
 import ./picture_panel { PicturePanel }
+import ./pressing { watch_presses }
 import ./sheet_panel { SheetPanel }
 import ./shot_panel { ShotPanel }
 import ./version_cards { VersionCards }
@@ -36,7 +37,7 @@ view Page() {
     }
   }
 
-  <div class="app dark" on.keydown={press(event)}>
+  <div class="app dark" on.keydown={press(event)} on.mount={watch_presses()}>
     <Masthead/>
     <main class="desk">
       <ShotPanel/>

@@ -118,6 +118,24 @@ test "a button that the entry enables takes the click too" {
   for squeeze in ["1.6", "1"] { twins.check_click("Squeeze", squeeze, css(".zoom button")) }
 }
 
+// `tap` refuses a control that's disabled, or that moves.
+fn tap_place_of(tab: BrowserTab, target: Str) {
+  place = tab.bounding_box(target)
+  tab.finger_down(css("html"), place.x + place.width / 2.0, place.y + place.height / 2.0)
+  tab.finger_up()
+}
+
+test "a tap reaches the slider, or a button that was disabled, though the entry moves it" {
+  (control, zoom) = each(("Zoom slider", "225"), ("Go to 124.0%", "103"))
+  tab = open_wide()
+  tab.click("Go to 124.0%")
+  tab.type("Squeeze", "1.6")
+  tap_place_of(tab, control)
+  expect (tab.value("Squeeze"), tab.value("Zoom")) == ("1.6", zoom)
+  tab.click("Undo")
+  expect (tab.value("Squeeze"), tab.value("Zoom")) == ("1.6", "124")
+}
+
 test "a button that the entry disables or removes does nothing, and nor does any other" {
   tab = open_wide()
   tab.click("2×")
@@ -138,9 +156,10 @@ test "an entry waits while she types, and a press that slides off a button only 
   tab.type("Zoom", "110")
   wait(2s)
   expect tab.value("Zoom slider") == "100"
-  tab.hover("2×")
+  button = each("2×", "Start over")
+  tab.hover(button)
   tab.pointer_down()
-  tab.point_at("2×", 0.0, 200.0)
+  tab.point_at(button, 0.0, 200.0)
   tab.pointer_up()
   expect (tab.value("Zoom slider"), tab.value("Squeeze")) == ("110", "1.33")
 }
