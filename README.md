@@ -10,27 +10,6 @@ only been tried in Chromium.
     stet prove          # proves the claims
     stet release        # writes the site to site/dist
 
-## Questions for the owner
-
-The brief settles none of these. Each says what the page does today.
-
-1. **Should a zoomed "Whole frame, with bars" go by the ratio itself?** It's worked out from the
-   rounded frame, so it's rounded twice. On usual cameras that adds up to 0.16% of stretch with a
-   multiple of 2, and 1% with 16. The stretch is stated. Rounding once would change about a quarter
-   of such crops, in saved shots and old links too, by up to two multiples.
-2. **Should a cut stop at the region's own size?** A region 880 wide that's wholly outside a crop
-   can be "cut by 1508 px", which is how far the crop has to slide. The card could say that it misses
-   the whole region.
-3. **Should the FFmpeg filter allow for odd sizes?** With a multiple of 1 it can ask for a picture
-   803 high, or an odd bar. FFmpeg's `pad` may round those on footage with subsampled color, and put
-   the picture a line out. It needs a trial in FFmpeg.
-4. **Should a link have a checksum?** One that's cut short is refused, but about one changed
-   character in twenty opens as another valid project, with no warning.
-5. **Should a field take effect as it's typed in?** It waits for Enter, or for the focus to leave.
-   So a click straight from a field can miss **Download CSV**, if the new figures move that button.
-6. **Should 2.39:1 fill a DCI Scope delivery?** 2048 × 858 is 2.387:1, so the whole frame comes out
-   856 high, with a bar of 2 below it. A ratio of 2048:858, or "Fills the screen", leaves no bar.
-
 ## Using it
 
 1. Enter the **recorded size**, the **lens squeeze** and the **intended frame**. A frame of less
@@ -42,6 +21,10 @@ The brief settles none of these. Each says what the page does today.
 5. Each **card** previews a version and flags what's wrong. The selected one can take bars, or open
    up to the whole recording. Its pencil sets the name, the delivery size and the pixel multiple.
 6. Read **the working**, copy it as an FFmpeg filter, download the sheet, or copy a link.
+
+A field takes effect at Enter or when you leave it, and not as you type. One click straight from it
+takes the entry, and then does that button's job with the new figures, unless the entry removes or
+disables the button. So what you copy or download has the figures that the page then shows.
 
 The figures are saved in the browser, and Ctrl+Z or ⌘Z undoes a change. A link or **Start over**
 replaces them in every tab, and what you had stays under **Earlier shots** until you clear the
@@ -114,8 +97,10 @@ control calls the right rule with the right numbers.
 - **What the page shows.** Eleven projects, three of them at the limits, are opened in Chromium, and
   each version's outline, card, limit, row, download and filter are read back. The same projects go
   through the address bar, a reload and the clipboard.
-- That a link from today still opens later, and that one that's cut short is refused. A link has no
-  checksum, so a changed character can give other valid figures.
+- That a link from today still opens later, and that one that's cut short is refused.
+- **A click straight from a field** shows, copies and downloads the same as it does after Enter. Every
+  field is tried with Copy and Download CSV, and each kind of control with Squeeze, by mouse and by
+  finger, at widths from 360 to 1920.
 - How the page reads what you type, and turns the pointer's travel into pixels. Adding, editing and
   removing versions, undo, saving, Earlier shots, two tabs at once, and stills.
 
@@ -130,7 +115,10 @@ haven't been checked against their makers' documents, so compare them with your 
   so the scale across includes the squeeze.
 - **Each side is rounded to the nearest multiple,** and the stretch that results is stated.
 - **"Whole frame, with bars" keeps the shape of the rounded frame,** so at 100% it's just that frame,
-  and zooming doesn't undo the frame's rounding. Once it's opened up, it goes by the ratio itself.
+  and a zoomed one is rounded twice. On usual cameras that adds up to 0.16% of stretch with a multiple
+  of 2, and 1% with 16, which is stated. Once it's opened up, it goes by the ratio itself.
+- **2.39:1 doesn't quite fill DCI Scope.** 2048 × 858 is 2.387:1, so the whole frame comes out 856
+  high, with a bar of 2 below it. "Fills the screen" is the way to fill it.
 - **A cut is how far the region sticks out** past the crop's edge. If the region is wholly outside,
   that's more than its own size.
 - **Each bar is a multiple too.** If they can't be equal, the bottom or right one is the larger.
@@ -141,6 +129,8 @@ haven't been checked against their makers' documents, so compare them with your 
   enter it first.
 - **The CSV is for a spreadsheet.** It begins with a byte-order mark, and a name that could be taken
   for a formula, a number or a time, such as 9:16, has a `'` before it.
+- **A link has no checksum.** One that's cut short is refused, but about one changed character in
+  twenty opens as another valid project, with no warning.
 - **Limits.** A side has 16 to 20,000 pixels, a squeeze is 0.5 to 3 with two decimals, and a frame
   is from 1:5 to 5:1. Its terms can have three decimals, if they reduce to whole numbers of up to
   20,000. Delivered pixels are square.
@@ -156,7 +146,7 @@ It's all in site/src. The rules have no vars or views, and work out every figure
 | The calculation | window, placing, bars, scaling, protection, plan, zoom_limit |
 | What the claims ask of it | asked, and the lemmas in lemmas/ |
 | Its wording, and links | wording, steps, sheet, link |
-| State | editor, grabbing, still, sharing |
+| State | editor, grabbing, pressing, still, sharing |
 | Views | app, masthead, stage, footage, preview, controls, working, version_cards, version_dialog and each `_panel` |
 
 The page uses Stet's look, data_table, code_view, undo, uploads, icons, dialog, toasts, tabs, menus,
