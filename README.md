@@ -59,6 +59,7 @@ These hold for every shot and version that the page accepts.
 
 - While a region is protected, a version is flagged if and only if it loses a pixel of that region.
   How far the region sticks out on each side is exact.
+- A version misses the whole region if and only if it has no pixel of it, and it's then flagged too.
 - The room that keeps the region has every place that keeps it, and no other.
 - The last zoom that has room for the region is exact, as the zoom limit is.
 - A rescue ("Slide to keep it" or "Zoom out to…") is found whenever some zoom and move would do. It
@@ -119,8 +120,8 @@ haven't been checked against their makers' documents, so compare them with your 
   of 2, and 1% with 16, which is stated. Once it's opened up, it goes by the ratio itself.
 - **2.39:1 doesn't quite fill DCI Scope.** 2048 × 858 is 2.387:1, so the whole frame comes out 856
   high, with a bar of 2 below it. "Fills the screen" is the way to fill it.
-- **A cut is how far the region sticks out** past the crop's edge. If the region is wholly outside,
-  that's more than its own size.
+- **A cut is how far the region sticks out** past the crop's edge. If the crop has no pixel of it,
+  the card says "Misses the whole region" instead. The sheet and the CSV say "Cuts the region" for both.
 - **Each bar is a multiple too.** If they can't be equal, the bottom or right one is the larger.
 - **A delivery size that isn't a multiple is refused,** and the two nearest are suggested.
 - **The intended frame is centered.** Each version is moved by itself, and one zoom applies to all.

@@ -70,7 +70,12 @@ fn check_card_and_outline(tab: BrowserTab, plan: Plan) {
   said = checks(tab, id)
   expect said[said.size - 2..] == [enlargement_text(plan), stretch_text(plan.stretch)]
   expect said.has("Keeps the region") == (plan.shot.is_protecting and plan.cut() is none)
-  if plan.cut() is some(cut) { expect said[0] == cut_text(cut).replace("\u{a0}", " ") }
+  if plan.misses_region() {
+    expect said[0] == "Misses the whole region"
+  } else if plan.cut() is some(cut) {
+    expect said[0] == cut_text(cut).replace("\u{a0}", " ")
+  }
+
   for flag in [".ruler.version-{id} svg", ".version-{id} .cut-region", ".version-{id} .alarm"] {
     expect tab.count(css(flag)) == if plan.cut() is none { 0 } else { 1 }
   }

@@ -33,6 +33,8 @@ pub fn Span.contains(self, other: Span) -> Bool {
   @start <= other.start and other.end() <= @end()
 }
 
+pub fn Span.overlaps(self, other: Span) -> Bool { @start < other.end() and other.start < @end() }
+
 pub fn Rect.new(x: Offset, y: Offset, width: Length, height: Length) -> Rect {
   Rect { across: Span { start: x, length: width }, down: Span { start: y, length: height } }
 }

@@ -161,6 +161,29 @@ pub fn Plan.cut(self) -> Margins? {
   if margins.is_zero() { none } else { margins }
 }
 
+spec fn keeps_a_pixel(region: Rect, crop: Rect) -> Bool {
+  any x in region.across.start..region.across.start + region.across.length {
+    any y in region.down.start..region.down.start + region.down.length { has_pixel(crop, x, y) }
+  }
+}
+
+// Whether the crop has no pixel of the protected region.
+pub fn Plan.misses_region(self) -> Bool {
+  claim result == (@shot.is_protecting and not keeps_a_pixel(@shot.region, @crop))
+
+  // A miss is a cut too, so it has the same flag and the same rescue.
+  claim if result { @cut() is not none }
+
+  region = @shot.protected() else return false
+  is_overlapping = @crop.across.overlaps(region.across) and @crop.down.overlaps(region.down)
+
+  // The top left corner of the overlap is a pixel of both.
+  spec x = max(@crop.across.start, region.across.start)
+  spec y = max(@crop.down.start, region.down.start)
+  prove if is_overlapping { has_pixel(@crop, x, y) and has_pixel(region, x, y) }
+  not is_overlapping
+}
+
 // Moving by `before` or `after` stays in the image, and one more multiple wouldn't.
 spec fn is_all_the_room(
   crop: Span,

@@ -94,7 +94,12 @@ view Checks(plan: Plan) {
     if plan.cut() is some(cut) {
       <li class="alarm">
         <Icon name={icons.triangle_alert}/>
-        <div><p>{cut_text(cut)}</p><Rescue plan={plan}/></div>
+        <div>
+          <p>
+            if plan.misses_region() { "Misses the whole region" } else { {cut_text(cut)} }
+          </p>
+          <Rescue plan={plan}/>
+        </div>
       </li>
     } else if plan.shot.is_protecting {
       <li class="fine"><Icon name={icons.check}/><p>"Keeps the region"</p></li>

@@ -17,6 +17,40 @@ test "each card says what's kept, what's enlarged and what's stretched" {
   expect tab.count(css(".cut-region")) == 1 and tab.count(css(".version-2 .cut-region")) == 1
 }
 
+test "a crop with no pixel of the region misses it, with the same alarm, flag and rescue" {
+  tab = open_tab("/")
+  enter(tab, "Region left", "3600")
+  expect [0, 1, 2].map(id => checks(tab, id)[0]) == [
+    "Cuts the region by 102 px on the right",
+    "Misses the whole region",
+    "Misses the whole region",
+  ]
+  expect tab.texts(css(".alarm button")) == List.filled(3, "Slide to keep it")
+  expect tab.texts(css(".sheet .flags")) == List.filled(3, "Cuts the region")
+  tab.click("Download CSV")
+  expect tab.downloads()[0].text().lines().count(it => it.trim().ends_with(",Cuts the region")) == 3
+  tab.click(css(".version-2 .alarm button"))
+  expect checks(tab, 2)[0] == "Keeps the region"
+}
+
+test "one shared pixel, on any side, makes a miss a cut" {
+  tab = open_tab("/")
+
+  // Vertical runs from 1634 to 2972 across, and Widescreen from 428 to 2736 down.
+  enter(tab, "Region height", "400")
+  for (id, field, missed, grazed, cut) in [
+    (2, "Region left", "2972", "2971", "879 px on the right"),
+    (2, "Region left", "754", "755", "879 px on the left"),
+    (0, "Region top", "28", "29", "399 px at the top"),
+    (0, "Region top", "2736", "2735", "399 px at the bottom"),
+  ] {
+    enter(tab, field, missed)
+    expect checks(tab, id)[0] == "Misses the whole region"
+    enter(tab, field, grazed)
+    expect checks(tab, id)[0] == "Cuts the region by {cut}"
+  }
+}
+
 test "a preview shows its crop, between its bars" {
   tab = open_tab("/")
   expect drawn(tab, ".version-0 .picture", width: 1920, height: 1080) == Rect(0, 138, 1920, 804)
