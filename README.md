@@ -41,6 +41,7 @@ These hold for every shot and version that the page accepts.
 
 - Picture and bars add up exactly to the delivery size. The picture and each bar are multiples of
   the number that the version requires, and opposite bars differ by at most one multiple.
+- A version is found to have an odd picture or bar just when it has one, and never with a multiple of 2.
 - A crop stays inside the recorded image, with its edges on the shot's multiple.
 - The frame, each crop and each picture have the shape and size that you asked for. Each side is the
   nearest multiple that fits. Unless it's opened up, a crop is measured from the frame as rounded.
@@ -132,6 +133,9 @@ haven't been checked against their makers' documents, so compare them with your 
   for a formula, a number or a time, such as 9:16, has a `'` before it.
 - **A link has no checksum.** One that's cut short is refused, but about one changed character in
   twenty opens as another valid project, with no warning.
+- **The FFmpeg filter may be a line out with odd sizes,** since `pad` may round them on footage with
+  subsampled color. So just when a side of the selected version's picture, or any of its bars, is odd,
+  a warning shows beside the filter. It isn't copied with it.
 - **Limits.** A side has 16 to 20,000 pixels, a squeeze is 0.5 to 3 with two decimals, and a frame
   is from 1:5 to 5:1. Its terms can have three decimals, if they reduce to whole numbers of up to
   20,000. Delivered pixels are square.

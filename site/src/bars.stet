@@ -9,6 +9,8 @@ pub data Layout { across: Strip, down: Strip }
 
 pub fn Strip.has_bars(self) -> Bool { @before + @after > 0 }
 
+pub fn Strip.has_odd_part(self) -> Bool { [@before, @picture, @after].any(it => it % 2 == 1) }
+
 pub fn Layout.picture(self) -> Extent { Extent { width: @across.picture, height: @down.picture } }
 
 // Where the picture is in the delivery.

@@ -127,6 +127,19 @@ pub fn Plan.is_enlarged(self) -> Bool {
   not @crop.extent().covers(@layout.picture())
 }
 
+// Whether a side of the picture, or any bar, is odd. FFmpeg's pad may round those.
+pub fn Plan.has_odd_picture_or_bar(self) -> Bool {
+  spec across = @layout.across
+  spec down = @layout.down
+  spec sizes = [across.picture, down.picture, across.before, across.after, down.before, down.after]
+  claim result == not every size in sizes { size % 2 == 0 }
+
+  // The page's advice works.
+  claim if @version.multiple == 2 { not result }
+
+  @layout.across.has_odd_part() or @layout.down.has_odd_part()
+}
+
 spec fn has_pixel(rect: Rect, x: Int, y: Int) -> Bool {
   rect.across.start <= x < rect.across.start + rect.across.length
     and rect.down.start <= y < rect.down.start + rect.down.length

@@ -35,6 +35,8 @@ header :global([role="tablist"]) { max-width: 100%; }
 .step .outcome { margin-bottom: 0.25rem; font-size: 1.25rem; font-weight: 650; }
 .step .muted { margin-top: 0.25rem; }
 
+.alert { margin: 0.5rem 0 0; }
+
 @media (width < 82rem) { .steps { --steps-to-a-row: 3; } }
 @media (width < 50rem) { .steps { --steps-to-a-row: 2; } }
 @media (width < 34rem) { .steps { --steps-to-a-row: 1; } }

@@ -30,6 +30,11 @@ pub view Working() {
         line_numbers={false}
         wrap={true}
       />
+      if plan.has_odd_picture_or_bar() {
+        <p class="alert warning">
+          "FFmpeg may round an odd picture or bar. A multiple of 2 avoids that."
+        </p>
+      }
     </tabs.Panel>
   </section>
 }

@@ -68,3 +68,38 @@ test "a spherical lens has nothing to unsqueeze" {
   tab.click("None")
   expect step(tab, 1) == ["4608 × 3164", "The lens has no squeeze."]
 }
+
+const odd_warning = "FFmpeg may round an odd picture or bar. A multiple of 2 avoids that."
+
+fn give_multiple_of_one(tab: BrowserTab, version: Str, width: Str) {
+  tab.click("Edit {version}")
+  tab.type("Delivery width", width)
+  tab.type("Picture and bars in multiples of", "1 px")
+  tab.click("Save")
+}
+
+test "the filter has a warning just when the picture or a bar is odd" {
+  tab = open_tab("/")
+  give_multiple_of_one(tab, "Widescreen", "1920")
+  for (ratio, sum, is_odd) in [
+    ("2.39:1", "138 + 803 + 139", true),
+    ("1.85:1", "21 + 1038 + 21", true),
+    ("2:1", "60 + 960 + 60", false),
+  ] {
+    tab.click(ratio)
+    expect (step(tab, 5)[2], tab.is_visible(odd_warning)) == ("Down: {sum} = 1080", is_odd)
+  }
+}
+
+test "the warning is for the selected version, ignores its crop, and isn't copied" {
+  tab = open_tab("/")
+  tab.type("Crop in multiples of", "1 px")
+  give_multiple_of_one(tab, "Square", "1081")
+  tab.type("Picture shape", "1:1, with bars")
+  expect step(tab, 5)[1] == "Across: 0 + 1080 + 1 = 1081" and tab.is_visible(odd_warning)
+  tab.click("Copy code")
+  expect tab.copied()
+    == "crop=1735:2308:1756:428:exact=1,scale=1080:1080,setsar=1,pad=1081:1080:0:0"
+  tab.click("Select Widescreen")
+  expect step(tab, 3)[0] == "4147 × 2308" and not tab.is_visible(odd_warning)
+}
