@@ -27,8 +27,15 @@ takes the entry, and then does that button's job with the new figures, unless th
 disables the button. So what you copy or download has the figures that the page then shows.
 
 The figures are saved in the browser, and Ctrl+Z or ⌘Z undoes a change. A link or **Start over**
-replaces them in every tab, and what you had stays under **Earlier shots** until you clear the
-browser's data for the site. A still isn't saved, and isn't in a link.
+replaces them in every tab, and what you had is set aside under **Earlier shots**. A still isn't
+saved, and isn't in a link.
+
+- Each entry has the local date and time at which it was set aside, to the second, with the latest
+  first. One that's set aside again is listed once, with the new time. Entries from before the page
+  kept times come last, with none.
+- The sample is never set aside, and the shot that's open is left out of the menu.
+- There's no cap. If the browser's storage is full, which takes some thousands of shots, the page says
+  so and keeps your shot open. If the browser saves nothing at all, the list goes with the page.
 
 ## The rules that it keeps
 
@@ -79,6 +86,12 @@ These hold for every shot and version that the page accepts.
 - Any project comes back the same from the text in its link.
 - Working out a crop, its bars and stretch, or the zoom limit never overflows or panics. Nor does a
   rescue, a drag or a new recorded size.
+
+**Earlier shots** ([earlier.stet](site/src/earlier.stet) and [editor.stet](site/src/editor.stet)).
+
+- Of the entries that were read from storage, the list has each shot just once, with its last time.
+  The latest is first, and those with no time are last. Saving and reading them is only tested.
+- Opening another shot replaces yours only after setting it aside has reported success.
 
 The proofs stop at these values. They don't cover how a figure is put into words or drawn, or that a
 control calls the right rule with the right numbers.
@@ -151,8 +164,8 @@ It's all in site/src. The rules have no vars or views, and work out every figure
 | The calculation | window, placing, bars, scaling, protection, plan, zoom_limit |
 | What the claims ask of it | asked, and the lemmas in lemmas/ |
 | Its wording, and links | wording, steps, sheet, link |
-| State | editor, grabbing, pressing, still, sharing |
-| Views | app, masthead, stage, footage, preview, controls, working, version_cards, version_dialog and each `_panel` |
+| State | editor, shelf, grabbing, pressing, still, sharing |
+| Views | app, masthead, earlier_menu, stage, footage, preview, controls, working, version_cards, version_dialog and each `_panel` |
 
 The page uses Stet's look, data_table, code_view, undo, uploads, icons, dialog, toasts, tabs, menus,
 tooltips and shortcuts. It leaves these parts:

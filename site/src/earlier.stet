@@ -1,19 +1,74 @@
-// The shots that something else has taken the place of, with the latest first.
+// The order of the shots that something else has taken the place of.
+import json { Json }
 import ./project { Project }
+import ./shot { Shot, Zoom }
 
-// The sample isn't kept, since starting over always brings it back.
-pub fn set_aside(edit earlier: List<Project>, replaced: Project) {
-  claim replaced == project.sample or earlier.has(replaced)
-  claim every kept in old earlier { earlier.has(kept) }
+// It has no time if it was set aside before the page kept one.
+pub data Entry { project: Project, set_aside_at: Moment? }
 
-  if replaced == project.sample or earlier.has(replaced) { return }
-  earlier.insert(0, replaced)
+pub Entry is Json { is_saved = true }
+
+spec fn is_later(entry: Entry, other: Entry) -> Bool {
+  entry.set_aside_at is some(at)
+    and (other.set_aside_at is none or other.set_aside_at is some(then) and at.ms() > then.ms())
 }
 
-test "a shot is kept once, and the sample never" {
-  var first = project.sample, second = project.sample, earlier = List<Project>()
-  first.shot.zoom = 110
-  second.shot.zoom = 120
-  for replaced in [first, project.sample, second, first] { set_aside(edit earlier, replaced) }
-  expect earlier == [second, first]
+spec fn stands_for(list: [Entry], entry: Entry) -> Bool {
+  any shown in list {
+    shown.project == entry.project and not is_later(entry, shown)
+  }
+}
+
+spec fn is_in_order(list: [Entry]) -> Bool {
+  every below in 0..list.size {
+    every above in 0..below {
+      list[above].project != list[below].project and not is_later(list[below], list[above])
+    }
+  }
+}
+
+// Each shot once, with the latest first. Those that have no time come last, in the order given.
+pub fn listed(entries: [Entry]) -> List<Entry> {
+  // No shot is left out, and each has the last time that it was set aside.
+  claim every entry in entries { stands_for(result, entry) }
+  claim every shown in result { entries.has(shown) }
+  claim is_in_order(result)
+
+  var shown = List<Entry>(), seen = Set<Project>()
+  sorted = entries.sorted_by(rank)
+  for index, entry in sorted {
+    invariant every project: Project {
+      seen.has(project) == any kept in shown { kept.project == project }
+    }
+
+    invariant every done in sorted[..index] { stands_for(shown, done) }
+    invariant every kept in shown {
+      every next in index..sorted.size { not is_later(sorted[next], kept) }
+    }
+
+    invariant is_in_order(shown)
+
+    if seen.has(entry.project) { continue }
+    seen.add(entry.project)
+    shown.push(entry)
+  }
+
+  shown
+}
+
+fn rank(entry: Entry) -> (Int, Int) {
+  if entry.set_aside_at is some(at) { (0, -at.ms()) } else { (1, 0) }
+}
+
+test "the latest is first, and entries with no time keep their order" {
+  // Each is a zoom, which tells the shots apart, and a time.
+  given: List<(Zoom, Int?)> = [
+    (150, none), (110, 5), (120, none), (130, 9), (140, none), (120, -7), (110, 12), (160, 9),
+  ]
+  entries = given.map(((zoom, ms)) => Entry {
+    project: Project { ..project.sample, shot: Shot { ..shot.sample, zoom } },
+    set_aside_at: if ms is some(it) { Moment.checked_from_ms(it) } else { none },
+  })
+
+  expect listed(entries).map(it => it.project.shot.zoom) == [110, 130, 160, 120, 150, 140]
 }

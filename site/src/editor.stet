@@ -1,12 +1,12 @@
 // The page's state. Every change to the project comes through here, to be saved and to be undone.
 import storage
 import extra/undo { History }
-import ./earlier { set_aside }
+import widgets/toasts
 import ./project { Project }
+import ./shelf
 import ./version { Version }
 
 live saved = storage.slot("project", project.sample, on.outside_change: forget_history())
-live earlier = storage.slot("earlier", List<Project>())
 var history = History<Project>.new(max_steps: 200)
 
 // What's shown in the middle of a gesture. It's saved, as one step, when the gesture ends.
@@ -17,7 +17,7 @@ pub live project = @draft else @saved.value
 pub live shot = @project.shot
 pub live plans = @project.plans()
 pub live selected = @plans.first_where(plan => plan.version.id == @selected_id) else @plans[0]
-pub live earlier_shots = @earlier.value.filter(it => it != @saved.value)
+pub live earlier_shots = shelf.entries.filter(it => it.project != @saved.value)
 pub live can_undo = @history.can_undo()
 pub live can_redo = @history.can_redo()
 
@@ -49,11 +49,20 @@ pub fn change(make_change: fn(edit Project)) {
 }
 
 // Puts a whole other project in place of this one. The undo history doesn't outlast the tab, or a
-// change in another, so what she had is saved too.
-pub fn open(other: Project) {
-  replaced = copy @saved.value
-  @earlier.change(it => set_aside(edit it, replaced))
+// change in another, so what she had is set aside first. Returns false if that can't be done.
+pub fn open(other: Project) -> Bool {
+  claim before change(_) { shelf.set_aside returned true }
+
+  if not shelf.set_aside(copy @saved.value) {
+    toasts.show(
+      "The browser has no room to set your shot aside, so nothing was changed. Remove an earlier shot, and try again.",
+      kind: :error,
+    )
+    return false
+  }
+
   change(it => it = other)
+  true
 }
 
 pub fn change_version(id: u8, make_change: fn(edit Version)) {

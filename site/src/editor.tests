@@ -101,8 +101,7 @@ test "however her work is replaced, all of it can be brought back in a later vis
 
 fn bring_back(tab: BrowserTab, zoom: Str) {
   tab.click("Earlier shots")
-  label = tab.texts(css("[role=menuitem]")).first_where(it => it.contains(" at {zoom}%"))
-  tab.click(label else panic("the shot at {zoom}% has been lost"))
+  tab.click(css("[role=menuitem]", showing: " at {zoom}%"))
 }
 
 test "two tabs build on each other's changes, and can't undo them" {

@@ -1,14 +1,14 @@
 // The page's title, and the buttons that act on the whole project.
 import icons { Icon }
-import widgets/menus
 import widgets/toasts
+import ./earlier_menu { EarlierShots }
 import ./editor
 import ./project
 import ./sharing
-import ./wording { project_text }
 
 fn start_over() {
-  editor.open(project.sample)
+  if not editor.open(project.sample) { return }
+
   toasts.show("This is the sample again. Your work is under Earlier shots.")
 }
 
@@ -44,15 +44,4 @@ pub view Masthead() {
       <button on.click={sharing.copy_link()}><Icon name={icons.link}/>"Copy link"</button>
     </div>
   </header>
-}
-
-view EarlierShots() {
-  <menus.Menu class="ghost" disabled={editor.earlier_shots.is_empty()}>
-    view label() { "Earlier shots" }
-    for i, earlier in editor.earlier_shots key i {
-      <menus.MenuItem style.white-space="normal" on.click={editor.open(earlier)}>
-        {project_text(earlier)}
-      </menus.MenuItem>
-    }
-  </menus.Menu>
 }

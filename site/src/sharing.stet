@@ -32,8 +32,7 @@ task open_link {
 }
 
 fn open(shared: Project) {
-  if shared == editor.project { return }
+  if shared == editor.project or not editor.open(shared) { return }
 
-  editor.open(shared)
   toasts.show("This is the shot from the link. Any work of yours is under Earlier shots.")
 }

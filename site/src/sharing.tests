@@ -1,4 +1,4 @@
-import test_tabs { open_tab }
+import test_tabs { css, open_tab }
 import ./cases { page_projects }
 import ./reading { checks, enter }
 
@@ -27,7 +27,9 @@ test "my own shot outlasts a link that's opened in a new tab, looked at and clos
   open_tab("/#{pack(page_projects[1])}").close()
   expect mine.value("Zoom") == "137.2" and mine.is_disabled("Undo")
   mine.click("Earlier shots")
-  mine.click("4608 × 3164 at 112.5%: Widescreen, Square, Vertical")
+  mine.click(
+    css("[role=menuitem] span", text: "4608 × 3164 at 112.5%: Widescreen, Square, Vertical")
+  )
   expect mine.value("Zoom") == "112.5"
 }
 

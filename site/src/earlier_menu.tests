@@ -1,0 +1,135 @@
+import test_tabs { BrowserTab, css, open_blank_tab, open_tab, wait }
+import ./cases { page_projects }
+import ./link { pack }
+import ./reading { enter }
+
+with test_tabs
+
+fn set_aside_with(tab: BrowserTab, squeeze: Str) {
+  enter(tab, "Squeeze", squeeze)
+  tab.click("Start over")
+}
+
+fn lines(tab: BrowserTab) -> List<Text> {
+  if tab.is_disabled("Earlier shots") { return [] }
+
+  tab.click("Earlier shots")
+  found = tab.texts(css(".earlier-shot")).map(it => it.replace("\u{202f}", " "))
+  tab.press("escape")
+  found
+}
+
+fn open_entry(tab: BrowserTab, showing: Str) {
+  tab.click("Earlier shots")
+  tab.click(css(".earlier-shot", showing: showing))
+}
+
+fn described(zoom: Int) -> Text { "4608 × 3164 at {zoom}%: Widescreen, Square, Vertical" }
+
+// The sample at another zoom, as the page saved it before entries had times.
+fn as_once_saved(zoom: Str) -> Text {
+  [
+    `{"shot":{"recorded":{"width":4608,"height":3164},"squeeze":1.33,`,
+    `"frame_aspect":{"across":2390,"down":1000},"frame_coverage":90.0,"crop_multiple":2,`,
+    `"region":{"across":{"start":2340,"length":880},"down":{"start":1130,"length":620}},`,
+    `"is_protecting":true,"zoom":ZOOM},"versions":[`,
+    `{"id":0,"name":"Widescreen","delivery":{"width":1920,"height":1080},"multiple":2,`,
+    `"picture":"intended","is_opened_up":false,"pan":{"across":0,"down":0}},`,
+    `{"id":1,"name":"Square","delivery":{"width":1080,"height":1080},"multiple":2,`,
+    `"picture":"full","is_opened_up":false,"pan":{"across":320,"down":0}},`,
+    `{"id":2,"name":"Vertical","delivery":{"width":1080,"height":1920},"multiple":2,`,
+    `"picture":"full","is_opened_up":true,"pan":{"across":0,"down":0}}]}`,
+  ].join("").replace("ZOOM", zoom)
+}
+
+fn open_with_two_old_shots() -> BrowserTab {
+  tab = open_blank_tab()
+  tab.store(:local, "earlier", "[{as_once_saved("130.0")},{as_once_saved("120.0")}]")
+  tab.visit("/")
+  tab
+}
+
+test "each entry has its local time, and one that's set aside again moves to the top" {
+  tab = open_blank_tab()
+  tab.set_time_zone("Pacific/Honolulu")
+  tab.visit("/")
+  set_aside_with(tab, "1.5")
+  wait(5s)
+  set_aside_with(tab, "1.8")
+  line = described(100)
+  expect lines(tab) == ["Feb 28, 2027, 11:00:05 PM {line}", "Feb 28, 2027, 11:00:00 PM {line}"]
+  open_entry(tab, "11:00:00")
+  expect tab.value("Squeeze") == "1.5"
+  wait(1h)
+  tab.click("Start over")
+  tab.reload()
+  expect lines(tab) == ["Mar 1, 2027, 12:00:05 AM {line}", "Feb 28, 2027, 11:00:05 PM {line}"]
+  expect tab.stored_keys(:local).count(it => it.starts_with("earlier/")) == 2
+  open_entry(tab, "12:00:05")
+  expect tab.value("Squeeze") == "1.5"
+
+  // That took the place of the sample, which isn't kept.
+  expect lines(tab) == ["Feb 28, 2027, 11:00:05 PM {line}"]
+}
+
+test "shots that are set aside within one tick of the clock are still in order" {
+  tab = open_tab("/")
+  for zoom in 101..=105 {
+    enter(tab, "Zoom", "{zoom}")
+    tab.click("Start over")
+  }
+
+  tab.reload()
+  expect lines(tab)
+    == [105, 104, 103, 102, 101].map(it => "Mar 1, 2027, 9:00:00 AM {described(it)}")
+}
+
+test "entries from before there were times come last, in their old order, and still open" {
+  tab = open_with_two_old_shots()
+  enter(tab, "Zoom", "110")
+  tab.click("Start over")
+  expect lines(tab) == ["Mar 1, 2027, 9:00:00 AM {described(110)}", described(130), described(120)]
+  for zoom in ["120", "130", "110"] {
+    wait(1s)
+    open_entry(tab, "at {zoom}%")
+    expect tab.value("Zoom") == zoom
+  }
+
+  expect lines(tab)
+    == ["Mar 1, 2027, 9:00:03 AM {described(130)}", "Mar 1, 2027, 9:00:02 AM {described(120)}"]
+}
+
+test "a tab loses nothing that another set aside at the same moment" {
+  (other, tab) = (open_tab("/", browser: "other"), open_tab("/"))
+  set_aside_with(other, "1.5")
+  wait(1s)
+  for key in other.stored_keys(:local).filter(it => it.starts_with("earlier")) {
+    tab.store(:local, key, other.stored(:local, key), is_heard: false)
+  }
+
+  set_aside_with(tab, "1.8")
+  tab.reload()
+  for (time, squeeze) in [("9:00:01", "1.8"), ("9:00:00", "1.5")] {
+    open_entry(tab, time)
+    expect tab.value("Squeeze") == squeeze
+  }
+}
+
+test "a saved shot isn't replaced while there's no room to set it aside" {
+  tab = open_tab("/")
+  tab.click("2×")
+  tab.set_storage_full(true)
+  if each(true, false) { tab.click("Start over") } else { tab.visit("/#{pack(page_projects[1])}") }
+  expect tab.count(css(".toast")) == 1 and tab.has_text(css(".toast"), "no room to set your shot")
+  tab.reload()
+  expect (tab.value("Squeeze"), tab.value("Zoom")) == ("2", "100")
+}
+
+test "in a browser that saves nothing, the list lasts as long as the page" {
+  tab = open_tab("/")
+  tab.set_storage_full(true)
+  set_aside_with(tab, "2")
+  expect tab.value("Squeeze") == "1.33"
+  open_entry(tab, "at 100%")
+  expect tab.value("Squeeze") == "2"
+}

@@ -1,0 +1,63 @@
+// Where the earlier shots are saved. Each has a key of its own, so that two tabs can't write over
+// each other's. They aren't `storage.records`, which only finds out later whether a save worked.
+import json
+import page
+import storage
+import ./earlier { Entry, listed }
+import ./project { Project }
+
+const prefix = "earlier/"
+
+// The page once kept them all in this one list, with no times. Nothing is added to it.
+live undated = storage.slot("earlier", List<Project>())
+var dated = read_dated()
+live other_tabs = storage.watch(prefix, on.outside_change: @dated = read_dated())
+
+pub live entries = listed(
+  @dated.values().filter_map(it => it)
+    + @undated.value.map(project => Entry { project, set_aside_at: none })
+)
+
+// An entry that can't be read is none.
+fn read_dated() -> Map<Text, Entry?> {
+  var found = Map<Text, Entry?>()
+  for key in Storage.keys(:local) {
+    if key.starts_with(prefix) and Storage.get(:local, key) is some(text) {
+      found[key] = json.try_decode<Entry>(text)
+    }
+  }
+
+  found
+}
+
+// Returns false if there's no room for it. The sample isn't kept, since starting over brings it
+// back.
+pub fn set_aside(replaced: Project) -> Bool {
+  if replaced == project.sample { return true }
+
+  key = "{prefix}{page.uuid()}"
+  entry = Entry { project: replaced, set_aside_at: next_time() }
+  is_saved = Storage.set(:local, key, json.encode(entry))
+
+  // Where the browser saves nothing at all, the list lasts as long as the page, as the shot does.
+  if not is_saved and not Storage.keys(:local).is_empty() { return false }
+
+  remove_dated(replaced)
+  @dated[key] = entry
+  true
+}
+
+// A browser's clock may only tick ten times a second, and a tie would leave the order to chance.
+fn next_time() -> Moment {
+  now = Clock.now()
+  latest = @entries.first()?.set_aside_at else return now
+  if now <= latest < now + 100ms { latest + 1ms } else { now }
+}
+
+fn remove_dated(unwanted: Project) {
+  for key, entry in copy @dated {
+    if entry?.project != unwanted { continue }
+    _ = Storage.set(:local, key, none)
+    _ = @dated.swap_remove(key)
+  }
+}
