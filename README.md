@@ -33,6 +33,8 @@ saved, and isn't in a link.
 - Each entry has the local date and time at which it was set aside, to the second, with the latest
   first. One that's set aside again is listed once, with the new time. Entries from before the page
   kept times come last, with none.
+- An entry stays, in every tab, until you remove it with its bin and confirm that, or clear the
+  browser's data for the site. A removal can't be undone.
 - The sample is never set aside, and the shot that's open is left out of the menu.
 - There's no cap. If the browser's storage is full, which takes some thousands of shots, the page says
   so and keeps your shot open. If the browser saves nothing at all, the list goes with the page.
@@ -92,6 +94,8 @@ These hold for every shot and version that the page accepts.
 - Of the entries that were read from storage, the list has each shot just once, with its last time.
   The latest is first, and those with no time are last. Saving and reading them is only tested.
 - Opening another shot replaces yours only after setting it aside has reported success.
+- The page only calls for an entry's removal after you've confirmed ([app.stet](site/src/app.stet)).
+  That the right entry goes, and no other, is only tested.
 
 The proofs stop at these values. They don't cover how a figure is put into words or drawn, or that a
 control calls the right rule with the right numbers.

@@ -1,3 +1,4 @@
+import widgets/dialog
 import widgets/shortcuts { Command }
 import widgets/toasts
 import widgets/tooltips
@@ -7,10 +8,14 @@ import ./masthead { Masthead }
 import ./picture_panel { PicturePanel }
 import ./pressing { watch_presses }
 import ./sheet_panel { SheetPanel }
+import ./shelf
 import ./shot_panel { ShotPanel }
 import ./version_cards { VersionCards }
 import ./working { Working }
 import ./zoom_panel { ZoomPanel }
+
+// An earlier shot is only removed once she has confirmed it.
+claim before shelf.remove(_) { dialog.confirm returned true }
 
 type Shortcut = undo | redo | abandon
 
@@ -49,6 +54,7 @@ view Page() {
       <Working/>
       <SheetPanel/>
     </main>
+    <dialog.ConfirmDialog/>
     <toasts.ToastList/>
     <tooltips.Tooltips/>
   </div>

@@ -133,3 +133,49 @@ test "in a browser that saves nothing, the list lasts as long as the page" {
   open_entry(tab, "at 100%")
   expect tab.value("Squeeze") == "2"
 }
+
+fn begin_removing(tab: BrowserTab, position: Int) {
+  tab.click("Earlier shots")
+  tab.click(css(".entry:nth-child({position}) [aria-label^=Remove]"))
+}
+
+test "an entry is removed once that's confirmed, for good and in every tab" {
+  (tab, other) = (open_tab("/"), open_tab("/"))
+  set_aside_with(tab, "1.5")
+  wait(5s)
+  set_aside_with(tab, "1.8")
+  both = ["9:00:05", "9:00:00"].map(time => "Mar 1, 2027, {time} AM {described(100)}")
+  begin_removing(tab, 1)
+  expect tab.has_text(css("dialog"), "9:00:05")
+  tab.click("Cancel")
+  expect lines(tab) == both and lines(other) == both
+  begin_removing(tab, 1)
+  tab.click("Remove")
+  tab.reload()
+  expect lines(tab) == both[1..] and lines(other) == both[1..]
+  open_entry(other, "9:00:00")
+  expect other.value("Squeeze") == "1.5"
+}
+
+test "an old entry can be removed, and doesn't come back if it was set aside again first" {
+  tab = open_with_two_old_shots()
+  if each(true, false) {
+    open_entry(tab, "at 130%")
+    tab.click("Start over")
+  }
+
+  begin_removing(tab, 1)
+  tab.click("Remove")
+  tab.reload()
+  expect lines(tab) == [described(120)]
+}
+
+test "a removal takes just the entry that she was asked about, whatever another tab has added" {
+  (tab, other) = (open_with_two_old_shots(), open_tab("/"))
+  tab.press_in("Earlier shots", "enter")
+  for key in ["down", "enter"] { tab.press(key) }
+  set_aside_with(other, "1.5")
+  tab.click("Remove")
+  left: List<Text> = ["Mar 1, 2027, 9:00:00 AM {described(100)}", described(120)]
+  expect lines(tab) == left and lines(other) == left
+}

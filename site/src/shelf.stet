@@ -54,6 +54,11 @@ fn next_time() -> Moment {
   if now <= latest < now + 100ms { latest + 1ms } else { now }
 }
 
+pub fn remove(unwanted: Project) {
+  remove_dated(unwanted)
+  @undated.change(it => it.retain(kept => kept != unwanted))
+}
+
 fn remove_dated(unwanted: Project) {
   for key, entry in copy @dated {
     if entry?.project != unwanted { continue }
