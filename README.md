@@ -39,6 +39,11 @@ saved, and isn't in a link.
 - There's no cap. If the browser's storage is full, which takes some thousands of shots, the page says
   so and keeps your shot open. If the browser saves nothing at all, the list goes with the page.
 
+If the saved shot or any of that list can't be read, a notice says which, and stays until you dismiss
+it. The sample stands in for the shot, and the rest of the list still opens. The notice comes back at
+each visit until you next change the shot or, for the list, set one aside. The damaged text is then
+kept in the browser's storage, under a key with "unread" in it.
+
 ## The rules that it keeps
 
 ### Proved
@@ -121,7 +126,7 @@ control calls the right rule with the right numbers.
   field is tried with Copy and Download CSV, and each kind of control with Squeeze, by mouse and by
   finger, at widths from 360 to 1920.
 - How the page reads what you type, and turns the pointer's travel into pixels. Adding, editing and
-  removing versions, undo, saving, Earlier shots, two tabs at once, and stills.
+  removing versions, undo, saving, Earlier shots, two tabs at once, damaged or full storage, and stills.
 
 The FFmpeg filter's text is tested, but it hasn't been run through FFmpeg. The cameras' sizes
 haven't been checked against their makers' documents, so compare them with your footage.

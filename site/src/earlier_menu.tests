@@ -179,3 +179,22 @@ test "a removal takes just the entry that she was asked about, whatever another 
   left: List<Text> = ["Mar 1, 2027, 9:00:00 AM {described(100)}", described(120)]
   expect lines(tab) == left and lines(other) == left
 }
+
+test "damage to the list has a notice that stays, and costs no other entry" {
+  notice = "The list of earlier shots couldn't be read in full, so some are missing from it."
+  tab = open_with_two_old_shots()
+  set_aside_with(tab, "1.5")
+  dated = tab.stored_keys(:local).filter(it => it.starts_with("earlier/"))[0]
+  (key, left): (Text, Int) = if each(true, false) { ("earlier", 1) } else { (dated, 2) }
+  damaged = Text((tab.stored(:local, key) else "").first_bytes(40))
+  tab.store(:local, key, damaged)
+  tab.reload()
+  wait(1m)
+  expect tab.is_visible(notice) and tab.count(css(".toast")) == 1 and lines(tab).size == left
+
+  set_aside_with(tab, "1.8")
+  expect tab.is_visible(notice)
+  tab.reload()
+  expect not tab.is_visible(notice) and lines(tab).size == left + 1
+  expect tab.stored(:local, "unread/{key}") == damaged
+}

@@ -21,6 +21,12 @@ pub live earlier_shots = shelf.entries.filter(it => it.project != @saved.value)
 pub live can_undo = @history.can_undo()
 pub live can_redo = @history.can_redo()
 
+task report_unreadable {
+  run while @saved.is_unreadable
+
+  toasts.show("The saved shot couldn't be read.", kind: :error, duration: 0s)
+}
+
 pub fn is_selected(id: u8) -> Bool { @selected.version.id == id }
 
 pub fn select(id: u8) { @selected_id = id }

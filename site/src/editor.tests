@@ -1,4 +1,4 @@
-import test_tabs { BrowserTab, css, open_tab }
+import test_tabs { BrowserTab, css, open_blank_tab, open_tab, wait }
 import ./cases { page_projects }
 import ./link { pack }
 import ./reading { checks, enter, entry_for_each_field }
@@ -125,7 +125,38 @@ test "a saved project that breaks a rule gives way to the sample" {
   expect text.contains(right)
   tab.store(:local, "project", text.replace(right, wrong))
   tab.reload()
-  expect tab.value("Squeeze") == "1.33"
+  expect tab.value("Squeeze") == "1.33" and tab.is_visible(unreadable_notice)
+}
+
+const unreadable_notice = "The saved shot couldn't be read."
+
+test "a saved shot that can't be read has a notice, which stays until it's dismissed" {
+  tab = open_tab("/")
+  expect tab.count(css(".toast")) == 0
+  enter(tab, "Zoom", "110")
+  tab.store(:local, "project", (tab.stored(:local, "project") else "").first_bytes(40))
+  tab.reload()
+  wait(1m)
+  expect tab.value("Zoom") == "100" and tab.is_visible(unreadable_notice)
+  expect tab.count(css(".toast")) == 1
+
+  // Neither a new save nor other notices take it away.
+  for step in ["2×", "Copy link", "Start over", "4:3", "Copy link", "Start over"] {
+    tab.click(step)
+  }
+
+  wait(1m)
+  expect tab.is_visible(unreadable_notice)
+  tab.click("Dismiss")
+  wait(1s)
+  expect not tab.is_visible(unreadable_notice)
+}
+
+test "the notice shows even if a link replaces that shot at once" {
+  tab = open_blank_tab()
+  tab.store(:local, "project", "damaged")
+  tab.visit("/#{pack(page_projects[1])}")
+  expect tab.value("Zoom") == "137.2" and tab.is_visible(unreadable_notice)
 }
 
 test "the page still calculates when nothing can be saved" {

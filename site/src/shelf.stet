@@ -3,13 +3,15 @@
 import json
 import page
 import storage
+import widgets/toasts
 import ./earlier { Entry, listed }
 import ./project { Project }
 
+const undated_key = "earlier"
 const prefix = "earlier/"
 
 // The page once kept them all in this one list, with no times. Nothing is added to it.
-live undated = storage.slot("earlier", List<Project>())
+live undated = storage.slot(undated_key, List<Project>())
 var dated = read_dated()
 live other_tabs = storage.watch(prefix, on.outside_change: @dated = read_dated())
 
@@ -17,6 +19,19 @@ pub live entries = listed(
   @dated.values().filter_map(it => it)
     + @undated.value.map(project => Entry { project, set_aside_at: none })
 )
+
+live unreadable_keys: List<Text> = @dated.keys().filter(key => @dated[key] is none)
+  + if @undated.is_unreadable { [undated_key] } else { [] }
+
+task report_unreadable {
+  run while not @unreadable_keys.is_empty()
+
+  toasts.show(
+    "The list of earlier shots couldn't be read in full, so some are missing from it.",
+    kind: :error,
+    duration: 0s,
+  )
+}
 
 // An entry that can't be read is none.
 fn read_dated() -> Map<Text, Entry?> {
@@ -44,6 +59,7 @@ pub fn set_aside(replaced: Project) -> Bool {
 
   remove_dated(replaced)
   @dated[key] = entry
+  move_unreadable_away()
   true
 }
 
@@ -61,8 +77,20 @@ pub fn remove(unwanted: Project) {
 
 fn remove_dated(unwanted: Project) {
   for key, entry in copy @dated {
-    if entry?.project != unwanted { continue }
-    _ = Storage.set(:local, key, none)
-    _ = @dated.swap_remove(key)
+    if entry?.project == unwanted { erase(key) }
   }
+}
+
+// The text is kept under another key, as a slot does. Otherwise every later visit would report it.
+fn move_unreadable_away() {
+  @undated.read_again()
+  for key in copy @unreadable_keys {
+    text = Storage.get(:local, key) else continue
+    if Storage.set(:local, "unread/{key}", text) { erase(key) }
+  }
+}
+
+fn erase(key: Str) {
+  _ = Storage.set(:local, key, none)
+  _ = @dated.swap_remove(key)
 }
