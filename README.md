@@ -94,13 +94,13 @@ These hold for every shot and version that the page accepts.
 - Working out a crop, its bars and stretch, or the zoom limit never overflows or panics. Nor does a
   rescue, a drag or a new recorded size.
 
-**Earlier shots** ([earlier.stet](site/src/earlier.stet) and [editor.stet](site/src/editor.stet)).
+**Earlier shots** ([earlier.stet](site/src/earlier.stet) and [app.stet](site/src/app.stet)).
 
 - Of the entries that were read from storage, the list has each shot just once, with its last time.
   The latest is first, and those with no time are last. Saving and reading them is only tested.
 - Opening another shot replaces yours only after setting it aside has reported success.
-- The page only calls for an entry's removal after you've confirmed ([app.stet](site/src/app.stet)).
-  That the right entry goes, and no other, is only tested.
+- The page only calls for an entry's removal after you've confirmed. That the right entry goes, and
+  no other, is only tested.
 
 The proofs stop at these values. They don't cover how a figure is put into words or drawn, or that a
 control calls the right rule with the right numbers.

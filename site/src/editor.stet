@@ -57,8 +57,6 @@ pub fn change(make_change: fn(edit Project)) {
 // Puts a whole other project in place of this one. The undo history doesn't outlast the tab, or a
 // change in another, so what she had is set aside first. Returns false if that can't be done.
 pub fn open(other: Project) -> Bool {
-  claim before change(_) { shelf.set_aside returned true }
-
   if not shelf.set_aside(copy @saved.value) {
     toasts.show(
       "The browser has no room to set your shot aside, so nothing was changed. Remove an earlier shot, and try again.",
@@ -67,9 +65,12 @@ pub fn open(other: Project) -> Bool {
     return false
   }
 
-  change(it => it = other)
+  replace_project(other)
   true
 }
+
+// A claim in app.stet says when this may be called.
+pub fn replace_project(other: Project) { change(it => it = other) }
 
 pub fn change_version(id: u8, make_change: fn(edit Version)) {
   change(it => it.change_version(id, make_change))
