@@ -2,7 +2,7 @@ import test_tabs { BrowserTab, css, open_tab }
 import ./cases { page_projects }
 import ./link { pack }
 import ./plan { Plan }
-import ./reading { checks, drawn, enter }
+import ./reading { checks, drawn, enter, odd_warning }
 import ./sheet { check_download, check_limit, check_row }
 import ./steps { check_filter }
 import ./wording { cut_text, enlargement_text, stretch_text }
@@ -57,6 +57,7 @@ test "all that the page shows and hands on is right for each version" {
     check_card_and_outline(tab, Plan(opened.shot, version))
     tab.click(css(".version-{version.id} .thumbnail"))
     check_filter(shown_filter(tab), opened.shot, version)
+    expect tab.is_visible(odd_warning) == Plan(opened.shot, version).has_odd_picture_or_bar()
   }
 }
 
@@ -83,7 +84,7 @@ fn check_card_and_outline(tab: BrowserTab, plan: Plan) {
 
 fn shown_filter(tab: BrowserTab) -> Text {
   (_, some(rest)) = tab.texts(css(".working"))[0].cut_text("crop=") else panic("there's a filter")
-  "crop={rest.trim()}"
+  "crop={rest.cut_text(odd_warning).0.trim()}"
 }
 
 test "random use never breaks the page" {

@@ -2,6 +2,8 @@
 import test_tabs { BrowserTab, css }
 import ./geometry { Rect }
 
+pub const odd_warning = "FFmpeg may round an odd picture or bar. A multiple of 2 avoids that."
+
 pub const entry_for_each_field = [
   ("Recorded width", "4000"),
   ("Recorded height", "3000"),

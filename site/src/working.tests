@@ -1,5 +1,5 @@
 import test_tabs { BrowserTab, css, open_tab, role }
-import ./reading { enter }
+import ./reading { enter, odd_warning }
 
 with test_tabs
 
@@ -68,8 +68,6 @@ test "a spherical lens has nothing to unsqueeze" {
   tab.click("None")
   expect step(tab, 1) == ["4608 × 3164", "The lens has no squeeze."]
 }
-
-const odd_warning = "FFmpeg may round an odd picture or bar. A multiple of 2 avoids that."
 
 fn give_multiple_of_one(tab: BrowserTab, version: Str, width: Str) {
   tab.click("Edit {version}")
