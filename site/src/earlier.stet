@@ -46,6 +46,7 @@ pub fn listed(entries: [Entry]) -> List<Entry> {
       every next in index..sorted.size { not is_later(sorted[next], kept) }
     }
 
+    // Nothing still to come is later than what is shown, so adding to the end keeps the order.
     invariant is_in_order(shown)
 
     if seen.has(entry.project) { continue }
