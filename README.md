@@ -1,54 +1,99 @@
 # One Picture, Many Frames
 
-A framing calculator for a finishing editor. It takes one shot through unsqueezing, cropping and
-scaling to as many as six deliveries, and gives every crop, scale factor and black bar to the pixel.
-It runs in the browser, with no server. It's written in Stet, whose pages are experimental, and has
-only been tried in Chromium.
+A framing calculator for a finishing editor. It takes each shot of a scene through unsqueezing,
+cropping and scaling to as many as six deliveries, and gives every crop, scale factor and black bar
+to the pixel. It runs in the browser, with no server. It's written in Stet, whose pages are
+experimental, and has only been tried in Chromium.
 
     stet run --watch    # serves it at http://127.0.0.1:8080, and needs Node 22.15 or later
     stet test           # runs the tests, and needs Chromium for those of the page
     stet prove          # proves the claims
     stet release        # writes the site to site/dist
 
+## Questions for the owner
+
+- **Are "Shot 1" and "shot 1" the same name?** They're taken to be, as versions' names are. So the
+  second is refused, and "Add a shot" counts it as taken.
+- **Should undoing a move open the shot that moved?** It doesn't, since no shot's name or figures
+  change. The open shot stays open.
+
 ## Using it
 
 1. Enter the **recorded size**, the **lens squeeze** and the **intended frame**. A frame of less
-   than 100% leaves room to reframe. You can open or drop a still in place of the sample scene.
+   than 100% leaves room to reframe. You can open or drop a still in place of the sample picture.
 2. Drag the **white box** over what must stay visible, or type its place.
 3. Drag an **outline**, or its ruler under the picture, to reframe that version. The arrow keys move
    by one multiple, or by twenty with Shift, and Escape abandons a drag.
 4. Set the **zoom**. The gauge shows how far each version can go before it has to invent pixels.
 5. Each **card** previews a version and flags what's wrong. The selected one can take bars, or open
    up to the whole recording. Its pencil sets the name, the delivery size and the pixel multiple.
-6. Read **the working**, copy it as an FFmpeg filter, download the sheet, or copy a link.
+6. Read **the working**, copy it as an FFmpeg filter, download the CSV, or copy a link.
+7. **Add a shot** for the next one in the scene.
 
 A field takes effect at Enter or when you leave it, and not as you type. One click straight from it
 takes the entry, and then does that button's job with the new figures, unless the entry removes or
 disables the button. So what you copy or download has the figures that the page then shows.
 
-The figures are saved in the browser, and Ctrl+Z or ⌘Z undoes a change. A link or **Start over**
-replaces them in every tab, and what you had is set aside under **Earlier shots**. A still isn't
-saved, and isn't in a link.
+### The scene
+
+A scene has 1 to 100 shots, in order. The picture, fields, gauge, cards, working and sheet show the
+one that's open. The list says in words which versions cut each shot's region, and which are enlarged.
+
+- **Every shot shares** the intended ratio and the versions, with their names, sizes, multiples and
+  picture shapes. All the rest is the shot's own, including each version's move and "Open up". A new
+  version starts centered and not opened up in every shot.
+- **Add a shot** puts a copy of the open one right after it, and opens that. It's named "Shot N", with
+  the smallest N that's free.
+- The field and buttons under the list rename, move and remove the open shot. Any shot can also be
+  dragged. A name is trimmed, has 1 to 24 characters, and differs from the others. The only shot can't
+  be removed.
+- **Slide all** does "Slide to keep it" wherever a card would offer that, and says how many crops it
+  slid and how many still cut the region. It never changes a zoom, or a crop that it can't mend.
+- **The CSV** has a line for each version of each shot, with the shot's name first.
+- **Which shot is open belongs to the tab,** and follows that shot as the list changes. If it goes,
+  whether by its bin, an Undo or another tab, the next one opens, or the one before if it was last. A
+  drag or a half-typed entry in it is dropped. A reload or a link opens the first.
+- **A still** stays with the shot that it was opened in, and comes back with it at an Undo. It isn't
+  saved, so a new shot has none, and nor has a scene from a link, Start over or Earlier scenes.
+
+### Saving
+
+The scene is saved in the browser, and Ctrl+Z or ⌘Z undoes a change. Opening a shot isn't a step, but
+an Undo or Redo that changes or restores just one shot opens it. A link or **Start over** replaces
+the whole scene in every tab, and what you had is set aside under **Earlier scenes**.
 
 - Each entry has the local date and time at which it was set aside, to the second, with the latest
   first. One that's set aside again is listed once, with the new time. Entries from before the page
   kept times come last, with none.
+- An entry gives its first shot's name and the number of shots, and then that shot's size, zoom and
+  versions.
 - An entry stays, in every tab, until you remove it with its bin and confirm that, or clear the
   browser's data for the site. A removal can't be undone.
-- The sample is never set aside, and the shot that's open is left out of the menu.
-- There's no cap. If the browser's storage is full, which takes some thousands of shots, the page says
-  so and keeps your shot open. If the browser saves nothing at all, the list goes with the page.
+- The sample is never set aside, and the scene that's open is left out of the menu.
+- There's no cap. If the browser's storage is full, which takes some thousands of shots in all, the
+  page says so and keeps your scene open. If the browser saves nothing at all, the list goes with the
+  page.
+- The sample, and any save, link or entry from before there were scenes, is a scene of one shot,
+  "Shot 1". A tab that still runs that older page can't see a scene or write over one, and its later
+  changes only show here until a scene has been saved.
 
-If the saved shot or any of that list can't be read, a notice says which, and stays until you dismiss
-it. The sample stands in for the shot, and the rest of the list still opens. The notice comes back at
-each visit until you next change the shot or, for the list, set one aside. The damaged text is then
-kept in the browser's storage, under a key with "unread" in it.
+If the saved scene or any of that list can't be read, a notice says which, and stays until you dismiss
+it. The sample stands in for the scene, and the rest of the list still opens. The notice comes back at
+each visit until you next change the scene or, for the list, set one aside. The damaged text is
+kept in the browser's storage, and moved to a key with "unread" in it if its own is needed.
 
 ## The rules that it keeps
 
 ### Proved
 
 These hold for every shot and version that the page accepts.
+
+**The scene.**
+
+- A version has the same picture size and bars in every shot of a scene.
+- Changing what's a shot's own, or adding, moving or removing a shot, never changes another shot's
+  figures.
+- Each shot's figures and flags are just those of that shot alone.
 
 **The figures** ([plan.stet](site/src/plan.stet) and [zoom_limit.stet](site/src/zoom_limit.stet)).
 [asked.stet](site/src/asked.stet) says what "asked for" means, apart from the code that works it out.
