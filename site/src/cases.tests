@@ -6,6 +6,7 @@ import ./cameras { Camera }
 import ./geometry { Multiple, Raster, Rect, Side, Span }
 import ./placing { Pan }
 import ./project { Project, most_versions }
+import ./scene { Clip, Scene }
 import ./shot { Coverage, Percentage, Shot, Squeeze, Zoom }
 import ./version { Name, Picture, Version }
 import ./version_form { Preset }
@@ -113,6 +114,22 @@ pub fn usual_project(seed: u32) -> Project {
   var versions = List<Version>()
   for id in ids[..rng.between(1, most_versions)] { versions.push(usual_version(id, edit rng)) }
   Project { shot: usual_shot(edit rng), versions }
+}
+
+// Each shot has its own figures, and its own framing of each version.
+pub fn usual_scene(seed: u32, size: Int) -> Scene {
+  var rng = random.new(seed)
+  first = usual_project(seed)
+  var clips = List<Clip>()
+  for index in 0..size {
+    var versions = List<Version>()
+    for version in first.versions { versions.push(usual_version(version.id, edit rng)) }
+    clip = Scene.of(Project { shot: usual_shot(edit rng), versions }).clips[0]
+    name = "{awkward_names[index % awkward_names.size]} {index}"
+    clips.push(Clip { ..clip, id: "{index}", name })
+  }
+
+  Scene { ..Scene.of(first), clips }
 }
 
 fn usual_shot(edit rng: Rng) -> Shot {

@@ -1,4 +1,4 @@
-// Everything that the editor has entered: a shot, and the versions to deliver.
+// One shot, and the versions to deliver. A scene gives one of these for each of its shots.
 import json { Json }
 import ./geometry { Raster }
 import ./placing { Pan, is_same_move }

@@ -1,0 +1,211 @@
+// Shots that go to the same deliveries. What they share is kept once, so they can't disagree on it.
+// Each is worked on as a Project, which is all that the other rules know of.
+import json { Json }
+import unicode
+import ./aspect { Aspect }
+import ./geometry { Multiple, Raster, Rect }
+import ./placing { Pan }
+import ./plan { Plan }
+import ./project { Project, most_versions }
+import ./shot { Coverage, Shot, Squeeze, Zoom }
+import ./version { Name, Picture, Version }
+
+pub const most_shots = 100
+
+// The part of a Version that every shot shares.
+pub data Deliverable is Json {
+  id: u8,
+  name: Name,
+  delivery: Raster,
+  multiple: Multiple,
+  picture: Picture,
+} where delivery.divides_by(multiple)
+
+// The part of a Version that's a shot's own.
+pub data Framing is Json { is_opened_up: Bool = false, pan: Pan = Pan {} }
+
+// All that's a shot's own. It has a framing for each of the scene's deliverables, in their order.
+pub data Clip is Json {
+  // A tab knows its open shot and its stills by this, through any move or new name.
+  key id: Text,
+  name: Name,
+  recorded: Raster,
+  squeeze: Squeeze,
+  frame_coverage: Coverage,
+  crop_multiple: Multiple,
+  region: Rect,
+  is_protecting: Bool,
+  zoom: Zoom,
+  framings: List<Framing>,
+} where region.is_inside(recorded)
+
+pub data Scene is Json { frame_aspect: Aspect, deliverables: List<Deliverable>, clips: List<Clip> }
+  where not deliverables.is_empty()
+    and have_distinct_colors(deliverables)
+    and 1 <= clips.size <= most_shots
+    and clips.all(it => it.framings.size == deliverables.size)
+    and are_distinct(clips.map(it => it.id))
+    and are_good_names(clips.map(it => it.name))
+
+// This is the rule of a Project's versions.
+fn have_distinct_colors(all: [Deliverable]) -> Bool {
+  all.all(one => one.id < most_versions and all.count(it => it.id == one.id) == 1)
+}
+
+fn are_distinct(texts: [Text]) -> Bool { Set.of(texts).size == texts.size }
+
+fn are_good_names(names: [Name]) -> Bool {
+  names.all(it => unicode.trim(it) == it) and are_distinct(names.map(it => unicode.name_key(it)))
+}
+
+fn framed(deliverable: Deliverable, framing: Framing) -> Version {
+  Deliverable { id, name, delivery, multiple, picture } = deliverable
+  Version {
+    id,
+    name,
+    delivery,
+    multiple,
+    picture,
+    is_opened_up: framing.is_opened_up,
+    pan: framing.pan,
+  }
+}
+
+fn deliverable_of(version: Version) -> Deliverable {
+  Version { id, name, delivery, multiple, picture, .. } = version
+  Deliverable { id, name, delivery, multiple, picture }
+}
+
+fn clip_of(alone: Project, id: Str, name: Name) -> Clip {
+  Shot { recorded, squeeze, frame_coverage, crop_multiple, region, is_protecting, zoom, .. } =
+    alone.shot
+  framings = alone.versions.map(it => Framing { is_opened_up: it.is_opened_up, pan: it.pan })
+  Clip {
+    id,
+    name,
+    recorded,
+    squeeze,
+    frame_coverage,
+    crop_multiple,
+    region,
+    is_protecting,
+    zoom,
+    framings,
+  }
+}
+
+pub const sample = Scene.of(project.sample)
+
+pub fn Scene.of(alone: Project) -> Scene {
+  claim result.clips.size == 1 and result.clips[0].name == "Shot 1" and result.project(0) == alone
+
+  Scene {
+    frame_aspect: alone.shot.frame_aspect,
+    deliverables: alone.versions.map(deliverable_of),
+    clips: [clip_of(alone, "0", "Shot 1")],
+  }
+}
+
+// One shot, as it would be by itself.
+pub fn Scene.project(self, index: Size) -> Project {
+  require index < @clips.size
+  claim never panics
+
+  clip = @clips[index]
+  Clip { recorded, squeeze, frame_coverage, crop_multiple, region, is_protecting, zoom, .. } = clip
+  versions = List.filled_by(@deliverables.size, i => framed(@deliverables[i], clip.framings[i]))
+  prove every version in versions {
+    versions.count(it => it.id == version.id) == @deliverables.count(it => it.id == version.id)
+  } by {
+    counts_agree(versions, @deliverables, version.id)
+  }
+
+  Project {
+    shot: Shot {
+      recorded,
+      squeeze,
+      frame_aspect: @frame_aspect,
+      frame_coverage,
+      crop_multiple,
+      region,
+      is_protecting,
+      zoom,
+    },
+    versions,
+  }
+}
+
+proof fn counts_agree(versions: [Version], deliverables: [Deliverable], id: u8) {
+  require versions.size == deliverables.size
+  require every i, version in versions { version.id == deliverables[i].id }
+  claim versions.count(it => it.id == id) == deliverables.count(it => it.id == id)
+
+  if versions.size > 0 { counts_agree(versions[1..], deliverables[1..], id) }
+}
+
+// A version has the same picture and bars in every shot, so its bars never jump at a cut.
+pub proof fn bars_never_jump(scene: Scene, one: Size, other: Size) {
+  require one < scene.clips.size and other < scene.clips.size
+
+  spec (first, second) = (scene.project(one), scene.project(other))
+  claim first.versions.size == second.versions.size
+  claim every i, version in first.versions {
+    version.id == second.versions[i].id
+      and Plan(first.shot, version).layout == Plan(second.shot, second.versions[i]).layout
+  }
+}
+
+// They have the same ratio and versions, apart from how each version is framed.
+spec fn share_all(one: Project, other: Project) -> Bool {
+  one.shot.frame_aspect == other.shot.frame_aspect
+    and one.versions.size == other.versions.size
+    and every i, version in one.versions {
+      Version { ..other.versions[i], is_opened_up: version.is_opened_up, pan: version.pan }
+        == version
+    }
+}
+
+// The shot has lost nothing of its own. A version that's new to it is centered, and isn't opened
+// up.
+spec fn keeps_its_own(after: Project, before: Project) -> Bool {
+  after.shot == Shot { ..before.shot, frame_aspect: after.shot.frame_aspect }
+    and every version in after.versions {
+      match before.version(version.id) {
+        some(was) => version.is_opened_up == was.is_opened_up and version.pan == was.pan
+        none => not version.is_opened_up and version.pan == Pan {}
+      }
+    }
+}
+
+// Takes a change to one shot. Its ratio and its versions become every shot's.
+pub fn Scene.put(edit self, index: Size, changed: Project) {
+  require index < @clips.size
+  spec before = old self
+  claim @clips.size == before.clips.size and @project(index) == changed
+  claim every i, was in before.clips { @clips[i].id == was.id and @clips[i].name == was.name }
+  claim every i in 0..@clips.size {
+    i == index or share_all(@project(i), changed) and keeps_its_own(@project(i), before.project(i))
+  }
+
+  // Changing what's a shot's own never changes another shot.
+  claim if share_all(changed, before.project(index)) {
+    every i in 0..@clips.size { i == index or @project(i) == before.project(i) }
+  }
+
+  deliverables = changed.versions.map(deliverable_of)
+  var clips = copy @clips
+  if deliverables != @deliverables {
+    clips =
+      @clips.map(clip => Clip { ..clip, framings: deliverables.map(it => @framing(clip, it.id)) })
+  }
+
+  clips[index] = clip_of(changed, @clips[index].id, @clips[index].name)
+
+  // allow(slow-guard): it's one pass over at most 100 shots, when a change is saved.
+  self = Scene { frame_aspect: changed.shot.frame_aspect, deliverables, clips }
+}
+
+fn Scene.framing(self, clip: Clip, id: u8) -> Framing {
+  position = @deliverables.find_where(it => it.id == id) else return Framing {}
+  clip.framings[position]
+}
