@@ -14,10 +14,10 @@ import ./version_cards { VersionCards }
 import ./working { Working }
 import ./zoom_panel { ZoomPanel }
 
-// Her shot is only replaced once it's been set aside.
-claim before editor.replace_project(_) { shelf.set_aside returned true }
+// Her scene is only replaced once it's been set aside.
+claim before editor.replace_scene(_) { shelf.set_aside returned true }
 
-// An earlier shot is only removed once she has confirmed it.
+// An earlier scene is only removed once she has confirmed it.
 claim before shelf.remove(_) { dialog.confirm returned true }
 
 type Shortcut = undo | redo | abandon

@@ -3,6 +3,7 @@ import ./cases { page_projects }
 import ./link { pack }
 import ./plan { Plan }
 import ./reading { checks, drawn, enter, odd_warning }
+import ./scene { Scene }
 import ./sheet { check_download, check_limit, check_row }
 import ./steps { check_filter }
 import ./wording { cut_text, enlargement_text, stretch_text }
@@ -44,7 +45,7 @@ test "the smallest and the largest shots can be drawn" {
 test "all that the page shows and hands on is right for each version" {
   set_time_limit(3m)
   opened = page_projects[each(0..page_projects.size)]
-  tab = open_tab("/#{pack(opened)}")
+  tab = open_tab("/#{pack(Scene.of(opened))}")
   tab.click("Download CSV")
   check_download(tab.downloads()[0].text(), opened)
 

@@ -94,7 +94,7 @@ const clickable: List<Text> = [
   css(".version-2 .checks button"), "Center", css(".zoom button"), css(".framing label"),
   "Zoom slider", "Square crop", "Select Widescreen", role(:tab, "Vertical"), "Edit Square",
   "Remove Square", "Undo", "Add a version", "1.5×", "16:9", "Protect a region", "Copy code",
-  "Download CSV", "Copy link", "Start over", "Earlier shots", "As recorded",
+  "Download CSV", "Copy link", "Start over", "Earlier scenes", "As recorded",
 ]
 
 test "any control does straight from a field what it does after Enter" {
@@ -141,7 +141,7 @@ test "a button that the entry disables or removes does nothing, and nor does any
   tab.click("2×")
   tab.type("Squeeze", "1.33")
   click_slowly(tab, "Start over")
-  expect tab.is_disabled("Start over") and tab.is_disabled("Earlier shots")
+  expect tab.is_disabled("Start over") and tab.is_disabled("Earlier scenes")
   expect tab.count(css(".toast")) == 0
   tab.click("Select Square")
   tab.type("Region left", "2000")

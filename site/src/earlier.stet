@@ -1,12 +1,24 @@
-// The order of the shots that something else has taken the place of.
+// The order of the scenes that something else has taken the place of.
 import json { Json }
 import ./project { Project }
+import ./scene { Scene }
 import ./shot { Shot, Zoom }
 
 // It has no time if it was set aside before the page kept one.
-pub data Entry { project: Project, set_aside_at: Moment? }
+pub data Entry { scene: Scene, set_aside_at: Moment? }
 
-pub Entry is Json { is_saved = true }
+pub Entry is Json {
+  is_saved = true
+  version = 2
+  fn upgrade(take old: ShotEntry) -> Entry {
+    Entry { scene: Scene.of(old.project), set_aside_at: old.set_aside_at }
+  }
+}
+
+// An entry from before there were scenes.
+data ShotEntry { project: Project, set_aside_at: Moment? }
+
+pub ShotEntry is Json
 
 spec fn is_later(entry: Entry, other: Entry) -> Bool {
   entry.set_aside_at is some(at)
@@ -14,31 +26,29 @@ spec fn is_later(entry: Entry, other: Entry) -> Bool {
 }
 
 spec fn stands_for(list: [Entry], entry: Entry) -> Bool {
-  any shown in list {
-    shown.project == entry.project and not is_later(entry, shown)
-  }
+  any shown in list { shown.scene == entry.scene and not is_later(entry, shown) }
 }
 
 spec fn is_in_order(list: [Entry]) -> Bool {
   every below in 0..list.size {
     every above in 0..below {
-      list[above].project != list[below].project and not is_later(list[below], list[above])
+      list[above].scene != list[below].scene and not is_later(list[below], list[above])
     }
   }
 }
 
-// Each shot once, with the latest first. Those that have no time come last, in the order given.
+// Each scene once, with the latest first. Those that have no time come last, in the order given.
 pub fn listed(entries: [Entry]) -> List<Entry> {
-  // No shot is left out, and each has the last time that it was set aside.
+  // No scene is left out, and each has the last time that it was set aside.
   claim every entry in entries { stands_for(result, entry) }
   claim every shown in result { entries.has(shown) }
   claim is_in_order(result)
 
-  var shown = List<Entry>(), seen = Set<Project>()
+  var shown = List<Entry>(), seen = Set<Scene>()
   sorted = entries.sorted_by(rank)
   for index, entry in sorted {
-    invariant every project: Project {
-      seen.has(project) == any kept in shown { kept.project == project }
+    invariant every scene: Scene {
+      seen.has(scene) == any kept in shown { kept.scene == scene }
     }
 
     invariant every done in sorted[..index] { stands_for(shown, done) }
@@ -49,8 +59,8 @@ pub fn listed(entries: [Entry]) -> List<Entry> {
     // Nothing still to come is later than what is shown, so adding to the end keeps the order.
     invariant is_in_order(shown)
 
-    if seen.has(entry.project) { continue }
-    seen.add(entry.project)
+    if seen.has(entry.scene) { continue }
+    seen.add(entry.scene)
     shown.push(entry)
   }
 
@@ -62,14 +72,14 @@ fn rank(entry: Entry) -> (Int, Int) {
 }
 
 test "the latest is first, and entries with no time keep their order" {
-  // Each is a zoom, which tells the shots apart, and a time.
+  // Each is a zoom, which tells the scenes apart, and a time.
   given: List<(Zoom, Int?)> = [
     (150, none), (110, 5), (120, none), (130, 9), (140, none), (120, -7), (110, 12), (160, 9),
   ]
   entries = given.map(((zoom, ms)) => Entry {
-    project: Project { ..project.sample, shot: Shot { ..shot.sample, zoom } },
+    scene: Scene.of(Project { ..copy project.sample, shot: Shot { ..shot.sample, zoom } }),
     set_aside_at: if ms is some(it) { Moment.checked_from_ms(it) } else { none },
   })
 
-  expect listed(entries).map(it => it.project.shot.zoom) == [110, 130, 160, 120, 150, 140]
+  expect listed(entries).map(it => it.scene.clips[0].zoom) == [110, 130, 160, 120, 150, 140]
 }

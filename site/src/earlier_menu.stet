@@ -1,4 +1,4 @@
-// The menu of the shots that have been set aside.
+// The menu of the scenes that have been set aside.
 import icons { Icon }
 import locale
 import widgets/dialog
@@ -6,20 +6,21 @@ import widgets/menus
 import ./earlier { Entry }
 import ./editor
 import ./shelf
-import ./wording { project_text }
+import ./wording { project_text, scene_text }
 
-pub view EarlierShots() {
-  <menus.Menu class="ghost" disabled={editor.earlier_shots.is_empty()}>
-    view label() { "Earlier shots" }
-    for entry in editor.earlier_shots key entry.project { <Row entry={entry}/> }
+pub view EarlierScenes() {
+  <menus.Menu class="ghost" disabled={editor.earlier_scenes.is_empty()}>
+    view label() { "Earlier scenes" }
+    for entry in editor.earlier_scenes key entry.scene { <Row entry={entry}/> }
   </menus.Menu>
 }
 
 view Row(entry: Entry) {
   <div class="entry" role="group">
-    <menus.MenuItem class="earlier-shot" on.click={_ = editor.open(entry.project)}>
+    <menus.MenuItem class="earlier-scene" on.click={_ = editor.open(entry.scene)}>
       if entry.set_aside_at is some(at) { <time>{time_text(at)}</time> }
-      <span>{project_text(entry.project)}</span>
+      <span>{scene_text(entry.scene)}</span>
+      <small class="muted">{project_text(entry.scene.project(0))}</small>
     </menus.MenuItem>
     <menus.MenuItem aria-label="Remove {entry_text(entry)}" on.click={ask_to_remove(entry)}>
       <Icon name={icons.trash_2}/>
@@ -31,17 +32,18 @@ action ask_to_remove(entry: Entry) {
   skip if running
 
   is_confirmed = await dialog.confirm(
-    "Remove this earlier shot?",
+    "Remove this earlier scene?",
     detail: "{entry_text(entry)}. This can't be undone.",
     accept: "Remove",
     is_destructive: true,
   )
-  if is_confirmed { shelf.remove(entry.project) }
+  if is_confirmed { shelf.remove(entry.scene) }
 }
 
 fn entry_text(entry: Entry) -> Text {
-  at = entry.set_aside_at else return project_text(entry.project)
-  "{time_text(at)}, {project_text(entry.project)}"
+  described = "{scene_text(entry.scene)}, {project_text(entry.scene.project(0))}"
+  at = entry.set_aside_at else return described
+  "{time_text(at)}, {described}"
 }
 
 fn time_text(at: Moment) -> Text { locale.date_time(at, time_style: :medium) }

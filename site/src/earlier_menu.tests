@@ -1,7 +1,8 @@
 import test_tabs { BrowserTab, css, open_blank_tab, open_tab, wait }
 import ./cases { page_projects }
 import ./link { pack }
-import ./reading { enter }
+import ./reading { as_once_saved, enter }
+import ./scene { Scene }
 
 with test_tabs
 
@@ -11,35 +12,21 @@ fn set_aside_with(tab: BrowserTab, squeeze: Str) {
 }
 
 fn lines(tab: BrowserTab) -> List<Text> {
-  if tab.is_disabled("Earlier shots") { return [] }
+  if tab.is_disabled("Earlier scenes") { return [] }
 
-  tab.click("Earlier shots")
-  found = tab.texts(css(".earlier-shot")).map(it => it.replace("\u{202f}", " "))
+  tab.click("Earlier scenes")
+  found = tab.texts(css(".earlier-scene")).map(it => it.replace("\u{202f}", " "))
   tab.press("escape")
   found
 }
 
 fn open_entry(tab: BrowserTab, showing: Str) {
-  tab.click("Earlier shots")
-  tab.click(css(".earlier-shot", showing: showing))
+  tab.click("Earlier scenes")
+  tab.click(css(".earlier-scene", showing: showing))
 }
 
-fn described(zoom: Int) -> Text { "4608 × 3164 at {zoom}%: Widescreen, Square, Vertical" }
-
-// The sample at another zoom, as the page saved it before entries had times.
-fn as_once_saved(zoom: Str) -> Text {
-  [
-    `{"shot":{"recorded":{"width":4608,"height":3164},"squeeze":1.33,`,
-    `"frame_aspect":{"across":2390,"down":1000},"frame_coverage":90.0,"crop_multiple":2,`,
-    `"region":{"across":{"start":2340,"length":880},"down":{"start":1130,"length":620}},`,
-    `"is_protecting":true,"zoom":ZOOM},"versions":[`,
-    `{"id":0,"name":"Widescreen","delivery":{"width":1920,"height":1080},"multiple":2,`,
-    `"picture":"intended","is_opened_up":false,"pan":{"across":0,"down":0}},`,
-    `{"id":1,"name":"Square","delivery":{"width":1080,"height":1080},"multiple":2,`,
-    `"picture":"full","is_opened_up":false,"pan":{"across":320,"down":0}},`,
-    `{"id":2,"name":"Vertical","delivery":{"width":1080,"height":1920},"multiple":2,`,
-    `"picture":"full","is_opened_up":true,"pan":{"across":0,"down":0}}]}`,
-  ].join("").replace("ZOOM", zoom)
+fn described(zoom: Int) -> Text {
+  "Shot 1 · 1 shot 4608 × 3164 at {zoom}%: Widescreen, Square, Vertical"
 }
 
 fn open_with_two_old_shots() -> BrowserTab {
@@ -64,7 +51,7 @@ test "each entry has its local time, and one that's set aside again moves to the
   tab.click("Start over")
   tab.reload()
   expect lines(tab) == ["Mar 1, 2027, 12:00:05 AM {line}", "Feb 28, 2027, 11:00:05 PM {line}"]
-  expect tab.stored_keys(:local).count(it => it.starts_with("earlier/")) == 2
+  expect tab.stored_keys(:local).count(it => it.starts_with("earlier-scene/")) == 2
   open_entry(tab, "12:00:05")
   expect tab.value("Squeeze") == "1.5"
 
@@ -72,7 +59,7 @@ test "each entry has its local time, and one that's set aside again moves to the
   expect lines(tab) == ["Feb 28, 2027, 11:00:05 PM {line}"]
 }
 
-test "shots that are set aside within one tick of the clock are still in order" {
+test "scenes that are set aside within one tick of the clock are still in order" {
   tab = open_tab("/")
   for zoom in 101..=105 {
     enter(tab, "Zoom", "{zoom}")
@@ -115,12 +102,17 @@ test "a tab loses nothing that another set aside at the same moment" {
   }
 }
 
-test "a saved shot isn't replaced while there's no room to set it aside" {
+test "a saved scene isn't replaced while there's no room to set it aside" {
   tab = open_tab("/")
   tab.click("2×")
   tab.set_storage_full(true)
-  if each(true, false) { tab.click("Start over") } else { tab.visit("/#{pack(page_projects[1])}") }
-  expect tab.count(css(".toast")) == 1 and tab.has_text(css(".toast"), "no room to set your shot")
+  if each(true, false) {
+    tab.click("Start over")
+  } else {
+    tab.visit("/#{pack(Scene.of(page_projects[1]))}")
+  }
+
+  expect tab.count(css(".toast")) == 1 and tab.has_text(css(".toast"), "no room to set your scene")
   tab.reload()
   expect (tab.value("Squeeze"), tab.value("Zoom")) == ("2", "100")
 }
@@ -135,7 +127,7 @@ test "in a browser that saves nothing, the list lasts as long as the page" {
 }
 
 fn begin_removing(tab: BrowserTab, position: Int) {
-  tab.click("Earlier shots")
+  tab.click("Earlier scenes")
   tab.click(css(".entry:nth-child({position}) [aria-label^=Remove]"))
 }
 
@@ -172,7 +164,7 @@ test "an old entry can be removed, and doesn't come back if it was set aside aga
 
 test "a removal takes just the entry that she was asked about, whatever another tab has added" {
   (tab, other) = (open_with_two_old_shots(), open_tab("/"))
-  tab.press_in("Earlier shots", "enter")
+  tab.press_in("Earlier scenes", "enter")
   for key in ["down", "enter"] { tab.press(key) }
   set_aside_with(other, "1.5")
   tab.click("Remove")
@@ -181,10 +173,10 @@ test "a removal takes just the entry that she was asked about, whatever another 
 }
 
 test "damage to the list has a notice that stays, and costs no other entry" {
-  notice = "The list of earlier shots couldn't be read in full, so some are missing from it."
+  notice = "The list of earlier scenes couldn't be read in full, so some are missing from it."
   tab = open_with_two_old_shots()
   set_aside_with(tab, "1.5")
-  dated = tab.stored_keys(:local).filter(it => it.starts_with("earlier/"))[0]
+  dated = tab.stored_keys(:local).filter(it => it.starts_with("earlier-scene/"))[0]
   (key, left): (Text, Int) = if each(true, false) { ("earlier", 1) } else { (dated, 2) }
   damaged = Text((tab.stored(:local, key) else "").first_bytes(40))
   tab.store(:local, key, damaged)
@@ -197,4 +189,22 @@ test "damage to the list has a notice that stays, and costs no other entry" {
   tab.reload()
   expect not tab.is_visible(notice) and lines(tab).size == left + 1
   expect tab.stored(:local, "unread/{key}") == damaged
+}
+
+test "a dated entry from before there were scenes keeps its time, and is listed and removed as one" {
+  tab = open_blank_tab()
+  entry = "\{\"project\":{as_once_saved("110.0")},\"set_aside_at\":\"2027-01-08T10:00:00Z\"}"
+  tab.store(:local, "earlier/1", entry)
+  tab.visit("/")
+  expect lines(tab) == ["Jan 8, 2027, 10:00:00 AM {described(110)}"]
+  if each(true, false) {
+    enter(tab, "Zoom", "110")
+    tab.click("Start over")
+    expect lines(tab) == ["Mar 1, 2027, 9:00:00 AM {described(110)}"]
+  }
+
+  begin_removing(tab, 1)
+  tab.click("Remove")
+  tab.reload()
+  expect lines(tab) == []
 }

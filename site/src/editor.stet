@@ -1,50 +1,59 @@
-// The page's state. Every change to the project comes through here, to be saved and to be undone.
+// The page's state. Every change to the scene comes through here, to be saved and to be undone.
+import page
 import storage
 import extra/undo { History }
 import widgets/toasts
 import ./project { Project }
+import ./scene { Scene }
 import ./shelf
 import ./version { Version }
 
-live saved = storage.slot("project", project.sample, on.outside_change: forget_history())
-var history = History<Project>.new(max_steps: 200)
+live saved = storage.slot("scene", scene.sample, on.outside_change: forget_history())
 
-// What's shown in the middle of a gesture. It's saved, as one step, when the gesture ends.
+// The page once saved one shot here, which stands in until a scene is saved. A scene has another
+// key, or a tab that still runs that page would write over it.
+live saved_shot = storage.slot("project", project.sample)
+live is_scene_saved = @saved.found is not none or @saved.is_unreadable
+
+var history = History<Scene>.new(max_steps: 200)
+
+// The open shot in the middle of a gesture. It's saved, as one step, when the gesture ends.
 var draft: Project? = none
 var selected_id: u8 = version.vertical.id
 
-pub live project = @draft else @saved.value
+pub live scene = if @is_scene_saved { @saved.value } else { Scene.of(@saved_shot.value) }
+pub live plain_scene = @scene.plain()
+pub live open_index: Size = 0
+pub live project = @draft else @scene.project(@open_index)
 pub live shot = @project.shot
 pub live plans = @project.plans()
 pub live selected = @plans.first_where(plan => plan.version.id == @selected_id) else @plans[0]
-pub live earlier_shots = shelf.entries.filter(it => it.project != @saved.value)
+pub live earlier_scenes = shelf.entries.filter(it => it.scene != @plain_scene)
 pub live can_undo = @history.can_undo()
 pub live can_redo = @history.can_redo()
 
 task report_unreadable {
-  run while @saved.is_unreadable
+  run while if @is_scene_saved { @saved.is_unreadable } else { @saved_shot.is_unreadable }
 
-  toasts.show("The saved shot couldn't be read.", kind: :error, duration: 0s)
+  toasts.show("The saved scene couldn't be read.", kind: :error, duration: 0s)
 }
 
 pub fn is_selected(id: u8) -> Bool { @selected.version.id == id }
 
 pub fn select(id: u8) { @selected_id = id }
 
-// Shows a change without saving it, in place of any earlier preview. `commit` or `cancel` has to
-// follow.
+// Shows a change to the open shot without saving it, in place of any earlier preview. `commit` or
+// `cancel` has to follow.
 pub fn preview(make_change: fn(edit Project)) {
-  var next = @saved.value
+  var next = @scene.project(@open_index)
   make_change(edit next)
   @draft = next
 }
 
 pub fn commit() {
-  next = @draft.take() else return
-  if next == @saved.value { return }
-
-  @history.record(@saved.value)
-  @saved.set(next)
+  changed = @draft.take() else return
+  index = @open_index
+  change_scene(it => it.put(index, changed))
 }
 
 pub fn cancel() { @draft = none }
@@ -54,23 +63,38 @@ pub fn change(make_change: fn(edit Project)) {
   commit()
 }
 
-// Puts a whole other project in place of this one. The undo history doesn't outlast the tab, or a
+// Makes one step of Undo.
+fn change_scene(make_change: fn(edit Scene)) {
+  cancel()
+  var next = copy @scene
+  make_change(edit next)
+  if next == @scene { return }
+
+  @history.record(@scene)
+  @saved.set(next)
+}
+
+// Puts a whole other scene in place of this one. The undo history doesn't outlast the tab, or a
 // change in another, so what she had is set aside first. Returns false if that can't be done.
-pub fn open(other: Project) -> Bool {
-  if not shelf.set_aside(copy @saved.value) {
+pub fn open(other: Scene) -> Bool {
+  if not shelf.set_aside(copy @plain_scene) {
     toasts.show(
-      "The browser has no room to set your shot aside, so nothing was changed. Remove an earlier shot, and try again.",
+      "The browser has no room to set your scene aside, so nothing was changed. Remove an earlier scene, and try again.",
       kind: :error,
     )
     return false
   }
 
-  replace_project(other)
+  replace_scene(other)
   true
 }
 
-// A claim in app.stet says when this may be called.
-pub fn replace_project(other: Project) { change(it => it = other) }
+// A claim in app.stet says when this may be called. The shots get new ids, so that no tab takes one
+// for a shot of the scene that it had.
+pub fn replace_scene(other: Scene) {
+  prefix = page.uuid()
+  change_scene(it => it = other.with_ids(prefix))
+}
 
 pub fn change_version(id: u8, make_change: fn(edit Version)) {
   change(it => it.change_version(id, make_change))
@@ -78,13 +102,13 @@ pub fn change_version(id: u8, make_change: fn(edit Version)) {
 
 pub fn undo() {
   commit()
-  var restored = copy @saved.value
+  var restored = copy @scene
   if @history.undo(edit restored) { @saved.set(restored) }
 }
 
 pub fn redo() {
   commit()
-  var restored = copy @saved.value
+  var restored = copy @scene
   if @history.redo(edit restored) { @saved.set(restored) }
 }
 

@@ -1,7 +1,8 @@
+import codec
 import test_tabs { BrowserTab, css, open_blank_tab, open_tab, wait }
 import ./cases { page_projects }
 import ./link { pack }
-import ./reading { checks, enter, entry_for_each_field }
+import ./reading { as_once_saved, checks, enter, entry_for_each_field, sheet_crops }
 
 with test_tabs
 
@@ -80,7 +81,7 @@ test "however her work is replaced, all of it can be brought back in a later vis
   tab = open_tab("/")
   for index, way in [each(Replacement.all), each(Replacement.all)] {
     enter(tab, "Zoom", "{201 + index}")
-    address = "/#{pack(page_projects[index])}"
+    address = "/#{pack(Scene.of(page_projects[index]))}"
     match way {
       :link_here => tab.visit(address)
       :link_in_a_new_tab => open_tab(address).close()
@@ -100,7 +101,7 @@ test "however her work is replaced, all of it can be brought back in a later vis
 }
 
 fn bring_back(tab: BrowserTab, zoom: Str) {
-  tab.click("Earlier shots")
+  tab.click("Earlier scenes")
   tab.click(css("[role=menuitem]", showing: " at {zoom}%"))
 }
 
@@ -112,7 +113,7 @@ test "two tabs build on each other's changes, and can't undo them" {
   expect first.is_disabled("Undo") and second.is_enabled("Undo")
 }
 
-test "a saved project that breaks a rule gives way to the sample" {
+test "a saved scene that breaks a rule gives way to the sample" {
   (right, wrong) = each(
     (`"start":2340`, `"start":4600`),
     (`"width":1920`, `"width":1921`),
@@ -121,20 +122,20 @@ test "a saved project that breaks a rule gives way to the sample" {
   )
   tab = open_tab("/")
   tab.click("2×")
-  text = tab.stored(:local, "project") else ""
+  text = tab.stored(:local, "scene") else ""
   expect text.contains(right)
-  tab.store(:local, "project", text.replace(right, wrong))
+  tab.store(:local, "scene", text.replace(right, wrong))
   tab.reload()
   expect tab.value("Squeeze") == "1.33" and tab.is_visible(unreadable_notice)
 }
 
-const unreadable_notice = "The saved shot couldn't be read."
+const unreadable_notice = "The saved scene couldn't be read."
 
-test "a saved shot that can't be read has a notice, which stays until it's dismissed" {
+test "a saved scene that can't be read has a notice, which stays until it's dismissed" {
   tab = open_tab("/")
   expect tab.count(css(".toast")) == 0
   enter(tab, "Zoom", "110")
-  tab.store(:local, "project", (tab.stored(:local, "project") else "").first_bytes(40))
+  tab.store(:local, "scene", (tab.stored(:local, "scene") else "").first_bytes(40))
   tab.reload()
   wait(1m)
   expect tab.value("Zoom") == "100" and tab.is_visible(unreadable_notice)
@@ -152,10 +153,10 @@ test "a saved shot that can't be read has a notice, which stays until it's dismi
   expect not tab.is_visible(unreadable_notice)
 }
 
-test "the notice shows even if a link replaces that shot at once" {
+test "the notice shows even if a link replaces that scene at once" {
   tab = open_blank_tab()
-  tab.store(:local, "project", "damaged")
-  tab.visit("/#{pack(page_projects[1])}")
+  tab.store(:local, each("scene", "project"), "damaged")
+  tab.visit("/#{pack(Scene.of(page_projects[1]))}")
   expect tab.value("Zoom") == "137.2" and tab.is_visible(unreadable_notice)
 }
 
@@ -165,4 +166,41 @@ test "the page still calculates when nothing can be saved" {
   tab.click("2×")
   tab.click("4:3")
   expect (tab.value("Squeeze"), tab.value("Ratio")) == ("2", "4:3")
+}
+
+type OldForm = save | link | entry | undated_entry
+
+test "a save, a link or an entry from before there were scenes opens with its figures" {
+  (tab, written) = (open_blank_tab(), as_once_saved("110.0"))
+  form = each(OldForm.all)
+  match form {
+    :save => tab.store(:local, "project", written)
+    :link => {}
+    :entry => tab.store(
+      :local,
+      "earlier/1",
+      "\{\"project\":{written},\"set_aside_at\":\"2027-01-08T10:00:00Z\"}",
+    )
+    :undated_entry => tab.store(:local, "earlier", "[{written}]")
+  }
+
+  tab.visit(if form == :link { "/#{codec.base64_url(written)}" } else { "/" })
+  if form is :entry | :undated_entry { bring_back(tab, "110") }
+  expect sheet_crops(tab)[2] == "1216 × 2876 at 1696, 144" and tab.value("Zoom") == "110"
+}
+
+test "a tab that still runs the one-shot page can't write over a scene" {
+  tab = open_blank_tab()
+  tab.store(:local, "project", as_once_saved("110.0"))
+  tab.visit("/")
+  tab.click("2×")
+  tab.store(:local, "project", as_once_saved("120.0"))
+  expect tab.is_enabled("Undo")
+  tab.reload()
+  expect (tab.value("Zoom"), tab.value("Squeeze")) == ("110", "2")
+
+  // That old shot isn't her latest work, so it doesn't stand in for a damaged scene.
+  tab.store(:local, "scene", "damaged")
+  tab.reload()
+  expect tab.value("Zoom") == "100" and tab.is_visible(unreadable_notice)
 }

@@ -1,9 +1,10 @@
-// A whole project, as text that can go in an address.
+// A whole scene, as text that can go in an address.
 import codec
 import json
 import ./project { Project }
+import ./scene { Scene }
 
-pub fn pack(shared: Project) -> Text {
+pub fn pack(shared: Scene) -> Text {
   claim unpack(result) == shared
 
   // There's nothing in it for a browser to escape.
@@ -13,7 +14,9 @@ pub fn pack(shared: Project) -> Text {
   codec.base64_url(json.encode(shared))
 }
 
-pub fn unpack(text: Str) -> Project? {
+// A link from before there were scenes has one Project.
+pub fn unpack(text: Str) -> Scene? {
   bytes = try codec.from_base64_exact(text, codec.base64_url_safe)
-  json.try_decode<Project>(try bytes.utf8())
+  written = try bytes.utf8()
+  json.try_decode<Scene>(written) else Scene.of(try json.try_decode<Project>(written))
 }

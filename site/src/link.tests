@@ -1,16 +1,21 @@
 import ./aspect { Aspect }
-import ./cases { ProjectCase, usual_project }
+import ./cases { ProjectCase, usual_scene }
 import ./geometry { Raster, Rect }
 import ./placing { Pan }
 import ./shot { Shot }
 import ./version { Version }
 
 test "any project comes back the same from its link" (case: ProjectCase) {
-  expect unpack(pack(case.project())) == case.project()
+  expect unpack(pack(Scene.of(case.project()))) == Scene.of(case.project())
+}
+
+test "a scene of any size comes back the same from its link" {
+  shared = usual_scene(each(0, 1, 2), each(2, 37, 100))
+  expect unpack(pack(shared)) == shared
 }
 
 test "a link that's cut short anywhere is refused" {
-  packed = pack(usual_project(each(0, 1)))
+  packed = pack(usual_scene(each(0, 1), each(1, 2)))
   for size in 0..packed.size { expect unpack(packed.first_bytes(size)) is none }
 }
 
@@ -46,7 +51,7 @@ test "a link that was sent before still means the same" {
     pan: Pan { across: -12, down: 34 },
   }
 
-  expect unpack(codec.base64_url(sent)) == Project { shot, versions: [version] }
+  expect unpack(codec.base64_url(sent)) == Scene.of(Project { shot, versions: [version] })
 }
 
 test "a link that breaks a limit is refused, and not rounded or trimmed" {
@@ -70,4 +75,47 @@ test "a link that breaks a limit is refused, and not rounded or trimmed" {
 test "a link has to have a version" {
   (shot, _) = sent.cut('[')
   expect unpack(codec.base64_url("{shot}[]}")) is none
+}
+
+// What's inside a link to a scene, as it was first written.
+const sent_scene = concat([
+  `{"frame_aspect":{"across":1850,"down":1000},"deliverables":[{"id":4,"name":"Carré",`,
+  `"delivery":{"width":1080,"height":1920},"multiple":8,"picture":"portrait"}],"clips":[`,
+  `{"id":"0","name":"Shot 1","recorded":{"width":4096,"height":2160},"squeeze":1.25,`,
+  `"frame_coverage":92.5,"crop_multiple":4,"is_protecting":false,"zoom":112.5,`,
+  `"region":{"across":{"start":10,"length":30},"down":{"start":20,"length":40}},`,
+  `"framings":[{"is_opened_up":true,"pan":{"across":-12,"down":34}}]},`,
+  `{"id":"1","name":"12A","recorded":{"width":1920,"height":1080},"squeeze":1,`,
+  `"frame_coverage":100,"crop_multiple":2,"is_protecting":true,"zoom":100,`,
+  `"region":{"across":{"start":0,"length":9},"down":{"start":0,"length":9}},"framings":[{}]}]}`,
+]).utf8_lossy()
+
+test "a link to a scene still means the same" {
+  opened = try unpack(codec.base64_url(sent_scene))
+  expect opened.clips.map(it => it.name) == ["Shot 1", "12A"]
+  expect Scene.of(opened.project(0)) == unpack(codec.base64_url(sent))
+}
+
+test "a link that breaks a rule of a scene is refused" {
+  (right, wrong) = each(
+    (`"12A"`, `"Shot 1"`),
+    (`"12A"`, `" 12A"`),
+    (`"12A"`, `""`),
+    (`"id":"1"`, `"id":"0"`),
+    (`"id":4`, `"id":6`),
+    (`"multiple":8`, `"multiple":16`),
+    (`"start":10`, `"start":4067`),
+    (`[{}]`, `[]`),
+    (`[{}]`, `[{},{}]`),
+  )
+  expect sent_scene.contains(right)
+  expect unpack(codec.base64_url(sent_scene.replace(right, wrong))) is none
+}
+
+test "a link has to have 1 to 100 shots" {
+  size = each(0, 1, 100, 101)
+  clip = json.encode(scene.sample.clips[0])
+  clips = List.filled_by(size, i => clip.replace(`"0"`, "\"{i}\"").replace("Shot 1", "{i}"))
+  written = json.encode(scene.sample).replace(clip, clips.join(","))
+  expect (unpack(codec.base64_url(written)) is not none) == (size is 1 | 100)
 }

@@ -1,22 +1,22 @@
-// The page's title, and the buttons that act on the whole project.
+// The page's title, and the buttons that act on the whole scene.
 import icons { Icon }
 import widgets/toasts
-import ./earlier_menu { EarlierShots }
+import ./earlier_menu { EarlierScenes }
 import ./editor
-import ./project
+import ./scene
 import ./sharing
 
 fn start_over() {
-  if not editor.open(project.sample) { return }
+  if not editor.open(scene.sample) { return }
 
-  toasts.show("This is the sample again. Your work is under Earlier shots.")
+  toasts.show("This is the sample again. Your work is under Earlier scenes.")
 }
 
 pub view Masthead() {
   <header class="masthead">
     <hgroup>
       <h1>"One Picture, Many Frames"</h1>
-      <p>"Unsqueeze, crop and scale one shot to every delivery, to the pixel."</p>
+      <p>"Unsqueeze, crop and scale each shot to every delivery, to the pixel."</p>
     </hgroup>
     <div class="row">
       <button
@@ -37,8 +37,8 @@ pub view Masthead() {
       >
         <Icon name={icons.redo_2}/>
       </button>
-      <EarlierShots/>
-      <button class="ghost" disabled={editor.project == project.sample} on.click={start_over()}>
+      <EarlierScenes/>
+      <button class="ghost" disabled={editor.plain_scene == scene.sample} on.click={start_over()}>
         "Start over"
       </button>
       <button on.click={sharing.copy_link()}><Icon name={icons.link}/>"Copy link"</button>

@@ -50,3 +50,24 @@ pub fn percentage(style: Str, property: Str) -> F64 {
 
   panic("there's no {property} in {style}")
 }
+
+// Each version's crop in the open shot: its size, and then its left and top.
+pub fn sheet_crops(tab: BrowserTab) -> List<Text> {
+  tab.texts(css(".sheet tbody td")).chunks(10).map(row => "{row[1]} at {row[2]}")
+}
+
+// The sample at another zoom, as the page saved it before there were scenes.
+pub fn as_once_saved(zoom: Str) -> Text {
+  [
+    `{"shot":{"recorded":{"width":4608,"height":3164},"squeeze":1.33,`,
+    `"frame_aspect":{"across":2390,"down":1000},"frame_coverage":90.0,"crop_multiple":2,`,
+    `"region":{"across":{"start":2340,"length":880},"down":{"start":1130,"length":620}},`,
+    `"is_protecting":true,"zoom":ZOOM},"versions":[`,
+    `{"id":0,"name":"Widescreen","delivery":{"width":1920,"height":1080},"multiple":2,`,
+    `"picture":"intended","is_opened_up":false,"pan":{"across":0,"down":0}},`,
+    `{"id":1,"name":"Square","delivery":{"width":1080,"height":1080},"multiple":2,`,
+    `"picture":"full","is_opened_up":false,"pan":{"across":320,"down":0}},`,
+    `{"id":2,"name":"Vertical","delivery":{"width":1080,"height":1920},"multiple":2,`,
+    `"picture":"full","is_opened_up":true,"pan":{"across":0,"down":0}}]}`,
+  ].join("").replace("ZOOM", zoom)
+}

@@ -37,7 +37,7 @@ pub data Clip is Json {
   is_protecting: Bool,
   zoom: Zoom,
   framings: List<Framing>,
-} where region.is_inside(recorded)
+} where region.is_inside(recorded) and unicode.trim(name) == name
 
 pub data Scene is Json { frame_aspect: Aspect, deliverables: List<Deliverable>, clips: List<Clip> }
   where not deliverables.is_empty()
@@ -45,7 +45,7 @@ pub data Scene is Json { frame_aspect: Aspect, deliverables: List<Deliverable>, 
     and 1 <= clips.size <= most_shots
     and clips.all(it => it.framings.size == deliverables.size)
     and are_distinct(clips.map(it => it.id))
-    and are_good_names(clips.map(it => it.name))
+    and are_distinct(clips.map(it => Text(it.name)))
 
 // This is the rule of a Project's versions.
 fn have_distinct_colors(all: [Deliverable]) -> Bool {
@@ -53,10 +53,6 @@ fn have_distinct_colors(all: [Deliverable]) -> Bool {
 }
 
 fn are_distinct(texts: [Text]) -> Bool { Set.of(texts).size == texts.size }
-
-fn are_good_names(names: [Name]) -> Bool {
-  names.all(it => unicode.trim(it) == it) and are_distinct(names.map(it => unicode.name_key(it)))
-}
 
 fn framed(deliverable: Deliverable, framing: Framing) -> Version {
   Deliverable { id, name, delivery, multiple, picture } = deliverable
@@ -97,6 +93,7 @@ fn clip_of(alone: Project, id: Str, name: Name) -> Clip {
 pub const sample = Scene.of(project.sample)
 
 pub fn Scene.of(alone: Project) -> Scene {
+  claim never panics
   claim result.clips.size == 1 and result.clips[0].name == "Shot 1" and result.project(0) == alone
 
   Scene {
@@ -209,3 +206,17 @@ fn Scene.framing(self, clip: Clip, id: u8) -> Framing {
   position = @deliverables.find_where(it => it.id == id) else return Framing {}
   clip.framings[position]
 }
+
+// The same shots, under ids that begin with `prefix`.
+pub fn Scene.with_ids(self, prefix: Str) -> Scene {
+  claim result.clips.size == @clips.size
+  claim every i, was in @clips {
+    result.clips[i].name == was.name and result.project(i) == @project(i)
+  }
+
+  // allow(slow-guard): it's one pass over at most 100 shots.
+  Scene { ..self, clips: List.filled_by(@clips.size, i => Clip { ..@clips[i], id: "{prefix}{i}" }) }
+}
+
+// Scenes with the same names and figures are equal in this form, however their shots came about.
+pub fn Scene.plain(self) -> Scene { @with_ids("") }

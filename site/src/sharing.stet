@@ -1,15 +1,15 @@
-// Copies and opens links. The project goes after the "#", so it's never sent to a server.
+// Copies and opens links. The scene goes after the "#", so it's never sent to a server.
 import browser
 import router
 import widgets/toasts
 import ./editor
 import ./link { pack, unpack }
-import ./project { Project }
+import ./scene { Scene }
 
 pub action copy_link() {
   skip if running
 
-  link = "{window.origin}{window.location.pathname}#{pack(editor.project)}"
+  link = "{window.origin}{window.location.pathname}#{pack(editor.plain_scene)}"
   if await Clipboard.write(link) {
     toasts.show("A link to these figures has been copied.", kind: :success)
   } else {
@@ -31,8 +31,8 @@ task open_link {
   router.replace("/")
 }
 
-fn open(shared: Project) {
-  if shared == editor.project or not editor.open(shared) { return }
+fn open(shared: Scene) {
+  if shared == editor.plain_scene or not editor.open(shared) { return }
 
-  toasts.show("This is the shot from the link. Any work of yours is under Earlier shots.")
+  toasts.show("This is the scene from the link. Any work of yours is under Earlier scenes.")
 }

@@ -1,5 +1,6 @@
 import test_tabs { css, open_tab }
 import ./cases { page_projects }
+import ./project
 import ./reading { checks, enter }
 
 with test_tabs
@@ -24,11 +25,11 @@ test "a link opens the same figures elsewhere, once, and can be undone" {
 test "my own shot outlasts a link that's opened in a new tab, looked at and closed" {
   mine = open_tab("/")
   enter(mine, "Zoom", "112.5")
-  open_tab("/#{pack(page_projects[1])}").close()
+  open_tab("/#{pack(Scene.of(page_projects[1]))}").close()
   expect mine.value("Zoom") == "137.2" and mine.is_disabled("Undo")
-  mine.click("Earlier shots")
+  mine.click("Earlier scenes")
   mine.click(
-    css("[role=menuitem] span", text: "4608 × 3164 at 112.5%: Widescreen, Square, Vertical")
+    css("[role=menuitem] small", text: "4608 × 3164 at 112.5%: Widescreen, Square, Vertical")
   )
   expect mine.value("Zoom") == "112.5"
 }
@@ -41,18 +42,18 @@ test "a link that's been cut short changes nothing" {
 test "a project is the same once it's been opened, saved and copied again" {
   set_time_limit(3m)
   sent = page_projects[each(0..page_projects.size)]
-  tab = open_tab("/#{pack(sent)}")
+  tab = open_tab("/#{pack(Scene.of(sent))}")
   tab.reload()
   tab.click("Copy link")
   (_, packed) = (tab.copied() else "").cut('#')
-  expect unpack(packed else "") == sent
+  expect unpack(packed else "") == Scene.of(sent)
 }
 
 test "an unusual multiple from a link is shown, and isn't left blank" {
   var sent = project.sample
   sent.shot.crop_multiple = 7
   sent.versions[1].multiple = 3
-  tab = open_tab("/#{pack(sent)}")
+  tab = open_tab("/#{pack(Scene.of(sent))}")
   expect tab.value("Crop in multiples of") == "7"
   tab.click("Edit Square")
   expect tab.value("Picture and bars in multiples of") == "3"

@@ -3,6 +3,7 @@ import test_tabs { css, open_tab }
 import ./link { pack }
 import ./project
 import ./reading { enter }
+import ./scene { Scene }
 
 with test_tabs
 
@@ -52,7 +53,7 @@ test "a spreadsheet is told that the download is UTF-8, and that a name is only 
   var sent = project.sample
   sent.versions[1].name = "Carré"
   sent.versions[2].name = "9:16"
-  tab = open_tab("/#{pack(sent)}")
+  tab = open_tab("/#{pack(Scene.of(sent))}")
   tab.click("Download CSV")
   file = tab.downloads()[0]
   expect (file.body.starts_with("\u{feff}"), csv.rows(file.text(), ',')[1..].map(row => row[0]))

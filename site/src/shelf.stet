@@ -1,4 +1,4 @@
-// Where the earlier shots are saved. Each has a key of its own, so that two tabs can't write over
+// Where the earlier scenes are saved. Each has a key of its own, so that two tabs can't write over
 // each other's. They aren't `storage.records`, which only finds out later whether a save worked.
 import json
 import page
@@ -6,18 +6,23 @@ import storage
 import widgets/toasts
 import ./earlier { Entry, listed }
 import ./project { Project }
+import ./scene { Scene }
 
+const prefix = "earlier-scene/"
+
+// These have the entries from before there were scenes. A tab that still runs that page would take
+// a scene among them for damage.
+const shot_prefix = "earlier/"
 const undated_key = "earlier"
-const prefix = "earlier/"
 
 // The page once kept them all in this one list, with no times. Nothing is added to it.
 live undated = storage.slot(undated_key, List<Project>())
 var dated = read_dated()
-live other_tabs = storage.watch(prefix, on.outside_change: @dated = read_dated())
+live other_tabs = storage.watch("earlier", on.outside_change: @dated = read_dated())
 
 pub live entries = listed(
   @dated.values().filter_map(it => it)
-    + @undated.value.map(project => Entry { project, set_aside_at: none })
+    + @undated.value.map(project => Entry { scene: Scene.of(project), set_aside_at: none })
 )
 
 live unreadable_keys: List<Text> = @dated.keys().filter(key => @dated[key] is none)
@@ -27,7 +32,7 @@ task report_unreadable {
   run while not @unreadable_keys.is_empty()
 
   toasts.show(
-    "The list of earlier shots couldn't be read in full, so some are missing from it.",
+    "The list of earlier scenes couldn't be read in full, so some are missing from it.",
     kind: :error,
     duration: 0s,
   )
@@ -37,7 +42,8 @@ task report_unreadable {
 fn read_dated() -> Map<Text, Entry?> {
   var found = Map<Text, Entry?>()
   for key in Storage.keys(:local) {
-    if key.starts_with(prefix) and Storage.get(:local, key) is some(text) {
+    is_entry = key.starts_with(prefix) or key.starts_with(shot_prefix)
+    if is_entry and Storage.get(:local, key) is some(text) {
       found[key] = json.try_decode<Entry>(text)
     }
   }
@@ -47,14 +53,14 @@ fn read_dated() -> Map<Text, Entry?> {
 
 // Returns false if there's no room for it. The sample isn't kept, since starting over brings it
 // back.
-pub fn set_aside(replaced: Project) -> Bool {
-  if replaced == project.sample { return true }
+pub fn set_aside(replaced: Scene) -> Bool {
+  if replaced == scene.sample { return true }
 
   key = "{prefix}{page.uuid()}"
-  entry = Entry { project: replaced, set_aside_at: next_time() }
+  entry = Entry { scene: replaced, set_aside_at: next_time() }
   is_saved = Storage.set(:local, key, json.encode(entry))
 
-  // Where the browser saves nothing at all, the list lasts as long as the page, as the shot does.
+  // Where the browser saves nothing at all, the list lasts as long as the page, as the scene does.
   if not is_saved and not Storage.keys(:local).is_empty() { return false }
 
   remove_dated(replaced)
@@ -70,14 +76,14 @@ fn next_time() -> Moment {
   if now <= latest < now + 100ms { latest + 1ms } else { now }
 }
 
-pub fn remove(unwanted: Project) {
+pub fn remove(unwanted: Scene) {
   remove_dated(unwanted)
-  @undated.change(it => it.retain(kept => kept != unwanted))
+  @undated.change(it => it.retain(kept => Scene.of(kept) != unwanted))
 }
 
-fn remove_dated(unwanted: Project) {
+fn remove_dated(unwanted: Scene) {
   for key, entry in copy @dated {
-    if entry?.project == unwanted { erase(key) }
+    if entry?.scene == unwanted { erase(key) }
   }
 }
 

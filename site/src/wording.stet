@@ -4,6 +4,7 @@ import ./plan { Plan }
 import ./project { Project }
 import ./protection { Margins }
 import ./scaling { Stretch }
+import ./scene { Scene }
 import ./shot { Shot, closest_zoom, widest_zoom }
 import ./version { Version }
 import ./zoom_limit { Limit, shared_sharp_limit, sharp_limit, unlimited, unreachable }
@@ -19,6 +20,10 @@ pub fn short<D: Decimal>(number: D) -> Text {
 }
 
 pub fn size_text(size: Extent) -> Text { "{size.width} × {size.height}" }
+
+pub fn scene_text(scene: Scene) -> Text {
+  "{scene.clips[0].name} · {scene.clips.size.with_noun("shot", "shots")}"
+}
 
 // Enough to tell one project from another, in a list.
 pub fn project_text(project: Project) -> Text {
