@@ -42,11 +42,12 @@
 
 .desk {
   display: grid;
-  grid-template-areas: "viewer" "versions" "shot" "working" "sheet";
+  grid-template-areas: "viewer" "shots" "versions" "shot" "working" "sheet";
   grid-template-columns: minmax(0, 1fr);
   gap: 0.75rem;
 }
 
+.shots { grid-area: shots; }
 .shot { grid-area: shot; }
 .viewer { display: grid; grid-area: viewer; gap: 0.75rem; align-content: start; }
 .versions { grid-area: versions; }
@@ -55,14 +56,15 @@
 
 @media (width >= 54rem) {
   .desk {
-    grid-template-areas: "shot viewer" "versions versions" "working working" "sheet sheet";
+    grid-template-areas: "shots viewer" "shot viewer" "versions versions" "working working" "sheet sheet";
+    grid-template-rows: auto 1fr;
     grid-template-columns: 17.5rem minmax(0, 1fr);
   }
 }
 
 @media (width >= 76rem) {
   .desk {
-    grid-template-areas: "shot viewer versions" "working working working" "sheet sheet sheet";
+    grid-template-areas: "shots viewer versions" "shot viewer versions" "working working working" "sheet sheet sheet";
     grid-template-columns: 17.5rem minmax(0, 1fr) clamp(21rem, 26vw, 27rem);
   }
 

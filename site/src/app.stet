@@ -9,6 +9,7 @@ import ./picture_panel { PicturePanel }
 import ./pressing { watch_presses }
 import ./sheet_panel { SheetPanel }
 import ./shelf
+import ./shot_list { ShotList }
 import ./shot_panel { ShotPanel }
 import ./version_cards { VersionCards }
 import ./working { Working }
@@ -48,6 +49,7 @@ view Page() {
   <div class="app dark" on.keydown={press(event)} on.mount={watch_presses()}>
     <Masthead/>
     <main class="desk">
+      <ShotList/>
       <ShotPanel/>
       <div class="viewer">
         <PicturePanel/>

@@ -3,8 +3,9 @@ import page
 import storage
 import extra/undo { History }
 import widgets/toasts
+import ./lineup { add_copy, best_choice, choices_from }
 import ./project { Project }
-import ./scene { Scene }
+import ./scene { Scene, most_shots }
 import ./shelf
 import ./version { Version }
 
@@ -23,7 +24,12 @@ var selected_id: u8 = version.vertical.id
 
 pub live scene = if @is_scene_saved { @saved.value } else { Scene.of(@saved_shot.value) }
 pub live plain_scene = @scene.plain()
-pub live open_index: Size = 0
+
+// The open shot comes first, and then those that would take its place.
+var choices = choices_from(@scene, 0)
+
+pub live open_index = best_choice(@scene, @choices)
+pub live open_id = @scene.clips[@open_index].id
 pub live project = @draft else @scene.project(@open_index)
 pub live shot = @project.shot
 pub live plans = @project.plans()
@@ -41,6 +47,20 @@ task report_unreadable {
 pub fn is_selected(id: u8) -> Bool { @selected.version.id == id }
 
 pub fn select(id: u8) { @selected_id = id }
+
+pub fn open_shot(id: Str) {
+  index = @scene.find(id) else return
+  cancel()
+  @choices = choices_from(@scene, index)
+}
+
+pub fn add_shot() {
+  if @scene.clips.size == most_shots { return }
+
+  (index, id) = (@open_index, page.uuid())
+  change_scene(it => add_copy(edit it, index, id))
+  open_shot(id)
+}
 
 // Shows a change to the open shot without saving it, in place of any earlier preview. `commit` or
 // `cancel` has to follow.

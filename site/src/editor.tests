@@ -2,7 +2,7 @@ import codec
 import test_tabs { BrowserTab, css, open_blank_tab, open_tab, wait }
 import ./cases { page_projects }
 import ./link { pack }
-import ./reading { as_once_saved, checks, enter, entry_for_each_field, sheet_crops }
+import ./reading { as_once_saved, checks, enter, entry_for_each_field, sheet_crops, shot_names }
 
 with test_tabs
 
@@ -187,6 +187,7 @@ test "a save, a link or an entry from before there were scenes opens with its fi
   tab.visit(if form == :link { "/#{codec.base64_url(written)}" } else { "/" })
   if form is :entry | :undated_entry { bring_back(tab, "110") }
   expect sheet_crops(tab)[2] == "1216 × 2876 at 1696, 144" and tab.value("Zoom") == "110"
+  expect shot_names(tab) == ["Shot 1"]
 }
 
 test "a tab that still runs the one-shot page can't write over a scene" {

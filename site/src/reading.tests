@@ -1,5 +1,5 @@
 // Helpers that read the page back, for the page tests.
-import test_tabs { BrowserTab, css }
+import test_tabs { BrowserTab, css, open_tab }
 import ./geometry { Rect }
 
 pub const odd_warning = "FFmpeg may round an odd picture or bar. A multiple of 2 avoids that."
@@ -71,3 +71,34 @@ pub fn as_once_saved(zoom: Str) -> Text {
     `"picture":"full","is_opened_up":true,"pan":{"across":0,"down":0}}]}`,
   ].join("").replace("ZOOM", zoom)
 }
+
+pub fn shot_names(tab: BrowserTab) -> List<Text> { tab.texts(css(".opener strong")) }
+
+pub fn open_name(tab: BrowserTab) -> Text {
+  tab.texts(css(".opener[aria-current=true] strong")).join("")
+}
+
+// A shot's row in the list.
+pub fn shot_row(name: Str) -> Text { css(".opener strong", text: name) }
+
+// The sample, and then Shot 2, which is open. It's UHD, with no squeeze.
+pub fn open_pair() -> BrowserTab {
+  tab = open_tab("/")
+  tab.click("Add a shot")
+  enter(tab, "Recorded width", "3840")
+  enter(tab, "Recorded height", "2160")
+  tab.click("None")
+  tab
+}
+
+pub const first_crops: List<Text> = [
+  "4148 × 2308 at 230, 428",
+  "1736 × 2308 at 1756, 428",
+  "1338 × 3164 at 1634, 0",
+]
+
+pub const second_crops: List<Text> = [
+  "3456 × 1446 at 192, 356",
+  "1446 × 1446 at 1462, 356",
+  "1216 × 2160 at 1312, 0",
+]

@@ -103,6 +103,8 @@ pub fn Scene.of(alone: Project) -> Scene {
   }
 }
 
+pub fn Scene.find(self, id: Str) -> Size? { @clips.find_where(it => it.id == id) }
+
 // One shot, as it would be by itself.
 pub fn Scene.project(self, index: Size) -> Project {
   require index < @clips.size

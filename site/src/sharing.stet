@@ -32,7 +32,8 @@ task open_link {
 }
 
 fn open(shared: Scene) {
-  if shared == editor.plain_scene or not editor.open(shared) { return }
+  if shared.plain() == editor.plain_scene { return editor.open_shot(editor.scene.clips[0].id) }
+  if not editor.open(shared) { return }
 
   toasts.show("This is the scene from the link. Any work of yours is under Earlier scenes.")
 }

@@ -1,0 +1,100 @@
+// A scene's list of shots: what it says, how it's changed, and which of them a tab has open.
+import unicode
+import ./plan { Plan }
+import ./project { Project }
+import ./scene { Clip, Scene, most_shots }
+import ./version { Name }
+
+// A shot in the list, with the names of the versions that have each flag.
+pub data Listing { id: Text, name: Name, cutting: List<Name>, enlarged: List<Name> }
+
+spec fn has_flags_of(listing: Listing, alone: Project) -> Bool {
+  (shot, versions) = (alone.shot, alone.versions)
+  listing.cutting == versions.filter(it => Plan(shot, it).cut() is not none).map(it => it.name)
+    and listing.enlarged == versions.filter(it => Plan(shot, it).is_enlarged()).map(it => it.name)
+}
+
+pub fn listing_of(alone: Project, id: Str, name: Name) -> Listing {
+  claim result.id == id and result.name == name and has_flags_of(result, alone)
+
+  var cutting = List<Name>(), enlarged = List<Name>()
+  for version in alone.versions {
+    plan = Plan(alone.shot, version)
+    if plan.cut() is not none { cutting.push(version.name) }
+    if plan.is_enlarged() { enlarged.push(version.name) }
+  }
+
+  Listing { id, name, cutting, enlarged }
+}
+
+pub fn listings(scene: Scene) -> List<Listing> {
+  claim result.size == scene.clips.size
+  claim every i, clip in scene.clips {
+    result[i].id == clip.id
+      and result[i].name == clip.name
+      and has_flags_of(result[i], scene.project(i))
+  }
+
+  clips = scene.clips
+  List.filled_by(clips.size, i => listing_of(scene.project(i), clips[i].id, clips[i].name))
+}
+
+// Names that differ only in case are the same, as versions' names are.
+spec fn is_taken(name: Str, scene: Scene) -> Bool {
+  any clip in scene.clips { unicode.name_key(clip.name) == unicode.name_key(name) }
+}
+
+// The shot at `now` in one scene is the one that was at `was` in the other, with all its figures.
+spec fn is_same_shot(after: Scene, now: Int, before: Scene, was: Int) -> Bool {
+  after.clips[now] == before.clips[was] and after.project(now) == before.project(was)
+}
+
+fn free_name(scene: Scene) -> Name {
+  claim any number in 1..=most_shots {
+    result == "Shot {number}"
+      and not is_taken(result, scene)
+      and every lower in 1..number { is_taken("Shot {lower}", scene) }
+  }
+
+  taken = Set.of(scene.clips.map(it => unicode.name_key(it.name)))
+  for number in 1..=most_shots {
+    if not taken.has(unicode.name_key("Shot {number}")) { return "Shot {number}" }
+  }
+
+  panic("a scene with room for a shot has a number that's free")
+}
+
+// Puts a copy of the shot right after it.
+pub fn add_copy(edit scene: Scene, index: Size, id: Str) {
+  require index < scene.clips.size < most_shots
+  spec before = old scene
+  claim scene.clips.size == before.clips.size + 1
+  claim scene.project(index + 1) == before.project(index)
+  claim scene.clips[index + 1].id == id and scene.clips[index + 1].name == free_name(before)
+  claim every was in 0..before.clips.size {
+    is_same_shot(scene, if was <= index { was } else { was + 1 }, before, was)
+  }
+
+  added = Clip { ..scene.clips[index], id, name: free_name(scene) }
+  scene.clips.insert(index + 1, added)
+}
+
+// The ids of the shots that a tab would have open, from the best to the worst. That's the one at
+// `index`, then those after it, and then those before it, from the nearest.
+pub fn choices_from(scene: Scene, index: Size) -> List<Text> {
+  require index < scene.clips.size
+
+  ids = scene.clips.map(it => it.id)
+  ids[index..].list() + ids[..index].reversed()
+}
+
+// Where the best of them is now. If they've all gone, it's another scene, whose first shot opens.
+pub fn best_choice(scene: Scene, choices: [Text]) -> Size {
+  claim result < scene.clips.size
+
+  for id in choices {
+    if scene.find(id) is some(index) { return index }
+  }
+
+  0
+}

@@ -1,0 +1,78 @@
+// The scene's shots, with what's wrong in each, and the controls that change the list.
+import browser
+import icons { Icon }
+import extra/sortable { Sortable }
+import widgets/list_keys
+import ./editor
+import ./lineup { Listing, listing_of, listings }
+import ./scene { most_shots }
+
+pub view ShotList() {
+  live rows = listings(editor.scene)
+
+  task follow_open_shot {
+    restart on editor.open_index, @rows[editor.open_index]
+
+    await next_draw()
+    reveal_open_row()
+  }
+
+  <section class="panel shots" aria-label="Scene">
+    <header>
+      <h2>"Shots " <span class="muted">"{editor.open_index + 1} of {@rows.size}"</span></h2>
+      <button class="small" disabled={@rows.size == most_shots} on.click={editor.add_shot()}>
+        <Icon name={icons.plus}/>"Add a shot"
+      </button>
+    </header>
+    <div id="shots" style.--count={@rows.size}>
+      <Sortable items={@rows} id={it => it.id} name={it => it.name} label="Shots">
+        view row(listing) { <Row saved={listing}/> }
+      </Sortable>
+    </div>
+  </section>
+}
+
+// Only the list scrolls. Scrolling the row into view could take the picture out of it.
+fn reveal_open_row() {
+  list = document.query_selector("#shots") else return
+  row = list.query_selector("li:has([aria-current=true])") else return
+  (view, place) = (list.get_bounding_client_rect(), row.get_bounding_client_rect())
+  list.scroll_by(top: min(place.top - view.top, max(place.bottom - view.bottom, 0.0)))
+}
+
+// Tab stops at the open shot alone, and the arrow keys open the others.
+fn open_by_key(event: KeyEvent) {
+  move = list_keys.move_for(event.key, :column) else return
+  if event.ctrl or event.alt or event.meta { return }
+
+  event.prevent_default()
+  clips = editor.scene.clips
+  index = list_keys.item_after(move, editor.open_index, clips.size, :stop, _ => true) else return
+  editor.open_shot(clips[index].id)
+  Window.focus_match("#shots .opener", index)
+}
+
+// The open shot's row follows a drag, which costs the other rows nothing.
+view Row(saved: Listing) {
+  live is_open = saved.id == editor.open_id
+  live shown = if @is_open { listing_of(editor.project, saved.id, saved.name) } else { saved }
+
+  <button
+    class="plain opener"
+    aria-current={@is_open}
+    tabindex={if @is_open { 0 } else { -1 }}
+    on.click={editor.open_shot(saved.id)}
+    on.keydown={open_by_key(event)}
+  >
+    <strong>{saved.name}</strong>
+    if not @shown.cutting.is_empty() {
+      <small class="alarm">"Cuts the region: {@shown.cutting.join(", ")}"</small>
+    }
+    if not @shown.enlarged.is_empty() {
+      <small class="caution">"Enlarged: {@shown.enlarged.join(", ")}"</small>
+    }
+    if @shown.cutting.is_empty() and @shown.enlarged.is_empty() {
+      <small class="muted">"Nothing cut or enlarged"</small>
+    }
+  </button>
+}

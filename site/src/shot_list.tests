@@ -1,0 +1,106 @@
+import test_tabs { BrowserTab, css, open_tab }
+import ./cases { usual_scene }
+import ./link { pack }
+import ./reading {
+  enter, first_crops, open_name, open_pair, second_crops, sheet_crops, shot_names, shot_row,
+}
+
+with test_tabs
+
+fn rows(tab: BrowserTab) -> List<Text> { tab.texts(css(".opener")) }
+
+test "a shot is added as a copy, and then has its own figures" {
+  tab = open_tab("/")
+  tab.click("Add a shot")
+  expect shot_names(tab) == ["Shot 1", "Shot 2"] and open_name(tab) == "Shot 2"
+  expect sheet_crops(tab) == first_crops
+  tab.type("Camera", "UHD")
+  tab.click("None")
+  expect sheet_crops(tab) == second_crops and tab.is_visible("Go to 112.5%")
+  tab.click(shot_row("Shot 1"))
+  expect sheet_crops(tab) == first_crops and tab.is_visible("Go to 124.0%")
+  expect rows(tab) == ["Shot 1 Cuts the region: Vertical", "Shot 2 Cuts the region: Vertical"]
+}
+
+test "the ratio and a version's size are every shot's" {
+  tab = open_pair()
+  tab.click("2:1")
+  for (name, crop) in [
+    ("Shot 1", "4148 × 2758 at 230, 202"),
+    ("Shot 2", "3456 × 1728 at 192, 216"),
+  ] {
+    tab.click(shot_row(name))
+    expect sheet_crops(tab)[0] == crop
+    expect tab.texts(css(".sheet tbody td"))[4..7] == ["1920 × 960", "0, 0", "60, 60"]
+  }
+
+  tab.click("Undo")
+  tab.click(shot_row("Shot 1"))
+  tab.click("Edit Square")
+  for side in ["Delivery width", "Delivery height"] { tab.type(side, "1600") }
+  tab.click("Save")
+  expect rows(tab)
+    == ["Shot 1 Cuts the region: Vertical", "Shot 2 Cuts the region: Vertical Enlarged: Square"]
+}
+
+test "opening up is a shot's own, and a new version is centered in every shot" {
+  tab = open_pair()
+  tab.click("Open up to the whole recording")
+  expect sheet_crops(tab)[2] == "814 × 1446 at 1512, 356"
+  expect rows(tab)
+    == ["Shot 1 Cuts the region: Vertical", "Shot 2 Cuts the region: Vertical Enlarged: Vertical"]
+  tab.click("Remove Square")
+  tab.click("Add a version")
+  tab.click("Save")
+  expect sheet_crops(tab)[2] == "1156 × 1446 at 1342, 356"
+  tab.click(shot_row("Shot 1"))
+  expect sheet_crops(tab) == [first_crops[0], first_crops[2], "1388 × 2308 at 1610, 428"]
+  for _ in 0..2 { tab.click("Undo") }
+  expect sheet_crops(tab) == first_crops
+  tab.click(shot_row("Shot 2"))
+  expect sheet_crops(tab)[1] == second_crops[1]
+}
+
+test "the keys open a shot, and Tab gets past the list in two stops" {
+  tab = open_tab("/")
+  for _ in 0..3 { tab.click("Add a shot") }
+  tab.focus(css(".opener[aria-current=true]"))
+  for (key, name) in [("up", "Shot 3"), ("home", "Shot 1"), ("up", "Shot 1"), ("down", "Shot 2")] {
+    tab.press(key)
+    expect open_name(tab) == name and tab.is_focused(css(".opener[aria-current=true]"))
+  }
+
+  tab.press("tab")
+  expect tab.count(css("#shots :focus")) == 0
+  tab.press_in(css(".opener", showing: "Shot 4"), "enter")
+  expect open_name(tab) == "Shot 4"
+}
+
+test "the list flags just what each shot's own sheet does" {
+  set_time_limit(2m)
+  sent = usual_scene(each(0, 4), 6)
+  tab = open_tab("/#{pack(sent)}")
+  listed = rows(tab)
+  for index, clip in sent.clips {
+    tab.click(shot_row(clip.name))
+    lines = tab.texts(css(".sheet tbody td")).chunks(10).map(row => (Text(row[0]), Text(row[9])))
+    var said = List<Text>()
+    for flag in ["Cuts the region", "Enlarged"] {
+      names = lines.filter(it => it.1.contains(flag)).map(it => it.0)
+      if not names.is_empty() { said.push("{flag}: {names.join(", ")}") }
+    }
+
+    wanted = if said.is_empty() { "Nothing cut or enlarged" } else { said.join(" ") }
+    expect listed[index] == "{clip.name} {wanted}" and rows(tab) == listed
+  }
+}
+
+test "the open shot's row follows a drag" {
+  tab = open_pair()
+  tab.point_at("Vertical crop", 10.0, 10.0)
+  tab.pointer_down()
+  tab.point_at("Vertical crop", 60.0, 10.0)
+  expect rows(tab) == ["Shot 1 Cuts the region: Vertical", "Shot 2 Nothing cut or enlarged"]
+  tab.press("escape")
+  expect rows(tab)[1] == "Shot 2 Cuts the region: Vertical"
+}
