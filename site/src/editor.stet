@@ -7,7 +7,7 @@ import ./lineup { add_copy, best_choice, choices_from }
 import ./project { Project }
 import ./scene { Scene, most_shots }
 import ./shelf
-import ./version { Version }
+import ./version { Name, Version }
 
 live saved = storage.slot("scene", scene.sample, on.outside_change: forget_history())
 
@@ -62,6 +62,22 @@ pub fn add_shot() {
   open_shot(id)
 }
 
+pub fn rename_shot(name: Name) {
+  index = @open_index
+  var is_free = true
+  change_scene(it => is_free = lineup.rename(edit it, index, name))
+  if not is_free {
+    toasts.show("There's already a shot called {name}.", kind: :error)
+  }
+}
+
+pub fn move_shot(from: Size, to: Size) { change_scene(it => lineup.move(edit it, from, to)) }
+
+pub fn remove_shot() {
+  index = @open_index
+  change_scene(it => lineup.remove(edit it, index))
+}
+
 // Shows a change to the open shot without saving it, in place of any earlier preview. `commit` or
 // `cancel` has to follow.
 pub fn preview(make_change: fn(edit Project)) {
@@ -92,6 +108,7 @@ fn change_scene(make_change: fn(edit Scene)) {
 
   @history.record(@scene)
   @saved.set(next)
+  open_shot(@open_id)
 }
 
 // Puts a whole other scene in place of this one. The undo history doesn't outlast the tab, or a

@@ -1,7 +1,9 @@
-// Reads numbers as people type them.
+// Reads numbers and names as people type them.
+import unicode
 import ./aspect { Aspect }
 import ./geometry { Length, Offset, Side }
 import ./shot { Coverage, Hundredths, Percentage, Squeeze, Zoom }
+import ./version { Name, longest_name }
 
 // How to read one kind of entry, and what to say if that can't be done.
 pub data Reader<T> { read: fn(Str) -> T?, advice: Text }
@@ -38,6 +40,12 @@ pub const ratio = Reader<Aspect> {
   advice: "Enter a ratio from 1:5 to 5:1, such as 2.39 or 16:9, with up to three decimals.",
 }
 
+pub const name = Reader<Name> {
+  read: read_name,
+  advice: "Enter a name of 1 to {longest_name} characters.",
+}
+
+fn read_name(text: Str) -> Name? { Name.of(unicode.trim(text)) }
 fn read_side(text: Str) -> Side? { Side.of(try read_pixels(text)) }
 fn read_length(text: Str) -> Length? { Length.of(try read_pixels(text)) }
 fn read_offset(text: Str) -> Offset? { Offset.of(try read_pixels(text)) }

@@ -79,6 +79,73 @@ pub fn add_copy(edit scene: Scene, index: Size, id: Str) {
   scene.clips.insert(index + 1, added)
 }
 
+// Returns false, and changes nothing, if another shot has the name.
+pub fn rename(edit scene: Scene, index: Size, name: Name) -> Bool {
+  require index < scene.clips.size and unicode.trim(name) == name
+  spec before = old scene
+  claim result == every i, clip in before.clips {
+    i == index or unicode.name_key(clip.name) != unicode.name_key(name)
+  }
+
+  claim if result {
+    scene.clips[index] == Clip { ..before.clips[index], name }
+  } else {
+    scene == before
+  }
+
+  claim scene.clips.size == before.clips.size and scene.project(index) == before.project(index)
+  claim every i in 0..scene.clips.size { i == index or is_same_shot(scene, i, before, i) }
+
+  for i, clip in scene.clips {
+    if i != index and unicode.name_key(clip.name) == unicode.name_key(name) { return false }
+  }
+
+  scene.clips[index].name = name
+  true
+}
+
+// The other shots stay in their order.
+pub fn move(edit scene: Scene, from: Size, to: Size) {
+  require from < scene.clips.size and to < scene.clips.size
+  spec before = old scene
+  claim scene.clips.size == before.clips.size
+  claim every was in 0..before.clips.size {
+    now = if was == from {
+      to
+    } else if from < was <= to {
+      was - 1
+    } else if to <= was < from {
+      was + 1
+    } else {
+      was
+    }
+
+    is_same_shot(scene, now, before, was)
+  }
+
+  var clips = copy scene.clips
+  moved = clips.remove(from)
+  clips.insert(to, moved)
+  scene.clips = clips
+}
+
+// The only shot stays.
+pub fn remove(edit scene: Scene, index: Size) {
+  require index < scene.clips.size
+  spec before = old scene
+  claim if before.clips.size == 1 {
+    scene == before
+  } else {
+    scene.clips.size == before.clips.size - 1
+  }
+
+  claim every was in 0..before.clips.size {
+    was == index or is_same_shot(scene, if was < index { was } else { was - 1 }, before, was)
+  }
+
+  if scene.clips.size > 1 { _ = scene.clips.remove(index) }
+}
+
 // The ids of the shots that a tab would have open, from the best to the worst. That's the one at
 // `index`, then those after it, and then those before it, from the nearest.
 pub fn choices_from(scene: Scene, index: Size) -> List<Text> {

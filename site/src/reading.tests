@@ -5,6 +5,7 @@ import ./geometry { Rect }
 pub const odd_warning = "FFmpeg may round an odd picture or bar. A multiple of 2 avoids that."
 
 pub const entry_for_each_field = [
+  ("Shot name", "12A"),
   ("Recorded width", "4000"),
   ("Recorded height", "3000"),
   ("Squeeze", "1,5x"),

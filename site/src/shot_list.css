@@ -38,3 +38,5 @@ h2 .muted { font-weight: 400; }
 .opener small { font-size: 0.8rem; }
 .alarm { color: var(--alarm); }
 .caution { color: var(--caution); }
+
+.controls { --field-width: 100%; display: grid; grid-template-columns: minmax(0, 1fr) repeat(3, auto); gap: 0.1rem; align-items: center; }

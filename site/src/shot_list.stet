@@ -3,7 +3,9 @@ import browser
 import icons { Icon }
 import extra/sortable { Sortable }
 import widgets/list_keys
+import ./controls { Field }
 import ./editor
+import ./entries
 import ./lineup { Listing, listing_of, listings }
 import ./scene { most_shots }
 
@@ -25,11 +27,58 @@ pub view ShotList() {
       </button>
     </header>
     <div id="shots" style.--count={@rows.size}>
-      <Sortable items={@rows} id={it => it.id} name={it => it.name} label="Shots">
+      <Sortable
+        items={@rows}
+        id={it => it.id}
+        name={it => it.name}
+        label="Shots"
+        on.move={editor.move_shot(value.from.index, value.to.index)}
+      >
         view row(listing) { <Row saved={listing}/> }
       </Sortable>
     </div>
+    <OpenShotControls index={editor.open_index} count={@rows.size}/>
   </section>
+}
+
+view OpenShotControls(index: Size, count: Size) {
+  <div class="controls inline">
+    <Field
+      label="Name"
+      name="Shot name"
+      inputmode="text"
+      text={editor.scene.clips[editor.open_index].name}
+      reader={entries.name}
+      on.enter={editor.rename_shot(value)}
+    />
+    <button
+      class="ghost icon small"
+      aria-label="Move the shot earlier"
+      data-tip="Move earlier"
+      disabled={index == 0}
+      on.click={editor.move_shot(index, index - 1)}
+    >
+      <Icon name={icons.arrow_up}/>
+    </button>
+    <button
+      class="ghost icon small"
+      aria-label="Move the shot later"
+      data-tip="Move later"
+      disabled={index == count - 1}
+      on.click={editor.move_shot(index, index + 1)}
+    >
+      <Icon name={icons.arrow_down}/>
+    </button>
+    <button
+      class="ghost icon small"
+      aria-label="Remove the shot"
+      data-tip="Remove"
+      disabled={count == 1}
+      on.click={editor.remove_shot()}
+    >
+      <Icon name={icons.trash_2}/>
+    </button>
+  </div>
 }
 
 // Only the list scrolls. Scrolling the row into view could take the picture out of it.

@@ -104,3 +104,57 @@ test "the open shot's row follows a drag" {
   tab.press("escape")
   expect rows(tab)[1] == "Shot 2 Cuts the region: Vertical"
 }
+
+test "a name is trimmed, and one that's empty, too long or in use is refused with the reason" {
+  tab = open_pair()
+  enter(tab, "Shot name", "\u{a0} 007 ")
+  tab.click(shot_row("Shot 1"))
+  long = "é".repeat(25)
+  for (name, reason) in [
+    (Text(" 007 "), Text("There's already a shot called 007.")),
+    (Text(""), Text("Shot name can't be “”. Enter a name of 1 to 24 characters.")),
+    (long, "Shot name can't be “{long}”. Enter a name of 1 to 24 characters."),
+  ] {
+    enter(tab, "Shot name", name)
+    expect tab.is_visible(reason) and tab.value("Shot name") == "Shot 1"
+    expect shot_names(tab) == ["Shot 1", "007"]
+  }
+
+  tab.click("Add a shot")
+  expect shot_names(tab) == ["Shot 1", "Shot 2", "007"]
+  enter(tab, "Shot name", "é".repeat(24))
+  expect open_name(tab) == "é".repeat(24)
+}
+
+test "a shot stays open as it's moved, by the buttons, a drag or the keys" {
+  tab = open_pair()
+  tab.click("Add a shot")
+  expect tab.is_disabled("Move the shot later")
+  for _ in 0..2 { tab.click("Move the shot earlier") }
+  expect shot_names(tab) == ["Shot 3", "Shot 1", "Shot 2"]
+    and tab.is_disabled("Move the shot earlier")
+  tab.click("Move the shot later")
+  expect shot_names(tab) == ["Shot 1", "Shot 3", "Shot 2"]
+  tab.hover(shot_row("Shot 2"))
+  tab.drag("Move Shot 2", shot_row("Shot 1"))
+  expect shot_names(tab) == ["Shot 2", "Shot 1", "Shot 3"]
+  tab.focus("Move Shot 3")
+  for key in ["space", "up", "space"] { tab.press(key) }
+  expect shot_names(tab) == ["Shot 2", "Shot 3", "Shot 1"]
+  expect open_name(tab) == "Shot 3" and sheet_crops(tab) == second_crops
+  tab.click("Undo")
+  expect shot_names(tab) == ["Shot 2", "Shot 1", "Shot 3"] and open_name(tab) == "Shot 3"
+}
+
+test "removing the open shot opens the next, or the one before if it was last" {
+  tab = open_tab("/")
+  for _ in 0..3 { tab.click("Add a shot") }
+  tab.click(shot_row("Shot 2"))
+  tab.click("Move the shot later")
+  for name in ["Shot 4", "Shot 3", "Shot 1"] {
+    tab.click("Remove the shot")
+    expect open_name(tab) == name
+  }
+
+  expect shot_names(tab) == ["Shot 1"] and tab.is_disabled("Remove the shot")
+}

@@ -1,0 +1,50 @@
+import ./cases { usual_scene }
+
+type Word = one | two | three | shouted | other
+
+table text_of(word: Word) -> Name {
+  :one     => "Shot 1"
+  :two     => "Shot 2"
+  :three   => "Shot 3"
+  :shouted => "SHOT 2"
+  :other   => "007"
+}
+
+type Step = add | rename(Word) | move(u8) | remove
+
+test "the list agrees with a plain one of names and shots" (seed: u32, steps: List<(u8, Step)>) {
+  var scene = usual_scene(seed, 3)
+  var model = List.filled_by(3, i => (Text(scene.clips[i].name), scene.project(i)))
+  for number, (choice, step) in steps {
+    index = Int(choice) % model.size
+    names = model.map(it => it.0.lower_ascii())
+    match step {
+      :add => {
+        if model.size == 100 { continue }
+
+        add_copy(edit scene, index, "new {number}")
+        var free = 1
+        while names.has("shot {free}") { free += 1 }
+        model.insert(index + 1, ("Shot {free}", model[index].1))
+      }
+      :rename(word) => {
+        is_free = (names.find(text_of(word).lower_ascii()) else index) == index
+        expect rename(edit scene, index, text_of(word)) == is_free
+        if is_free { model[index].0 = text_of(word) }
+      }
+      :move(place) => {
+        to = Int(place) % model.size
+        move(edit scene, index, to)
+        for at in index..to { model.swap(at, at + 1) }
+        for at in reverse to..index { model.swap(at, at + 1) }
+      }
+      :remove => {
+        remove(edit scene, index)
+        if model.size > 1 { _ = model.remove(index) }
+      }
+    }
+
+    expect List.filled_by(scene.clips.size, i => (Text(scene.clips[i].name), scene.project(i)))
+      == model
+  }
+}
