@@ -3,13 +3,13 @@ import page
 import storage
 import extra/undo { History }
 import widgets/toasts
-import ./lineup { add_copy, best_choice, choices_from }
+import ./lineup { add_copy, best_choice, choices_from, only_changed }
 import ./project { Project }
 import ./scene { Scene, most_shots }
 import ./shelf
 import ./version { Name, Version }
 
-live saved = storage.slot("scene", scene.sample, on.outside_change: forget_history())
+live saved = storage.slot("scene", scene.sample, on.outside_change: follow_other_tab())
 
 // The page once saved one shot here, which stands in until a scene is saved. A scene has another
 // key, or a tab that still runs that page would write over it.
@@ -48,6 +48,7 @@ pub fn is_selected(id: u8) -> Bool { @selected.version.id == id }
 
 pub fn select(id: u8) { @selected_id = id }
 
+// This is called after every change too, since the list may have a new order.
 pub fn open_shot(id: Str) {
   index = @scene.find(id) else return
   cancel()
@@ -140,17 +141,23 @@ pub fn change_version(id: u8, make_change: fn(edit Version)) {
 pub fn undo() {
   commit()
   var restored = copy @scene
-  if @history.undo(edit restored) { @saved.set(restored) }
+  if @history.undo(edit restored) { restore(restored) }
 }
 
 pub fn redo() {
   commit()
   var restored = copy @scene
-  if @history.redo(edit restored) { @saved.set(restored) }
+  if @history.redo(edit restored) { restore(restored) }
+}
+
+fn restore(restored: Scene) {
+  changed = only_changed(restored, @scene)
+  @saved.set(restored)
+  open_shot(changed else @open_id)
 }
 
 // After another tab has saved, an undo here would erase its work.
-fn forget_history() {
-  cancel()
+fn follow_other_tab() {
+  open_shot(@open_id)
   @history.clear()
 }

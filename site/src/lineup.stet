@@ -165,3 +165,23 @@ pub fn best_choice(scene: Scene, choices: [Text]) -> Size {
 
   0
 }
+
+// The shot is new to the scene, or its name or figures have changed. Its place doesn't count.
+fn has_changed(after: Scene, index: Size, before: Scene) -> Bool {
+  require index < after.clips.size
+
+  was = before.find(after.clips[index].id) else return true
+  after.clips[index].name != before.clips[was].name or after.project(index) != before.project(was)
+}
+
+// The id of the one shot that has changed, or none unless there's just one.
+pub fn only_changed(after: Scene, before: Scene) -> Text? {
+  var found: Text? = none
+  for index, clip in after.clips {
+    if not has_changed(after, index, before) { continue }
+    if found is not none { return none }
+    found = clip.id
+  }
+
+  found
+}

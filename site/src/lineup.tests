@@ -48,3 +48,13 @@ test "the list agrees with a plain one of names and shots" (seed: u32, steps: Li
       == model
   }
 }
+
+test "when shots go, the next one that's left is opened, or else the nearest before" {
+  (open, kept) = (each(0..4), each(1..16))
+  whole = usual_scene(0, 4)
+  left = [0, 1, 2, 3].filter(i => (kept >> i) & 1 == 1)
+  after = Scene { ..whole, clips: left.map(i => whole.clips[i]) }
+  wanted = left.first_where(i => i >= open) else left[left.size - 1]
+  expect left[best_choice(after, choices_from(whole, open))] == wanted
+  expect best_choice(after.with_ids("other"), choices_from(whole, open)) == 0
+}

@@ -158,3 +158,108 @@ test "removing the open shot opens the next, or the one before if it was last" {
 
   expect shot_names(tab) == ["Shot 1"] and tab.is_disabled("Remove the shot")
 }
+
+test "an entry goes to the shot that it was typed in, which Undo opens" {
+  tab = open_pair()
+  tab.click(shot_row("Shot 1"))
+  tab.type("Zoom", "110")
+  tab.click(shot_row("Shot 2"))
+  expect open_name(tab) == "Shot 2" and tab.value("Zoom") == "100"
+  tab.click(shot_row("Shot 1"))
+  expect sheet_crops(tab)[2] == "1216 × 2876 at 1696, 144"
+  tab.click(shot_row("Shot 2"))
+  tab.click("Undo")
+  expect open_name(tab) == "Shot 1" and tab.value("Zoom") == "100"
+  tab.click("Remove the shot")
+  expect open_name(tab) == "Shot 2" and tab.is_disabled("Remove the shot")
+  tab.click("Undo")
+  expect shot_names(tab) == ["Shot 1", "Shot 2"] and open_name(tab) == "Shot 1"
+  expect sheet_crops(tab) == first_crops
+}
+
+test "Undo and Redo open a shot just when it's the only one that they change or restore" {
+  set_time_limit(2m)
+  tab = open_tab("/")
+  for _ in 0..2 { tab.click("Add a shot") }
+  enter(tab, "Shot name", "Last")
+  for step in ["Move the shot earlier", "4:3"] { tab.click(step) }
+
+  // The ratio, the move, the name, and the shot's being added, and then the other way.
+  for (button, opened) in [
+    ("Undo", "Shot 1"), ("Undo", "Shot 1"), ("Undo", "Shot 3"), ("Undo", "Shot 1"),
+    ("Redo", "Shot 3"), ("Redo", "Last"), ("Redo", "Shot 1"), ("Redo", "Shot 1"),
+  ] {
+    tab.click(shot_row("Shot 1"))
+    tab.click(button)
+    expect open_name(tab) == opened
+  }
+
+  expect shot_names(tab) == ["Shot 1", "Last", "Shot 2"] and tab.is_disabled("Redo")
+}
+
+test "each tab follows its own open shot through another's changes" {
+  set_time_limit(2m)
+  first = open_pair()
+  second = open_tab("/")
+  expect open_name(second) == "Shot 1"
+  first.click("Move the shot earlier")
+  first.click(shot_row("Shot 1"))
+  enter(first, "Shot name", "Wide")
+  first.click("Add a shot")
+  expect shot_names(second) == ["Shot 2", "Wide", "Shot 1"] and open_name(second) == "Wide"
+
+  // Opening a shot changes nothing for the other tab, which can still undo.
+  first.click(shot_row("Wide"))
+  second.click(shot_row("Shot 2"))
+  expect open_name(first) == "Wide" and first.is_enabled("Undo")
+  second.click(shot_row("Wide"))
+  first.click("Remove the shot")
+  expect open_name(second) == "Shot 1"
+  first.click("Undo")
+  expect (open_name(first), open_name(second)) == ("Wide", "Shot 1")
+}
+
+test "a link, a reload and an earlier scene each bring every shot, and open the first" {
+  set_time_limit(2m)
+  mine = open_pair()
+  mine.click("Copy link")
+  address = "/#{(mine.copied() else "").cut('#').1 else ""}"
+  check_pair(open_tab(address, browser: "colleague"))
+
+  // The link is to the scene that she has, so nothing is replaced.
+  mine.visit(address)
+  expect mine.is_disabled("Earlier scenes")
+  check_pair(mine)
+  mine.reload()
+  check_pair(mine)
+  mine.click("Start over")
+  expect shot_names(mine) == ["Shot 1"] and mine.is_disabled("Start over")
+  mine.click("Earlier scenes")
+  mine.click(css(".earlier-scene span", text: "Shot 1 · 2 shots"))
+  check_pair(mine)
+  expect mine.is_disabled("Earlier scenes")
+}
+
+// This leaves Shot 2 open.
+fn check_pair(tab: BrowserTab) {
+  expect shot_names(tab) == ["Shot 1", "Shot 2"] and open_name(tab) == "Shot 1"
+  expect sheet_crops(tab) == first_crops
+  tab.click(shot_row("Shot 2"))
+  expect sheet_crops(tab) == second_crops
+}
+
+test "a scene is known by its names and figures, however it came about" {
+  tab = open_tab("/")
+  for _ in 0..2 {
+    tab.click("Add a shot")
+    tab.click("Start over")
+  }
+
+  tab.click("Add a shot")
+  tab.click(shot_row("Shot 1"))
+  tab.click("Remove the shot")
+  enter(tab, "Shot name", "Shot 1")
+  expect tab.is_disabled("Start over")
+  tab.click("Earlier scenes")
+  expect tab.texts(css(".earlier-scene span")) == ["Shot 1 · 2 shots"]
+}
