@@ -50,10 +50,11 @@ view Page() {
     <Masthead/>
     <main class="desk">
       <ShotList/>
-      <ShotPanel/>
+      // The keys drop a half-typed entry if its shot goes, so that it can't land in another.
+      <ShotPanel key={editor.open_id}/>
       <div class="viewer">
         <PicturePanel/>
-        <ZoomPanel/>
+        <ZoomPanel key={editor.open_id}/>
       </div>
       <VersionCards/>
       <Working/>

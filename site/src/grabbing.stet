@@ -6,7 +6,7 @@ import ./geometry { most_pixels }
 // With Shift, an arrow key moves this many times as far.
 const stride = 20
 
-data Hold { grip: Grip, pointer: Int, from_x: F64, from_y: F64 }
+data Hold { shot_id: Text, grip: Grip, pointer: Int, from_x: F64, from_y: F64 }
 
 var hold: Hold? = none
 
@@ -24,13 +24,19 @@ pub fn grab(grip: Grip, event: PointerEvent) {
   if event.button != 0 or @is_holding { return }
 
   if grip is :crop(id) { editor.select(id) }
-  @hold = Hold { grip, pointer: event.id, from_x: event.client_x, from_y: event.client_y }
+  @hold = Hold {
+    shot_id: editor.open_id,
+    grip,
+    pointer: event.id,
+    from_x: event.client_x,
+    from_y: event.client_y,
+  }
 }
 
 // The event has to be the stage's own, since its size gives the scale.
 pub fn follow(event: PointerEvent) {
   held = @hold else return
-  if event.id != held.pointer { return }
+  if event.id != held.pointer or editor.open_id != held.shot_id { return }
 
   recorded = editor.shot.recorded
   across = in_pixels((event.client_x - held.from_x) / event.width, recorded.width)

@@ -44,6 +44,7 @@ pub view ShotList() {
 view OpenShotControls(index: Size, count: Size) {
   <div class="controls inline">
     <Field
+      key={editor.open_id}
       label="Name"
       name="Shot name"
       inputmode="text"

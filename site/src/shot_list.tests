@@ -263,3 +263,31 @@ test "a scene is known by its names and figures, however it came about" {
   tab.click("Earlier scenes")
   expect tab.texts(css(".earlier-scene span")) == ["Shot 1 · 2 shots"]
 }
+
+test "what's half typed in a shot that another tab removes never reaches the next one" {
+  set_time_limit(2m)
+  (field, entry) = each(("Zoom", "150"), ("Frame size", "50"), ("Shot name", "Wide"))
+  (first, second) = (open_tab("/"), open_tab("/"))
+  first.click("Add a shot")
+  first.click(shot_row("Shot 1"))
+  second.type(field, entry)
+  first.click("Remove the shot")
+  second.press("enter")
+  expect shot_names(first) == ["Shot 2"] and sheet_crops(first) == first_crops
+  expect second.value(field) == first.value(field)
+}
+
+test "nor does a drag" {
+  (first, second) = (open_tab("/"), open_tab("/"))
+  first.click("Add a shot")
+  first.click(shot_row("Shot 1"))
+  handle = each("Vertical crop", "Zoom slider")
+  second.point_at(handle, 10.0, 10.0)
+  second.pointer_down()
+  second.point_at(handle, 30.0, 10.0)
+  expect sheet_crops(second) != first_crops
+  first.click("Remove the shot")
+  second.point_at(handle, 60.0, 10.0)
+  second.pointer_up()
+  expect sheet_crops(first) == first_crops and sheet_crops(second) == first_crops
+}
