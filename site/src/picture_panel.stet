@@ -8,7 +8,7 @@ import ./still
 import ./wording { size_text }
 
 fn open_first(files: [File]) {
-  if files.first() is some(file) { still.open(file) }
+  if files.first() is some(file) { still.open(file, editor.open_id) }
 }
 
 pub view PicturePanel() {

@@ -1,5 +1,6 @@
 import codec
 import test_tabs { BrowserTab, becomes_true, css, open_tab }
+import ./reading { enter, open_name, shot_row }
 
 with test_tabs
 
@@ -40,4 +41,45 @@ test "a file that isn't a picture is turned down" {
   drop(tab, "notes.png", "These are notes.")
   expect becomes_true(5s, () => tab.screen().contains("That couldn't be opened."))
   expect tab.count(css("svg.footage")) == 4
+}
+
+fn has_still(tab: BrowserTab) -> Bool { tab.count(css("img.footage")) > 0 }
+
+fn drop_still(tab: BrowserTab) {
+  drop(tab, "still.png", codec.from_base64(white_png) else [])
+  expect becomes_true(5s, () => has_still(tab))
+}
+
+test "a still stays with its shot through a new name, a move and a removal that's undone" {
+  tab = open_tab("/")
+  drop_still(tab)
+  tab.click("Add a shot")
+  expect not has_still(tab)
+  drop_still(tab)
+  tab.click("Remove the still")
+  tab.click(shot_row("Shot 1"))
+  enter(tab, "Shot name", "Wide")
+  tab.click("Move the shot later")
+  expect has_still(tab)
+  tab.click("Remove the shot")
+  expect not has_still(tab)
+  tab.click("Undo")
+  expect open_name(tab) == "Wide" and has_still(tab)
+  tab.reload()
+  tab.click(shot_row("Wide"))
+  expect not has_still(tab)
+}
+
+test "a shot that takes the name and place of one with a still has none" {
+  tab = open_tab("/")
+  drop_still(tab)
+  tab.click("Add a shot")
+  drop_still(tab)
+  tab.click(each("Undo", "Remove the shot"))
+  tab.click("Add a shot")
+  expect open_name(tab) == "Shot 2" and not has_still(tab)
+  tab.click("Start over")
+  expect open_name(tab) == "Shot 1" and not has_still(tab)
+  tab.click("Undo")
+  expect open_name(tab) == "Shot 1" and has_still(tab)
 }

@@ -1,15 +1,20 @@
-// A still from the editor's own footage, in place of the sample scene. It never leaves the browser,
-// and isn't saved.
+// A still from the editor's own footage, in place of the sample picture. It never leaves the
+// browser, and isn't saved.
 import browser
 import widgets/toasts
+import ./editor
 import ./geometry { Raster, Side }
 
 pub data Still { file: File, size: Raster }
 
-pub var chosen: Still? = none
+// A removed shot's still is kept, since an Undo may bring the shot back.
+var by_shot = Map<Text, Still>()
 
-pub action open(file: File) {
-  restart if running
+pub live chosen: Still? = @by_shot.get(editor.open_id)
+
+// She may have opened another shot by the time that the file has been read.
+pub action open(file: File, shot_id: Text) {
+  restart if running for shot_id
 
   size = await size_of(file) else {
     toasts.show(
@@ -19,7 +24,7 @@ pub action open(file: File) {
     return
   }
 
-  @chosen = Still { file, size }
+  @by_shot[shot_id] = Still { file, size }
 }
 
 fn size_of(file: File) -> Raster? {
@@ -30,6 +35,6 @@ fn size_of(file: File) -> Raster? {
 }
 
 pub fn close() {
-  open.stop()
-  @chosen = none
+  open.stop_for(editor.open_id)
+  _ = @by_shot.swap_remove(editor.open_id)
 }
