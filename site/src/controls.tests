@@ -1,5 +1,5 @@
 import test_tabs { BrowserTab, css, open_tab, role, wait }
-import ./reading { entry_for_each_field }
+import ./reading { entry_for_each_field, shot_row }
 
 with test_tabs
 
@@ -91,10 +91,11 @@ test "from any field, at any width, she hands on what she would have after Enter
 
 // One of each kind on the page, in an order that leaves each with something to do.
 const clickable: List<Text> = [
-  css(".version-2 .checks button"), "Center", css(".zoom button"), css(".framing label"),
-  "Zoom slider", "Square crop", "Select Widescreen", role(:tab, "Vertical"), "Edit Square",
-  "Remove Square", "Undo", "Add a version", "1.5×", "16:9", "Protect a region", "Copy code",
-  "Download CSV", "Copy link", "Start over", "Earlier scenes", "As recorded",
+  css(".version-2 .checks button"), "Center", "Slide all", "Add a shot", css(".zoom button"),
+  css(".framing label"), "Zoom slider", "Square crop", "Select Widescreen", role(:tab, "Vertical"),
+  "Edit Square", "Remove Square", "Undo", "Add a version", "1.5×", "16:9", "Protect a region",
+  "Copy code", "Download CSV", "Copy link", "Move the shot earlier", shot_row("Shot 1"),
+  "Remove the shot", "Start over", "Earlier scenes", "As recorded",
 ]
 
 test "any control does straight from a field what it does after Enter" {

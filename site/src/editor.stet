@@ -101,7 +101,7 @@ pub fn change(make_change: fn(edit Project)) {
 }
 
 // Makes one step of Undo.
-fn change_scene(make_change: fn(edit Scene)) {
+pub fn change_scene(make_change: fn(edit Scene)) {
   cancel()
   var next = copy @scene
   make_change(edit next)

@@ -142,6 +142,11 @@ proof fn counts_agree(versions: [Version], deliverables: [Deliverable], id: u8) 
   if versions.size > 0 { counts_agree(versions[1..], deliverables[1..], id) }
 }
 
+// Every version of every shot.
+pub fn Scene.plans(self) -> List<Plan> {
+  List.filled_by(@clips.size, i => @project(i).plans()).flat_map(it => it)
+}
+
 // A version has the same picture and bars in every shot, so its bars never jump at a cut.
 pub proof fn bars_never_jump(scene: Scene, one: Size, other: Size) {
   require one < scene.clips.size and other < scene.clips.size

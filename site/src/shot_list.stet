@@ -3,11 +3,22 @@ import browser
 import icons { Icon }
 import extra/sortable { Sortable }
 import widgets/list_keys
+import widgets/toasts
 import ./controls { Field }
 import ./editor
 import ./entries
 import ./lineup { Listing, listing_of, listings }
 import ./scene { most_shots }
+import ./sliding { can_slide }
+import ./wording { sliding_text }
+
+live slidable = editor.scene.plans().count(can_slide)
+
+fn slide_all() {
+  slid = @slidable
+  editor.change_scene(sliding.slide_all)
+  toasts.show(sliding_text(slid, editor.scene.plans().count(it => it.cut() is not none)))
+}
 
 pub view ShotList() {
   live rows = listings(editor.scene)
@@ -38,6 +49,14 @@ pub view ShotList() {
       </Sortable>
     </div>
     <OpenShotControls index={editor.open_index} count={@rows.size}/>
+    <button
+      class="small"
+      data-tip="Slide to keep the region, in every version of every shot"
+      disabled={@slidable == 0}
+      on.click={slide_all()}
+    >
+      "Slide all"
+    </button>
   </section>
 }
 

@@ -44,6 +44,11 @@ pub fn cut_text(cut: Margins) -> Text {
   "Cuts the region by {parts.join(", ")}"
 }
 
+pub fn sliding_text(slid: Int, still_cutting: Int) -> Text {
+  verb = if still_cutting == 1 { "cuts" } else { "cut" }
+  "Slid {slid.with_noun("crop", "crops")}. {still_cutting} still {verb} the region."
+}
+
 pub fn enlargement_text(plan: Plan) -> Text {
   if not plan.is_enlarged() { return "Not enlarged" }
 

@@ -1,0 +1,64 @@
+// "Slide all", which does "Slide to keep it" wherever a card would offer that.
+import ./placing { Pan }
+import ./plan { Plan }
+import ./project { Project }
+import ./scene { Scene }
+import ./version { Version }
+import ./zoom_limit { zoom_to_keep_region }
+
+// This is when a version's card has the button.
+spec fn offers_slide(plan: Plan) -> Bool {
+  plan.cut() is not none and zoom_to_keep_region(plan.shot, plan.version) == plan.shot.zoom
+}
+
+pub fn can_slide(plan: Plan) -> Bool {
+  claim result == offers_slide(plan)
+
+  plan.cut() is not none and plan.rescuing_pan() is not none
+}
+
+// The move is the one that `Project.rescue` makes. Any other version is left just as it was.
+spec fn is_slid(after: Version, before: Plan) -> Bool {
+  if offers_slide(before) {
+    after == Version { ..before.version, pan: after.pan }
+      and before.rescuing_pan() == after.pan
+      and Plan(before.shot, after).cut() is none
+  } else {
+    after == before.version
+  }
+}
+
+fn slid(plan: Plan) -> Version {
+  claim is_slid(result, plan)
+
+  if plan.cut() is not none and plan.rescuing_pan() is some(pan) {
+    return Version { ..plan.version, pan }
+  }
+
+  plan.version
+}
+
+// Nothing changes but those moves, so no zoom does.
+spec fn is_all_slid(after: Project, before: Project) -> Bool {
+  after.shot == before.shot
+    and after.versions.size == before.versions.size
+    and every i, was in before.versions { is_slid(after.versions[i], Plan(before.shot, was)) }
+}
+
+fn all_slid(alone: Project) -> Project {
+  claim is_all_slid(result, alone)
+
+  Project { ..alone, versions: alone.plans().map(slid) }
+}
+
+pub fn slide_all(edit scene: Scene) {
+  spec before = old scene
+  claim scene.clips.size == before.clips.size
+  claim every i, was in before.clips {
+    scene.clips[i].id == was.id
+      and scene.clips[i].name == was.name
+      and is_all_slid(scene.project(i), before.project(i))
+  }
+
+  for index in 0..scene.clips.size { scene.put(index, all_slid(scene.project(index))) }
+}
