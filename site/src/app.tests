@@ -47,7 +47,7 @@ test "all that the page shows and hands on is right for each version" {
   opened = page_projects[each(0..page_projects.size)]
   tab = open_tab("/#{pack(Scene.of(opened))}")
   tab.click("Download CSV")
-  check_download(tab.downloads()[0].text(), opened)
+  check_download(tab.downloads()[0].text(), Scene.of(opened))
 
   cells: List<Text> =
     tab.texts(css(".sheet tbody td")).map(it => if it == "None" { "" } else { it })

@@ -35,7 +35,7 @@ test "a click on Download CSV, straight from Squeeze, gives one file with the ne
   expect tab.downloads().size == 1
   file = tab.downloads()[0].text()
   vertical = file.lines()[3].trim()
-  expect vertical.starts_with("Vertical,4608,3164,2.00,100.0,1858,0,890,3164,")
+  expect vertical.starts_with("Shot 1,Vertical,4608,3164,2.00,100.0,1858,0,890,3164,")
   expect vertical.ends_with(`,"Cuts the region, Enlarged"`)
 }
 

@@ -30,6 +30,7 @@ var choices = choices_from(@scene, 0)
 
 pub live open_index = best_choice(@scene, @choices)
 pub live open_id = @scene.clips[@open_index].id
+pub live open_name = @scene.clips[@open_index].name
 pub live project = @draft else @scene.project(@open_index)
 pub live shot = @project.shot
 pub live plans = @project.plans()

@@ -2,6 +2,7 @@
 import csv
 import fields
 import ./plan { Plan }
+import ./scene { Scene }
 import ./wording { limit_text, size_text, stretch_text }
 import ./zoom_limit { sharp_limit }
 
@@ -50,9 +51,10 @@ fn flags_of(plan: Plan) -> Text {
 
 // A line has the shot's figures too, so that it makes sense by itself. Each number has its own
 // cell.
-fn cells_of(plan: Plan) -> List<(Text, Text)> {
+fn cells_of(shot_name: Str, plan: Plan) -> List<(Text, Text)> {
   (shot, crop, across, down) = (plan.shot, plan.crop, plan.layout.across, plan.layout.down)
   [
+    ("Shot", shot_name),
     ("Version", plan.version.name),
     ("Recorded width", "{shot.recorded.width}"),
     ("Recorded height", "{shot.recorded.height}"),
@@ -78,14 +80,16 @@ fn cells_of(plan: Plan) -> List<(Text, Text)> {
   ]
 }
 
-// The first column has the names, which a spreadsheet mustn't take for times or dates. The
+// The first two columns have names, which a spreadsheet mustn't take for times or dates. The
 // byte-order mark tells Excel that they're in UTF-8.
-pub fn csv_of(plans: [Plan]) -> Text {
-  var writer = csv.Writer.for_people(',', [:words])
-  for index, plan in plans {
-    cells = cells_of(plan)
-    if index == 0 { writer.write_row(cells.map(cell => cell.0)) }
-    writer.write_row(cells.map(cell => cell.1))
+pub fn csv_of(scene: Scene) -> Text {
+  var writer = csv.Writer.for_people(',', [:words, :words])
+  for position, clip in scene.clips {
+    for index, plan in scene.project(position).plans() {
+      cells = cells_of(clip.name, plan)
+      if position == 0 and index == 0 { writer.write_row(cells.map(cell => cell.0)) }
+      writer.write_row(cells.map(cell => cell.1))
+    }
   }
 
   "\u{feff}{writer.take_text()}"

@@ -1,8 +1,7 @@
 import ./bars { Layout }
-import ./cases { ProjectCase }
+import ./cases { ProjectCase, usual_scene }
 import ./figures { Figures, decimals_in, integers_in, strip }
 import ./geometry { Extent, Rect }
-import ./project { Project }
 import ./shot { Percentage, Shot, Zoom }
 import ./version { Version }
 
@@ -26,11 +25,16 @@ pub fn check_row(cells: [Text], shot: Shot, version: Version) {
   expect (name, flags) == (version.name, figures.flags(shot))
 }
 
-pub fn check_download(text: Str, project: Project) {
+pub fn check_download(text: Str, scene: Scene) {
   var reader = csv.named_reader(text, ',')
-  for version in project.versions {
-    expect reader.next()
-    check_line(reader, project.shot, version)
+  for index, clip in scene.clips {
+    alone = scene.project(index)
+    for version in alone.versions {
+      expect reader.next()
+      check_line(reader, alone.shot, version)
+      name = cell(reader, "Shot")
+      expect csv.unescape_formula(name) == clip.name and not name.starts_with("=")
+    }
   }
 
   expect not reader.next()
@@ -127,6 +131,11 @@ test "a row of the sheet adds up, stays inside the recording and has the right f
 test "a line of the download adds up, stays inside the recording and has the right flags" (
   case: ProjectCase,
 ) {
-  project = case.project()
-  check_download(csv_of(project.plans()), project)
+  scene = Scene.of(case.project())
+  check_download(csv_of(scene), scene)
+}
+
+test "the download has every shot's lines, in order" (seed: u32) {
+  scene = usual_scene(seed, 4)
+  check_download(csv_of(scene), scene)
 }

@@ -1,4 +1,5 @@
-header { display: flex; gap: 1rem; align-items: center; justify-content: space-between; }
+header { display: flex; flex-wrap: wrap; gap: 0.3rem 1rem; align-items: center; }
+header p { margin: 0 auto 0 0; overflow-wrap: anywhere; }
 .name { color: var(--tint); }
 .flags { display: block; min-width: 7rem; color: var(--alarm); }
 

@@ -1,4 +1,4 @@
-// The table of all the versions.
+// The table of the open shot's versions, and the download of the whole scene's.
 import browser
 import icons { Icon }
 import extra/data_table { column }
@@ -19,7 +19,7 @@ const headings = [
   ("flags", "Flags"),
 ]
 
-fn download() { Files.download(File([csv_of(editor.plans)], "framing.csv")) }
+fn download() { Files.download(File([csv_of(editor.scene)], "framing.csv")) }
 
 pub view SheetPanel() {
   live columns = headings.map(((field, label)) => column(field, label, sortable: false))
@@ -29,6 +29,7 @@ pub view SheetPanel() {
   <section class="panel sheet" aria-label="Delivery sheet">
     <header>
       <h2>"Delivery sheet"</h2>
+      <p class="muted">"This is {editor.open_name}. The CSV has every shot."</p>
       <button on.click={download()}><Icon name={icons.download}/>"Download CSV"</button>
     </header>
     <data_table.Table table={@table} label="Every version's figures">

@@ -2,7 +2,7 @@ import csv
 import test_tabs { css, open_tab }
 import ./link { pack }
 import ./project
-import ./reading { enter }
+import ./reading { enter, open_pair }
 import ./scene { Scene }
 
 with test_tabs
@@ -25,9 +25,9 @@ test "the download has a line for each version, with a cell for each number" {
   tab.type("Picture shape", "4:5, with bars")
   tab.click("Download CSV")
   rows = csv.rows(tab.downloads()[0].text(), ',')
-  expect rows.size == 4 and rows[1][0] == "Widescreen"
+  expect rows.size == 4 and rows[1][..2] == ["Shot 1", "Widescreen"]
   vertical = List.filled_by(rows[0].size, i => "{rows[0][i]}={rows[3][i]}")
-  expect vertical[1..] == [
+  expect vertical[2..] == [
     "Recorded width=4608", "Recorded height=3164", "Squeeze=1.33", "Zoom %=100.0",
     "Crop left=1352", "Crop top=0", "Crop width=1904", "Crop height=3164",
     "Scale across=0.5672", "Scale down=0.4267", "Picture width=1080", "Picture height=1350",
@@ -56,6 +56,27 @@ test "a spreadsheet is told that the download is UTF-8, and that a name is only 
   tab = open_tab("/#{pack(Scene.of(sent))}")
   tab.click("Download CSV")
   file = tab.downloads()[0]
-  expect (file.body.starts_with("\u{feff}"), csv.rows(file.text(), ',')[1..].map(row => row[0]))
+  expect (file.body.starts_with("\u{feff}"), csv.rows(file.text(), ',')[1..].map(row => row[1]))
     == (true, ["Widescreen", "Carré", "'9:16"])
+}
+
+test "the download covers the scene in the list's order, and guards a shot's name too" {
+  tab = open_pair()
+  enter(tab, "Shot name", "007")
+  tab.click("Move the shot earlier")
+  tab.click("Edit Vertical")
+  tab.type("Name", "9:16")
+  tab.click("Save")
+  expect tab.is_visible("This is 007. The CSV has every shot.")
+  tab.click("Download CSV")
+  file = tab.downloads()[0].text()
+  expect file.lines()[0].contains("Shot,Version,Recorded width")
+  expect csv.rows(file, ',').map(row => "{row[0]} | {row[1]} | {row[8]}")[1..] == [
+    "'007 | Widescreen | 3456",
+    "'007 | Square | 1446",
+    "'007 | '9:16 | 1216",
+    "Shot 1 | Widescreen | 4148",
+    "Shot 1 | Square | 1736",
+    "Shot 1 | '9:16 | 1338",
+  ]
 }

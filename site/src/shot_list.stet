@@ -67,7 +67,7 @@ view OpenShotControls(index: Size, count: Size) {
       label="Name"
       name="Shot name"
       inputmode="text"
-      text={editor.scene.clips[editor.open_index].name}
+      text={editor.open_name}
       reader={entries.name}
       on.enter={editor.rename_shot(value)}
     />
