@@ -291,3 +291,11 @@ test "nor does a drag" {
   second.pointer_up()
   expect sheet_crops(first) == first_crops and sheet_crops(second) == first_crops
 }
+
+test "the page says what applies to every shot" {
+  tab = open_tab("/")
+  expect tab.has_text(css(".shot"), "The ratio applies to every shot.")
+  expect tab.has_text(css(".versions"), "sizes, multiples and picture shapes, apply to every shot.")
+  tab.click(each("Edit Square", "Add a version"))
+  expect tab.has_text(css("dialog"), "This applies to every shot.")
+}

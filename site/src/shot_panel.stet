@@ -1,4 +1,4 @@
-// The fields that describe the shot.
+// The fields that describe the open shot, and the ratio that every shot shares.
 import widgets/toasts
 import ./aspect { Aspect }
 import ./cameras { Camera, camera_for }
@@ -125,6 +125,7 @@ view FrameFields(shot: Shot) {
         </button>
       }
     </div>
+    <small class="muted">"The ratio applies to every shot. The size is this shot's own."</small>
   </section>
 }
 

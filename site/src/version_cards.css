@@ -36,6 +36,8 @@ article header span { margin-inline: 0.5rem auto; white-space: nowrap; }
 .alarm { color: var(--alarm); }
 
 .framing { display: grid; margin-top: 0.4rem; grid-template-columns: minmax(0, 1fr) auto; gap: 0.6rem 0.5rem; }
+.framing small { margin-bottom: -0.5rem; }
 .framing label { grid-column: 1 / -1; gap: 0.5rem; }
 
 .add { grid-column: 1 / -1; border: 1px dashed var(--input); background: none; }
+.shared { grid-column: 1 / -1; margin: 0 0.2rem -0.25rem; font-size: 0.82rem; line-height: 1.3; }

@@ -24,6 +24,9 @@ pub view VersionCards() {
   }
 
   <section class="versions" aria-label="Versions" tabindex="-1">
+    <p class="shared muted">
+      "These versions, with their names, sizes, multiples and picture shapes, apply to every shot."
+    </p>
     for plan in editor.plans key plan.version.id {
       <Card plan={plan} on.revise={@editing_id = plan.version.id}/>
     }
@@ -80,7 +83,7 @@ view Heading(version: Version, on.revise) {
     <button
       class="ghost icon small"
       aria-label="Remove {version.name}"
-      data-tip="Remove"
+      data-tip="Remove from every shot"
       disabled={editor.plans.size == 1}
       on.click={editor.change(it => it.remove(version.id))}
     >
@@ -131,6 +134,8 @@ view Rescue(plan: Plan) {
 
 view Framing(version: Version) {
   <div class="framing">
+    <small class="muted">"Picture shape, in every shot"</small>
+    <small class="muted">"This shot"</small>
     <select
       aria-label="Picture shape"
       value={version.picture}

@@ -32,6 +32,7 @@ pub view VersionDialog(title: Str, version: Version, on.close) {
   <Dialog aria-label={title} on.close={on.close()}>
     <form on.submit={save()} on.input={@advice = ""}>
       <h2>{title}</h2>
+      <p class="muted">"This applies to every shot."</p>
       <label>
         "Usual sizes"
         <select
