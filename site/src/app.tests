@@ -16,6 +16,7 @@ test "nothing runs off the side, from a phone to a wide screen" {
   tab.type("Name", "International square cut")
   tab.click("Save")
   tab.type("Zoom slider", "400")
+  enter(tab, "Shot name", "W".repeat(24))
   for width in [360, 768, 1024, 1280, 1920] {
     tab.resize(width, 900)
     expect not tab.overflows_horizontally(css("html"))

@@ -299,3 +299,32 @@ test "the page says what applies to every shot" {
   tab.click(each("Edit Square", "Add a version"))
   expect tab.has_text(css("dialog"), "This applies to every shot.")
 }
+
+test "a hundred shots are the most, and all are shown, handed on, saved and followed" {
+  set_time_limit(5m)
+  tab = open_tab("/")
+  tab.resize(1440, 900)
+  for _ in 1..100 { tab.click("Add a shot") }
+  all = List.filled_by(100, i => "Shot {i + 1}")
+  expect shot_names(tab) == all and tab.is_disabled("Add a shot")
+
+  // The list has scrolled to the open shot, and the page hasn't moved.
+  (list, row) = (tab.bounding_box(css("#shots")), tab.bounding_box(shot_row("Shot 100")))
+  expect list.y <= row.y and row.y + row.height <= list.y + list.height
+  picture = tab.bounding_box(css(".stage-well"))
+  expect picture.y >= 0.0 and picture.y + picture.height <= 900.0
+  expect picture.x >= 0.0 and picture.x + picture.width <= 1440.0
+
+  tab.click("Download CSV")
+  expect tab.downloads()[0].text().lines().size == 301
+  tab.click("Copy link")
+  address = "/#{(tab.copied() else "").cut('#').1 else ""}"
+  expect shot_names(open_tab(address, browser: "colleague")) == all
+  tab.reload()
+  expect shot_names(tab) == all and open_name(tab) == "Shot 1"
+
+  second = open_tab("/")
+  second.click(shot_row("Shot 50"))
+  tab.click("Remove the shot")
+  expect shot_names(second) == all[1..] and open_name(second) == "Shot 50"
+}
