@@ -10,6 +10,8 @@ import ./project { Project, most_versions }
 import ./shot { Coverage, Shot, Squeeze, Zoom }
 import ./version { Name, Picture, Version }
 
+part lemmas/scene
+
 pub const most_shots = 100
 
 // The part of a Version that every shot shares.
@@ -134,14 +136,6 @@ pub fn Scene.project(self, index: Size) -> Project {
   }
 }
 
-proof fn counts_agree(versions: [Version], deliverables: [Deliverable], id: u8) {
-  require versions.size == deliverables.size
-  require every i, version in versions { version.id == deliverables[i].id }
-  claim versions.count(it => it.id == id) == deliverables.count(it => it.id == id)
-
-  if versions.size > 0 { counts_agree(versions[1..], deliverables[1..], id) }
-}
-
 // Every version of every shot.
 pub fn Scene.plans(self) -> List<Plan> {
   List.filled_by(@clips.size, i => @project(i).plans()).flat_map(it => it)
@@ -174,10 +168,9 @@ spec fn share_all(one: Project, other: Project) -> Bool {
 spec fn keeps_its_own(after: Project, before: Project) -> Bool {
   after.shot == Shot { ..before.shot, frame_aspect: after.shot.frame_aspect }
     and every version in after.versions {
-      match before.version(version.id) {
-        some(was) => version.is_opened_up == was.is_opened_up and version.pan == was.pan
-        none => not version.is_opened_up and version.pan == Pan {}
-      }
+      own = (version.is_opened_up, version.pan)
+      every was in before.versions { was.id != version.id or own == (was.is_opened_up, was.pan) }
+        and (before.versions.any(it => it.id == version.id) or own == (false, Pan {}))
     }
 }
 
@@ -196,7 +189,9 @@ pub fn Scene.put(edit self, index: Size, changed: Project) {
     every i in 0..@clips.size { i == index or @project(i) == before.project(i) }
   }
 
+  proof ids_differ(@deliverables)
   deliverables = changed.versions.map(deliverable_of)
+  prove if share_all(changed, @project(index)) { deliverables == @deliverables }
   var clips = copy @clips
   if deliverables != @deliverables {
     clips =
@@ -207,6 +202,11 @@ pub fn Scene.put(edit self, index: Size, changed: Project) {
 
   // allow(slow-guard): it's one pass over at most 100 shots, when a change is saved.
   self = Scene { frame_aspect: changed.shot.frame_aspect, deliverables, clips }
+  prove every i in 0..@clips.size {
+    i == index or keeps_its_own(@project(i), before.project(i))
+  } by {
+    if i != index { framings_follow_ids(self, before, i) }
+  }
 }
 
 fn Scene.framing(self, clip: Clip, id: u8) -> Framing {

@@ -60,5 +60,15 @@ pub fn slide_all(edit scene: Scene) {
       and is_all_slid(scene.project(i), before.project(i))
   }
 
-  for index in 0..scene.clips.size { scene.put(index, all_slid(scene.project(index))) }
+  for index in 0..scene.clips.size {
+    invariant scene.clips.size == before.clips.size
+    invariant every i, was in before.clips {
+      scene.clips[i].id == was.id and scene.clips[i].name == was.name
+    }
+
+    invariant every done in 0..index { is_all_slid(scene.project(done), before.project(done)) }
+    invariant every next in index..scene.clips.size { scene.project(next) == before.project(next) }
+
+    scene.put(index, all_slid(scene.project(index)))
+  }
 }
