@@ -61,7 +61,6 @@ pub fn slide_all(edit scene: Scene) {
   }
 
   for index in 0..scene.clips.size {
-    invariant scene.clips.size == before.clips.size
     invariant every i, was in before.clips {
       scene.clips[i].id == was.id and scene.clips[i].name == was.name
     }

@@ -15,16 +15,6 @@ proof fn ids_differ(all: [Deliverable]) {
   claim every i in 0..all.size {
     every j in 0..all.size { i == j or all[i].id != all[j].id }
   }
-
-  prove every i in 0..all.size {
-    every j in i + 1..all.size { all[i].id != all[j].id }
-  } by {
-    count_join(all[..j], all[j..], it => it.id == all[i].id)
-    count_range(all[..j], it => it.id == all[i].id)
-    count_range(all[j..], it => it.id == all[i].id)
-    prove all[..j] + all[j..] == all
-    prove all[..j][i] == all[i] and all[j..][0] == all[j]
-  }
 }
 
 // A shot keeps its own so long as each framing is the one that it had for that id.
@@ -38,7 +28,6 @@ proof fn framings_follow_ids(after: Scene, before: Scene, index: Size) {
 
   claim keeps_its_own(after.project(index), before.project(index))
 
-  ids_differ(before.deliverables)
   spec (now, then) = (after.project(index).versions, before.project(index).versions)
   prove every k in 0..now.size {
     now[k] == framed(after.deliverables[k], after.clips[index].framings[k])
