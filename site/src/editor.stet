@@ -154,7 +154,7 @@ pub fn redo() {
 fn restore(restored: Scene) {
   changed = only_changed(restored, @scene)
   @saved.set(restored)
-  open_shot(changed else @open_id)
+  open_shot(if changed is some(index) { restored.clips[index].id } else { @open_id })
 }
 
 // After another tab has saved, an undo here would erase its work.

@@ -158,12 +158,27 @@ pub fn choices_from(scene: Scene, index: Size) -> List<Text> {
 // Where the best of them is now. If they've all gone, it's another scene, whose first shot opens.
 pub fn best_choice(scene: Scene, choices: [Text]) -> Size {
   claim result < scene.clips.size
+  claim if choices.first_where(id => scene.find(id) is not none) is some(best) {
+    scene.clips[result].id == best
+  } else {
+    result == 0
+  }
 
   for id in choices {
     if scene.find(id) is some(index) { return index }
   }
 
   0
+}
+
+// However the list changes, the open shot stays open for as long as it's there.
+pub proof fn stays_open(before: Scene, open: Size, after: Scene) {
+  require open < before.clips.size
+
+  spec id = before.clips[open].id
+  claim if after.clips.any(it => it.id == id) {
+    after.clips[best_choice(after, choices_from(before, open))].id == id
+  }
 }
 
 // The shot is new to the scene, or its name or figures have changed. Its place doesn't count.
@@ -174,13 +189,21 @@ fn has_changed(after: Scene, index: Size, before: Scene) -> Bool {
   after.clips[index].name != before.clips[was].name or after.project(index) != before.project(was)
 }
 
-// The id of the one shot that has changed, or none unless there's just one.
-pub fn only_changed(after: Scene, before: Scene) -> Text? {
-  var found: Text? = none
-  for index, clip in after.clips {
+// Where the one shot that has changed is, or none unless there's just one.
+pub fn only_changed(after: Scene, before: Scene) -> Size? {
+  claim every one in 0..after.clips.size {
+    (result == one)
+      == every i in 0..after.clips.size { has_changed(after, i, before) == (i == one) }
+  }
+
+  var found: Size? = none
+  for index in 0..after.clips.size {
+    invariant every i in 0..index { has_changed(after, i, before) == (found == i) }
+    invariant if found is some(at) { at < index }
+
     if not has_changed(after, index, before) { continue }
     if found is not none { return none }
-    found = clip.id
+    found = index
   }
 
   found
