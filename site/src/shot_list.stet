@@ -43,6 +43,7 @@ pub view ShotList() {
         id={it => it.id}
         name={it => it.name}
         label="Shots"
+        by_handle_only={true}
         on.move={editor.move_shot(value.from.index, value.to.index)}
       >
         view row(listing) { <Row saved={listing}/> }

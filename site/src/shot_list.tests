@@ -146,6 +146,15 @@ test "a shot stays open as it's moved, by the buttons, a drag or the keys" {
   expect shot_names(tab) == ["Shot 2", "Shot 1", "Shot 3"] and open_name(tab) == "Shot 3"
 }
 
+test "a click that slips a few pixels still opens the shot, and isn't taken for a drag" {
+  tab = open_pair()
+  tab.point_at(shot_row("Shot 1"), 5.0, 5.0)
+  tab.pointer_down()
+  tab.point_at(shot_row("Shot 1"), 15.0, 7.0)
+  tab.pointer_up()
+  expect open_name(tab) == "Shot 1"
+}
+
 test "removing the open shot opens the next, or the one before if it was last" {
   tab = open_tab("/")
   for _ in 0..3 { tab.click("Add a shot") }
