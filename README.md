@@ -45,8 +45,10 @@ one that's open. The list says in words which versions cut each shot's region, a
 - **Add a shot** puts a copy of the open one right after it, and opens that. It's named "Shot N", with
   the smallest N that's free.
 - The field and buttons under the list rename, move and remove the open shot. Any shot can also be
-  dragged. A name is trimmed, has 1 to 24 characters, and differs from the others. The only shot can't
-  be removed.
+  dragged by its handle. A name is trimmed, has 1 to 24 characters, and differs from the others. The
+  only shot can't be removed.
+- A click opens a shot. Tab stops at the open one, and the up and down arrows, Home and End open the
+  others.
 - **Slide all** does "Slide to keep it" wherever a card would offer that, and says how many crops it
   slid and how many still cut the region. It never changes a zoom, or a crop that it can't mend.
 - **The CSV** has a line for each version of each shot, with the shot's name first.
@@ -88,12 +90,22 @@ kept in the browser's storage, and moved to a key with "unread" in it if its own
 
 These hold for every shot and version that the page accepts.
 
-**The scene.**
+**The scene** ([scene.stet](site/src/scene.stet), [lineup.stet](site/src/lineup.stet) and
+[sliding.stet](site/src/sliding.stet)).
 
 - A version has the same picture size and bars in every shot of a scene.
-- Changing what's a shot's own, or adding, moving or removing a shot, never changes another shot's
-  figures.
-- Each shot's figures and flags are just those of that shot alone.
+- A shot comes out of a scene just as it was put in, and all the rules below apply to it alone.
+- Changing what's a shot's own, or adding, renaming, moving or removing a shot, never changes another
+  shot's figures. A new ratio or list of versions reaches every shot, and leaves each all that's its
+  own. A version that's new to a shot is centered and not opened up.
+- An added shot is a copy, comes right after the original, and has the smallest free number. A new
+  name is taken just when no other shot has it. A move or a removal keeps the others in order.
+- The list's flags for a shot are those of that shot alone.
+- "Slide all" makes the move of "Slide to keep it" in just the crops that offer it, which then keep
+  the region. It changes no other crop, and no zoom. The two counts that it gives are only tested.
+- The open shot stays open for as long as it's in the scene. An Undo or Redo picks a shot to open just
+  when that's the only one that's new or has another name or figures. Which shot takes the place of
+  one that has gone is only tested.
 
 **The figures** ([plan.stet](site/src/plan.stet) and [zoom_limit.stet](site/src/zoom_limit.stet)).
 [asked.stet](site/src/asked.stet) says what "asked for" means, apart from the code that works it out.
@@ -135,15 +147,15 @@ These hold for every shot and version that the page accepts.
   direction where it leaves the crop in place.
 - A new recorded size keeps the region and the moves at the same share of each side, to within a
   pixel. The region is rounded outward.
-- Any project comes back the same from the text in its link.
+- Any scene comes back the same from the text in its link.
 - Working out a crop, its bars and stretch, or the zoom limit never overflows or panics. Nor does a
   rescue, a drag or a new recorded size.
 
-**Earlier shots** ([earlier.stet](site/src/earlier.stet) and [app.stet](site/src/app.stet)).
+**Earlier scenes** ([earlier.stet](site/src/earlier.stet) and [app.stet](site/src/app.stet)).
 
-- Of the entries that were read from storage, the list has each shot just once, with its last time.
+- Of the entries that were read from storage, the list has each scene just once, with its last time.
   The latest is first, and those with no time are last. Saving and reading them is only tested.
-- Opening another shot replaces yours only after setting it aside has reported success.
+- Opening another scene replaces yours only after setting it aside has reported success.
 - The page only calls for an entry's removal after you've confirmed. That the right entry goes, and
   no other, is only tested.
 
@@ -152,26 +164,33 @@ control calls the right rule with the right numbers.
 
 ### Checked at run time
 
-- A project from a link or from the browser's storage is checked against the limits as it's read. One
+- A scene from a link or from the browser's storage is checked against the limits as it's read. One
   that breaks them is refused whole.
 - That there are one to six versions, each with its own color, is checked when one is added, edited
   or removed.
+- That there are 1 to 100 shots, with names that are trimmed and aren't identical, is checked at each
+  change.
 
 ### Only tested
 
 - **What you hand on.** The sheet, the CSV, the FFmpeg filter and the working are read back from
   their text, on generated projects both usual and extreme. Their figures have to add up, stay inside
   the recording and match the proved ones, with the right stretch and flags where they give those.
+  The CSV is read back for whole scenes too.
+- **A scene against its shots kept apart,** through generated changes, and "Slide all" against
+  pressing each card's button. A scene of 100 shots is built, downloaded, reloaded and linked to.
 - **The wording** of the zoom's verdict and of an enlargement, on generated projects, and of a cut.
 - **What the page shows.** Eleven projects, three of them at the limits, are opened in Chromium, and
   each version's outline, card, limit, row, download and filter are read back. The same projects go
   through the address bar, a reload and the clipboard.
-- That a link from today still opens later, and that one that's cut short is refused.
+- That a link from today still opens later, and that one that's cut short is refused. That a save, a
+  link or an entry from before there were scenes opens with its figures.
 - **A click straight from a field** shows, copies and downloads the same as it does after Enter. Every
   field is tried with Copy and Download CSV, and each kind of control with Squeeze, by mouse and by
   finger, at widths from 360 to 1920.
 - How the page reads what you type, and turns the pointer's travel into pixels. Adding, editing and
-  removing versions, undo, saving, Earlier shots, two tabs at once, damaged or full storage, and stills.
+  removing versions, undo, saving, Earlier scenes, two tabs at once, damaged or full storage, and
+  stills.
 
 The FFmpeg filter's text is tested, but it hasn't been run through FFmpeg. The cameras' sizes
 haven't been checked against their makers' documents, so compare them with your footage.
@@ -196,10 +215,11 @@ haven't been checked against their makers' documents, so compare them with your 
 - **Zooming out stops at the edge of the recording,** for each version, and adds no bars.
 - **A new recorded size rescales the region and the moves,** as if it showed the same picture. So
   enter it first.
-- **The CSV is for a spreadsheet.** It begins with a byte-order mark, and a name that could be taken
-  for a formula, a number or a time, such as 9:16, has a `'` before it.
+- **The CSV is for a spreadsheet.** It begins with a byte-order mark, and a shot's or a version's name
+  that could be taken for a formula, a number or a time, such as 007 or 9:16, has a `'` before it.
 - **A link has no checksum.** One that's cut short is refused, but about one changed character in
-  twenty opens as another valid project, with no warning.
+  twenty opens as another valid scene, with no warning. A link to 100 shots of six versions has about
+  75,000 characters, which some mail and chat programs may cut.
 - **The FFmpeg filter may be a line out with odd sizes,** since `pad` may round them on footage with
   subsampled color. So just when a side of the selected version's picture, or any of its bars, is odd,
   a warning shows beside the filter. It isn't copied with it.
@@ -210,22 +230,23 @@ haven't been checked against their makers' documents, so compare them with your 
 ## The code
 
 It's all in site/src. The rules have no vars or views, and work out every figure in whole numbers.
+A Scene keeps what's shared once, and gives each of its shots to the other rules as a Project.
 
 | Part | Files |
 |-|-|
 | Sizes and rounding | geometry, exact, aspect |
-| What's entered | shot, version, project, earlier, region, dragging, entries, version_form, cameras |
+| What's entered | shot, version, project, scene, lineup, sliding, earlier, region, dragging, entries, version_form, cameras |
 | The calculation | window, placing, bars, scaling, protection, plan, zoom_limit |
 | What the claims ask of it | asked, and the lemmas in lemmas/ |
 | Its wording, and links | wording, steps, sheet, link |
 | State | editor, shelf, grabbing, pressing, still, sharing |
-| Views | app, masthead, earlier_menu, stage, footage, preview, controls, working, version_cards, version_dialog and each `_panel` |
+| Views | app, masthead, earlier_menu, shot_list, stage, footage, preview, controls, working, version_cards, version_dialog and each `_panel` |
 
-The page uses Stet's look, data_table, code_view, undo, uploads, icons, dialog, toasts, tabs, menus,
-tooltips and shortcuts. It leaves these parts:
+The page uses Stet's look, data_table, sortable, code_view, undo, uploads, icons, dialog, toasts, tabs,
+menus, tooltips, list_keys and shortcuts. It leaves these parts:
 
 - **zoomable and its cropper** move a picture behind one frame, in fractions. Here several frames
   move over one picture, in whole pixels.
 - **panes** would let the three columns be resized, but they have to rearrange on a small screen.
-- **sortable** isn't needed, since the order of the versions changes no figure.
+- **sortable** orders the shots but not the versions, whose order changes no figure.
 - **combobox** isn't needed either. Each list of choices is short and plain, so it's a `<select>`.
