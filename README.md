@@ -104,8 +104,8 @@ These hold for every shot and version that the page accepts.
 - "Slide all" makes the move of "Slide to keep it" in just the crops that offer it, which then keep
   the region. It changes no other crop, and no zoom. The two counts that it gives are only tested.
 - The open shot stays open for as long as it's in the scene. An Undo or Redo picks a shot to open just
-  when that's the only one that's new or has another name or figures. Which shot takes the place of
-  one that has gone is only tested.
+  when that's the only one found to have changed. Finding that, and which shot takes the place of one
+  that has gone, are only tested.
 
 **The figures** ([plan.stet](site/src/plan.stet) and [zoom_limit.stet](site/src/zoom_limit.stet)).
 [asked.stet](site/src/asked.stet) says what "asked for" means, apart from the code that works it out.
