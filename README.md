@@ -12,10 +12,12 @@ experimental, and has only been tried in Chromium.
 
 ## Questions for the owner
 
-- **Are "Shot 1" and "shot 1" the same name?** They're taken to be, as versions' names are. So the
-  second is refused, and "Add a shot" counts it as taken.
-- **Should undoing a move open the shot that moved?** It doesn't, since no shot's name or figures
-  change. The open shot stays open.
+- **What should "Add its shots" do when the earlier scene had another ratio, or other versions?** A
+  scene has one ratio and one list of versions, so that its bars never jump, and an added shot has to
+  keep its figures. Where both can't hold, nothing is added, and the page says what the shots need.
+  It could instead offer to refit them to your deliveries, which would change their figures.
+- **May an added shot gain a version that only your scene has?** It does, since it loses no figure.
+  That version starts centered, as any new one does, so it may bring a flag. The notice mentions it.
 
 ## Using it
 
@@ -45,8 +47,8 @@ one that's open. The list says in words which versions cut each shot's region, a
 - **Add a shot** puts a copy of the open one right after it, and opens that. It's named "Shot N", with
   the smallest N that's free.
 - The field and buttons under the list rename, move and remove the open shot. Any shot can also be
-  dragged by its handle. A name is trimmed, has 1 to 24 characters, and differs from the others. The
-  only shot can't be removed.
+  dragged by its handle. A name is trimmed, has 1 to 24 characters, and differs from the others. Names
+  that differ only in case are the same name. The only shot can't be removed.
 - A click opens a shot. Tab stops at the open one, and the up and down arrows, Home and End open the
   others.
 - **Slide all** does "Slide to keep it" wherever a card would offer that, and says how many crops it
@@ -61,8 +63,9 @@ one that's open. The list says in words which versions cut each shot's region, a
 ### Saving
 
 The scene is saved in the browser, and Ctrl+Z or ⌘Z undoes a change. Opening a shot isn't a step, but
-an Undo or Redo that changes or restores just one shot opens it. A link or **Start over** replaces
-the whole scene in every tab, and what you had is set aside under **Earlier scenes**.
+an Undo or Redo that changes or restores just one shot opens it. Undoing a move leaves the open shot
+open. A link or **Start over** replaces the whole scene in every tab, and what you had is set aside
+under **Earlier scenes**.
 
 - Each entry has the local date and time at which it was set aside, to the second, with the latest
   first. One that's set aside again is listed once, with the new time. Entries from before the page
@@ -83,6 +86,21 @@ If the saved scene or any of that list can't be read, a notice says which, and s
 it. The sample stands in for the scene, and the rest of the list still opens. The notice comes back at
 each visit until you next change the scene or, for the list, set one aside. The damaged text is
 kept in the browser's storage, and moved to a key with "unread" in it if its own is needed.
+
+### Adding an earlier scene's shots
+
+**Add its shots,** on an entry under Earlier scenes, puts all of its shots at the end of your list, in
+their order, and opens the first of them. It's one step of Undo. Nothing is set aside, and the entry
+stays as it is.
+
+- Each shot keeps its frame, crops, scale factors, bars and flags, and has no still.
+- The shots are named in order. Each keeps its name if that's free, and otherwise gets " (2)" or the
+  smallest higher number that's free, with the end of the old name cut to fit 24 characters.
+- Your ratio, versions and shots never change. Each of the entry's versions becomes yours of the same
+  name, whatever their order and colors. If you have none of that name, it's taken for renamed, and
+  becomes the first of yours that gives the same figures and whose name the entry doesn't have.
+- Nothing is added if there would be more than 100 shots, if one of the entry's versions has no place
+  among yours, or if your ratio or version would change a shot's figures. The page says which.
 
 ## The rules that it keeps
 
