@@ -56,7 +56,7 @@ fn have_distinct_colors(all: [Deliverable]) -> Bool {
 
 fn are_distinct(texts: [Text]) -> Bool { Set.of(texts).size == texts.size }
 
-fn framed(deliverable: Deliverable, framing: Framing) -> Version {
+pub fn framed(deliverable: Deliverable, framing: Framing) -> Version {
   Deliverable { id, name, delivery, multiple, picture } = deliverable
   Version {
     id,
