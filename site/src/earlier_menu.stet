@@ -25,6 +25,13 @@ view Row(entry: Entry) {
     <menus.MenuItem aria-label="Remove {entry_text(entry)}" on.click={ask_to_remove(entry)}>
       <Icon name={icons.trash_2}/>
     </menus.MenuItem>
+    <menus.MenuItem
+      class="add-shots"
+      aria-label="Add its shots: {entry_text(entry)}"
+      on.click={editor.add_shots(entry.scene)}
+    >
+      <Icon name={icons.plus}/>"Add its shots"
+    </menus.MenuItem>
   </div>
 }
 

@@ -4,10 +4,12 @@ import storage
 import extra/undo { History }
 import widgets/toasts
 import ./lineup { add_copy, best_choice, choices_from, only_changed }
+import ./merging
 import ./project { Project }
 import ./scene { Scene, most_shots }
 import ./shelf
 import ./version { Name, Version }
+import ./wording { added_text, refusal_text }
 
 live saved = storage.slot("scene", scene.sample, on.outside_change: follow_other_tab())
 
@@ -62,6 +64,20 @@ pub fn add_shot() {
   (index, id) = (@open_index, page.uuid())
   change_scene(it => add_copy(edit it, index, id))
   open_shot(id)
+}
+
+// The shots get new ids, so they have no stills, and the same ones can be added again.
+pub fn add_shots(other: Scene) {
+  first = @scene.clips.size
+  var merged = copy @scene
+  merging.add_shots(edit merged, other, page.uuid()) catch refusal {
+    toasts.show(refusal_text(refusal), kind: :error, duration: 15s)
+    return
+  }
+
+  change_scene(it => it = copy merged)
+  open_shot(merged.clips[first].id)
+  toasts.show(added_text(other, merged))
 }
 
 pub fn rename_shot(name: Name) {

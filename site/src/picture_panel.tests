@@ -1,20 +1,12 @@
 import codec
 import test_tabs { BrowserTab, becomes_true, css, open_tab }
-import ./reading { enter, open_name, shot_row }
+import ./reading { drop, drop_still, enter, has_still, open_name, shot_row, white_png }
 
 with test_tabs
-
-// A white PNG of 64 × 32.
-const white_png = "iVBORw0KGgoAAAANSUhEUgAAAEAAAAAgAQAAAACK5kMpAAAAEElEQVR42mP4DwUMowxsDAB5gf8BCzqC0wAAAABJRU5ErkJggg=="
 
 fn stage_ratio(tab: BrowserTab) -> Text {
   stage = tab.bounding_box(css(".stage"))
   (stage.width / stage.height).to_fixed(2)
-}
-
-fn drop(tab: BrowserTab, name: Str, contents: [u8]) {
-  tab.add_file(name, "image/png", contents)
-  tab.drop_files(css(".stage"), [name])
 }
 
 test "the picture is shown unsqueezed, or as it was recorded" {
@@ -41,13 +33,6 @@ test "a file that isn't a picture is turned down" {
   drop(tab, "notes.png", "These are notes.")
   expect becomes_true(5s, () => tab.screen().contains("That couldn't be opened."))
   expect tab.count(css("svg.footage")) == 4
-}
-
-fn has_still(tab: BrowserTab) -> Bool { tab.count(css("img.footage")) > 0 }
-
-fn drop_still(tab: BrowserTab) {
-  drop(tab, "still.png", codec.from_base64(white_png) else [])
-  expect becomes_true(5s, () => has_still(tab))
 }
 
 test "a still stays with its shot through a new name, a move and a removal that's undone" {

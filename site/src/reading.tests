@@ -1,5 +1,6 @@
 // Helpers that read the page back, for the page tests.
-import test_tabs { BrowserTab, css, open_tab }
+import codec
+import test_tabs { BrowserTab, becomes_true, css, open_tab }
 import ./geometry { Rect }
 
 pub const odd_warning = "FFmpeg may round an odd picture or bar. A multiple of 2 avoids that."
@@ -103,3 +104,18 @@ pub const second_crops: List<Text> = [
   "1446 × 1446 at 1462, 356",
   "1216 × 2160 at 1312, 0",
 ]
+
+// A white PNG of 64 × 32.
+pub const white_png = "iVBORw0KGgoAAAANSUhEUgAAAEAAAAAgAQAAAACK5kMpAAAAEElEQVR42mP4DwUMowxsDAB5gf8BCzqC0wAAAABJRU5ErkJggg=="
+
+pub fn drop(tab: BrowserTab, name: Str, contents: [u8]) {
+  tab.add_file(name, "image/png", contents)
+  tab.drop_files(css(".stage"), [name])
+}
+
+pub fn has_still(tab: BrowserTab) -> Bool { tab.count(css("img.footage")) > 0 }
+
+pub fn drop_still(tab: BrowserTab) {
+  drop(tab, "still.png", codec.from_base64(white_png) else [])
+  expect becomes_true(5s, () => has_still(tab))
+}

@@ -1,10 +1,11 @@
 // Puts figures into words.
 import ./geometry { Extent }
+import ./merging { Refusal }
 import ./plan { Plan }
 import ./project { Project }
 import ./protection { Margins }
 import ./scaling { Stretch }
-import ./scene { Scene }
+import ./scene { Scene, most_shots }
 import ./shot { Shot, closest_zoom, widest_zoom }
 import ./version { Version }
 import ./zoom_limit { Limit, shared_sharp_limit, sharp_limit, unlimited, unreachable }
@@ -47,6 +48,26 @@ pub fn cut_text(cut: Margins) -> Text {
 pub fn sliding_text(slid: Int, still_cutting: Int) -> Text {
   verb = if still_cutting == 1 { "cuts" } else { "cut" }
   "Slid {slid.with_noun("crop", "crops")}. {still_cutting} still {verb} the region."
+}
+
+pub fn added_text(other: Scene, scene: Scene) -> Text {
+  added = "Added {other.clips.size.with_noun("shot", "shots")}."
+  if scene.deliverables.size == other.deliverables.size { return added }
+
+  "{added} Any version that the earlier scene didn't have starts centered."
+}
+
+pub fn refusal_text(refusal: Refusal) -> Text {
+  reason = match refusal {
+    :too_many(total) => "That would make {total} shots, and a scene can have {most_shots}."
+    :needs_ratio(ratio) => "To keep their figures, those shots need a ratio of {ratio.text()}."
+    :needs_version(it) => {
+      settings = "{size_text(it.delivery.extent())}, “{it.picture.label}”, in multiples of {it.multiple}"
+      "To keep their figures, those shots need {it.name} as it was: {settings}."
+    }
+  }
+
+  "Nothing was added. {reason}"
 }
 
 pub fn enlargement_text(plan: Plan) -> Text {
