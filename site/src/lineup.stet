@@ -45,7 +45,7 @@ spec fn is_taken(name: Str, scene: Scene) -> Bool {
 }
 
 // The shot at `now` in one scene is the one that was at `was` in the other, with all its figures.
-spec fn is_same_shot(after: Scene, now: Int, before: Scene, was: Int) -> Bool {
+pub spec fn is_same_shot(after: Scene, now: Int, before: Scene, was: Int) -> Bool {
   after.clips[now] == before.clips[was] and after.project(now) == before.project(was)
 }
 

@@ -62,7 +62,8 @@ pub fn refusal_text(refusal: Refusal) -> Text {
     :too_many(total) => "That would make {total} shots, and a scene can have {most_shots}."
     :needs_ratio(ratio) => "To keep their figures, those shots need a ratio of {ratio.text()}."
     :needs_version(it) => {
-      settings = "{size_text(it.delivery.extent())}, “{it.picture.label}”, in multiples of {it.multiple}"
+      settings =
+        "{size_text(it.delivery.extent())}, “{it.picture.label}”, in multiples of {it.multiple}"
       "To keep their figures, those shots need {it.name} as it was: {settings}."
     }
   }

@@ -1,0 +1,87 @@
+// Why a shot keeps its figures once each of its versions has a place.
+part of merging
+
+spec fn keeps_frames(frame_aspect: Aspect, other: Scene) -> Bool {
+  every index in 0..other.clips.size {
+    shot = other.project(index).shot
+    Shot { ..shot, frame_aspect }.frame() == shot.frame()
+  }
+}
+
+// Her version at `place` gives every shot the figures of the one at `position`. It has that one's
+// name too, unless none of hers does.
+spec fn is_fit(scene: Scene, place: Size, other: Scene, position: Size) -> Bool {
+  key = unicode.name_key(other.deliverables[position].name)
+  place < scene.deliverables.size
+    and suits_every_shot(scene, place, other, position)
+    and (unicode.name_key(scene.deliverables[place].name) == key
+      or every ours in scene.deliverables { unicode.name_key(ours.name) != key })
+}
+
+// No two versions share a place.
+spec fn are_fit(places: [Size], scene: Scene, other: Scene) -> Bool {
+  every position, place in places {
+    is_fit(scene, place, other, position)
+      and every earlier in 0..position { places[earlier] != place }
+  }
+}
+
+spec fn is_in_order(places: [Size]) -> Bool {
+  every position, place in places { place == position }
+}
+
+proof fn same_deliveries_suit(scene: Scene, other: Scene, position: Size) {
+  require position < other.deliverables.size
+  claim if have_same_deliveries(scene, other) { suits_every_shot(scene, position, other, position) }
+
+  if not have_same_deliveries(scene, other) { return }
+
+  prove every index in 0..other.clips.size {
+    keeps_figures(scene.frame_aspect, scene.deliverables[position], other.project(index), position)
+  } by {
+    alone = other.project(index)
+    was = alone.versions[position]
+    prove Shot { ..alone.shot, frame_aspect: scene.frame_aspect } == alone.shot
+    prove framed(scene.deliverables[position], Framing {
+      is_opened_up: was.is_opened_up,
+      pan: was.pan,
+    }) == was
+  }
+}
+
+spec fn is_reframed(now: Clip, was: Clip, places: [Size], size: Int) -> Bool {
+  now == Clip { ..was, id: now.id, name: now.name, framings: now.framings }
+    and now.framings.size == size
+    and every place in 0..size { now.framings[place] == framing_at(place, places, was) }
+}
+
+proof fn reframing_keeps_figures(scene: Scene, now: Size, other: Scene, was: Size, places: [Size]) {
+  require now < scene.clips.size and was < other.clips.size
+  require places.size == other.deliverables.size and are_fit(places, scene, other)
+  require keeps_frames(scene.frame_aspect, other)
+  require is_reframed(scene.clips[now], other.clips[was], places, scene.deliverables.size)
+  claim has_arrived(scene.project(now), other.project(was), places)
+
+  spec (after, before) = (scene.project(now), other.project(was))
+  prove after.shot == Shot { ..before.shot, frame_aspect: scene.frame_aspect }
+  prove every position, version in before.versions {
+    arrived = after.versions[places[position]]
+    (arrived.is_opened_up, arrived.pan) == (version.is_opened_up, version.pan)
+      and have_same_figures(Plan(after.shot, arrived), Plan(before.shot, version))
+  } by {
+    place = places[position]
+    framing = Framing { is_opened_up: version.is_opened_up, pan: version.pan }
+    prove places.find(place) == position
+    prove other.clips[was].framings[position] == framing
+    prove scene.clips[now].framings[place] == framing
+    prove after.versions[place] == framed(scene.deliverables[place], framing)
+    prove keeps_figures(scene.frame_aspect, scene.deliverables[place], before, position)
+    crop_and_layout_decide(Plan(after.shot, after.versions[place]), Plan(before.shot, version))
+  }
+}
+
+proof fn crop_and_layout_decide(now: Plan, was: Plan) {
+  require now.crop == was.crop and now.layout == was.layout
+  require now.shot == Shot { ..was.shot, frame_aspect: now.shot.frame_aspect }
+  claim have_same_figures(now, was)
+}
