@@ -119,7 +119,6 @@ fn places_in(scene: Scene, other: Scene) -> List<Size> {
 
   var places = List<Size>()
   for position, wanted in other.deliverables {
-    invariant places.size == position and are_fit(places, scene, other)
     invariant if have_same_deliveries(scene, other) { is_in_order(places) }
 
     place = free_place(scene, other, position, places) else {

@@ -41,7 +41,6 @@ proof fn same_deliveries_suit(scene: Scene, other: Scene, position: Size) {
   } by {
     alone = other.project(index)
     was = alone.versions[position]
-    prove Shot { ..alone.shot, frame_aspect: scene.frame_aspect } == alone.shot
     prove framed(scene.deliverables[position], Framing {
       is_opened_up: was.is_opened_up,
       pan: was.pan,
@@ -71,17 +70,8 @@ proof fn reframing_keeps_figures(scene: Scene, now: Size, other: Scene, was: Siz
   } by {
     place = places[position]
     framing = Framing { is_opened_up: version.is_opened_up, pan: version.pan }
-    prove places.find(place) == position
-    prove other.clips[was].framings[position] == framing
     prove scene.clips[now].framings[place] == framing
     prove after.versions[place] == framed(scene.deliverables[place], framing)
     prove keeps_figures(scene.frame_aspect, scene.deliverables[place], before, position)
-    crop_and_layout_decide(Plan(after.shot, after.versions[place]), Plan(before.shot, version))
   }
-}
-
-proof fn crop_and_layout_decide(now: Plan, was: Plan) {
-  require now.crop == was.crop and now.layout == was.layout
-  require now.shot == Shot { ..was.shot, frame_aspect: now.shot.frame_aspect }
-  claim have_same_figures(now, was)
 }
