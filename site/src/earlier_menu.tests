@@ -1,11 +1,12 @@
 import test_tabs { BrowserTab, css, open_blank_tab, open_tab, wait }
-import ./cases { page_projects }
+import ./cases { page_projects, usual_scene }
 import ./link { pack }
 import ./reading {
   as_once_saved, drop_still, enter, first_crops, has_still, open_name, open_pair, second_crops,
   sheet_crops, shot_names, shot_row,
 }
-import ./scene { Scene }
+import ./scene { Clip, Scene }
+import ./sheet { check_download }
 
 with test_tabs
 
@@ -371,4 +372,20 @@ test "each version's framing follows it to its place among hers, and her other v
   )
   expect sheet_crops(tab)
     == [first_crops[0], first_crops[2], "1388 × 2308 at 1610, 428", first_crops[1]]
+}
+
+test "the largest entry that fits is added whole, and handed on with its figures" {
+  set_time_limit(3m)
+  (hers, theirs) = (usual_scene(0, 1), usual_scene(0, 99))
+  expect theirs.deliverables.size == 6
+  tab = open_tab("/#{pack(theirs)}")
+  tab.visit("/#{pack(hers)}")
+  add_its_shots(tab)
+  expect tab.is_visible("Added 99 shots.")
+
+  first = Clip { ..theirs.clips[0], id: "added", name: "Scope, 2K 0 (2)" }
+  whole = Scene { ..hers, clips: hers.clips + [first] + theirs.clips[1..] }
+  tab.reload()
+  tab.click("Download CSV")
+  check_download(tab.downloads()[0].text(), whole)
 }
