@@ -30,7 +30,7 @@ experimental, and has only been tried in Chromium.
 5. Each **card** previews a version and flags what's wrong. The selected one can take bars, or open
    up to the whole recording. Its pencil sets the name, the delivery size and the pixel multiple.
 6. Read **the working**, copy it as an FFmpeg filter, download the CSV, or copy a link.
-7. **Add a shot** for the next one in the scene.
+7. **Add a shot** for the next one in the scene, or add an earlier scene's shots.
 
 A field takes effect at Enter or when you leave it, and not as you type. One click straight from it
 takes the entry, and then does that button's job with the new figures, unless the entry removes or
@@ -125,6 +125,20 @@ These hold for every shot and version that the page accepts.
   when that's the only one found to have changed. Finding that, and which shot takes the place of one
   that has gone, are only tested.
 
+**Adding an earlier scene's shots** ([merging.stet](site/src/merging.stet)).
+
+- All of them are added, at the end and in order, or else the scene stays as it was. Your own shots,
+  ratio and versions never change.
+- An added shot has all that was its own, and the same frame. Each version that it had becomes a
+  different one of yours, with the same crop, scale factors, bars and flags. That one has its name,
+  unless none of yours does. Any other version of yours is centered and not opened up in it.
+- The shots are refused if there would be more than 100. Short of that, they're never refused when the
+  ratio and the list of versions are just the same as yours. Which other differences are let through,
+  and the reason that's given for the rest, are only tested.
+- No added shot has the name of a shot before it, in any case. It keeps its name if that's free, and
+  otherwise gets the smallest number from 2 that's free. How the name is cut and the number is written
+  is only tested.
+
 **The figures** ([plan.stet](site/src/plan.stet) and [zoom_limit.stet](site/src/zoom_limit.stet)).
 [asked.stet](site/src/asked.stet) says what "asked for" means, apart from the code that works it out.
 
@@ -197,6 +211,8 @@ control calls the right rule with the right numbers.
   The CSV is read back for whole scenes too.
 - **A scene against its shots kept apart,** through generated changes, and "Slide all" against
   pressing each card's button. A scene of 100 shots is built, downloaded, reloaded and linked to.
+- **"Add its shots"** against generated changes to your versions, and with 99 shots of six versions.
+  That it's one step of Undo, opens the first new shot, brings no still and leaves the entry alone.
 - **The wording** of the zoom's verdict and of an enlargement, on generated projects, and of a cut.
 - **What the page shows.** Eleven projects, three of them at the limits, are opened in Chromium, and
   each version's outline, card, limit, row, download and filter are read back. The same projects go
@@ -253,7 +269,7 @@ A Scene keeps what's shared once, and gives each of its shots to the other rules
 | Part | Files |
 |-|-|
 | Sizes and rounding | geometry, exact, aspect |
-| What's entered | shot, version, project, scene, lineup, sliding, earlier, region, dragging, entries, version_form, cameras |
+| What's entered | shot, version, project, scene, lineup, merging, sliding, earlier, region, dragging, entries, version_form, cameras |
 | The calculation | window, placing, bars, scaling, protection, plan, zoom_limit |
 | What the claims ask of it | asked, and the lemmas in lemmas/ |
 | Its wording, and links | wording, steps, sheet, link |
