@@ -106,45 +106,50 @@ stays as it is.
 
 ### Proved
 
-These hold for every shot and version that the page accepts.
+These hold for every shot and version that the page accepts. They're proved of the calculations
+behind the page. That a control asks for the right one, and that its answer is worded, drawn and saved
+correctly, is only tested.
 
 **The scene** ([scene.stet](site/src/scene.stet), [lineup.stet](site/src/lineup.stet) and
 [sliding.stet](site/src/sliding.stet)).
 
 - A version has the same picture size and bars in every shot of a scene.
-- A shot comes out of a scene just as it was put in, and all the rules below apply to it alone.
-- Changing what's a shot's own, or adding, renaming, moving or removing a shot, never changes another
-  shot's figures. A new ratio or list of versions reaches every shot, and leaves each all that's its
-  own. A version that's new to a shot is centered and not opened up.
-- An added shot is a copy, comes right after the original, and has the smallest free number. A new
-  name is taken just when no other shot has it. A move or a removal keeps the others in order.
+- A shot has the same figures in a scene as it would alone, so all the rules below apply to each.
+- Changing a shot's own settings, or adding, renaming, moving or removing a shot, never changes another
+  shot's figures. A new ratio or list of versions reaches every shot, and each keeps its own settings.
+  A version that's new to a shot is centered and not opened up.
+- "Add a shot" puts a copy right after the original, with the smallest free number. A new name is
+  accepted if and only if no other shot has it. A move or a removal keeps the others in order.
 - The list's flags for a shot are those of that shot alone.
 - "Slide all" makes the move of "Slide to keep it" in just the crops that offer it, which then keep
   the region. It changes no other crop, and no zoom. The two counts that it gives are only tested.
-- The open shot stays open for as long as it's in the scene. An Undo or Redo picks a shot to open just
-  when that's the only one found to have changed. Finding that, and which shot takes the place of one
-  that has gone, are only tested.
+- Moving shots, or removing others, leaves the open shot open. Which one opens if it goes is only tested.
+- An Undo or Redo opens a shot if it's the only one found to have changed. Finding which shots have
+  changed is only tested.
 
 **Adding an earlier scene's shots** ([merging.stet](site/src/merging.stet)).
 
 - All of them are added, at the end and in order, or else the scene stays as it was. Your own shots,
   ratio and versions never change.
-- An added shot has all that was its own, and the same frame. Each version that it had becomes a
-  different one of yours, with the same crop, scale factors, bars and flags. That one has its name,
-  unless none of yours does. Any other version of yours is centered and not opened up in it.
+- An added shot keeps its own settings and its frame. Each version that it had keeps its crop, scale
+  factors, bars and flags. A version that only you have starts centered and not opened up, so it may
+  bring a new flag.
+- Each of the entry's versions becomes yours of the same name, and no two become the same one. If you
+  have none of that name, which of yours it becomes is only tested.
 - The shots are refused if there would be more than 100. Short of that, they're never refused when the
   ratio and the list of versions are just the same as yours. Which other differences are let through,
   and the reason that's given for the rest, are only tested.
-- No added shot has the name of a shot before it, in any case. It keeps its name if that's free, and
-  otherwise gets the smallest number from 2 that's free. How the name is cut and the number is written
-  is only tested.
+- No added shot has the name of a shot before it, even with different capitals. It keeps its name if
+  that's free, and otherwise gets the smallest number from 2 that's free. How the name is cut and the
+  number is written is only tested.
 
 **The figures** ([plan.stet](site/src/plan.stet) and [zoom_limit.stet](site/src/zoom_limit.stet)).
 [asked.stet](site/src/asked.stet) says what "asked for" means, apart from the code that works it out.
 
 - Picture and bars add up exactly to the delivery size. The picture and each bar are multiples of
   the number that the version requires, and opposite bars differ by at most one multiple.
-- A version is found to have an odd picture or bar just when it has one, and never with a multiple of 2.
+- The FFmpeg warning applies if and only if a side of the picture, or a bar, is odd. With a multiple
+  of 2, none is.
 - A crop stays inside the recorded image, with its edges on the shot's multiple.
 - The frame, each crop and each picture have the shape and size that you asked for. Each side is the
   nearest multiple that fits. Unless it's opened up, a crop is measured from the frame as rounded.
@@ -164,7 +169,7 @@ These hold for every shot and version that the page accepts.
 - While a region is protected, a version is flagged if and only if it loses a pixel of that region.
   How far the region sticks out on each side is exact.
 - A version misses the whole region if and only if it has no pixel of it, and it's then flagged too.
-- The room that keeps the region has every place that keeps it, and no other.
+- The room that's given for "Keeping the region" is exactly as far as the crop can move and keep it.
 - The last zoom that has room for the region is exact, as the zoom limit is.
 - A rescue ("Slide to keep it" or "Zoom out to…") is found whenever some zoom and move would do. It
   clears the flag, with the least zooming out and then the smallest move. It changes nothing else,
@@ -175,24 +180,24 @@ These hold for every shot and version that the page accepts.
 
 - A crop, the region or its corner moves by the pixels that it's dragged, as far as the edges and a
   crop's multiple allow, and nothing else changes.
-- A crop that's held at an edge remembers how far it was moved. A drag or a rescue keeps that, in a
-  direction where it leaves the crop in place.
+- If zooming out pushes a crop against an edge, it remembers where you had moved it. Dragging or
+  rescuing it sideways doesn't forget a move up or down, and the other way round.
 - A new recorded size keeps the region and the moves at the same share of each side, to within a
   pixel. The region is rounded outward.
 - Any scene comes back the same from the text in its link.
-- Working out a crop, its bars and stretch, or the zoom limit never overflows or panics. Nor does a
-  rescue, a drag or a new recorded size.
 
 **Earlier scenes** ([earlier.stet](site/src/earlier.stet) and [app.stet](site/src/app.stet)).
 
 - Of the entries that were read from storage, the list has each scene just once, with its last time.
-  The latest is first, and those with no time are last. Saving and reading them is only tested.
-- Opening another scene replaces yours only after setting it aside has reported success.
-- The page only calls for an entry's removal after you've confirmed. That the right entry goes, and
-  no other, is only tested.
+  The latest is first, and those with no time are last.
+- Opening another scene replaces yours only after the step that sets it aside has reported success.
+  That your scene really is kept, and can be read back, is only tested.
+- An entry's bin removes nothing until you've confirmed. That the right entry goes, and that nothing
+  else ever erases one, is only tested.
 
-The proofs stop at these values. They don't cover how a figure is put into words or drawn, or that a
-control calls the right rule with the right numbers.
+**Internal errors.** Working out a crop, its bars and stretch, or the zoom limit never stops with an
+internal error, such as an overflow. Nor does a rescue, a drag or a new recorded size. For anything
+else, such as adding shots, that's only tested, and the rules above hold whenever it finishes.
 
 ### Checked at run time
 
