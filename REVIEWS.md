@@ -41,3 +41,60 @@ I saw each of these. None breaks the spec or README.md, but each could hurt a us
 7. **The CSV doesn't guard a name that looks like a date.** Shots named MAR1 and Sep 2 are written
    with no `'`, though 1-2 and 12E2 get one. Stet's guide says that a spreadsheet reads a name like
    MAR1 as a date.
+
+## 2027-01-09, at 16b506b
+
+**One bug found,** in stills. It changes no figure. I tried the released site in Chromium, where the
+review above didn't:
+
+- 494 generated shots, about a third of them extreme, with 1,692 versions. The frame, the crop, the
+  room to reframe, the cut, the last zoom with room for the region, the filter and the outline all
+  matched a separate model in exact fractions. So did 432 presses of "Slide to keep it", 264 of "Zoom
+  out to…", and the region after a new recorded width. Each crop followed a drag.
+- Stills that are rotated, 12K, empty or cut short, and ones whose files change while they're in use.
+- Some 50 odd ways to type a number or a ratio. Undo in a dialog, a drag, a slide and a reordering.
+- A frozen tab, a browser that's closed or killed, another time zone and language, and high contrast.
+- 2,139 random clicks, drags, entries and keys, with no error. At each check along the way, a new tab
+  showed the same figures.
+
+I didn't try another browser, FFmpeg, a spreadsheet or the cameras' sizes either.
+
+### Bug
+
+**A shot's still goes blank, with no message, once its file is overwritten, renamed or deleted.**
+
+- **Input.** In the sample, open or drop a picture called still.png. Add a shot. Save a different
+  picture over still.png, as an editor does who exports each frame under one name, and open that in
+  Shot 2. Click Shot 1.
+- **Right answer.** Shot 1 shows the first picture. README.md says that "a still stays with the shot
+  that it was opened in, and comes back with it at an Undo".
+- **What it did.** The picture is an empty box with a broken-image icon, and all three previews are
+  black. There's no notice, the sample picture doesn't return, and "Remove the still" is still offered.
+  The first picture is now neither on the page nor on the disk.
+- **Other ways to see it.** Rename the file and add a version: the new card's preview is blank, and so
+  are the rest once you leave the shot and come back. Or remove the shot, delete the file and press
+  Undo: the shot comes back with a blank still. If the file is left alone, the still survives a
+  visit to another shot.
+
+### For the owner to decide
+
+I saw each of these. None breaks the spec or README.md, but each could hurt a user. The worst is first.
+
+1. **A click that slips one pixel reframes a version.** After "Slide to keep it", Vertical's left was
+   1882. I clicked its ruler to select it, in a window 1500 wide, and slipped one pixel to the left.
+   It went to 1876 and cut the region. At a phone's width, a tap that slipped two pixels moved it by 26.
+   A move that cuts nothing brings no flag, and goes into the CSV. The list of shots already ignores
+   such a slip. Should the picture?
+2. **A double click on the shot's bin removes two shots, but only in a longer scene.** Scenes of 6 and
+   12 shots went to 4 and 10, with no notice, though those of 2 to 5 lost just one. Undo is the only
+   way back, and it ends at a reload or at any change in another tab. Should a removal have a notice?
+3. **Correcting a recorded size doesn't bring the framing back.** After "Slide to keep it", I entered a
+   width of 460 and then 4608 again. The region grew from 880 wide to 892, Square moved from 1756 to
+   1746, and Vertical moved from 1882 to 1874 and cut the region. Going down the list of cameras by the
+   arrow keys, and back up, did much the same. Each step keeps README.md's "to within a pixel", but
+   the roundings add up. Should going back to a size restore what it had?
+4. **A crash can lose the last changes, with no notice.** Killed one second after two changes and a
+   Start over, the browser came back with none of them. After ten seconds, or a normal exit, it had
+   them all. Stet's guide says that up to a minute can go, and README.md doesn't mention it.
+5. **In high contrast with a light theme, the open shot's name can't be seen in the list,** and nor can
+   the gauge's bars or its marks for the region. I saw this with Chromium's emulated forced colors.
