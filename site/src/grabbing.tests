@@ -1,10 +1,11 @@
 import test_tabs { BrowserTab, css, open_blank_tab, open_tab }
 import ./geometry { Rect }
-import ./reading { checks, drawn, enter }
+import ./reading { checks, drawn, enter, first_crops, open_desk, open_phone, sheet_crops }
 
 with test_tabs
 
 const vertical_at_first = Rect(1634, 0, 1338, 3164)
+const region_at_first = Rect(2340, 1130, 880, 620)
 
 // Points at a place in the recording.
 fn point(tab: BrowserTab, x: Int, y: Int) {
@@ -80,6 +81,64 @@ test "a touch that's interrupted changes nothing, and a second finger is ignored
   expect drawn(tab, ".outline.version-2").across.start > 1634
   tab.cancel_touch()
   expect drawn(tab, ".outline.version-2") == vertical_at_first and tab.is_disabled("Undo")
+}
+
+type Pointer = mouse | finger
+
+// Presses a handle, goes to each of these distances from the press, in screen pixels, and lets go.
+fn trace_path(tab: BrowserTab, pointer: Pointer, handle: Str, path: [(Int, Int)]) {
+  (stage, place) = (tab.bounding_box(css(".stage")), tab.bounding_box(handle))
+  (x, y) = ((place.width / 2.0).round(), (place.height * 0.75).round())
+  match pointer {
+    :finger => tab.finger_down(handle, x, y)
+    :mouse => {
+      tab.point_at(handle, x, y)
+      tab.pointer_down()
+    }
+  }
+
+  for (right, down) in path {
+    (to_x, to_y) = (place.x - stage.x + x + F64(right), place.y - stage.y + y + F64(down))
+    match pointer {
+      :finger => tab.finger_move(css(".stage"), to_x, to_y)
+      :mouse => tab.point_at(css(".stage"), to_x, to_y)
+    }
+  }
+
+  if pointer == :finger { tab.finger_up() } else { tab.pointer_up() }
+}
+
+fn selected(tab: BrowserTab) -> Text { tab.texts(css(".ruler[aria-pressed=true]")).join("") }
+
+test "a click that slips selects a version, and moves neither its crop nor the region" {
+  tab = open_desk()
+  trace_path(tab, :mouse, "Square crop", [each((1, 1), (3, 0))])
+  expect selected(tab) == "Square" and sheet_crops(tab) == first_crops
+  for handle in ["Move the region", "Region's bottom right corner"] {
+    trace_path(tab, :mouse, handle, [(1, 1)])
+  }
+
+  expect drawn(tab, ".region") == region_at_first and tab.is_disabled("Undo")
+}
+
+test "from four pixels on it's a drag, which is measured from the press even if it comes back" {
+  tab = open_desk()
+  expect tab.bounding_box(css(".stage")).width.round() == 699.0
+  trace_path(tab, :mouse, "Square crop", [(4, 0)])
+  expect sheet_crops(tab)[1] == "1736 × 2308 at 1782, 428"
+  tab.click("Undo")
+  trace_path(tab, :mouse, "Square crop", [(20, 0), (1, 0)])
+  expect sheet_crops(tab)[1] == "1736 × 2308 at 1762, 428"
+}
+
+test "a tap that slips doesn't make a version cut the region" {
+  tab = open_phone()
+  tab.tap("Slide to keep it")
+  for slip in [-2, -7] {
+    trace_path(tab, :finger, "Vertical crop", [(slip, 0)])
+    expect sheet_crops(tab)[2] == "1338 × 3164 at 1882, 0"
+    expect checks(tab, 2)[0] == "Keeps the region"
+  }
 }
 
 test "the arrow keys move by one multiple, or by twenty with Shift" {

@@ -1,6 +1,6 @@
 // Helpers that read the page back, for the page tests.
 import codec
-import test_tabs { BrowserTab, becomes_true, css, open_tab }
+import test_tabs { BrowserTab, becomes_true, css, open_blank_tab, open_tab }
 import ./geometry { Rect }
 
 pub const odd_warning = "FFmpeg may round an odd picture or bar. A multiple of 2 avoids that."
@@ -18,6 +18,20 @@ pub const entry_for_each_field = [
   ("Region height", "400"),
   ("Zoom", "150"),
 ]
+
+pub fn open_desk() -> BrowserTab {
+  tab = open_tab("/")
+  tab.resize(1440, 900)
+  tab
+}
+
+pub fn open_phone() -> BrowserTab {
+  tab = open_blank_tab()
+  tab.add_touch_screen()
+  tab.resize(390, 800)
+  tab.visit("/")
+  tab
+}
 
 pub fn enter(tab: BrowserTab, field: Str, text: Str) {
   tab.type(field, text)
