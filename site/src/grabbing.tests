@@ -1,5 +1,8 @@
+import random
 import test_tabs { BrowserTab, css, open_blank_tab, open_tab }
+import ./dragging { Grip, drag }
 import ./geometry { Rect }
+import ./project
 import ./reading { checks, drawn, enter, first_crops, open_desk, open_phone, sheet_crops }
 
 with test_tabs
@@ -83,7 +86,11 @@ test "a touch that's interrupted changes nothing, and a second finger is ignored
   expect drawn(tab, ".outline.version-2") == vertical_at_first and tab.is_disabled("Undo")
 }
 
-type Pointer = mouse | finger
+// `drag_from` is how far it goes before a press is a drag, in screen pixels.
+table Pointer | drag_from: Int {
+  mouse       | 4
+  finger      | 8
+}
 
 // Presses a handle, goes to each of these distances from the press, in screen pixels, and lets go.
 fn trace_path(tab: BrowserTab, pointer: Pointer, handle: Str, path: [(Int, Int)]) {
@@ -139,6 +146,48 @@ test "a tap that slips doesn't make a version cut the region" {
     expect sheet_crops(tab)[2] == "1338 × 3164 at 1882, 0"
     expect checks(tab, 2)[0] == "Keeps the region"
   }
+}
+
+const handles: List<(Text, Grip)> = [
+  ("Inside the Vertical crop", :crop(2)),
+  ("Square crop", :crop(1)),
+  ("Move the region", :region),
+  ("Region's top left corner", :corner(:top_left)),
+  ("Region's bottom right corner", :corner(:bottom_right)),
+]
+
+test "whatever its path, a press moves nothing unless it gets far enough to be a drag" (seed: u32) {
+  set_time_limit(3m)
+  (tab, pointer) = (open_desk(), each(Pointer.all))
+  (stage, far) = (tab.bounding_box(css(".stage")), pointer.drag_from)
+  var rng = random.new(seed)
+  for (handle, grip) in handles {
+    var paths: List<List<(Int, Int)>> = [[(1 - far, 0), (0, far - 1)], [(0, -far), (1, 1)]]
+    for points in 1..=2 {
+      paths.push(
+        List.filled_by(points, _ => (rng.below(2 * far + 1) - far, rng.below(2 * far + 1) - far))
+      )
+    }
+
+    for path in paths {
+      var wanted = project.sample
+      if path.any(((x, y)) => x * x + y * y >= far * far) {
+        (x, y) = path[path.size - 1]
+        drag(edit wanted, grip, scaled(x, 4608.0 / stage.width), scaled(y, 3164.0 / stage.height))
+      }
+
+      trace_path(tab, pointer, handle, path)
+      outlines = List.filled_by(3, id => drawn(tab, ".outline.version-{id}"))
+      expect (handle, path, outlines, drawn(tab, ".region"))
+        == (handle, path, wanted.plans().map(it => it.crop), wanted.shot.region)
+      if wanted != project.sample { tab.press("ctrl+z") }
+      expect tab.is_disabled("Undo")
+    }
+  }
+}
+
+fn scaled(distance: Int, scale: F64) -> i32 {
+  i32((F64(distance) * scale).round().to_int() else panic("it's finite"))
 }
 
 test "the arrow keys move by one multiple, or by twenty with Shift" {
