@@ -32,6 +32,10 @@ experimental, and has only been tried in Chromium.
 6. Read **the working**, copy it as an FFmpeg filter, download the CSV, or copy a link.
 7. **Add a shot** for the next one in the scene, or add an earlier scene's shots.
 
+A press on an outline, a ruler, the white box or its corner is a click until the pointer is 4 screen
+pixels from where it went down, or 8 for a finger. A click moves nothing, and is no step of Undo. From
+there on it's a drag, which is measured from the press even if it comes back nearer.
+
 A field takes effect at Enter or when you leave it, and not as you type. One click straight from it
 takes the entry, and then does that button's job with the new figures, unless the entry removes or
 disables the button. So what you copy or download has the figures that the page then shows.

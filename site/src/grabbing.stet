@@ -6,7 +6,18 @@ import ./geometry { most_pixels }
 // With Shift, an arrow key moves this many times as far.
 const stride = 20
 
-data Hold { shot_id: Text, grip: Grip, pointer: Int, from_x: F64, from_y: F64 }
+// A press is a click until the pointer is this many screen pixels from where it went down.
+const drag_distance = 4.0
+const finger_drag_distance = 8.0
+
+data Hold {
+  shot_id: Text,
+  grip: Grip,
+  pointer: Int,
+  from_x: F64,
+  from_y: F64,
+  is_drag: Bool = false,
+}
 
 var hold: Hold? = none
 
@@ -38,9 +49,15 @@ pub fn follow(event: PointerEvent) {
   held = @hold else return
   if event.id != held.pointer or editor.open_id != held.shot_id { return }
 
+  (x, y) = (event.client_x - held.from_x, event.client_y - held.from_y)
+  if not held.is_drag {
+    if x.hypot(y) < (if event.touch { finger_drag_distance } else { drag_distance }) { return }
+    @hold = Hold { ..held, is_drag: true }
+  }
+
   recorded = editor.shot.recorded
-  across = in_pixels((event.client_x - held.from_x) / event.width, recorded.width)
-  down = in_pixels((event.client_y - held.from_y) / event.height, recorded.height)
+  across = in_pixels(x / event.width, recorded.width)
+  down = in_pixels(y / event.height, recorded.height)
   editor.preview(it => drag(edit it, held.grip, across, down))
 }
 

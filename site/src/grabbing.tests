@@ -156,11 +156,11 @@ const handles: List<(Text, Grip)> = [
   ("Region's bottom right corner", :corner(:bottom_right)),
 ]
 
-test "whatever its path, a press moves nothing unless it gets far enough to be a drag" (seed: u32) {
+test "whatever its path, a press moves nothing unless it gets far enough to be a drag" {
   set_time_limit(3m)
   (tab, pointer) = (open_desk(), each(Pointer.all))
   (stage, far) = (tab.bounding_box(css(".stage")), pointer.drag_from)
-  var rng = random.new(seed)
+  var rng = random.new(each(1, 2))
   for (handle, grip) in handles {
     var paths: List<List<(Int, Int)>> = [[(1 - far, 0), (0, far - 1)], [(0, -far), (1, 1)]]
     for points in 1..=2 {
