@@ -31,6 +31,17 @@ async function choose(tab, file) {
   await tab.send("DOM.setFileInputFiles", { objectId: result.objectId, files: [file] });
 }
 
+async function drop(tab, file) {
+  const data = { items: [], files: [file], dragOperationsMask: 1 };
+  for (const type of ["dragEnter", "dragOver", "drop"]) {
+    await tab.send("Input.dispatchDragEvent", { type, x: 500, y: 300, data });
+  }
+}
+
+function expectNoStill(tab) {
+  return tab.expect("stills", 0, () => document.querySelectorAll("img.footage").length);
+}
+
 // The picture has this color, and so does each version's preview.
 function expectColor(tab, what, color, versions = 3) {
   return tab.expect(what, Array(1 + versions).fill(color), () =>
@@ -65,4 +76,39 @@ await withPage(async (tab, folder) => {
   await tab.press("Add a version");
   await tab.press("Save");
   await expectColor(tab, "Shot 2, with a new version", blue, 4);
+});
+
+const fates = {
+  "saved over": (file) => fs.writeFileSync(file, png(blue)),
+  emptied: (file) => fs.truncateSync(file),
+  touched: (file) => fs.utimesSync(file, 0, 0),
+  renamed: (file) => fs.renameSync(file, `${file}.old`),
+  deleted: (file) => fs.rmSync(file),
+};
+
+// Each way to open a still meets each fate of its file. Then each way to draw it afresh is tried.
+await withPage(async (tab, folder) => {
+  for (const open of [choose, drop]) {
+    for (const [fate, befall] of Object.entries(fates)) {
+      const what = `A still by "${open.name}", whose file was ${fate}`;
+      const file = `${folder}/${open.name} ${fate}.png`;
+      fs.writeFileSync(file, png(red));
+      await open(tab, file);
+      await expectColor(tab, what, red);
+      befall(file);
+
+      await tab.press("Remove Square");
+      await tab.press("Undo");
+      await expectColor(tab, `${what}, in a new preview`, red);
+      for (const [away, back] of [["Add a shot", "Shot 1"], ["Start over", "Undo"]]) {
+        await tab.press(away);
+        await expectNoStill(tab);
+        await tab.press(back);
+        await expectColor(tab, `${what}, after "${away}" and "${back}"`, red);
+      }
+
+      await tab.press("Remove the still");
+      await expectNoStill(tab);
+    }
+  }
 });
