@@ -95,8 +95,8 @@ export async function withPage(steps) {
     stdio: ["ignore", "ignore", "ignore", "pipe", "pipe"],
   });
   const ended = once(browser, "exit");
+  const send = connect(browser);
   try {
-    const send = connect(browser);
     const { targetId } = await send("Target.createTarget", { url: "about:blank" });
     const { sessionId } = await send("Target.attachToTarget", { targetId, flatten: true });
     const tab = new Tab((method, params) => send(method, params, sessionId), url);
@@ -105,9 +105,10 @@ export async function withPage(steps) {
     await tab.load();
     await steps(tab, folder);
   } finally {
-    browser.kill();
+    // If it's killed, its helpers go on writing to the folder.
+    send("Browser.close");
     await ended;
     server.close();
-    fs.rmSync(folder, { recursive: true, maxRetries: 10 });
+    await fs.promises.rm(folder, { recursive: true, maxRetries: 10 });
   }
 }
