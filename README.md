@@ -6,7 +6,7 @@ to the pixel. It runs in the browser, with no server. It's written in Stet, whos
 experimental, and has only been tried in Chromium.
 
     stet run --watch    # serves it at http://127.0.0.1:8080, and needs Node 22.15 or later
-    stet test           # runs the tests, and needs Chromium for those of the page
+    stet test --scripts # runs the tests, and needs Chromium for those of the page
     stet prove          # proves the claims
     stet release        # writes the site to site/dist
 
@@ -61,8 +61,9 @@ one that's open. The list says in words which versions cut each shot's region, a
 - **Which shot is open belongs to the tab,** and follows that shot as the list changes. If it goes,
   whether by its bin, an Undo or another tab, the next one opens, or the one before if it was last. A
   drag or a half-typed entry in it is dropped. A reload or a link opens the first.
-- **A still** stays with the shot that it was opened in, and comes back with it at an Undo. It isn't
-  saved, so a new shot has none, and nor has a scene from a link, Start over or Earlier scenes.
+- **A still** stays with the shot that it was opened in, and comes back with it at an Undo. It stays
+  as it was opened, whatever then happens to its file. It isn't saved, so a new shot has none, and nor
+  has a scene from a link, Start over or Earlier scenes.
 
 ### Saving
 

@@ -16,7 +16,7 @@ pub live chosen: Still? = @by_shot.get(editor.open_id)
 pub action open(file: File, shot_id: Text) {
   restart if running for shot_id
 
-  size = await size_of(file) else {
+  opened = await read_still(file) else {
     toasts.show(
       "That couldn't be opened. Try a JPEG or a PNG of 16 to 20,000 pixels a side.",
       kind: :error,
@@ -24,7 +24,15 @@ pub action open(file: File, shot_id: Text) {
     return
   }
 
-  @by_shot[shot_id] = Still { file, size }
+  @by_shot[shot_id] = opened
+}
+
+// A browser reads a chosen file from the disk each time that it's shown, and refuses once it has
+// changed. So a still has its own copy of the bytes.
+fn read_still(chosen_file: File) -> Still? {
+  bytes = try await Files.read_bytes(chosen_file)
+  file = Files.from_bytes(Files.name(chosen_file), Files.content_type(chosen_file), bytes)
+  Still { file, size: try await size_of(file) }
 }
 
 fn size_of(file: File) -> Raster? {
