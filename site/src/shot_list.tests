@@ -1,8 +1,9 @@
-import test_tabs { BrowserTab, css, open_tab }
+import test_tabs { BrowserTab, css, open_tab, wait }
 import ./cases { usual_scene }
 import ./link { pack }
 import ./reading {
-  enter, first_crops, open_name, open_pair, second_crops, sheet_crops, shot_names, shot_row,
+  enter, first_crops, open_desk, open_name, open_pair, second_crops, sheet_crops, shot_names,
+  shot_row,
 }
 
 with test_tabs
@@ -166,6 +167,22 @@ test "removing the open shot opens the next, or the one before if it was last" {
   }
 
   expect shot_names(tab) == ["Shot 1"] and tab.is_disabled("Remove the shot")
+}
+
+fn numbered(numbers: [Int]) -> List<Text> { numbers.map(it => "Shot {it}") }
+
+test "a double click on the bin removes one shot and names it, and a later click removes the next" {
+  tab = open_desk()
+  for _ in 1..6 { tab.click("Add a shot") }
+  tab.click(shot_row("Shot 3"))
+  tab.double_click("Remove the shot")
+  expect shot_names(tab) == numbered([1, 2, 4, 5, 6]) and open_name(tab) == "Shot 4"
+  expect tab.is_visible("Removed Shot 3.")
+  wait(1s)
+  tab.click("Remove the shot")
+  expect shot_names(tab) == numbered([1, 2, 5, 6]) and tab.is_visible("Removed Shot 4.")
+  for _ in 0..2 { tab.click("Undo") }
+  expect shot_names(tab) == numbered([1, 2, 3, 4, 5, 6])
 }
 
 test "an entry goes to the shot that it was typed in, which Undo opens" {
