@@ -2,8 +2,8 @@ import test_tabs { BrowserTab, css, open_tab, wait }
 import ./cases { usual_scene }
 import ./link { pack }
 import ./reading {
-  enter, first_crops, open_desk, open_name, open_pair, second_crops, sheet_crops, shot_names,
-  shot_row,
+  enter, first_crops, open_desk, open_name, open_pair, open_phone, second_crops, sheet_crops,
+  shot_names, shot_row,
 }
 
 with test_tabs
@@ -183,6 +183,35 @@ test "a double click on the bin removes one shot and names it, and a later click
   expect shot_names(tab) == numbered([1, 2, 5, 6]) and tab.is_visible("Removed Shot 4.")
   for _ in 0..2 { tab.click("Undo") }
   expect shot_names(tab) == numbered([1, 2, 3, 4, 5, 6])
+}
+
+// Both taps come down in one place, whatever is there by the second.
+fn double_tap(tab: BrowserTab, target: Str) {
+  tab.hover(target)
+  (place, whole) = (tab.bounding_box(target), tab.bounding_box(css("html")))
+  (x, y) = (place.x + place.width / 2.0 - whole.x, place.y + place.height / 2.0 - whole.y)
+  for _ in 0..2 {
+    tab.finger_down(css("html"), x, y)
+    tab.finger_up()
+    wait(150ms)
+  }
+}
+
+test "a double click or tap on any bin is one removal and no more, in a scene of any length" {
+  set_time_limit(3m)
+  is_phone = each(false, true)
+  tab = if is_phone { open_phone() } else { open_desk() }
+  for _ in 1..12 { tab.click("Add a shot") }
+  tab.click(shot_row("Shot 7"))
+  for bin in List.filled(11, Text("Remove the shot")) + ["Remove Widescreen", "Remove Square"] {
+    var shots = shot_names(tab), crops = sheet_crops(tab)
+    name = open_name(tab)
+    if is_phone { double_tap(tab, bin) } else { tab.double_click(bin) }
+    if bin == "Remove the shot" { shots.retain(it => it != name) } else { crops.remove(0) }
+    expect shot_names(tab) == shots and sheet_crops(tab) == crops
+    if bin == "Remove the shot" { expect tab.is_visible("Removed {name}.") }
+    wait(10s)
+  }
 }
 
 test "an entry goes to the shot that it was typed in, which Undo opens" {
