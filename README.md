@@ -53,6 +53,7 @@ one that's open. The list says in words which versions cut each shot's region, a
 - The field and buttons under the list rename, move and remove the open shot. Any shot can also be
   dragged by its handle. A name is trimmed, has 1 to 24 characters, and differs from the others. Names
   that differ only in case are the same name. The only shot can't be removed.
+- A double click or a double tap on the bin removes one shot. A notice names each one that it removes.
 - A click opens a shot. Tab stops at the open one, and the up and down arrows, Home and End open the
   others.
 - **Slide all** does "Slide to keep it" wherever a card would offer that, and says how many crops it

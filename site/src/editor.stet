@@ -92,8 +92,9 @@ pub fn rename_shot(name: Name) {
 pub fn move_shot(from: Size, to: Size) { change_scene(it => lineup.move(edit it, from, to)) }
 
 pub fn remove_shot() {
-  index = @open_index
+  (index, name) = (@open_index, copy @open_name)
   change_scene(it => lineup.remove(edit it, index))
+  toasts.show("Removed {name}.")
 }
 
 // Shows a change to the open shot without saving it, in place of any earlier preview. `commit` or

@@ -62,6 +62,16 @@ pub view ShotList() {
 }
 
 view OpenShotControls(index: Size, count: Size) {
+  var removals = 0
+
+  // Stet drops the rest of a double click or tap once another control is in the place of the first.
+  // So each removal brings a new bin, which takes over the focus.
+  fn remove() {
+    editor.remove_shot()
+    @removals += 1
+    Window.focus("shot-bin")
+  }
+
   <div class="controls inline">
     <Field
       key={editor.open_id}
@@ -91,11 +101,13 @@ view OpenShotControls(index: Size, count: Size) {
       <Icon name={icons.arrow_down}/>
     </button>
     <button
+      key={@removals}
+      id="shot-bin"
       class="ghost icon small"
       aria-label="Remove the shot"
       data-tip="Remove"
       disabled={count == 1}
-      on.click={editor.remove_shot()}
+      on.click={remove()}
     >
       <Icon name={icons.trash_2}/>
     </button>

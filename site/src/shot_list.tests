@@ -185,6 +185,15 @@ test "a double click on the bin removes one shot and names it, and a later click
   expect shot_names(tab) == numbered([1, 2, 3, 4, 5, 6])
 }
 
+test "the bin keeps the focus, so each press of Enter removes a shot" {
+  tab = open_tab("/")
+  for _ in 0..3 { tab.click("Add a shot") }
+  tab.focus("Remove the shot")
+  for _ in 0..2 { tab.press("enter") }
+  expect shot_names(tab) == numbered([1, 2]) and tab.is_focused("Remove the shot")
+  expect tab.is_visible("Removed Shot 4.") and tab.is_visible("Removed Shot 3.")
+}
+
 // Both taps come down in one place, whatever is there by the second.
 fn double_tap(tab: BrowserTab, target: Str) {
   tab.hover(target)
