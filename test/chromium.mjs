@@ -62,16 +62,16 @@ class Tab {
     throw new Error(`${what}: found ${JSON.stringify(found)}, not ${JSON.stringify(wanted)}`);
   }
 
-  // Presses the button whose label or text begins with `name`, once there's one that's enabled.
-  press(name) {
-    const pressIfThere = (name) => {
-      const button = [...document.querySelectorAll("button:enabled")].find(
+  // Presses the first button whose label or text begins with `name`, once there's one that's enabled.
+  press(name, within = "body") {
+    const pressIfThere = (name, within) => {
+      const button = [...document.querySelectorAll(`${within} button:enabled`)].find(
         (it) => it.checkVisibility() && (it.ariaLabel ?? it.textContent).startsWith(name),
       );
       button?.click();
       return button !== undefined;
     };
-    return this.expect(`a button "${name}"`, true, pressIfThere, name);
+    return this.expect(`a button "${name}"`, true, pressIfThere, name, within);
   }
 
   async load() {

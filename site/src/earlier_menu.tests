@@ -2,8 +2,8 @@ import test_tabs { BrowserTab, css, open_blank_tab, open_tab, wait }
 import ./cases { page_projects, usual_scene }
 import ./link { pack }
 import ./reading {
-  as_once_saved, drop_still, enter, first_crops, has_still, open_name, open_pair, second_crops,
-  sheet_crops, shot_names, shot_row,
+  as_once_saved, drop_still, enter, first_crops, has_still, open_desk, open_name, open_pair,
+  second_crops, sheet_crops, shot_names, shot_row,
 }
 import ./scene { Clip, Scene }
 import ./sheet { check_download }
@@ -151,6 +151,40 @@ test "an entry is removed once that's confirmed, for good and in every tab" {
   expect lines(tab) == both[1..] and lines(other) == both[1..]
   open_entry(other, "9:00:00")
   expect other.value("Squeeze") == "1.5"
+}
+
+test "the page says Not saved until she makes room, which saves the scene and isn't a step" {
+  set_time_limit(2m)
+  tab = open_desk()
+  enter(tab, "Zoom", "110")
+  tab.click("Start over")
+  wait(10s)
+  expect not tab.is_visible("Not saved")
+  tab.set_storage_full(true)
+  tab.click("Add a shot")
+  tab.click("Dismiss")
+  tab.click("Add a shot")
+  enter(tab, "Zoom", "120")
+  tab.click("2×")
+  tab.click("Undo")
+  wait(1m)
+  expect tab.is_visible("Not saved")
+
+  begin_removing(tab, 1)
+  tab.set_storage_full(false)
+  tab.click("Remove")
+  expect not tab.is_visible("Not saved") and tab.is_enabled("Undo")
+  if each(true, false) {
+    tab.click("Redo")
+    expect tab.value("Squeeze") == "2"
+    for _ in 0..2 { tab.click("Undo") }
+    expect (tab.value("Squeeze"), tab.value("Zoom")) == ("1.33", "100")
+    tab.click("Redo")
+  }
+
+  tab.reload()
+  tab.click(shot_row("Shot 3"))
+  expect shot_names(tab).size == 3 and sheet_crops(tab)[2] == "1116 × 2636 at 1746, 264"
 }
 
 test "an old entry can be removed, and doesn't come back if it was set aside again first" {
