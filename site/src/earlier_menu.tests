@@ -1,3 +1,5 @@
+import json
+import random
 import test_tabs { BrowserTab, css, open_blank_tab, open_tab, wait }
 import ./cases { page_projects, usual_scene }
 import ./link { pack }
@@ -7,6 +9,7 @@ import ./reading {
 }
 import ./scene { Clip, Scene }
 import ./sheet { check_download }
+import ./wording { short }
 
 with test_tabs
 
@@ -185,6 +188,61 @@ test "the page says Not saved until she makes room, which saves the scene and is
   tab.reload()
   tab.click(shot_row("Shot 3"))
   expect shot_names(tab).size == 3 and sheet_crops(tab)[2] == "1116 × 2636 at 1746, 264"
+}
+
+type Doing = add_shot | zoom | undo | redo | start_over | remove_entry | other_tab | fill_or_free
+
+// Whether a reload would bring back the shots that the page lists, and the open one's zoom.
+fn is_stored(tab: BrowserTab) -> Bool {
+  stored = json.try_decode<Scene>(tab.stored(:local, "scene") else "") else return false
+  stored.clips.map(it => Text(it.name)) == shot_names(tab)
+    and stored.clips.any(it => it.name == open_name(tab) and short(it.zoom) == tab.value("Zoom"))
+}
+
+test "whatever she does as the storage fills and empties, the scene is saved or said not to be" {
+  set_time_limit(3m)
+  (tab, other) = (open_desk(), open_tab("/"))
+  for squeeze in ["1.5", "1.6", "1.7", "1.8"] { set_aside_with(tab, squeeze) }
+  var rng = random.new(each(1, 2, 3)), is_full = false, done = List<Doing>()
+  for step in 0..40 {
+    doing = Doing.all[rng.below(Doing.all.size)]
+    done.push(doing)
+    has_tried_saving = match doing {
+      :add_shot => click_if_enabled(tab, "Add a shot")
+      :undo => click_if_enabled(tab, "Undo")
+      :redo => click_if_enabled(tab, "Redo")
+      :start_over => click_if_enabled(tab, "Start over")
+      :zoom => {
+        enter(tab, "Zoom", "{101 + step}")
+        true
+      }
+      :remove_entry => {
+        if tab.is_disabled("Earlier scenes") { continue }
+        begin_removing(tab, 1)
+        tab.click("Remove")
+        true
+      }
+      :other_tab => {
+        if not is_full { enter(other, "Zoom", "{201 + step}") }
+        false
+      }
+      :fill_or_free => {
+        is_full = not is_full
+        tab.set_storage_full(is_full)
+        false
+      }
+    }
+
+    wait(10s)
+    expect (done, is_stored(tab) or tab.is_visible("Not saved")) == (done, true)
+    if has_tried_saving and not is_full { expect not tab.is_visible("Not saved") }
+  }
+}
+
+fn click_if_enabled(tab: BrowserTab, button: Str) -> Bool {
+  is_enabled = tab.is_enabled(button)
+  if is_enabled { tab.click(button) }
+  is_enabled
 }
 
 test "an old entry can be removed, and doesn't come back if it was set aside again first" {
