@@ -62,16 +62,19 @@ class Tab {
     throw new Error(`${what}: found ${JSON.stringify(found)}, not ${JSON.stringify(wanted)}`);
   }
 
-  // Presses the first button whose label or text begins with `name`, once there's one that's enabled.
-  press(name, within = "body") {
-    const pressIfThere = (name, within) => {
+  // Presses Enter on the first button whose label or text begins with `name`, once it's enabled.
+  async press(name, within = "body") {
+    const focus = (name, within) => {
       const button = [...document.querySelectorAll(`${within} button:enabled`)].find(
         (it) => it.checkVisibility() && (it.ariaLabel ?? it.textContent).startsWith(name),
       );
-      button?.click();
-      return button !== undefined;
+      button?.focus();
+      return button === document.activeElement;
     };
-    return this.expect(`a button "${name}"`, true, pressIfThere, name, within);
+    await this.expect(`a button "${name}"`, true, focus, name, within);
+    for (const type of ["keyDown", "keyUp"]) {
+      await this.send("Input.dispatchKeyEvent", { type, key: "Enter", text: "\r" });
+    }
   }
 
   async load() {
