@@ -88,6 +88,11 @@ under **Earlier scenes**.
   "Shot 1". A tab that still runs that older page can't see a scene or write over one, and its later
   changes only show here until a scene has been saved.
 
+For as long as the open scene has changes that couldn't be saved, the page says **Not saved** under
+Undo. That can't be dismissed, and goes once the scene is saved. Each later change tries again, and so
+does removing an earlier scene in that tab. That save is no step of Undo, and leaves Undo and Redo as
+they were. Until then the tab keeps its own scene, whatever another tab saves.
+
 If the saved scene or any of that list can't be read, a notice says which, and stays until you dismiss
 it. The sample stands in for the scene, and the rest of the list still opens. The notice comes back at
 each visit until you next change the scene or, for the list, set one aside. The damaged text is

@@ -39,6 +39,18 @@
 .masthead hgroup { display: flex; flex-wrap: wrap; gap: 0 0.9rem; align-items: baseline; }
 .masthead h1 { font-size: 1.25rem; }
 .masthead p { margin: 0; color: var(--muted-foreground); }
+.masthead .row { position: relative; }
+
+/* It hangs under Undo and takes no room, so that no button moves as it comes and goes. */
+.unsaved { position: absolute; top: calc(var(--control-height) / 2 + 0.6rem); left: 0; display: flex; }
+
+.unsaved .badge {
+  min-height: 0;
+  padding-block: 0;
+  background: var(--destructive-fill);
+  color: var(--destructive-foreground);
+  line-height: 1rem;
+}
 
 .desk {
   display: grid;

@@ -5,7 +5,6 @@ import widgets/dialog
 import widgets/menus
 import ./earlier { Entry }
 import ./editor
-import ./shelf
 import ./wording { project_text, scene_text }
 
 pub view EarlierScenes() {
@@ -44,7 +43,7 @@ action ask_to_remove(entry: Entry) {
     accept: "Remove",
     is_destructive: true,
   )
-  if is_confirmed { shelf.remove(entry.scene) }
+  if is_confirmed { editor.remove_earlier(entry.scene) }
 }
 
 fn entry_text(entry: Entry) -> Text {

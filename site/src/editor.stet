@@ -16,7 +16,7 @@ live saved = storage.slot("scene", scene.sample, on.outside_change: follow_other
 // The page once saved one shot here, which stands in until a scene is saved. A scene has another
 // key, or a tab that still runs that page would write over it.
 live saved_shot = storage.slot("project", project.sample)
-live is_scene_saved = @saved.found is not none or @saved.is_unreadable
+live has_scene = @saved.found is not none or @saved.is_unreadable
 
 var history = History<Scene>.new(max_steps: 200)
 
@@ -24,7 +24,7 @@ var history = History<Scene>.new(max_steps: 200)
 var draft: Project? = none
 var selected_id: u8 = version.vertical.id
 
-pub live scene = if @is_scene_saved { @saved.value } else { Scene.of(@saved_shot.value) }
+pub live scene = if @has_scene { @saved.value } else { Scene.of(@saved_shot.value) }
 pub live plain_scene = @scene.plain()
 
 // The open shot comes first, and then those that would take its place.
@@ -40,9 +40,10 @@ pub live selected = @plans.first_where(plan => plan.version.id == @selected_id) 
 pub live earlier_scenes = shelf.entries.filter(it => it.scene != @plain_scene)
 pub live can_undo = @history.can_undo()
 pub live can_redo = @history.can_redo()
+pub live is_unsaved = @saved.has_failed
 
 task report_unreadable {
-  run while if @is_scene_saved { @saved.is_unreadable } else { @saved_shot.is_unreadable }
+  run while if @has_scene { @saved.is_unreadable } else { @saved_shot.is_unreadable }
 
   toasts.show("The saved scene couldn't be read.", kind: :error, duration: 0s)
 }
@@ -150,6 +151,12 @@ pub fn open(other: Scene) -> Bool {
 pub fn replace_scene(other: Scene) {
   prefix = page.uuid()
   change_scene(it => it = other.with_ids(prefix))
+}
+
+// The room that this makes may be what the open scene was waiting for.
+pub fn remove_earlier(unwanted: Scene) {
+  shelf.remove(unwanted)
+  if @is_unsaved { @saved.set(@scene) }
 }
 
 pub fn change_version(id: u8, make_change: fn(edit Version)) {

@@ -19,6 +19,9 @@ pub view Masthead() {
       <p>"Unsqueeze, crop and scale each shot to every delivery, to the pixel."</p>
     </hgroup>
     <div class="row">
+      <span class="unsaved" role="status">
+        if editor.is_unsaved { <span class="badge danger">"Not saved"</span> }
+      </span>
       <button
         class="ghost icon"
         aria-label="Undo"
