@@ -21,6 +21,39 @@ test "changes are undone and redone one at a time" {
   expect (tab.value("Squeeze"), tab.value("Ratio")) == ("2", "16:9")
 }
 
+fn hold(tab: BrowserTab, control: Str, key: Str, repeats: Int) {
+  tab.focus(control)
+  tab.key_down(key)
+  for _ in 0..repeats { tab.key_repeat(key) }
+  tab.key_up(key)
+}
+
+test "a key that's held on a crop is one step, however long, so what came before can be undone" {
+  set_time_limit(2m)
+  tab = open_tab("/")
+  for button in ["Add a shot", "Remove the shot"] { tab.click(button) }
+  hold(tab, "Vertical crop", "right", 210)
+  expect sheet_crops(tab)[2] == "1338 × 3164 at 2056, 0"
+  tab.click("Undo")
+  expect sheet_crops(tab)[2] == "1338 × 3164 at 1634, 0" and shot_names(tab) == ["Shot 1"]
+  tab.click("Undo")
+  expect shot_names(tab) == ["Shot 1", "Shot 2"]
+  for _ in 0..2 { tab.click("Redo") }
+  expect sheet_crops(tab)[2] == "1338 × 3164 at 2056, 0"
+}
+
+test "so is one that's held on the zoom's slider, but separate presses are separate steps" {
+  tab = open_tab("/")
+  hold(tab, "Zoom slider", "right", 20)
+  expect tab.value("Zoom") == "121"
+  tab.click("Undo")
+  expect tab.value("Zoom") == "100"
+  for _ in 0..3 { tab.press_in("Vertical crop", "right") }
+  expect sheet_crops(tab)[2] == "1338 × 3164 at 1640, 0"
+  tab.click("Undo")
+  expect sheet_crops(tab)[2] == "1338 × 3164 at 1638, 0"
+}
+
 test "Ctrl+Z undoes an entry while the caret is still in its field" {
   tab = open_tab("/")
   enter(tab, "Zoom", "200")
