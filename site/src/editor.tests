@@ -1,4 +1,5 @@
 import codec
+import random
 import test_tabs { BrowserTab, css, open_blank_tab, open_tab, wait }
 import ./cases { page_projects }
 import ./link { pack }
@@ -52,6 +53,84 @@ test "so is one that's held on the zoom's slider, but separate presses are separ
   expect sheet_crops(tab)[2] == "1338 × 3164 at 1640, 0"
   tab.click("Undo")
   expect sheet_crops(tab)[2] == "1338 × 3164 at 1638, 0"
+}
+
+const keyed_controls = [
+  "Square crop",
+  "Inside the Widescreen crop",
+  "Move the region",
+  "Region's top left corner",
+  "Zoom slider",
+]
+
+test "Undo goes back through just the figures that there were between one press and the next" {
+  set_time_limit(3m)
+  tab = open_tab("/")
+  var rng = random.new(each(1, 2)), between = List.filled(1, figures(tab))
+  for control in keyed_controls {
+    for _ in 0..3 {
+      key = ["left", "right", "up", "down"][rng.below(4)]
+      tab.focus(control)
+      tab.key_down(key)
+      for _ in 0..rng.below(4) {
+        if rng.below(3) == 0 { tab.press("shift") }
+        tab.key_repeat(key)
+      }
+
+      tab.key_up(key)
+      expect figures(tab) != between.last()
+      between.push(figures(tab))
+    }
+  }
+
+  for shown in reverse between[..between.size - 1] {
+    tab.press("ctrl+z")
+    expect figures(tab) == shown
+  }
+
+  expect tab.is_disabled("Undo")
+}
+
+test "a held key's figures follow and are saved, and it never joins a step that isn't its own" {
+  set_time_limit(2m)
+  (tab, other) = (open_tab("/"), open_tab("/"))
+  (control, interruption) = (each("Square crop", "Zoom slider"), each("Undo", "4:3", "other tab"))
+  tab.click("2×")
+  tab.focus(control)
+  tab.key_down("right")
+  pressed = sheet_crops(tab)
+  tab.key_repeat("right")
+  expect sheet_crops(tab) != pressed and sheet_crops(other) == sheet_crops(tab)
+
+  if interruption == "other tab" { other.click("4:3") } else { tab.click(interruption) }
+  interrupted = sheet_crops(tab)
+  tab.focus(control)
+  for _ in 0..2 { tab.key_repeat("right") }
+  tab.key_up("right")
+  expect sheet_crops(tab) != interrupted and tab.is_disabled("Redo")
+  tab.click("Undo")
+  expect sheet_crops(tab) == interrupted
+}
+
+test "a key that was pressed elsewhere doesn't join the step of its last press" {
+  tab = open_tab("/")
+  hold(tab, "Vertical crop", "right", 1)
+  tab.focus("Copy link")
+  tab.key_down("right")
+  tab.focus("Vertical crop")
+  tab.key_repeat("right")
+  tab.key_up("right")
+  tab.click("Undo")
+  expect sheet_crops(tab)[2] == "1338 × 3164 at 1638, 0"
+}
+
+test "Undo keeps 200 steps" {
+  set_time_limit(3m)
+  tab = open_tab("/")
+  tab.focus("Vertical crop")
+  for _ in 0..201 { tab.press("right") }
+  for _ in 0..200 { tab.press("ctrl+z") }
+  expect sheet_crops(tab)[2] == "1338 × 3164 at 1636, 0" and tab.is_disabled("Undo")
 }
 
 test "Ctrl+Z undoes an entry while the caret is still in its field" {
