@@ -68,10 +68,16 @@ one that's open. The list says in words which versions cut each shot's region, a
 
 ### Saving
 
-The scene is saved in the browser, and Ctrl+Z or ⌘Z undoes a change. Opening a shot isn't a step, but
-an Undo or Redo that changes or restores just one shot opens it. Undoing a move leaves the open shot
-open. A link or **Start over** replaces the whole scene in every tab, and what you had is set aside
-under **Earlier scenes**.
+The scene is saved in the browser, and Ctrl+Z or ⌘Z undoes a change. Undo keeps the last 200 steps.
+Opening a shot isn't a step, but an Undo or Redo that changes or restores just one shot opens it.
+Undoing a move leaves the open shot open.
+
+A key that's held on a crop, the white box, its corner or the zoom's slider is one step, from its press
+to its release. The figures follow, and are saved, while it's held. Separate presses are separate
+steps. If another change or an Undo comes while it's held, the rest of its repeats are a new step.
+
+A link or **Start over** replaces the whole scene in every tab, and what you had is set aside under
+**Earlier scenes**.
 
 - Each entry has the local date and time at which it was set aside, to the second, with the latest
   first. One that's set aside again is listed once, with the new time. Entries from before the page

@@ -46,7 +46,12 @@ view Page() {
     }
   }
 
-  <div class="app dark" on.keydown={press(event)} on.mount={watch_presses()}>
+  <div
+    class="app dark"
+    on.keydown={press(event)}
+    on.keyup={editor.release_key(event.key)}
+    on.mount={watch_presses()}
+  >
     <Masthead/>
     <main class="desk">
       <ShotList/>

@@ -20,6 +20,9 @@ live has_scene = @saved.found is not none or @saved.is_unreadable
 
 var history = History<Scene>.new(max_steps: 200)
 
+// The key that made the latest step of Undo, until it's let go. Its repeats are part of that step.
+var held_key: Text? = none
+
 // The open shot in the middle of a gesture. It's saved, as one step, when the gesture ends.
 var draft: Project? = none
 var selected_id: u8 = version.vertical.id
@@ -106,29 +109,35 @@ pub fn preview(make_change: fn(edit Project)) {
   @draft = next
 }
 
-pub fn commit() {
+pub fn commit(by: KeyEvent? = none) {
   changed = @draft.take() else return
   index = @open_index
-  change_scene(it => it.put(index, changed))
+  change_scene(it => it.put(index, changed), by: by)
 }
 
 pub fn cancel() { @draft = none }
 
-pub fn change(make_change: fn(edit Project)) {
+pub fn change(make_change: fn(edit Project), by: KeyEvent? = none) {
   preview(make_change)
-  commit()
+  commit(by: by)
 }
 
-// Makes one step of Undo.
-pub fn change_scene(make_change: fn(edit Scene)) {
+// Makes one step of Undo, unless it's by a repeat of the key that made the last.
+pub fn change_scene(make_change: fn(edit Scene), by: KeyEvent? = none) {
   cancel()
   var next = copy @scene
   make_change(edit next)
   if next == @scene { return }
 
-  @history.record(@scene)
+  is_same_step = by is some(stroke) and stroke.repeat and stroke.key == @held_key
+  if not is_same_step { @history.record(@scene) }
+  @held_key = by?.key
   @saved.set(next)
   open_shot(@open_id)
+}
+
+pub fn release_key(key: Str) {
+  if @held_key == key { @held_key = none }
 }
 
 // Puts a whole other scene in place of this one. The undo history doesn't outlast the tab, or a
@@ -177,6 +186,7 @@ pub fn redo() {
 
 fn restore(restored: Scene) {
   changed = only_changed(restored, @scene)
+  @held_key = none
   @saved.set(restored)
   open_shot(if changed is some(index) { restored.clips[index].id } else { @open_id })
 }
@@ -185,4 +195,5 @@ fn restore(restored: Scene) {
 fn follow_other_tab() {
   open_shot(@open_id)
   @history.clear()
+  @held_key = none
 }

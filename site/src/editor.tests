@@ -2,8 +2,11 @@ import codec
 import random
 import test_tabs { BrowserTab, css, open_blank_tab, open_tab, wait }
 import ./cases { page_projects }
+import ./geometry { Rect }
 import ./link { pack }
-import ./reading { as_once_saved, checks, enter, entry_for_each_field, sheet_crops, shot_names }
+import ./reading {
+  as_once_saved, checks, drawn, enter, entry_for_each_field, sheet_crops, shot_names,
+}
 
 with test_tabs
 
@@ -63,10 +66,14 @@ const keyed_controls = [
   "Zoom slider",
 ]
 
+fn framing(tab: BrowserTab) -> (List<Text>, Rect, Text) {
+  (sheet_crops(tab), drawn(tab, ".region"), tab.value("Zoom"))
+}
+
 test "Undo goes back through just the figures that there were between one press and the next" {
   set_time_limit(3m)
   tab = open_tab("/")
-  var rng = random.new(each(1, 2)), between = List.filled(1, figures(tab))
+  var rng = random.new(each(1, 2)), between = List.filled(1, framing(tab))
   for control in keyed_controls {
     for _ in 0..3 {
       key = ["left", "right", "up", "down"][rng.below(4)]
@@ -78,14 +85,14 @@ test "Undo goes back through just the figures that there were between one press 
       }
 
       tab.key_up(key)
-      expect figures(tab) != between.last()
-      between.push(figures(tab))
+      expect framing(tab) != between.last()
+      between.push(framing(tab))
     }
   }
 
   for shown in reverse between[..between.size - 1] {
     tab.press("ctrl+z")
-    expect figures(tab) == shown
+    expect framing(tab) == shown
   }
 
   expect tab.is_disabled("Undo")

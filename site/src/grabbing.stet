@@ -94,5 +94,5 @@ pub fn nudge(grip: Grip, event: KeyEvent) {
 
   event.prevent_default()
   if grip is :crop(id) { editor.select(id) }
-  editor.change(it => drag(edit it, grip, across, down))
+  editor.change(it => drag(edit it, grip, across, down), by: event)
 }

@@ -66,6 +66,9 @@ pub view ZoomPanel() {
 
 // A slide that ends where it began sends no change, so any way of letting go commits too.
 view Slider(zoom: Zoom) {
+  // A change doesn't say which key made it.
+  var stroke: KeyEvent? = none
+
   <input
     type="range"
     aria-label="Zoom slider"
@@ -73,8 +76,9 @@ view Slider(zoom: Zoom) {
     min={widest_zoom.units / 10}
     max={closest_zoom.units / 10}
     value={zoom.units / 10}
+    on.keydown={@stroke = event}
     on.input={slide_to(value)}
-    on.change={editor.commit()}
+    on.change={editor.commit(by: @stroke.take())}
     on.pointerup={editor.commit()}
     on.pointercancel={editor.commit()}
   />
