@@ -5,19 +5,16 @@ cropping and scaling to as many as six deliveries, and gives every crop, scale f
 to the pixel. It runs in the browser, with no server. It's written in Stet, whose pages are
 experimental, and has only been tried in Chromium.
 
-    stet run --watch    # serves it at http://127.0.0.1:8080, and needs Node 22.15 or later
-    stet test --scripts # runs the tests, and needs Chromium for those of the page
-    stet prove          # proves the claims
-    stet release        # writes the site to site/dist
+    stet run --watch     # serves it at http://127.0.0.1:8080, and needs Node 22.15 or later
+    stet test --scripts  # runs the tests, and needs Chromium for those of the page
+    stet prove           # proves the claims
+    stet release         # writes the site to site/dist
 
 ## Questions for the owner
 
-- **What should "Add its shots" do when the earlier scene had another ratio, or other versions?** A
-  scene has one ratio and one list of versions, so that its bars never jump, and an added shot has to
-  keep its figures. Where both can't hold, nothing is added, and the page says what the shots need.
-  It could instead offer to refit them to your deliveries, which would change their figures.
-- **May an added shot gain a version that only your scene has?** It does, since it loses no figure.
-  That version starts centered, as any new one does, so it may bring a flag. The notice mentions it.
+- **Which scene should win when one tab says "Not saved" and another has saved since?** The first
+  keeps its own scene, so that its changes aren't lost. Once it can save, its scene replaces the
+  other's in every tab, with no warning. The other's could be set aside first, but that needs room too.
 
 ## Using it
 
@@ -116,8 +113,11 @@ stays as it is.
 - Your ratio, versions and shots never change. Each of the entry's versions becomes yours of the same
   name, whatever their order and colors. If you have none of that name, it's taken for renamed, and
   becomes the first of yours that gives the same figures and whose name the entry doesn't have.
+- An added shot gains any version that only your scene has. That starts centered, as any new one does,
+  so it may bring a flag. The notice mentions it.
 - Nothing is added if there would be more than 100 shots, if one of the entry's versions has no place
-  among yours, or if your ratio or version would change a shot's figures. The page says which.
+  among yours, or if your ratio or version would change a shot's figures. The page says which. Shots
+  are never refitted to your deliveries.
 
 ## The rules that it keeps
 
@@ -244,6 +244,15 @@ else, such as adding shots, that's only tested, and the rules above hold wheneve
 - **A click straight from a field** shows, copies and downloads the same as it does after Enter. Every
   field is tried with Copy and Download CSV, and each kind of control with Squeeze, by mouse and by
   finger, at widths from 360 to 1920.
+- **A click never moves a crop or the region,** on generated paths over each kind of handle, by mouse
+  and by finger.
+- **A still stays as it was opened,** chosen or dropped, after a real file is saved over, emptied,
+  touched, renamed or deleted.
+- **The open scene is saved, or else the page says so,** through generated changes, removals and
+  another tab's saves as the storage fills and empties, and once with Chromium's real limit.
+- **A double click or tap on a bin** removes one shot, in scenes of 2 to 12, or one version.
+- **A held key is one step of Undo,** through generated presses on each kind of control, and when an
+  Undo, another change or another tab interrupts it.
 - How the page reads what you type, and turns the pointer's travel into pixels. Adding, editing and
   removing versions, undo, saving, Earlier scenes, two tabs at once, damaged or full storage, and
   stills.
@@ -286,7 +295,8 @@ haven't been checked against their makers' documents, so compare them with your 
 ## The code
 
 It's all in site/src. The rules have no vars or views, and work out every figure in whole numbers.
-A Scene keeps what's shared once, and gives each of its shots to the other rules as a Project.
+A Scene keeps what's shared once, and gives each of its shots to the other rules as a Project. The
+scripts in test/ open the built site in Chromium, for real files and storage that's really full.
 
 | Part | Files |
 |-|-|
