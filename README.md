@@ -10,12 +10,6 @@ experimental, and has only been tried in Chromium.
     stet prove           # proves the claims
     stet release         # writes the site to site/dist
 
-## Questions for the owner
-
-- **Which scene should win when one tab says "Not saved" and another has saved since?** The first
-  keeps its own scene, so that its changes aren't lost. Once it can save, its scene replaces the
-  other's in every tab, with no warning. The other's could be set aside first, but that needs room too.
-
 ## Using it
 
 1. Enter the **recorded size**, the **lens squeeze** and the **intended frame**. A frame of less
@@ -94,7 +88,8 @@ A link or **Start over** replaces the whole scene in every tab, and what you had
 For as long as the open scene has changes that couldn't be saved, the page says **Not saved** under
 Undo. That can't be dismissed, and goes once the scene is saved. Each later change tries again, and so
 does removing an earlier scene in that tab. That save is no step of Undo, and leaves Undo and Redo as
-they were. Until then the tab keeps its own scene, whatever another tab saves.
+they were. Until then the tab keeps its own scene, whatever another tab saves. The last scene to be
+saved wins, even from a tab that said "Not saved".
 
 If the saved scene or any of that list can't be read, a notice says which, and stays until you dismiss
 it. The sample stands in for the scene, and the rest of the list still opens. The notice comes back at
@@ -291,6 +286,18 @@ haven't been checked against their makers' documents, so compare them with your 
 - **Limits.** A side has 16 to 20,000 pixels, a squeeze is 0.5 to 3 with two decimals, and a frame
   is from 1:5 to 5:1. Its terms can have three decimals, if they reduce to whole numbers of up to
   20,000. Delivered pixels are square.
+
+## Known limits
+
+- Another tab's work can be replaced without warning, when a tab that said "Not saved" saves again.
+- "Not saved" can stay after you undo back to the sample, if no scene was ever saved.
+- A browser that crashes can lose its last saves.
+- Entering another recorded size and then the old one can leave the region and the crops a little
+  out. Undo is exact.
+- Two renamed versions of one size are matched by their order, so "Add its shots" can swap their
+  framings.
+- The CSV doesn't guard names such as MAR1 or Sep 2, which a spreadsheet may take for dates.
+- Light high contrast hides the open shot's name, and the gauge's bars and marks.
 
 ## The code
 
