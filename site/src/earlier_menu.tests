@@ -190,6 +190,19 @@ test "the page says Not saved until she makes room, which saves the scene and is
   expect shot_names(tab).size == 3 and sheet_crops(tab)[2] == "1116 × 2636 at 1746, 264"
 }
 
+test "the last scene to be saved wins, even from a tab that said Not saved" {
+  (first, second) = (open_desk(), open_desk())
+  first.set_storage_full(true)
+  enter(first, "Zoom", "120")
+  expect first.is_visible("Not saved")
+  first.set_storage_full(false)
+  enter(second, "Zoom", "150")
+  expect first.value("Zoom") == "120" and first.is_visible("Not saved")
+  first.click("2×")
+  expect not first.is_visible("Not saved") and second.is_disabled("Undo")
+  for tab in [first, second] { expect sheet_crops(tab)[2] == "742 × 2636 at 1932, 264" }
+}
+
 type Doing = add_shot | zoom | undo | redo | start_over | remove_entry | other_tab | fill_or_free
 
 // Whether a reload would bring back the shots that the page lists, and the open one's zoom.

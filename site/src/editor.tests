@@ -5,7 +5,7 @@ import ./cases { page_projects }
 import ./geometry { Rect }
 import ./link { pack }
 import ./reading {
-  as_once_saved, checks, drawn, enter, entry_for_each_field, sheet_crops, shot_names,
+  as_once_saved, checks, drawn, enter, entry_for_each_field, open_desk, sheet_crops, shot_names,
 }
 
 with test_tabs
@@ -56,6 +56,18 @@ test "so is one that's held on the zoom's slider, but separate presses are separ
   expect sheet_crops(tab)[2] == "1338 × 3164 at 1640, 0"
   tab.click("Undo")
   expect sheet_crops(tab)[2] == "1338 × 3164 at 1638, 0"
+}
+
+test "a held key stops at the edge as one step, and a press that moves nothing is no step" {
+  set_time_limit(2m)
+  tab = open_desk()
+  tab.key_down("shift")
+  hold(tab, "Vertical crop", "right", 60)
+  tab.key_up("shift")
+  expect sheet_crops(tab)[2] == "1338 × 3164 at 3270, 0"
+  tab.press("right")
+  tab.click("Undo")
+  expect sheet_crops(tab)[2] == "1338 × 3164 at 1634, 0" and tab.is_disabled("Undo")
 }
 
 const keyed_controls = [

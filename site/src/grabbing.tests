@@ -138,6 +138,17 @@ test "from four pixels on it's a drag, which is measured from the press even if 
   expect sheet_crops(tab)[1] == "1736 × 2308 at 1762, 428"
 }
 
+test "an arrow key does nothing during a press, and Escape ends one that isn't yet a drag" {
+  tab = open_desk()
+  tab.point_at("Square crop", 20.0, 10.0)
+  tab.pointer_down()
+  tab.point_at("Square crop", 22.0, 10.0)
+  for key in ["right", "escape"] { tab.press(key) }
+  tab.point_at("Square crop", 70.0, 10.0)
+  tab.pointer_up()
+  expect selected(tab) == "Square" and sheet_crops(tab) == first_crops and tab.is_disabled("Undo")
+}
+
 test "a tap that slips doesn't make a version cut the region" {
   tab = open_phone()
   tab.tap("Slide to keep it")

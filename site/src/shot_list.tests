@@ -5,6 +5,8 @@ import ./reading {
   enter, first_crops, open_desk, open_name, open_pair, open_phone, second_crops, sheet_crops,
   shot_names, shot_row,
 }
+import ./scene { Clip, Scene }
+import ./version { Name }
 
 with test_tabs
 
@@ -125,6 +127,31 @@ test "a name is trimmed, and one that's empty, too long or in use is refused wit
   expect shot_names(tab) == ["Shot 1", "Shot 2", "007"]
   enter(tab, "Shot name", "é".repeat(24))
   expect open_name(tab) == "é".repeat(24)
+}
+
+test "a shot or a version can take its own name in capitals, which is still the same name" {
+  tab = open_desk()
+  enter(tab, "Shot name", "SHOT 1")
+  tab.click("Add a shot")
+  expect shot_names(tab) == ["SHOT 1", "Shot 2"]
+  tab.click("Edit Square")
+  tab.type("Name", " SQUARE ")
+  tab.click("Save")
+  expect tab.texts(css(".versions h2")) == ["Widescreen", "SQUARE", "Vertical"]
+}
+
+test "a link whose shots' names differ only in case opens, is saved and can be worked on" {
+  names: List<Name> = ["Wide", "WIDE"]
+  clips = names.map(name => Clip { ..scene.sample.clips[0], id: name, name })
+  tab = open_desk()
+  tab.visit("/#{pack(Scene { ..scene.sample, clips })}")
+  tab.reload()
+  expect shot_names(tab) == ["Wide", "WIDE"]
+  enter(tab, "Zoom", "120")
+  expect sheet_crops(tab)[2] == "1116 × 2636 at 1746, 264"
+  enter(tab, "Shot name", "wide")
+  expect tab.is_visible("There's already a shot called wide.")
+  expect shot_names(tab) == ["Wide", "WIDE"]
 }
 
 test "a shot stays open as it's moved, by the buttons, a drag or the keys" {

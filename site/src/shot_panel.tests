@@ -1,6 +1,6 @@
 import test_tabs { css, open_tab }
 import ./geometry { Rect }
-import ./reading { drawn, enter }
+import ./reading { drawn, enter, open_desk, sheet_crops }
 
 with test_tabs
 
@@ -14,6 +14,17 @@ test "a camera sets the recorded size, and the region stays on the same part of 
   enter(tab, "Recorded width", "4096")
   enter(tab, "Recorded height", "2160")
   expect tab.value("Camera") == "dci_4k"
+}
+
+test "another recorded width and then the old one leave the region and a crop a little out" {
+  tab = open_desk()
+  tab.click("Slide to keep it")
+  for width in ["3840", "4608"] { enter(tab, "Recorded width", width) }
+  expect drawn(tab, ".region") == Rect(2340, 1130, 881, 620)
+  expect sheet_crops(tab)[2] == "1338 × 3164 at 1880, 0"
+  for _ in 0..2 { tab.click("Undo") }
+  expect drawn(tab, ".region") == Rect(2340, 1130, 880, 620)
+  expect sheet_crops(tab)[2] == "1338 × 3164 at 1882, 0"
 }
 
 test "the squeeze, the ratio, the size and the multiple all shape the frame" {

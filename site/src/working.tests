@@ -1,5 +1,5 @@
 import test_tabs { BrowserTab, css, open_tab, role }
-import ./reading { enter, odd_warning }
+import ./reading { checks, enter, odd_warning, open_desk, sheet_crops }
 
 with test_tabs
 
@@ -61,6 +61,16 @@ test "the room that keeps the region is only given while it's kept" {
   expect step(tab, 6) == ["↔ 3270 · ↕ 0", "Left 1634, right 1636", "Up 0, down 0"]
   tab.click("Slide to keep it")
   expect step(tab, 6).last() == "Keeping the region: left 0, right 458, up 0, down 0."
+}
+
+test "README's example gives the filter that it shows" {
+  tab = open_desk()
+  expect sheet_crops(tab)[2] == "1338 × 3164 at 1634, 0"
+  expect checks(tab, 2)[0] == "Cuts the region by 248 px on the right"
+  tab.click("Slide to keep it")
+  expect checks(tab, 2)[0] == "Keeps the region"
+  tab.click("Copy code")
+  expect tab.copied() == "crop=1338:3164:1882:0:exact=1,scale=1080:1920,setsar=1,pad=1080:1920:0:0"
 }
 
 test "a spherical lens has nothing to unsqueeze" {
