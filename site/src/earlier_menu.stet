@@ -3,20 +3,24 @@ import icons { Icon }
 import locale
 import widgets/dialog
 import widgets/menus
+import ./commands
 import ./earlier { Entry }
 import ./editor
+import ./shelf
 import ./wording { project_text, scene_text }
 
 pub view EarlierScenes() {
-  <menus.Menu class="ghost" disabled={editor.earlier_scenes.is_empty()}>
+  live entries = shelf.entries.filter(it => it.scene != editor.plain_scene)
+
+  <menus.Menu class="ghost" disabled={@entries.is_empty()}>
     view label() { "Earlier scenes" }
-    for entry in editor.earlier_scenes key entry.scene { <Row entry={entry}/> }
+    for entry in @entries key entry.scene { <Row entry={entry}/> }
   </menus.Menu>
 }
 
 view Row(entry: Entry) {
   <div class="entry" role="group">
-    <menus.MenuItem class="earlier-scene" on.click={_ = editor.open(entry.scene)}>
+    <menus.MenuItem class="earlier-scene" on.click={_ = commands.switch_scene(entry.scene)}>
       if entry.set_aside_at is some(at) { <time>{time_text(at)}</time> }
       <span>{scene_text(entry.scene)}</span>
       <small class="muted">{project_text(entry.scene.project(0))}</small>
@@ -27,7 +31,7 @@ view Row(entry: Entry) {
     <menus.MenuItem
       class="add-shots"
       aria-label="Add its shots: {entry_text(entry)}"
-      on.click={editor.add_shots(entry.scene)}
+      on.click={commands.merge_scene(entry.scene)}
     >
       <Icon name={icons.plus}/>"Add its shots"
     </menus.MenuItem>
@@ -43,7 +47,7 @@ action ask_to_remove(entry: Entry) {
     accept: "Remove",
     is_destructive: true,
   )
-  if is_confirmed { editor.remove_earlier(entry.scene) }
+  if is_confirmed { commands.remove_earlier(entry.scene) }
 }
 
 fn entry_text(entry: Entry) -> Text {

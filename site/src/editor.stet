@@ -3,13 +3,10 @@ import page
 import storage
 import extra/undo { History }
 import widgets/toasts
-import ./lineup { add_copy, best_choice, choices_from, only_changed }
-import ./merging
+import ./lineup { best_choice, choices_from, only_changed }
 import ./project { Project }
-import ./scene { Scene, most_shots }
-import ./shelf
-import ./version { Name, Version }
-import ./wording { added_text, refusal_text }
+import ./scene { Scene }
+import ./version { Version }
 
 live saved = storage.slot("scene", scene.sample, on.outside_change: follow_other_tab())
 
@@ -25,7 +22,6 @@ var held_key: Text? = none
 
 // The open shot in the middle of a gesture. It's saved, as one step, when the gesture ends.
 var draft: Project? = none
-var selected_id: u8 = version.vertical.id
 
 pub live scene = if @has_scene { @saved.value } else { Scene.of(@saved_shot.value) }
 pub live plain_scene = @scene.plain()
@@ -39,8 +35,6 @@ pub live open_name = @scene.clips[@open_index].name
 pub live project = @draft else @scene.project(@open_index)
 pub live shot = @project.shot
 pub live plans = @project.plans()
-pub live selected = @plans.first_where(plan => plan.version.id == @selected_id) else @plans[0]
-pub live earlier_scenes = shelf.entries.filter(it => it.scene != @plain_scene)
 pub live can_undo = @history.can_undo()
 pub live can_redo = @history.can_redo()
 pub live is_unsaved = @saved.has_failed
@@ -51,54 +45,11 @@ task report_unreadable {
   toasts.show("The saved scene couldn't be read.", kind: :error, duration: 0s)
 }
 
-pub fn is_selected(id: u8) -> Bool { @selected.version.id == id }
-
-pub fn select(id: u8) { @selected_id = id }
-
 // This is called after every change too, since the list may have a new order.
 pub fn open_shot(id: Str) {
   index = @scene.find(id) else return
   cancel()
   @choices = choices_from(@scene, index)
-}
-
-pub fn add_shot() {
-  if @scene.clips.size == most_shots { return }
-
-  (index, id) = (@open_index, page.uuid())
-  change_scene(it => add_copy(edit it, index, id))
-  open_shot(id)
-}
-
-// The shots get new ids, so they have no stills, and the same ones can be added again.
-pub fn add_shots(other: Scene) {
-  first = @scene.clips.size
-  var merged = copy @scene
-  merging.add_shots(edit merged, other, page.uuid()) catch refusal {
-    toasts.show(refusal_text(refusal), kind: :error, duration: 15s)
-    return
-  }
-
-  change_scene(it => it = copy merged)
-  open_shot(merged.clips[first].id)
-  toasts.show(added_text(other, merged))
-}
-
-pub fn rename_shot(name: Name) {
-  index = @open_index
-  var is_free = true
-  change_scene(it => is_free = lineup.rename(edit it, index, name))
-  if not is_free {
-    toasts.show("There's already a shot called {name}.", kind: :error)
-  }
-}
-
-pub fn move_shot(from: Size, to: Size) { change_scene(it => lineup.move(edit it, from, to)) }
-
-pub fn remove_shot() {
-  (index, name) = (@open_index, copy @open_name)
-  change_scene(it => lineup.remove(edit it, index))
-  toasts.show("Removed {name}.")
 }
 
 // Shows a change to the open shot without saving it, in place of any earlier preview. `commit` or
@@ -140,21 +91,6 @@ pub fn release_key(key: Str) {
   if @held_key == key { @held_key = none }
 }
 
-// Puts a whole other scene in place of this one. The undo history doesn't outlast the tab, or a
-// change in another, so what she had is set aside first. Returns false if that can't be done.
-pub fn open(other: Scene) -> Bool {
-  if not shelf.set_aside(copy @plain_scene) {
-    toasts.show(
-      "The browser has no room to set your scene aside, so nothing was changed. Remove an earlier scene, and try again.",
-      kind: :error,
-    )
-    return false
-  }
-
-  replace_scene(other)
-  true
-}
-
 // A claim in app.stet says when this may be called. The shots get new ids, so that no tab takes one
 // for a shot of the scene that it had.
 pub fn replace_scene(other: Scene) {
@@ -162,9 +98,7 @@ pub fn replace_scene(other: Scene) {
   change_scene(it => it = other.with_ids(prefix))
 }
 
-// The room that this makes may be what the open scene was waiting for.
-pub fn remove_earlier(unwanted: Scene) {
-  shelf.remove(unwanted)
+pub fn retry_saving() {
   if @is_unsaved { @saved.set(@scene) }
 }
 

@@ -2,6 +2,7 @@
 import ./dragging { Grip, drag }
 import ./editor
 import ./geometry { most_pixels }
+import ./selection
 
 // With Shift, an arrow key moves this many times as far.
 const stride = 20
@@ -34,7 +35,7 @@ task watch_window {
 pub fn grab(grip: Grip, event: PointerEvent) {
   if event.button != 0 or @is_holding { return }
 
-  if grip is :crop(id) { editor.select(id) }
+  if grip is :crop(id) { selection.select(id) }
   @hold = Hold {
     shot_id: editor.open_id,
     grip,
@@ -93,6 +94,6 @@ pub fn nudge(grip: Grip, event: KeyEvent) {
   }
 
   event.prevent_default()
-  if grip is :crop(id) { editor.select(id) }
+  if grip is :crop(id) { selection.select(id) }
   editor.change(it => drag(edit it, grip, across, down), by: event)
 }

@@ -1,16 +1,10 @@
 // The page's title, and the buttons that act on the whole scene.
 import icons { Icon }
-import widgets/toasts
+import ./commands
 import ./earlier_menu { EarlierScenes }
 import ./editor
 import ./scene
 import ./sharing
-
-fn start_over() {
-  if not editor.open(scene.sample) { return }
-
-  toasts.show("This is the sample again. Your work is under Earlier scenes.")
-}
 
 pub view Masthead() {
   <header class="masthead">
@@ -41,7 +35,11 @@ pub view Masthead() {
         <Icon name={icons.redo_2}/>
       </button>
       <EarlierScenes/>
-      <button class="ghost" disabled={editor.plain_scene == scene.sample} on.click={start_over()}>
+      <button
+        class="ghost"
+        disabled={editor.plain_scene == scene.sample}
+        on.click={commands.start_over()}
+      >
         "Start over"
       </button>
       <button on.click={sharing.copy_link()}><Icon name={icons.link}/>"Copy link"</button>

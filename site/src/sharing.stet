@@ -2,6 +2,7 @@
 import browser
 import router
 import widgets/toasts
+import ./commands
 import ./editor
 import ./link { pack, unpack }
 import ./scene { Scene }
@@ -24,16 +25,16 @@ task open_link {
   if router.fragment().is_empty() { return }
 
   match unpack(router.fragment()) {
-    some(shared) => open(shared)
+    some(shared) => follow_link(shared)
     none => toasts.show("That link is damaged, so nothing was changed.", kind: :error)
   }
 
   router.replace("/")
 }
 
-fn open(shared: Scene) {
+fn follow_link(shared: Scene) {
   if shared.plain() == editor.plain_scene { return editor.open_shot(editor.scene.clips[0].id) }
-  if not editor.open(shared) { return }
+  if not commands.switch_scene(shared) { return }
 
   toasts.show("This is the scene from the link. Any work of yours is under Earlier scenes.")
 }

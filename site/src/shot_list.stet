@@ -3,22 +3,12 @@ import browser
 import icons { Icon }
 import extra/sortable { Sortable }
 import widgets/list_keys
-import widgets/toasts
+import ./commands
 import ./controls { Field }
 import ./editor
 import ./entries
 import ./lineup { Listing, listing_of, listings }
 import ./scene { most_shots }
-import ./sliding { can_slide }
-import ./wording { sliding_text }
-
-live slidable = editor.scene.plans().count(can_slide)
-
-fn slide_all() {
-  slid = @slidable
-  editor.change_scene(sliding.slide_all)
-  toasts.show(sliding_text(slid, editor.scene.plans().count(it => it.cut() is not none)))
-}
 
 pub view ShotList() {
   live rows = listings(editor.scene)
@@ -33,7 +23,11 @@ pub view ShotList() {
   <section class="panel shots" aria-label="Scene">
     <header>
       <h2>"Shots " <span class="muted">"{editor.open_index + 1} of {@rows.size}"</span></h2>
-      <button class="small" disabled={@rows.size == most_shots} on.click={editor.add_shot()}>
+      <button
+        class="small"
+        disabled={@rows.size == most_shots}
+        on.click={commands.duplicate_shot()}
+      >
         <Icon name={icons.plus}/>"Add a shot"
       </button>
     </header>
@@ -44,7 +38,7 @@ pub view ShotList() {
         name={it => it.name}
         label="Shots"
         by_handle_only={true}
-        on.move={editor.move_shot(value.from.index, value.to.index)}
+        on.move={commands.move_shot(value.from.index, value.to.index)}
       >
         view row(listing) { <Row saved={listing}/> }
       </Sortable>
@@ -53,8 +47,8 @@ pub view ShotList() {
     <button
       class="small"
       data-tip="Slide to keep the region, in every version of every shot"
-      disabled={@slidable == 0}
-      on.click={slide_all()}
+      disabled={commands.slidable_crops == 0}
+      on.click={commands.slide_all()}
     >
       "Slide all"
     </button>
@@ -67,7 +61,7 @@ view OpenShotControls(index: Size, count: Size) {
   // Stet drops the rest of a double click or tap once another control is in the place of the first.
   // So each removal brings a new bin, which takes over the focus.
   fn remove() {
-    editor.remove_shot()
+    commands.remove_shot()
     @removals += 1
     Window.focus("shot-bin")
   }
@@ -80,14 +74,14 @@ view OpenShotControls(index: Size, count: Size) {
       inputmode="text"
       text={editor.open_name}
       reader={entries.name}
-      on.enter={editor.rename_shot(value)}
+      on.enter={commands.rename_shot(value)}
     />
     <button
       class="ghost icon small"
       aria-label="Move the shot earlier"
       data-tip="Move earlier"
       disabled={index == 0}
-      on.click={editor.move_shot(index, index - 1)}
+      on.click={commands.move_shot(index, index - 1)}
     >
       <Icon name={icons.arrow_up}/>
     </button>
@@ -96,7 +90,7 @@ view OpenShotControls(index: Size, count: Size) {
       aria-label="Move the shot later"
       data-tip="Move later"
       disabled={index == count - 1}
-      on.click={editor.move_shot(index, index + 1)}
+      on.click={commands.move_shot(index, index + 1)}
     >
       <Icon name={icons.arrow_down}/>
     </button>

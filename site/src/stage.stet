@@ -7,6 +7,7 @@ import ./geometry { Extent, Rect }
 import ./grabbing
 import ./plan { Plan }
 import ./region { Corner }
+import ./selection
 
 pub view Stage(is_unsqueezed: Bool) {
   shot = editor.shot
@@ -22,7 +23,7 @@ pub view Stage(is_unsqueezed: Bool) {
     >
       <div class="gate">
         <Footage shot={shot}/>
-        <Overlay class="shade" rect={editor.selected.crop} within={whole}></Overlay>
+        <Overlay class="shade" rect={selection.plan.crop} within={whole}></Overlay>
       </div>
       <Overlay class="frame" rect={shot.frame()} within={whole}>
         <span class="caption">"Intended frame {shot.frame_aspect.text()}"</span>
@@ -38,7 +39,7 @@ pub view Stage(is_unsqueezed: Bool) {
 
 // Where outlines overlap, a press takes the selected one, or else the smallest.
 fn layer_of(plan: Plan) -> Int {
-  if editor.is_selected(plan.version.id) { return editor.plans.size }
+  if selection.is_selected(plan.version.id) { return editor.plans.size }
 
   editor.plans.count(other => other.crop.area() > plan.crop.area())
 }
@@ -48,7 +49,7 @@ view Outline(plan: Plan) {
 
   <Overlay
     class="outline version-{id}"
-    class.selected={editor.is_selected(id)}
+    class.selected={selection.is_selected(id)}
     rect={plan.crop}
     within={plan.shot.recorded.extent()}
   >
@@ -73,8 +74,8 @@ view Ruler(plan: Plan) {
     style.width="{percent(span.length, side)}%"
     style.--along="{percent(span.start, max(side - span.length, 1))}%"
     aria-label="{plan.version.name} crop"
-    aria-pressed={editor.is_selected(id)}
-    on.click={editor.select(id)}
+    aria-pressed={selection.is_selected(id)}
+    on.click={selection.select(id)}
   >
     if plan.cut() is not none { <Icon name={icons.triangle_alert}/> }
     {plan.version.name}

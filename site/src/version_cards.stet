@@ -4,6 +4,7 @@ import ./editor
 import ./placing { Pan }
 import ./plan { Plan }
 import ./preview { Preview }
+import ./selection
 import ./version { Picture, Version }
 import ./version_dialog { VersionDialog }
 import ./wording { cut_text, enlargement_text, size_text, stretch_text }
@@ -49,7 +50,7 @@ pub view VersionCards() {
 
 view Card(plan: Plan, on.revise) {
   version = plan.version
-  is_selected = editor.is_selected(version.id)
+  is_selected = selection.is_selected(version.id)
 
   <article class="panel version-{version.id}" class.selected={is_selected}>
     <Heading version={version} on.revise={on.revise()}/>
@@ -58,7 +59,7 @@ view Card(plan: Plan, on.revise) {
         class="plain thumbnail"
         aria-label="Select {version.name}"
         aria-pressed={is_selected}
-        on.click={editor.select(version.id)}
+        on.click={selection.select(version.id)}
       >
         <Preview plan={plan}/>
       </button>
@@ -119,7 +120,7 @@ view Checks(plan: Plan) {
 }
 
 fn rescue(id: u8) {
-  editor.select(id)
+  selection.select(id)
   editor.change(it => it.rescue(id))
 }
 

@@ -2,6 +2,7 @@
 import widgets/dialog { Dialog }
 import ./controls { MultipleOptions }
 import ./editor
+import ./selection
 import ./version { Version }
 import ./version_form { Form, Preset }
 
@@ -25,7 +26,7 @@ pub view VersionDialog(title: Str, version: Version, on.close) {
     }
 
     editor.change(it => it.put(edited))
-    editor.select(edited.id)
+    selection.select(edited.id)
     on.close()
   }
 

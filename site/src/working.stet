@@ -2,10 +2,11 @@
 import extra/code_view { Code }
 import widgets/tabs
 import ./editor
+import ./selection
 import ./steps { Step, ffmpeg_filter, steps_of }
 
 pub view Working() {
-  plan = editor.selected
+  plan = selection.plan
 
   <section class="panel working version-{plan.version.id}" aria-label="The working">
     <header>
@@ -15,7 +16,7 @@ pub view Working() {
         aria-label="Version"
         items={editor.project.versions.map(it => it.id)}
         selected={plan.version.id}
-        on.select={editor.select(value)}
+        on.select={selection.select(value)}
       >
         view label(id) { {editor.project.version(id)?.name else ""} }
       </tabs.Tabs>
