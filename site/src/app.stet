@@ -2,9 +2,11 @@ import widgets/dialog
 import widgets/shortcuts { Command }
 import widgets/toasts
 import widgets/tooltips
+import ./commands
 import ./editor
 import ./grabbing
 import ./masthead { Masthead }
+import ./open_shot
 import ./picture_panel { PicturePanel }
 import ./pressing { watch_presses }
 import ./sheet_panel { SheetPanel }
@@ -16,14 +18,14 @@ import ./working { Working }
 import ./zoom_panel { ZoomPanel }
 
 // Her scene is only replaced once it's been set aside.
-claim before editor.replace_scene(_) { shelf.set_aside returned true }
+claim before commands.replace_scene(_) { shelf.set_aside returned true }
 
 // An earlier scene is only removed once she has confirmed it.
 claim before shelf.remove(_) { dialog.confirm returned true }
 
 type Shortcut = undo | redo | abandon
 
-live commands: List<Command<Shortcut>> = if grabbing.is_holding {
+live shortcut_keys: List<Command<Shortcut>> = if grabbing.is_holding {
   [Command { id: :abandon, label: "Put it back", keys: "escape" }]
 } else {
   [
@@ -38,7 +40,8 @@ view Page() {
   // A field keeps these keys to itself while it has typing to undo. The browser's own undo would
   // otherwise change its text, and leave the figures as they were.
   fn press(event: KeyEvent) {
-    shortcut = @listener.press(KeyEvent { ..event, in_text_field: false }, @commands) else return
+    shortcut =
+      @listener.press(KeyEvent { ..event, in_text_field: false }, @shortcut_keys) else return
     match shortcut {
       :undo => editor.undo()
       :redo => editor.redo()
@@ -56,10 +59,10 @@ view Page() {
     <main class="desk">
       <ShotList/>
       // The keys drop a half-typed entry if its shot goes, so that it can't land in another.
-      <ShotPanel key={editor.open_id}/>
+      <ShotPanel key={open_shot.id}/>
       <div class="viewer">
         <PicturePanel/>
-        <ZoomPanel key={editor.open_id}/>
+        <ZoomPanel key={open_shot.id}/>
       </div>
       <VersionCards/>
       <Working/>

@@ -5,25 +5,27 @@ import widgets/toasts
 import ./editor
 import ./lineup
 import ./merging
+import ./open_shot
 import ./scene { Scene, most_shots }
 import ./shelf
 import ./sliding { can_slide }
+import ./store
 import ./version { Name }
 import ./wording { added_text, refusal_text, sliding_text }
 
-pub live slidable_crops = editor.scene.plans().count(can_slide)
+pub live slidable_crops = store.scene.plans().count(can_slide)
 
 // This is "Add a shot".
 pub fn duplicate_shot() {
-  if editor.scene.clips.size == most_shots { return }
+  if store.scene.clips.size == most_shots { return }
 
-  (index, id) = (editor.open_index, page.uuid())
+  (index, id) = (open_shot.index, page.uuid())
   editor.change_scene(it => lineup.add_copy(edit it, index, id))
-  editor.open_shot(id)
+  open_shot.go_to(id)
 }
 
 pub fn rename_shot(name: Name) {
-  index = editor.open_index
+  index = open_shot.index
   var is_free = true
   editor.change_scene(it => is_free = lineup.rename(edit it, index, name))
   if not is_free {
@@ -34,7 +36,7 @@ pub fn rename_shot(name: Name) {
 pub fn move_shot(from: Size, to: Size) { editor.change_scene(it => lineup.move(edit it, from, to)) }
 
 pub fn remove_shot() {
-  (index, name) = (editor.open_index, copy editor.open_name)
+  (index, name) = (open_shot.index, copy open_shot.name)
   editor.change_scene(it => lineup.remove(edit it, index))
   toasts.show("Removed {name}.")
 }
@@ -42,20 +44,20 @@ pub fn remove_shot() {
 pub fn slide_all() {
   slid = @slidable_crops
   editor.change_scene(sliding.slide_all)
-  toasts.show(sliding_text(slid, editor.scene.plans().count(it => it.cut() is not none)))
+  toasts.show(sliding_text(slid, store.scene.plans().count(it => it.cut() is not none)))
 }
 
 // This is "Add its shots". They get new ids, so they have no stills, and can be added again.
 pub fn merge_scene(other: Scene) {
-  first = editor.scene.clips.size
-  var merged = copy editor.scene
+  first = store.scene.clips.size
+  var merged = copy store.scene
   merging.add_shots(edit merged, other, page.uuid()) catch refusal {
     toasts.show(refusal_text(refusal), kind: :error, duration: 15s)
     return
   }
 
   editor.change_scene(it => it = copy merged)
-  editor.open_shot(merged.clips[first].id)
+  open_shot.go_to(merged.clips[first].id)
   toasts.show(added_text(other, merged))
 }
 
@@ -68,7 +70,7 @@ pub fn start_over() {
 // Puts a whole other scene in place of this one. The undo history doesn't outlast the tab, or a
 // change in another, so what she had is set aside first. Returns false if that can't be done.
 pub fn switch_scene(other: Scene) -> Bool {
-  if not shelf.set_aside(copy editor.plain_scene) {
+  if not shelf.set_aside(copy store.plain_scene) {
     toasts.show(
       "The browser has no room to set your scene aside, so nothing was changed. Remove an earlier scene, and try again.",
       kind: :error,
@@ -76,12 +78,19 @@ pub fn switch_scene(other: Scene) -> Bool {
     return false
   }
 
-  editor.replace_scene(other)
+  replace_scene(other)
   true
+}
+
+// A claim in app.stet says when this may be called. The shots get new ids, so that no tab takes one
+// for a shot of the scene that it had.
+pub fn replace_scene(other: Scene) {
+  prefix = page.uuid()
+  editor.change_scene(it => it = other.with_ids(prefix))
 }
 
 // The room that this makes may be what the open scene was waiting for.
 pub fn remove_earlier(unwanted: Scene) {
   shelf.remove(unwanted)
-  editor.retry_saving()
+  store.retry_saving()
 }

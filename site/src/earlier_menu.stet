@@ -5,12 +5,12 @@ import widgets/dialog
 import widgets/menus
 import ./commands
 import ./earlier { Entry }
-import ./editor
 import ./shelf
+import ./store
 import ./wording { project_text, scene_text }
 
 pub view EarlierScenes() {
-  live entries = shelf.entries.filter(it => it.scene != editor.plain_scene)
+  live entries = shelf.entries.filter(it => it.scene != store.plain_scene)
 
   <menus.Menu class="ghost" disabled={@entries.is_empty()}>
     view label() { "Earlier scenes" }

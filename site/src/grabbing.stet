@@ -2,6 +2,7 @@
 import ./dragging { Grip, drag }
 import ./editor
 import ./geometry { most_pixels }
+import ./open_shot
 import ./selection
 
 // With Shift, an arrow key moves this many times as far.
@@ -37,7 +38,7 @@ pub fn grab(grip: Grip, event: PointerEvent) {
 
   if grip is :crop(id) { selection.select(id) }
   @hold = Hold {
-    shot_id: editor.open_id,
+    shot_id: open_shot.id,
     grip,
     pointer: event.id,
     from_x: event.client_x,
@@ -48,7 +49,7 @@ pub fn grab(grip: Grip, event: PointerEvent) {
 // The event has to be the stage's own, since its size gives the scale.
 pub fn follow(event: PointerEvent) {
   held = @hold else return
-  if event.id != held.pointer or editor.open_id != held.shot_id { return }
+  if event.id != held.pointer or open_shot.id != held.shot_id { return }
 
   (x, y) = (event.client_x - held.from_x, event.client_y - held.from_y)
   if not held.is_drag {
@@ -56,10 +57,10 @@ pub fn follow(event: PointerEvent) {
     @hold = Hold { ..held, is_drag: true }
   }
 
-  recorded = editor.shot.recorded
+  recorded = open_shot.shot.recorded
   across = in_pixels(x / event.width, recorded.width)
   down = in_pixels(y / event.height, recorded.height)
-  editor.preview(it => drag(edit it, held.grip, across, down))
+  open_shot.preview(it => drag(edit it, held.grip, across, down))
 }
 
 fn in_pixels(share: F64, side: Int) -> i32 {
@@ -78,13 +79,13 @@ pub fn abandon() {
   if not @is_holding { return }
 
   @hold = none
-  editor.cancel()
+  open_shot.drop_draft()
 }
 
 pub fn nudge(grip: Grip, event: KeyEvent) {
   if @is_holding or event.ctrl or event.alt or event.meta { return }
 
-  step: i32 = i32(editor.shot.crop_multiple * (if event.shift { stride } else { 1 }))
+  step: i32 = i32(open_shot.shot.crop_multiple * (if event.shift { stride } else { 1 }))
   (across, down): (i32, i32) = match event.key {
     "ArrowLeft" => (-step, 0)
     "ArrowRight" => (step, 0)

@@ -5,6 +5,7 @@ import ./earlier_menu { EarlierScenes }
 import ./editor
 import ./scene
 import ./sharing
+import ./store
 
 pub view Masthead() {
   <header class="masthead">
@@ -14,7 +15,7 @@ pub view Masthead() {
     </hgroup>
     <div class="row">
       <span class="unsaved" role="status">
-        if editor.is_unsaved { <span class="badge danger">"Not saved"</span> }
+        if store.is_unsaved { <span class="badge danger">"Not saved"</span> }
       </span>
       <button
         class="ghost icon"
@@ -37,7 +38,7 @@ pub view Masthead() {
       <EarlierScenes/>
       <button
         class="ghost"
-        disabled={editor.plain_scene == scene.sample}
+        disabled={store.plain_scene == scene.sample}
         on.click={commands.start_over()}
       >
         "Start over"

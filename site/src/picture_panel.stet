@@ -3,12 +3,13 @@ import icons { Icon }
 import uploads { DropZone, FileButton }
 import ./editor
 import ./geometry { Raster }
+import ./open_shot
 import ./stage { Stage }
 import ./still
 import ./wording { size_text }
 
 fn open_first(files: [File]) {
-  if files.first() is some(file) { still.open(file, editor.open_id) }
+  if files.first() is some(file) { still.open(file, open_shot.id) }
 }
 
 pub view PicturePanel() {
@@ -34,7 +35,7 @@ pub view PicturePanel() {
     <DropZone class="still-target" on.files={open_first(value)}>
       <Stage is_unsqueezed={@is_unsqueezed}/>
     </DropZone>
-    if still.chosen is some(chosen) and not editor.shot.has_shape_of(chosen.size) {
+    if still.chosen is some(chosen) and not open_shot.shot.has_shape_of(chosen.size) {
       <Misfit size={chosen.size}/>
     }
     <p class="hint">

@@ -3,14 +3,15 @@ import browser
 import router
 import widgets/toasts
 import ./commands
-import ./editor
 import ./link { pack, unpack }
+import ./open_shot
 import ./scene { Scene }
+import ./store
 
 pub action copy_link() {
   skip if running
 
-  link = "{window.origin}{window.location.pathname}#{pack(editor.plain_scene)}"
+  link = "{window.origin}{window.location.pathname}#{pack(store.plain_scene)}"
   if await Clipboard.write(link) {
     toasts.show("A link to these figures has been copied.", kind: :success)
   } else {
@@ -33,7 +34,7 @@ task open_link {
 }
 
 fn follow_link(shared: Scene) {
-  if shared.plain() == editor.plain_scene { return editor.open_shot(editor.scene.clips[0].id) }
+  if shared.plain() == store.plain_scene { return open_shot.go_to(store.scene.clips[0].id) }
   if not commands.switch_scene(shared) { return }
 
   toasts.show("This is the scene from the link. Any work of yours is under Earlier scenes.")

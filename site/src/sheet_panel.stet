@@ -2,8 +2,9 @@
 import browser
 import icons { Icon }
 import extra/data_table { column }
-import ./editor
+import ./open_shot
 import ./sheet { csv_of, row_of }
+import ./store
 
 // The rows stay in the order of the cards.
 const headings = [
@@ -19,17 +20,17 @@ const headings = [
   ("flags", "Flags"),
 ]
 
-fn download() { Files.download(File([csv_of(editor.scene)], "framing.csv")) }
+fn download() { Files.download(File([csv_of(store.scene)], "framing.csv")) }
 
 pub view SheetPanel() {
   live columns = headings.map(((field, label)) => column(field, label, sortable: false))
   live table =
-    data_table.table(editor.plans.map(row_of), row => "{row.id}", @columns, is_paged: false)
+    data_table.table(open_shot.plans.map(row_of), row => "{row.id}", @columns, is_paged: false)
 
   <section class="panel sheet" aria-label="Delivery sheet">
     <header>
       <h2>"Delivery sheet"</h2>
-      <p class="muted">"This is {editor.open_name}. The CSV has every shot."</p>
+      <p class="muted">"This is {open_shot.name}. The CSV has every shot."</p>
       <button on.click={download()}><Icon name={icons.download}/>"Download CSV"</button>
     </header>
     <data_table.Table table={@table} label="Every version's figures">

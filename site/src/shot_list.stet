@@ -5,16 +5,17 @@ import extra/sortable { Sortable }
 import widgets/list_keys
 import ./commands
 import ./controls { Field }
-import ./editor
 import ./entries
 import ./lineup { Listing, listing_of, listings }
+import ./open_shot
 import ./scene { most_shots }
+import ./store
 
 pub view ShotList() {
-  live rows = listings(editor.scene)
+  live rows = listings(store.scene)
 
   task follow_open_shot {
-    restart on editor.open_index, @rows[editor.open_index]
+    restart on open_shot.index, @rows[open_shot.index]
 
     await next_draw()
     reveal_open_row()
@@ -22,7 +23,7 @@ pub view ShotList() {
 
   <section class="panel shots" aria-label="Scene">
     <header>
-      <h2>"Shots " <span class="muted">"{editor.open_index + 1} of {@rows.size}"</span></h2>
+      <h2>"Shots " <span class="muted">"{open_shot.index + 1} of {@rows.size}"</span></h2>
       <button
         class="small"
         disabled={@rows.size == most_shots}
@@ -43,7 +44,7 @@ pub view ShotList() {
         view row(listing) { <Row saved={listing}/> }
       </Sortable>
     </div>
-    <OpenShotControls index={editor.open_index} count={@rows.size}/>
+    <OpenShotControls index={open_shot.index} count={@rows.size}/>
     <button
       class="small"
       data-tip="Slide to keep the region, in every version of every shot"
@@ -68,11 +69,11 @@ view OpenShotControls(index: Size, count: Size) {
 
   <div class="controls inline">
     <Field
-      key={editor.open_id}
+      key={open_shot.id}
       label="Name"
       name="Shot name"
       inputmode="text"
-      text={editor.open_name}
+      text={open_shot.name}
       reader={entries.name}
       on.enter={commands.rename_shot(value)}
     />
@@ -122,22 +123,22 @@ fn open_by_key(event: KeyEvent) {
   if event.ctrl or event.alt or event.meta { return }
 
   event.prevent_default()
-  clips = editor.scene.clips
-  index = list_keys.item_after(move, editor.open_index, clips.size, :stop, _ => true) else return
-  editor.open_shot(clips[index].id)
+  clips = store.scene.clips
+  index = list_keys.item_after(move, open_shot.index, clips.size, :stop, _ => true) else return
+  open_shot.go_to(clips[index].id)
   Window.focus_match("#shots .opener", index)
 }
 
 // The open shot's row follows a drag, which costs the other rows nothing.
 view Row(saved: Listing) {
-  live is_open = saved.id == editor.open_id
-  live shown = if @is_open { listing_of(editor.project, saved.id, saved.name) } else { saved }
+  live is_open = saved.id == open_shot.id
+  live shown = if @is_open { listing_of(open_shot.project, saved.id, saved.name) } else { saved }
 
   <button
     class="plain opener"
     aria-current={@is_open}
     tabindex={if @is_open { 0 } else { -1 }}
-    on.click={editor.open_shot(saved.id)}
+    on.click={open_shot.go_to(saved.id)}
     on.keydown={open_by_key(event)}
   >
     <strong>{saved.name}</strong>

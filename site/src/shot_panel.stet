@@ -6,6 +6,7 @@ import ./controls { Field, MultipleOptions }
 import ./editor
 import ./entries
 import ./geometry { Raster, Rect }
+import ./open_shot
 import ./region { trimmed }
 import ./shot { Shot, Squeeze }
 import ./wording { short }
@@ -22,10 +23,10 @@ const usual_aspects = [
 
 pub view ShotPanel() {
   <section class="panel shot" aria-label="Shot">
-    <RecordingFields shot={editor.shot}/>
-    <LensFields shot={editor.shot}/>
-    <FrameFields shot={editor.shot}/>
-    <RegionFields shot={editor.shot}/>
+    <RecordingFields shot={open_shot.shot}/>
+    <LensFields shot={open_shot.shot}/>
+    <FrameFields shot={open_shot.shot}/>
+    <RegionFields shot={open_shot.shot}/>
   </section>
 }
 
@@ -130,7 +131,7 @@ view FrameFields(shot: Shot) {
 }
 
 fn enter_region(entered: Rect) {
-  inside = trimmed(entered, editor.shot.recorded)
+  inside = trimmed(entered, open_shot.shot.recorded)
   editor.change(it => it.shot.region = inside)
   if inside != entered {
     toasts.show("The region was trimmed to stay inside the recording.")

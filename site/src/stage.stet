@@ -1,19 +1,19 @@
 // The recorded picture, with an outline for what each version keeps.
 import icons { Icon }
 import ./dragging { Grip }
-import ./editor
 import ./footage { Footage, Overlay, percent }
 import ./geometry { Extent, Rect }
 import ./grabbing
+import ./open_shot
 import ./plan { Plan }
 import ./region { Corner }
 import ./selection
 
 pub view Stage(is_unsqueezed: Bool) {
-  shot = editor.shot
+  shot = open_shot.shot
   whole = shot.recorded.extent()
 
-  <div class="stage-well" style.--rulers={editor.plans.size}>
+  <div class="stage-well" style.--rulers={open_shot.plans.size}>
     <div
       class="stage"
       style.--ratio={if is_unsqueezed { shot.unsqueezed_ratio() } else { shot.recorded.ratio() }}
@@ -28,10 +28,10 @@ pub view Stage(is_unsqueezed: Bool) {
       <Overlay class="frame" rect={shot.frame()} within={whole}>
         <span class="caption">"Intended frame {shot.frame_aspect.text()}"</span>
       </Overlay>
-      for plan in editor.plans key plan.version.id { <Outline plan={plan}/> }
+      for plan in open_shot.plans key plan.version.id { <Outline plan={plan}/> }
       if shot.protected() is some(region) { <Region region={region} within={whole}/> }
       <div class="rulers">
-        for plan in editor.plans key plan.version.id { <Ruler plan={plan}/> }
+        for plan in open_shot.plans key plan.version.id { <Ruler plan={plan}/> }
       </div>
     </div>
   </div>
@@ -39,9 +39,9 @@ pub view Stage(is_unsqueezed: Bool) {
 
 // Where outlines overlap, a press takes the selected one, or else the smallest.
 fn layer_of(plan: Plan) -> Int {
-  if selection.is_selected(plan.version.id) { return editor.plans.size }
+  if selection.is_selected(plan.version.id) { return open_shot.plans.size }
 
-  editor.plans.count(other => other.crop.area() > plan.crop.area())
+  open_shot.plans.count(other => other.crop.area() > plan.crop.area())
 }
 
 view Outline(plan: Plan) {

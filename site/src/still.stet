@@ -2,15 +2,15 @@
 // browser, and isn't saved.
 import browser
 import widgets/toasts
-import ./editor
 import ./geometry { Raster, Side }
+import ./open_shot
 
 pub data Still { file: File, size: Raster }
 
 // A removed shot's still is kept, since an Undo may bring the shot back.
 var by_shot = Map<Text, Still>()
 
-pub live chosen: Still? = @by_shot.get(editor.open_id)
+pub live chosen: Still? = @by_shot.get(open_shot.id)
 
 // She may have opened another shot by the time that the file has been read.
 pub action open(file: File, shot_id: Text) {
@@ -43,6 +43,6 @@ fn size_of(file: File) -> Raster? {
 }
 
 pub fn close() {
-  open.stop_for(editor.open_id)
-  _ = @by_shot.swap_remove(editor.open_id)
+  open.stop_for(open_shot.id)
+  _ = @by_shot.swap_remove(open_shot.id)
 }

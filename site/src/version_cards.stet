@@ -1,6 +1,7 @@
 // A card for each version, with its preview, what's wrong with it, and how it's framed.
 import icons { Icon }
 import ./editor
+import ./open_shot
 import ./placing { Pan }
 import ./plan { Plan }
 import ./preview { Preview }
@@ -13,8 +14,8 @@ import ./zoom_limit { zoom_to_keep_region }
 pub view VersionCards() {
   var is_adding = false
   var editing_id: u8? = none
-  live next = editor.project.new_version()
-  live edited = editor.project.versions.first_where(it => it.id == @editing_id)
+  live next = open_shot.project.new_version()
+  live edited = open_shot.project.versions.first_where(it => it.id == @editing_id)
 
   // If another tab takes away what a dialog is for, it mustn't open again by itself later.
   task close_stale_dialogs {
@@ -28,7 +29,7 @@ pub view VersionCards() {
     <p class="shared muted">
       "These versions, with their names, sizes, multiples and picture shapes, apply to every shot."
     </p>
-    for plan in editor.plans key plan.version.id {
+    for plan in open_shot.plans key plan.version.id {
       <Card plan={plan} on.revise={@editing_id = plan.version.id}/>
     }
     <button class="add" disabled={@next is none} on.click={@is_adding = true}>
@@ -85,7 +86,7 @@ view Heading(version: Version, on.revise) {
       class="ghost icon small"
       aria-label="Remove {version.name}"
       data-tip="Remove from every shot"
-      disabled={editor.plans.size == 1}
+      disabled={open_shot.plans.size == 1}
       on.click={editor.change(it => it.remove(version.id))}
     >
       <Icon name={icons.trash_2}/>

@@ -2,6 +2,7 @@
 import widgets/dialog { Dialog }
 import ./controls { MultipleOptions }
 import ./editor
+import ./open_shot
 import ./selection
 import ./version { Version }
 import ./version_form { Form, Preset }
@@ -20,7 +21,7 @@ pub view VersionDialog(title: Str, version: Version, on.close) {
   }
 
   fn save() {
-    edited = @entries.applied_to(version, editor.project.versions) catch mistake {
+    edited = @entries.applied_to(version, open_shot.project.versions) catch mistake {
       @advice = mistake.advice
       return
     }

@@ -1,7 +1,7 @@
 // The working for the selected version, from the recording to the delivery.
 import extra/code_view { Code }
 import widgets/tabs
-import ./editor
+import ./open_shot
 import ./selection
 import ./steps { Step, ffmpeg_filter, steps_of }
 
@@ -14,11 +14,11 @@ pub view Working() {
       <tabs.Tabs
         id="working"
         aria-label="Version"
-        items={editor.project.versions.map(it => it.id)}
+        items={open_shot.project.versions.map(it => it.id)}
         selected={plan.version.id}
         on.select={selection.select(value)}
       >
-        view label(id) { {editor.project.version(id)?.name else ""} }
+        view label(id) { {open_shot.project.version(id)?.name else ""} }
       </tabs.Tabs>
     </header>
     <tabs.Panel id="working">

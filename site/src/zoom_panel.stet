@@ -3,6 +3,7 @@ import ./controls { Field }
 import ./editor
 import ./entries
 import ./footage { percent }
+import ./open_shot
 import ./shot { Percentage, Shot, Zoom, closest_zoom, widest_zoom }
 import ./version { Version }
 import ./wording { limit_text, short, zoom_verdict }
@@ -20,11 +21,11 @@ fn set_zoom(zoom: Zoom) { editor.change(it => it.shot.zoom = zoom) }
 
 fn slide_to(whole_percent: Int) {
   zoom = Zoom.of(Percentage.units(whole_percent * 10)) else return
-  editor.preview(it => it.shot.zoom = zoom)
+  open_shot.preview(it => it.shot.zoom = zoom)
 }
 
 pub view ZoomPanel() {
-  (shot, versions) = (editor.shot, editor.project.versions)
+  (shot, versions) = (open_shot.shot, open_shot.project.versions)
   limit = shared_sharp_limit(shot, versions)
 
   <section class="panel zoom" aria-label="Zoom and its limit">
