@@ -5,6 +5,7 @@ import widgets/tooltips
 import ./commands
 import ./editor
 import ./grabbing
+import ./held_key
 import ./masthead { Masthead }
 import ./open_shot
 import ./picture_panel { PicturePanel }
@@ -52,7 +53,7 @@ view Page() {
   <div
     class="app dark"
     on.keydown={press(event)}
-    on.keyup={editor.release_key(event.key)}
+    on.keyup={held_key.release(event.key)}
     on.mount={watch_presses()}
   >
     <Masthead/>

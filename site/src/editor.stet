@@ -9,43 +9,53 @@ import ./version { Version }
 
 var history = History<Scene>.new(max_steps: 200)
 
-// The key that made the latest step of Undo, until it's let go. Its repeats are part of that step.
-var held_key: Text? = none
+// This goes up at each change to the scene, whether by a step, an Undo or another tab.
+pub var revision = 0
 
 pub live can_undo = @history.can_undo()
 pub live can_redo = @history.can_redo()
 
-pub fn change(make_change: fn(edit Project), by: KeyEvent? = none) {
+// Changes the open shot, as one step.
+pub fn change(make_change: fn(edit Project)) {
   open_shot.preview(make_change)
-  commit(by: by)
+  commit()
 }
 
 pub fn change_version(id: u8, make_change: fn(edit Version)) {
   change(it => it.change_version(id, make_change))
 }
 
-pub fn commit(by: KeyEvent? = none) {
-  changed = open_shot.take_draft() else return
-  index = open_shot.index
-  change_scene(it => it.put(index, changed), by: by)
+// Changes any part of the scene, as one step.
+pub fn change_scene(make_change: fn(edit Scene)) {
+  open_shot.drop_draft()
+  if changed_scene(make_change) is some(next) { take_step(next) }
 }
 
-// Makes one step of Undo, unless it's by a repeat of the key that made the last.
-pub fn change_scene(make_change: fn(edit Scene), by: KeyEvent? = none) {
-  open_shot.drop_draft()
+// Saves the open shot's draft, as one step.
+pub fn commit() {
+  if take_drafted_scene() is some(next) { take_step(next) }
+}
+
+// Saves the open shot's draft, as part of the latest step.
+pub fn amend() {
+  if take_drafted_scene() is some(next) { save(next) }
+}
+
+fn take_drafted_scene() -> Scene? {
+  (draft, index) = (try open_shot.take_draft(), open_shot.index)
+  changed_scene(it => it.put(index, draft))
+}
+
+// This is none if the scene would be as it is, since that's no step.
+fn changed_scene(make_change: fn(edit Scene)) -> Scene? {
   var next = copy store.scene
   make_change(edit next)
-  if next == store.scene { return }
-
-  is_same_step = by is some(stroke) and stroke.repeat and stroke.key == @held_key
-  if not is_same_step { @history.record(store.scene) }
-  @held_key = by?.key
-  store.save(next)
-  open_shot.follow_scene()
+  if next == store.scene { none } else { next }
 }
 
-pub fn release_key(key: Str) {
-  if @held_key == key { @held_key = none }
+fn take_step(next: Scene) {
+  @history.record(store.scene)
+  save(next)
 }
 
 pub fn undo() {
@@ -62,15 +72,22 @@ pub fn redo() {
 
 fn restore(restored: Scene) {
   changed = only_changed(restored, store.scene)
-  @held_key = none
-  store.save(restored)
-  open_shot.follow_scene()
+  save(restored)
   if changed is some(index) { open_shot.go_to(restored.clips[index].id) }
 }
 
 // After another tab has saved, an undo here would erase its work.
 pub fn follow_other_tab() {
-  open_shot.follow_scene()
   @history.clear()
-  @held_key = none
+  follow_change()
+}
+
+fn save(next: Scene) {
+  store.save(next)
+  follow_change()
+}
+
+fn follow_change() {
+  @revision += 1
+  open_shot.follow_scene()
 }

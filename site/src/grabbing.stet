@@ -2,6 +2,7 @@
 import ./dragging { Grip, drag }
 import ./editor
 import ./geometry { most_pixels }
+import ./held_key
 import ./open_shot
 import ./selection
 
@@ -96,5 +97,6 @@ pub fn nudge(grip: Grip, event: KeyEvent) {
 
   event.prevent_default()
   if grip is :crop(id) { selection.select(id) }
-  editor.change(it => drag(edit it, grip, across, down), by: event)
+  open_shot.preview(it => drag(edit it, grip, across, down))
+  held_key.commit(event)
 }

@@ -3,6 +3,7 @@ import ./controls { Field }
 import ./editor
 import ./entries
 import ./footage { percent }
+import ./held_key
 import ./open_shot
 import ./shot { Percentage, Shot, Zoom, closest_zoom, widest_zoom }
 import ./version { Version }
@@ -70,6 +71,10 @@ view Slider(zoom: Zoom) {
   // A change doesn't say which key made it.
   var stroke: KeyEvent? = none
 
+  fn commit_change() {
+    if @stroke.take() is some(pressed) { held_key.commit(pressed) } else { editor.commit() }
+  }
+
   <input
     type="range"
     aria-label="Zoom slider"
@@ -79,7 +84,7 @@ view Slider(zoom: Zoom) {
     value={zoom.units / 10}
     on.keydown={@stroke = event}
     on.input={slide_to(value)}
-    on.change={editor.commit(by: @stroke.take())}
+    on.change={commit_change()}
     on.pointerup={editor.commit()}
     on.pointercancel={editor.commit()}
   />
