@@ -1,5 +1,5 @@
 import test_tabs { BrowserTab, css, open_tab }
-import ./cases { page_projects }
+import ./cases { page_shots }
 import ./link { pack }
 import ./plan { Plan }
 import ./reading { checks, drawn, enter, odd_warning }
@@ -55,7 +55,7 @@ test "the smallest and the largest shots can be drawn" {
 // The page runs as JavaScript, and this side of the test as native code.
 test "all that the page shows and hands on is right for each version" {
   set_time_limit(3m)
-  opened = page_projects[each(0..page_projects.size)]
+  opened = page_shots[each(0..page_shots.size)]
   tab = open_tab("/#{pack(Scene.of(opened))}")
   tab.click("Download CSV")
   check_download(tab.downloads()[0].text(), Scene.of(opened))

@@ -1,11 +1,11 @@
-// Shots, versions and projects for generated tests. A random one would seldom meet its `where`, so
+// Shots, versions and scenes for generated tests. A random one would seldom meet its `where`, so
 // these are drawn as loose parts and then made to fit.
 import random { Rng }
 import ./aspect { Aspect }
 import ./cameras { Camera }
 import ./geometry { Multiple, Raster, Rect, Side, Span }
 import ./placing { Pan }
-import ./project { Project, most_versions }
+import ./lone_shot { LoneShot, most_versions }
 import ./scene { Clip, Scene }
 import ./shot { Coverage, Percentage, Shot, Squeeze, Zoom }
 import ./version { Name, Picture, Version }
@@ -67,7 +67,7 @@ fn dividing(side: Side, multiple: Multiple) -> Side {
   Side.of(below) else (below + multiple)
 }
 
-pub data LooseProject {
+pub data LooseShot {
   first: (Name, Case),
   others: List<(Name, Case)> where it.size < most_versions,
   first_id: u8,
@@ -77,16 +77,16 @@ pub data LooseProject {
 
 // Generated values lean toward the ends of their ranges, where nearly every version is flagged. So
 // the other kind has a real camera and real deliveries.
-pub type ProjectCase = extreme(LooseProject) | usual(seed: u32)
+pub type LoneShotCase = extreme(LooseShot) | usual(seed: u32)
 
-pub fn ProjectCase.project(self) -> Project {
+pub fn LoneShotCase.alone(self) -> LoneShot {
   match self {
     :extreme(loose) => fitted(loose)
-    :usual(seed) => usual_project(seed)
+    :usual(seed) => usual_lone_shot(seed)
   }
 }
 
-fn fitted(loose: LooseProject) -> Project {
+fn fitted(loose: LooseShot) -> LoneShot {
   var versions = List<Version>()
   for index, (name, case) in [loose.first] + loose.others {
     id = u8((Int(loose.first_id) + index) % most_versions)
@@ -94,7 +94,7 @@ fn fitted(loose: LooseProject) -> Project {
   }
 
   (frame_aspect, is_protecting) = (loose.frame_aspect, loose.is_protecting)
-  Project { shot: Shot { ..loose.first.1.shot(), frame_aspect, is_protecting }, versions }
+  LoneShot { shot: Shot { ..loose.first.1.shot(), frame_aspect, is_protecting }, versions }
 }
 
 // Each needs some care in a spreadsheet, in JSON or in an address.
@@ -107,24 +107,24 @@ const awkward_names: List<Name> = [
   `a\b #1/2 100%`,
 ]
 
-pub fn usual_project(seed: u32) -> Project {
+pub fn usual_lone_shot(seed: u32) -> LoneShot {
   var rng = random.new(seed)
   var ids: List<u8> = [0, 1, 2, 3, 4, 5]
   rng.shuffle(edit ids)
   var versions = List<Version>()
   for id in ids[..rng.between(1, most_versions)] { versions.push(usual_version(id, edit rng)) }
-  Project { shot: usual_shot(edit rng), versions }
+  LoneShot { shot: usual_shot(edit rng), versions }
 }
 
 // Each shot has its own figures, and its own framing of each version.
 pub fn usual_scene(seed: u32, size: Int) -> Scene {
   var rng = random.new(seed)
-  first = usual_project(seed)
+  first = usual_lone_shot(seed)
   var clips = List<Clip>()
   for index in 0..size {
     var versions = List<Version>()
     for version in first.versions { versions.push(usual_version(version.id, edit rng)) }
-    clip = Scene.of(Project { shot: usual_shot(edit rng), versions }).clips[0]
+    clip = Scene.of(LoneShot { shot: usual_shot(edit rng), versions }).clips[0]
     name = "{awkward_names[index % awkward_names.size]} {index}"
     clips.push(Clip { ..clip, id: "{index}", name })
   }
@@ -174,9 +174,9 @@ fn usual_version(id: u8, edit rng: Rng) -> Version {
 
 fn one_of<T: Copy>(choices: [T], edit rng: Rng) -> T { choices[rng.below(choices.size)] }
 
-// Chromium takes a second or two over each project, so the page tests get just these. The last
+// Chromium takes a second or two over each shot, so the page tests get just these. The last
 // three are at the limits, where the page's JavaScript has its largest numbers.
-pub const page_projects: List<Project> = List.filled_by(8, seed => usual_project(u32(seed))) + [
+pub const page_shots: List<LoneShot> = List.filled_by(8, seed => usual_lone_shot(u32(seed))) + [
   at_the_limits(Raster { width: 20_000, height: 20_000 }, 3, 1, 400),
   at_the_limits(Raster { width: 20_000, height: 17 }, 3, 16, 50),
   at_the_limits(Raster { width: 16, height: 19_999 }, 0.5, 7, 100),
@@ -187,7 +187,7 @@ fn at_the_limits(
   squeeze: Squeeze,
   crop_multiple: Multiple,
   zoom: Zoom,
-) -> Project {
+) -> LoneShot {
   deliveries = [(20_000, 20_000), (16, 20_000), (20_000, 16), (16, 16), (19_999, 17), (17, 19_999)]
   var versions = List<Version>()
   for id, (width, height) in deliveries {
@@ -203,14 +203,14 @@ fn at_the_limits(
     })
   }
 
-  Project {
+  LoneShot {
     shot: Shot { ..shot.sample, recorded, squeeze, crop_multiple, zoom, region: Rect(0, 3, 9, 9) },
     versions,
   }
 }
 
-test "the usual projects have plenty of each flag, and of none" {
-  plans = List.filled_by(200, seed => usual_project(u32(seed))).flat_map(it => it.plans())
+test "the usual shots have plenty of each flag, and of none" {
+  plans = List.filled_by(200, seed => usual_lone_shot(u32(seed))).flat_map(it => it.plans())
   (is_cut, is_enlarged) = (each(false, true), each(false, true))
   alike = plans.count(it => (it.cut() is not none, it.is_enlarged()) == (is_cut, is_enlarged))
   expect alike > plans.size / 20

@@ -1,8 +1,8 @@
-// What it does to a project to take hold of something on the picture and move it.
+// What it does to a shot to take hold of something on the picture and move it.
 import ./asked { is_as_near }
 import ./geometry { Rect }
 import ./plan { Plan, forgets_no_move }
-import ./project { Project, differ_by_a_pan }
+import ./lone_shot { LoneShot, differ_by_a_pan }
 import ./region { Corner, moved, resized }
 import ./shot { Shot }
 
@@ -20,17 +20,17 @@ spec fn has_followed(after: Rect, before: Rect, across: Int, down: Int, shot: Sh
 }
 
 // The distances are in recorded pixels, to the right and down.
-pub fn drag(edit project: Project, grip: Grip, across: i32, down: i32) {
-  spec before = old project
+pub fn drag(edit alone: LoneShot, grip: Grip, across: i32, down: i32) {
+  spec before = old alone
   claim never panics
 
   // A crop keeps its size and follows the pointer, and nothing else moves.
   claim if grip is :crop(id) {
-    project.shot == before.shot and differ_by_a_pan(project.versions, before.versions, id)
+    alone.shot == before.shot and differ_by_a_pan(alone.versions, before.versions, id)
   }
 
   claim if grip is :crop(id) and before.version(id) is some(was) {
-    project.version(id) is some(now)
+    alone.version(id) is some(now)
       and has_followed(
         Plan(before.shot, now).crop,
         Plan(before.shot, was).crop,
@@ -41,36 +41,35 @@ pub fn drag(edit project: Project, grip: Grip, across: i32, down: i32) {
   }
 
   claim if grip is :crop(id) and before.version(id) is some(was) {
-    project.version(id) is some(now) and forgets_no_move(now.pan, Plan(before.shot, was))
+    alone.version(id) is some(now) and forgets_no_move(now.pan, Plan(before.shot, was))
   }
 
   claim if grip is not :crop(_) {
-    project == Project { ..before, shot: Shot { ..before.shot, region: project.shot.region } }
+    alone == LoneShot { ..before, shot: Shot { ..before.shot, region: alone.shot.region } }
   }
 
   // `moved` and `resized` claim where the region goes.
   spec region = before.shot.region
   spec recorded = before.shot.recorded
-  claim if grip is :region { project.shot.region == moved(region, across, down, recorded) }
+  claim if grip is :region { alone.shot.region == moved(region, across, down, recorded) }
   claim if grip is :corner(corner) {
-    project.shot.region == resized(region, corner, across, down, recorded)
+    alone.shot.region == resized(region, corner, across, down, recorded)
   }
 
-  shot = project.shot
+  shot = alone.shot
   match grip {
-    :region => project.shot.region = moved(shot.region, across, down, shot.recorded)
-    :corner(corner) =>
-      project.shot.region = resized(shot.region, corner, across, down, shot.recorded)
+    :region => alone.shot.region = moved(shot.region, across, down, shot.recorded)
+    :corner(corner) => alone.shot.region = resized(shot.region, corner, across, down, shot.recorded)
     :crop(id) => {
-      plan = Plan(shot, project.version(id) else return)
+      plan = Plan(shot, alone.version(id) else return)
       pan = plan.pan_to(plan.crop.across.start + across, plan.crop.down.start + down)
-      project.set_pan(id, pan)
+      alone.set_pan(id, pan)
     }
   }
 }
 
 test "a crop that's pushed past an edge comes straight back" {
-  var pushed = project.sample
+  var pushed = lone_shot.sample
   drag(edit pushed, :crop(1), 9000, 0)
   drag(edit pushed, :crop(1), -10, 0)
   expect pushed.plans()[1].crop.across.end() == 4598

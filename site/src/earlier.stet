@@ -1,6 +1,6 @@
 // The order of the scenes that something else has taken the place of.
 import json { Json }
-import ./project { Project }
+import ./lone_shot { LoneShot }
 import ./scene { Scene }
 import ./shot { Shot, Zoom }
 
@@ -15,8 +15,8 @@ pub Entry is Json {
   }
 }
 
-// An entry from before there were scenes.
-data ShotEntry { project: Project, set_aside_at: Moment? }
+// An entry from before there were scenes, when one shot was the whole project.
+data ShotEntry { project: LoneShot, set_aside_at: Moment? }
 
 pub ShotEntry is Json
 
@@ -77,7 +77,7 @@ test "the latest is first, and entries with no time keep their order" {
     (150, none), (110, 5), (120, none), (130, 9), (140, none), (120, -7), (110, 12), (160, 9),
   ]
   entries = given.map(((zoom, ms)) => Entry {
-    scene: Scene.of(Project { ..copy project.sample, shot: Shot { ..shot.sample, zoom } }),
+    scene: Scene.of(LoneShot { ..copy lone_shot.sample, shot: Shot { ..shot.sample, zoom } }),
     set_aside_at: if ms is some(it) { Moment.checked_from_ms(it) } else { none },
   })
 

@@ -7,7 +7,7 @@ import ./commands
 import ./earlier { Entry }
 import ./shelf
 import ./store
-import ./wording { project_text, scene_text }
+import ./wording { shot_text, scene_text }
 
 pub view EarlierScenes() {
   live entries = shelf.entries.filter(it => it.scene != store.plain_scene)
@@ -23,7 +23,7 @@ view Row(entry: Entry) {
     <menus.MenuItem class="earlier-scene" on.click={_ = commands.switch_scene(entry.scene)}>
       if entry.set_aside_at is some(at) { <time>{time_text(at)}</time> }
       <span>{scene_text(entry.scene)}</span>
-      <small class="muted">{project_text(entry.scene.project(0))}</small>
+      <small class="muted">{shot_text(entry.scene.alone(0))}</small>
     </menus.MenuItem>
     <menus.MenuItem aria-label="Remove {entry_text(entry)}" on.click={ask_to_remove(entry)}>
       <Icon name={icons.trash_2}/>
@@ -51,7 +51,7 @@ action ask_to_remove(entry: Entry) {
 }
 
 fn entry_text(entry: Entry) -> Text {
-  described = "{scene_text(entry.scene)}, {project_text(entry.scene.project(0))}"
+  described = "{scene_text(entry.scene)}, {shot_text(entry.scene.alone(0))}"
   at = entry.set_aside_at else return described
   "{time_text(at)}, {described}"
 }

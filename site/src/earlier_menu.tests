@@ -1,7 +1,7 @@
 import json
 import random
 import test_tabs { BrowserTab, css, open_blank_tab, open_tab, wait }
-import ./cases { page_projects, usual_scene }
+import ./cases { page_shots, usual_scene }
 import ./link { pack }
 import ./reading {
   as_once_saved, drop_still, enter, first_crops, has_still, open_desk, open_name, open_pair,
@@ -116,7 +116,7 @@ test "a saved scene isn't replaced while there's no room to set it aside" {
   if each(true, false) {
     tab.click("Start over")
   } else {
-    tab.visit("/#{pack(Scene.of(page_projects[1]))}")
+    tab.visit("/#{pack(Scene.of(page_shots[1]))}")
   }
 
   expect tab.count(css(".toast")) == 1 and tab.has_text(css(".toast"), "no room to set your scene")

@@ -2,7 +2,7 @@
 import extra/undo { History }
 import ./lineup { only_changed }
 import ./open_shot
-import ./project { Project }
+import ./lone_shot { LoneShot }
 import ./scene { Scene }
 import ./store
 import ./version { Version }
@@ -16,7 +16,7 @@ pub live can_undo = @history.can_undo()
 pub live can_redo = @history.can_redo()
 
 // Changes the open shot, as one step.
-pub fn change(make_change: fn(edit Project)) {
+pub fn change(make_change: fn(edit LoneShot)) {
   open_shot.preview(make_change)
   commit()
 }

@@ -1,7 +1,7 @@
 import codec
 import random
 import test_tabs { BrowserTab, css, open_blank_tab, open_tab, wait }
-import ./cases { page_projects }
+import ./cases { page_shots }
 import ./geometry { Rect }
 import ./link { pack }
 import ./reading {
@@ -181,7 +181,7 @@ fn figures(tab: BrowserTab) -> Text {
   tab.screen().cut_text("[Copy link]").1 else panic("the masthead ends with that button")
 }
 
-test "the project outlasts a reload, and starting over can be undone" {
+test "the scene outlasts a reload, and starting over can be undone" {
   tab = open_tab("/")
   tab.click("Slide to keep it")
   enter(tab, "Frame size", "95.5")
@@ -212,7 +212,7 @@ test "however her work is replaced, all of it can be brought back in a later vis
   tab = open_tab("/")
   for index, way in [each(Replacement.all), each(Replacement.all)] {
     enter(tab, "Zoom", "{201 + index}")
-    address = "/#{pack(Scene.of(page_projects[index]))}"
+    address = "/#{pack(Scene.of(page_shots[index]))}"
     match way {
       :link_here => tab.visit(address)
       :link_in_a_new_tab => open_tab(address).close()
@@ -287,7 +287,7 @@ test "a saved scene that can't be read has a notice, which stays until it's dism
 test "the notice shows even if a link replaces that scene at once" {
   tab = open_blank_tab()
   tab.store(:local, each("scene", "project"), "damaged")
-  tab.visit("/#{pack(Scene.of(page_projects[1]))}")
+  tab.visit("/#{pack(Scene.of(page_shots[1]))}")
   expect tab.value("Zoom") == "137.2" and tab.is_visible(unreadable_notice)
 }
 

@@ -2,7 +2,7 @@ import random
 import test_tabs { BrowserTab, css, open_blank_tab, open_tab }
 import ./dragging { Grip, drag }
 import ./geometry { Rect }
-import ./project
+import ./lone_shot
 import ./reading { checks, drawn, enter, first_crops, open_desk, open_phone, sheet_crops }
 
 with test_tabs
@@ -181,7 +181,7 @@ test "whatever its path, a press moves nothing unless it gets far enough to be a
     }
 
     for path in paths {
-      var wanted = project.sample
+      var wanted = lone_shot.sample
       if path.any(((x, y)) => x * x + y * y >= far * far) {
         (x, y) = path[path.size - 1]
         drag(edit wanted, grip, scaled(x, 4608.0 / stage.width), scaled(y, 3164.0 / stage.height))
@@ -191,7 +191,7 @@ test "whatever its path, a press moves nothing unless it gets far enough to be a
       outlines = List.filled_by(3, id => drawn(tab, ".outline.version-{id}"))
       expect (handle, path, outlines, drawn(tab, ".region"))
         == (handle, path, wanted.plans().map(it => it.crop), wanted.shot.region)
-      if wanted != project.sample { tab.press("ctrl+z") }
+      if wanted != lone_shot.sample { tab.press("ctrl+z") }
       expect tab.is_disabled("Undo")
     }
   }

@@ -1,20 +1,20 @@
 // A scene's list of shots: what it says, how it's changed, and which of them a tab has open.
 import unicode
 import ./plan { Plan }
-import ./project { Project }
+import ./lone_shot { LoneShot }
 import ./scene { Clip, Scene, most_shots }
 import ./version { Name }
 
 // A shot in the list, with the names of the versions that have each flag.
 pub data Listing { id: Text, name: Name, cutting: List<Name>, enlarged: List<Name> }
 
-spec fn has_flags_of(listing: Listing, alone: Project) -> Bool {
+spec fn has_flags_of(listing: Listing, alone: LoneShot) -> Bool {
   (shot, versions) = (alone.shot, alone.versions)
   listing.cutting == versions.filter(it => Plan(shot, it).cut() is not none).map(it => it.name)
     and listing.enlarged == versions.filter(it => Plan(shot, it).is_enlarged()).map(it => it.name)
 }
 
-pub fn listing_of(alone: Project, id: Str, name: Name) -> Listing {
+pub fn listing_of(alone: LoneShot, id: Str, name: Name) -> Listing {
   claim result.id == id and result.name == name and has_flags_of(result, alone)
 
   var cutting = List<Name>(), enlarged = List<Name>()
@@ -32,11 +32,11 @@ pub fn listings(scene: Scene) -> List<Listing> {
   claim every i, clip in scene.clips {
     result[i].id == clip.id
       and result[i].name == clip.name
-      and has_flags_of(result[i], scene.project(i))
+      and has_flags_of(result[i], scene.alone(i))
   }
 
   clips = scene.clips
-  List.filled_by(clips.size, i => listing_of(scene.project(i), clips[i].id, clips[i].name))
+  List.filled_by(clips.size, i => listing_of(scene.alone(i), clips[i].id, clips[i].name))
 }
 
 // Names that differ only in case are the same, as versions' names are.
@@ -46,7 +46,7 @@ spec fn is_taken(name: Str, scene: Scene) -> Bool {
 
 // The shot at `now` in one scene is the one that was at `was` in the other, with all its figures.
 pub spec fn is_same_shot(after: Scene, now: Int, before: Scene, was: Int) -> Bool {
-  after.clips[now] == before.clips[was] and after.project(now) == before.project(was)
+  after.clips[now] == before.clips[was] and after.alone(now) == before.alone(was)
 }
 
 fn free_name(scene: Scene) -> Name {
@@ -69,7 +69,7 @@ pub fn add_copy(edit scene: Scene, index: Size, id: Str) {
   require index < scene.clips.size < most_shots
   spec before = old scene
   claim scene.clips.size == before.clips.size + 1
-  claim scene.project(index + 1) == before.project(index)
+  claim scene.alone(index + 1) == before.alone(index)
   claim scene.clips[index + 1].id == id and scene.clips[index + 1].name == free_name(before)
   claim every was in 0..before.clips.size {
     is_same_shot(scene, if was <= index { was } else { was + 1 }, before, was)
@@ -93,7 +93,7 @@ pub fn rename(edit scene: Scene, index: Size, name: Name) -> Bool {
     scene == before
   }
 
-  claim scene.clips.size == before.clips.size and scene.project(index) == before.project(index)
+  claim scene.clips.size == before.clips.size and scene.alone(index) == before.alone(index)
   claim every i in 0..scene.clips.size { i == index or is_same_shot(scene, i, before, i) }
 
   for i, clip in scene.clips {
@@ -186,7 +186,7 @@ fn has_changed(after: Scene, index: Size, before: Scene) -> Bool {
   require index < after.clips.size
 
   was = before.find(after.clips[index].id) else return true
-  after.clips[index].name != before.clips[was].name or after.project(index) != before.project(was)
+  after.clips[index].name != before.clips[was].name or after.alone(index) != before.alone(was)
 }
 
 // Where the one shot that has changed is, or none unless there's just one.

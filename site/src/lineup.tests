@@ -14,7 +14,7 @@ type Step = add | rename(Word) | move(u8) | remove
 
 test "the list agrees with a plain one of names and shots" (seed: u32, steps: List<(u8, Step)>) {
   var scene = usual_scene(seed, 3)
-  var model = List.filled_by(3, i => (Text(scene.clips[i].name), scene.project(i)))
+  var model = List.filled_by(3, i => (Text(scene.clips[i].name), scene.alone(i)))
   for number, (choice, step) in steps {
     index = Int(choice) % model.size
     names = model.map(it => it.0.lower_ascii())
@@ -44,7 +44,7 @@ test "the list agrees with a plain one of names and shots" (seed: u32, steps: Li
       }
     }
 
-    expect List.filled_by(scene.clips.size, i => (Text(scene.clips[i].name), scene.project(i)))
+    expect List.filled_by(scene.clips.size, i => (Text(scene.clips[i].name), scene.alone(i)))
       == model
   }
 }

@@ -1,7 +1,7 @@
 // A whole scene, as text that can go in an address.
 import codec
 import json
-import ./project { Project }
+import ./lone_shot { LoneShot }
 import ./scene { Scene }
 
 pub fn pack(shared: Scene) -> Text {
@@ -14,9 +14,9 @@ pub fn pack(shared: Scene) -> Text {
   codec.base64_url(json.encode(shared))
 }
 
-// A link from before there were scenes has one Project.
+// A link from before there were scenes has one LoneShot.
 pub fn unpack(text: Str) -> Scene? {
   bytes = try codec.from_base64_exact(text, codec.base64_url_safe)
   written = try bytes.utf8()
-  json.try_decode<Scene>(written) else Scene.of(try json.try_decode<Project>(written))
+  json.try_decode<Scene>(written) else Scene.of(try json.try_decode<LoneShot>(written))
 }

@@ -1,12 +1,12 @@
 import ./aspect { Aspect }
-import ./cases { ProjectCase, usual_scene }
+import ./cases { LoneShotCase, usual_scene }
 import ./geometry { Raster, Rect }
 import ./placing { Pan }
 import ./shot { Shot }
 import ./version { Version }
 
-test "any project comes back the same from its link" (case: ProjectCase) {
-  expect unpack(pack(Scene.of(case.project()))) == Scene.of(case.project())
+test "a scene of any one shot comes back the same from its link" (case: LoneShotCase) {
+  expect unpack(pack(Scene.of(case.alone()))) == Scene.of(case.alone())
 }
 
 test "a scene of any size comes back the same from its link" {
@@ -51,7 +51,7 @@ test "a link that was sent before still means the same" {
     pan: Pan { across: -12, down: 34 },
   }
 
-  expect unpack(codec.base64_url(sent)) == Scene.of(Project { shot, versions: [version] })
+  expect unpack(codec.base64_url(sent)) == Scene.of(LoneShot { shot, versions: [version] })
 }
 
 test "a link that breaks a limit is refused, and not rounded or trimmed" {
@@ -93,7 +93,7 @@ const sent_scene = concat([
 test "a link to a scene still means the same" {
   opened = try unpack(codec.base64_url(sent_scene))
   expect opened.clips.map(it => it.name) == ["Shot 1", "12A"]
-  expect Scene.of(opened.project(0)) == unpack(codec.base64_url(sent))
+  expect Scene.of(opened.alone(0)) == unpack(codec.base64_url(sent))
 }
 
 test "a link that breaks a rule of a scene is refused" {

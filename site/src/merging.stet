@@ -4,7 +4,7 @@ import ./aspect { Aspect }
 import ./lineup { is_same_shot }
 import ./placing { Pan }
 import ./plan { Plan }
-import ./project { Project }
+import ./lone_shot { LoneShot }
 import ./scene { Clip, Deliverable, Framing, Scene, framed, most_shots }
 import ./shot { Shot }
 import ./version { Name, longest_name }
@@ -24,7 +24,7 @@ spec fn have_same_figures(now: Plan, was: Plan) -> Bool {
 
 // The shot has all that was its own, and the same frame. Each of its versions is now the one at
 // its place, with the same framing and figures. Any other is centered, and isn't opened up.
-spec fn has_arrived(after: Project, before: Project, places: [Size]) -> Bool {
+spec fn has_arrived(after: LoneShot, before: LoneShot, places: [Size]) -> Bool {
   after.shot == Shot { ..before.shot, frame_aspect: after.shot.frame_aspect }
     and after.shot.frame() == before.shot.frame()
     and every position, was in before.versions {
@@ -58,7 +58,7 @@ pub fn add_shots(edit scene: Scene, other: Scene, prefix: Str) {
 
   claim if succeeds {
     every i in 0..other.clips.size {
-      has_arrived(scene.project(first + i), other.project(i), places_in(before, other))
+      has_arrived(scene.alone(first + i), other.alone(i), places_in(before, other))
     }
   }
 
@@ -89,7 +89,7 @@ pub fn add_shots(edit scene: Scene, other: Scene, prefix: Str) {
 
   scene.clips = clips
   prove every i in 0..other.clips.size {
-    has_arrived(scene.project(first + i), other.project(i), places)
+    has_arrived(scene.alone(first + i), other.alone(i), places)
   } by {
     reframing_keeps_figures(scene, first + i, other, i, places)
   }
@@ -110,7 +110,7 @@ fn places_in(scene: Scene, other: Scene) -> List<Size> {
 
   (ratio, needed) = (scene.frame_aspect, other.frame_aspect)
   for index in 0..other.clips.size {
-    shot = other.project(index).shot
+    shot = other.alone(index).shot
     prove if ratio == needed { Shot { ..shot, frame_aspect: ratio } == shot }
     if Shot { ..shot, frame_aspect: ratio }.frame() != shot.frame() {
       fail Refusal.needs_ratio(needed)
@@ -168,7 +168,7 @@ fn has_version(scene: Scene, name: Str) -> Bool {
 }
 
 // The figures are compared, and not the settings, since 2:1 is 4:2, and a multiple may not matter.
-fn keeps_figures(frame_aspect: Aspect, ours: Deliverable, alone: Project, position: Size) -> Bool {
+fn keeps_figures(frame_aspect: Aspect, ours: Deliverable, alone: LoneShot, position: Size) -> Bool {
   require position < alone.versions.size
 
   was = alone.versions[position]
@@ -181,12 +181,12 @@ fn keeps_figures(frame_aspect: Aspect, ours: Deliverable, alone: Project, positi
 fn suits_every_shot(scene: Scene, place: Size, other: Scene, position: Size) -> Bool {
   require place < scene.deliverables.size and position < other.deliverables.size
   claim result == every index in 0..other.clips.size {
-    keeps_figures(scene.frame_aspect, scene.deliverables[place], other.project(index), position)
+    keeps_figures(scene.frame_aspect, scene.deliverables[place], other.alone(index), position)
   }
 
   ours = scene.deliverables[place]
   for index in 0..other.clips.size {
-    if not keeps_figures(scene.frame_aspect, ours, other.project(index), position) { return false }
+    if not keeps_figures(scene.frame_aspect, ours, other.alone(index), position) { return false }
   }
 
   true

@@ -1,7 +1,7 @@
 import ./bars { Layout }
 import ./cases { usual_scene }
 import ./geometry { Raster, Rect }
-import ./project { Project }
+import ./lone_shot { LoneShot }
 import ./protection { Margins }
 import ./scaling { Factor, Stretch }
 import ./version { Picture, Version }
@@ -32,8 +32,8 @@ test "the hundredth shot has a name even when the others have every number up to
   expect name_among(names, "Kitchen wide, take t (2)") == "Kitchen wide, take (101)"
 }
 
-fn sample_with(make_change: fn(edit Project)) -> Scene {
-  var changed = project.sample
+fn sample_with(make_change: fn(edit LoneShot)) -> Scene {
+  var changed = lone_shot.sample
   make_change(edit changed)
   Scene.of(changed)
 }
@@ -62,7 +62,7 @@ fn figures(plan: Plan) -> Figures {
 }
 
 fn figures_of(scene: Scene, index: Size) -> List<Figures> {
-  scene.project(index).plans().map(figures)
+  scene.alone(index).plans().map(figures)
 }
 
 test "the shots are named in order, so one can take the name that the next had" {
@@ -94,7 +94,7 @@ test "another ratio is refused, unless it comes to the same figures" {
 }
 
 test "a ratio is refused if it would change just the frame, or just a picture" {
-  var opened_up = Project { ..copy project.sample, versions: [version.vertical] }
+  var opened_up = LoneShot { ..copy lone_shot.sample, versions: [version.vertical] }
   ours = Scene.of(opened_up)
   opened_up.shot.frame_aspect = Aspect { across: 2, down: 1 }
   expect merged(ours, Scene.of(opened_up)) fails :needs_ratio(_)
@@ -105,7 +105,7 @@ test "a ratio is refused if it would change just the frame, or just a picture" {
     it.shot.frame_aspect = Aspect { across: 2400, down: 1000 }
   })
 
-  shot = other.project(0).shot
+  shot = other.alone(0).shot
   expect Shot { ..shot, frame_aspect: aspect.scope }.frame() == shot.frame()
   expect merged(scene.sample, other) fails :needs_ratio(_)
 }
@@ -150,7 +150,7 @@ test "two versions of one size keep their own framings, and can't share one of h
     it.put(Version { ..twin, name })
   })
 
-  expect merged(ours, other).project(1).versions.map(it => it.pan.across) == [0, 0, 0, 320]
+  expect merged(ours, other).alone(1).versions.map(it => it.pan.across) == [0, 0, 0, 320]
 }
 
 type Difference = turn_round | recolor | rename(u8) | add | remove(u8) | picture(u8, Picture)
@@ -161,7 +161,7 @@ test "shots are added with their figures, or else not at all" (
   differences: List<Difference>,
 ) {
   other = usual_scene(seed, 3)
-  var alone = other.project(0)
+  var alone = other.alone(0)
   var origins: List<Size?> = List.filled_by(alone.versions.size, i => some(i))
   for number, difference in differences {
     size = alone.versions.size
@@ -196,10 +196,10 @@ test "shots are added with their figures, or else not at all" (
   }
 
   // This is what each shot would be like under her versions.
-  var wanted = List<Project>()
+  var wanted = List<LoneShot>()
   var keeps_all = origins.count(it => it is not none) == other.deliverables.size
   for index in 0..3 {
-    was = other.project(index)
+    was = other.alone(index)
     var versions = List<Version>()
     for place, ours in alone.versions {
       centered = Version { ..ours, is_opened_up: false, pan: placing.Pan {} }
@@ -210,13 +210,13 @@ test "shots are added with their figures, or else not at all" (
       versions.push(now)
     }
 
-    wanted.push(Project { ..was, versions })
+    wanted.push(LoneShot { ..was, versions })
   }
 
   var ours = Scene.of(alone)
   if keeps_all {
     add_shots(edit ours, other, "added ")
-    expect List.filled_by(ours.clips.size, i => ours.project(i)) == [alone] + wanted
+    expect List.filled_by(ours.clips.size, i => ours.alone(i)) == [alone] + wanted
   } else {
     expect add_shots(edit ours, other, "added ") fails :needs_version(_)
     expect ours == Scene.of(alone)

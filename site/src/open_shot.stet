@@ -1,21 +1,21 @@
 // The shot that this tab has open, as the page shows it.
 import ./editor
 import ./lineup { best_choice, choices_from }
-import ./project { Project }
+import ./lone_shot { LoneShot }
 import ./store
 
 // The open shot comes first, and then those that would take its place.
 var choices = choices_from(store.scene, 0)
 
 // The open shot in the middle of a gesture. It's saved, as one step, when the gesture ends.
-var draft: Project? = none
+var draft: LoneShot? = none
 
 pub live index = best_choice(store.scene, @choices)
 pub live id = store.scene.clips[@index].id
 pub live name = store.scene.clips[@index].name
-pub live project = @draft else store.scene.project(@index)
-pub live shot = @project.shot
-pub live plans = @project.plans()
+pub live alone = @draft else store.scene.alone(@index)
+pub live shot = @alone.shot
+pub live plans = @alone.plans()
 
 pub fn go_to(shot_id: Str) {
   if store.scene.find(shot_id) is some(position) { settle_at(position) }
@@ -32,12 +32,12 @@ fn settle_at(position: Size) {
 
 // Shows a change without saving it, in place of any earlier preview. `editor.commit` or
 // `drop_draft` has to follow.
-pub fn preview(make_change: fn(edit Project)) {
-  var next = store.scene.project(@index)
+pub fn preview(make_change: fn(edit LoneShot)) {
+  var next = store.scene.alone(@index)
   make_change(edit next)
   @draft = next
 }
 
-pub fn take_draft() -> Project? { @draft.take() }
+pub fn take_draft() -> LoneShot? { @draft.take() }
 
 pub fn drop_draft() { @draft = none }

@@ -1,12 +1,12 @@
 // Shots that go to the same deliveries. What they share is kept once, so they can't disagree on it.
-// Each is worked on as a Project, which is all that the other rules know of.
+// Each is worked on as a LoneShot, which is all that the other rules know of.
 import json { Json }
 import unicode
 import ./aspect { Aspect }
 import ./geometry { Multiple, Raster, Rect }
 import ./placing { Pan }
 import ./plan { Plan }
-import ./project { Project, most_versions }
+import ./lone_shot { LoneShot, most_versions }
 import ./shot { Coverage, Shot, Squeeze, Zoom }
 import ./version { Name, Picture, Version }
 
@@ -49,7 +49,7 @@ pub data Scene is Json { frame_aspect: Aspect, deliverables: List<Deliverable>, 
     and are_distinct(clips.map(it => it.id))
     and are_distinct(clips.map(it => Text(it.name)))
 
-// This is the rule of a Project's versions.
+// This is the rule of a LoneShot's versions.
 fn have_distinct_colors(all: [Deliverable]) -> Bool {
   all.all(one => one.id < most_versions and all.count(it => it.id == one.id) == 1)
 }
@@ -74,7 +74,7 @@ fn deliverable_of(version: Version) -> Deliverable {
   Deliverable { id, name, delivery, multiple, picture }
 }
 
-fn clip_of(alone: Project, id: Str, name: Name) -> Clip {
+fn clip_of(alone: LoneShot, id: Str, name: Name) -> Clip {
   Shot { recorded, squeeze, frame_coverage, crop_multiple, region, is_protecting, zoom, .. } =
     alone.shot
   framings = alone.versions.map(it => Framing { is_opened_up: it.is_opened_up, pan: it.pan })
@@ -92,11 +92,11 @@ fn clip_of(alone: Project, id: Str, name: Name) -> Clip {
   }
 }
 
-pub const sample = Scene.of(project.sample)
+pub const sample = Scene.of(lone_shot.sample)
 
-pub fn Scene.of(alone: Project) -> Scene {
+pub fn Scene.of(alone: LoneShot) -> Scene {
   claim never panics
-  claim result.clips.size == 1 and result.clips[0].name == "Shot 1" and result.project(0) == alone
+  claim result.clips.size == 1 and result.clips[0].name == "Shot 1" and result.alone(0) == alone
 
   Scene {
     frame_aspect: alone.shot.frame_aspect,
@@ -108,7 +108,7 @@ pub fn Scene.of(alone: Project) -> Scene {
 pub fn Scene.find(self, id: Str) -> Size? { @clips.find_where(it => it.id == id) }
 
 // One shot, as it would be by itself.
-pub fn Scene.project(self, index: Size) -> Project {
+pub fn Scene.alone(self, index: Size) -> LoneShot {
   require index < @clips.size
   claim never panics
 
@@ -121,7 +121,7 @@ pub fn Scene.project(self, index: Size) -> Project {
     counts_agree(versions, @deliverables, version.id)
   }
 
-  Project {
+  LoneShot {
     shot: Shot {
       recorded,
       squeeze,
@@ -138,14 +138,14 @@ pub fn Scene.project(self, index: Size) -> Project {
 
 // Every version of every shot.
 pub fn Scene.plans(self) -> List<Plan> {
-  List.filled_by(@clips.size, i => @project(i).plans()).flat_map(it => it)
+  List.filled_by(@clips.size, i => @alone(i).plans()).flat_map(it => it)
 }
 
 // A version has the same picture and bars in every shot, so its bars never jump at a cut.
 pub proof fn bars_never_jump(scene: Scene, one: Size, other: Size) {
   require one < scene.clips.size and other < scene.clips.size
 
-  spec (first, second) = (scene.project(one), scene.project(other))
+  spec (first, second) = (scene.alone(one), scene.alone(other))
   claim first.versions.size == second.versions.size
   claim every i, version in first.versions {
     version.id == second.versions[i].id
@@ -154,7 +154,7 @@ pub proof fn bars_never_jump(scene: Scene, one: Size, other: Size) {
 }
 
 // They have the same ratio and versions, apart from how each version is framed.
-spec fn share_all(one: Project, other: Project) -> Bool {
+spec fn share_all(one: LoneShot, other: LoneShot) -> Bool {
   one.shot.frame_aspect == other.shot.frame_aspect
     and one.versions.size == other.versions.size
     and every i, version in one.versions {
@@ -165,7 +165,7 @@ spec fn share_all(one: Project, other: Project) -> Bool {
 
 // The shot has lost nothing of its own. A version that's new to it is centered, and isn't opened
 // up.
-spec fn keeps_its_own(after: Project, before: Project) -> Bool {
+spec fn keeps_its_own(after: LoneShot, before: LoneShot) -> Bool {
   after.shot == Shot { ..before.shot, frame_aspect: after.shot.frame_aspect }
     and every version in after.versions {
       own = (version.is_opened_up, version.pan)
@@ -175,23 +175,23 @@ spec fn keeps_its_own(after: Project, before: Project) -> Bool {
 }
 
 // Takes a change to one shot. Its ratio and its versions become every shot's.
-pub fn Scene.put(edit self, index: Size, changed: Project) {
+pub fn Scene.put(edit self, index: Size, changed: LoneShot) {
   require index < @clips.size
   spec before = old self
-  claim @clips.size == before.clips.size and @project(index) == changed
+  claim @clips.size == before.clips.size and @alone(index) == changed
   claim every i, was in before.clips { @clips[i].id == was.id and @clips[i].name == was.name }
   claim every i in 0..@clips.size {
-    i == index or share_all(@project(i), changed) and keeps_its_own(@project(i), before.project(i))
+    i == index or share_all(@alone(i), changed) and keeps_its_own(@alone(i), before.alone(i))
   }
 
   // Changing what's a shot's own never changes another shot.
-  claim if share_all(changed, before.project(index)) {
-    every i in 0..@clips.size { i == index or @project(i) == before.project(i) }
+  claim if share_all(changed, before.alone(index)) {
+    every i in 0..@clips.size { i == index or @alone(i) == before.alone(i) }
   }
 
   proof ids_differ(@deliverables)
   deliverables = changed.versions.map(deliverable_of)
-  prove if share_all(changed, @project(index)) { deliverables == @deliverables }
+  prove if share_all(changed, @alone(index)) { deliverables == @deliverables }
   var clips = copy @clips
   if deliverables != @deliverables {
     clips =
@@ -202,9 +202,7 @@ pub fn Scene.put(edit self, index: Size, changed: Project) {
 
   // allow(slow-guard): it's one pass over at most 100 shots, when a change is saved.
   self = Scene { frame_aspect: changed.shot.frame_aspect, deliverables, clips }
-  prove every i in 0..@clips.size {
-    i == index or keeps_its_own(@project(i), before.project(i))
-  } by {
+  prove every i in 0..@clips.size { i == index or keeps_its_own(@alone(i), before.alone(i)) } by {
     if i != index { framings_follow_ids(self, before, i) }
   }
 }
@@ -218,7 +216,7 @@ fn Scene.framing(self, clip: Clip, id: u8) -> Framing {
 pub fn Scene.with_ids(self, prefix: Str) -> Scene {
   claim result.clips.size == @clips.size
   claim every i, was in @clips {
-    result.clips[i].name == was.name and result.project(i) == @project(i)
+    result.clips[i].name == was.name and result.alone(i) == @alone(i)
   }
 
   // allow(slow-guard): it's one pass over at most 100 shots.

@@ -1,8 +1,8 @@
-import ./cases { ProjectCase, usual_scene }
+import ./cases { LoneShotCase, usual_scene }
 import ./dragging { drag }
 
-test "a project comes back the same from a scene of it alone" (case: ProjectCase) {
-  expect Scene.of(case.project()).project(0) == case.project()
+test "a shot comes back the same from a scene of it alone" (case: LoneShotCase) {
+  expect Scene.of(case.alone()).alone(0) == case.alone()
 }
 
 // There are few ids, so that one that's been removed is often used again.
@@ -23,7 +23,7 @@ type SharedChange =
 
 type Step = own(OwnChange) | shared(SharedChange)
 
-fn OwnChange.make(self, edit alone: Project) {
+fn OwnChange.make(self, edit alone: LoneShot) {
   match self {
     :zoom(zoom) => alone.shot.zoom = zoom
     :squeeze(squeeze) => alone.shot.squeeze = squeeze
@@ -33,7 +33,7 @@ fn OwnChange.make(self, edit alone: Project) {
   }
 }
 
-fn SharedChange.make(self, edit alone: Project) {
+fn SharedChange.make(self, edit alone: LoneShot) {
   match self {
     :ratio(ratio) => alone.shot.frame_aspect = ratio
     :picture(id, picture) => alone.change_version(id, it => it.picture = picture)
@@ -42,8 +42,8 @@ fn SharedChange.make(self, edit alone: Project) {
   }
 }
 
-fn shots_of(scene: Scene) -> List<Project> {
-  List.filled_by(scene.clips.size, i => scene.project(i))
+fn shots_of(scene: Scene) -> List<LoneShot> {
+  List.filled_by(scene.clips.size, i => scene.alone(i))
 }
 
 // The model is what she did before there were scenes. She kept each shot by itself, and made a
@@ -53,7 +53,7 @@ test "a scene agrees with its shots kept apart" (seed: u32, steps: List<(u8, Ste
   var model = shots_of(scene)
   for (choice, step) in steps {
     index = Int(choice) % model.size
-    var changed = scene.project(index)
+    var changed = scene.alone(index)
     match step {
       :own(change) => {
         change.make(edit changed)
@@ -74,13 +74,13 @@ test "a scene agrees with its shots kept apart" (seed: u32, steps: List<(u8, Ste
 
 test "a version that takes a removed one's color doesn't take its framing" {
   var scene = usual_scene(1, 3)
-  scene.put(0, project.sample)
-  scene.put(1, project.sample)
-  var changed = scene.project(0)
+  scene.put(0, lone_shot.sample)
+  scene.put(1, lone_shot.sample)
+  var changed = scene.alone(0)
   changed.remove(1)
   scene.put(0, changed)
   changed.put(changed.new_version() else panic("there's room"))
   scene.put(0, changed)
-  expect scene.project(1).versions.map(it => (it.id, it.is_opened_up, it.pan.across))
+  expect scene.alone(1).versions.map(it => (it.id, it.is_opened_up, it.pan.across))
     == [(0, false, 0), (2, true, 0), (1, false, 0)]
 }

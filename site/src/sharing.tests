@@ -1,6 +1,6 @@
 import test_tabs { css, open_tab }
-import ./cases { page_projects }
-import ./project
+import ./cases { page_shots }
+import ./lone_shot
 import ./reading { checks, enter }
 
 with test_tabs
@@ -25,7 +25,7 @@ test "a link opens the same figures elsewhere, once, and can be undone" {
 test "my own shot outlasts a link that's opened in a new tab, looked at and closed" {
   mine = open_tab("/")
   enter(mine, "Zoom", "112.5")
-  open_tab("/#{pack(Scene.of(page_projects[1]))}").close()
+  open_tab("/#{pack(Scene.of(page_shots[1]))}").close()
   expect mine.value("Zoom") == "137.2" and mine.is_disabled("Undo")
   mine.click("Earlier scenes")
   mine.click(
@@ -39,9 +39,9 @@ test "a link that's been cut short changes nothing" {
   expect tab.is_visible("That link is damaged, so nothing was changed.") and tab.is_disabled("Undo")
 }
 
-test "a project is the same once it's been opened, saved and copied again" {
+test "a shot is the same once it's been opened, saved and copied again" {
   set_time_limit(3m)
-  sent = page_projects[each(0..page_projects.size)]
+  sent = page_shots[each(0..page_shots.size)]
   tab = open_tab("/#{pack(Scene.of(sent))}")
   tab.reload()
   tab.click("Copy link")
@@ -50,7 +50,7 @@ test "a project is the same once it's been opened, saved and copied again" {
 }
 
 test "an unusual multiple from a link is shown, and isn't left blank" {
-  var sent = project.sample
+  var sent = lone_shot.sample
   sent.shot.crop_multiple = 7
   sent.versions[1].multiple = 3
   tab = open_tab("/#{pack(Scene.of(sent))}")

@@ -85,7 +85,7 @@ fn cells_of(shot_name: Str, plan: Plan) -> List<(Text, Text)> {
 pub fn csv_of(scene: Scene) -> Text {
   var writer = csv.Writer.for_people(',', [:words, :words])
   for position, clip in scene.clips {
-    for index, plan in scene.project(position).plans() {
+    for index, plan in scene.alone(position).plans() {
       cells = cells_of(clip.name, plan)
       if position == 0 and index == 0 { writer.write_row(cells.map(cell => cell.0)) }
       writer.write_row(cells.map(cell => cell.1))

@@ -1,5 +1,5 @@
 import ./bars { Layout }
-import ./cases { ProjectCase, usual_scene }
+import ./cases { LoneShotCase, usual_scene }
 import ./figures { Figures, decimals_in, integers_in, strip }
 import ./geometry { Extent, Rect }
 import ./shot { Percentage, Shot, Zoom }
@@ -28,7 +28,7 @@ pub fn check_row(cells: [Text], shot: Shot, version: Version) {
 pub fn check_download(text: Str, scene: Scene) {
   var reader = csv.named_reader(text, ',')
   for index, clip in scene.clips {
-    alone = scene.project(index)
+    alone = scene.alone(index)
     for version in alone.versions {
       expect reader.next()
       check_line(reader, alone.shot, version)
@@ -106,11 +106,11 @@ fn pixels(line: csv.Reader, column: Str) -> Int {
 }
 
 test "a row of the sheet adds up, stays inside the recording and has the right flags" (
-  case: ProjectCase,
+  case: LoneShotCase,
 ) {
-  project = case.project()
-  for version in project.versions {
-    row = row_of(Plan(project.shot, version))
+  alone = case.alone()
+  for version in alone.versions {
+    row = row_of(Plan(alone.shot, version))
     cells = [
       row.name,
       row.crop,
@@ -123,15 +123,15 @@ test "a row of the sheet adds up, stays inside the recording and has the right f
       row.stretch,
       row.flags,
     ]
-    check_row(cells, project.shot, version)
+    check_row(cells, alone.shot, version)
     expect row.id == version.id
   }
 }
 
 test "a line of the download adds up, stays inside the recording and has the right flags" (
-  case: ProjectCase,
+  case: LoneShotCase,
 ) {
-  scene = Scene.of(case.project())
+  scene = Scene.of(case.alone())
   check_download(csv_of(scene), scene)
 }
 

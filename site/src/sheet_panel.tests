@@ -1,7 +1,7 @@
 import csv
 import test_tabs { css, open_tab }
 import ./link { pack }
-import ./project
+import ./lone_shot
 import ./reading { enter, open_pair }
 import ./scene { Scene }
 
@@ -50,7 +50,7 @@ test "uneven bars are given the same way round in the sheet, the download and th
 }
 
 test "a spreadsheet is told that the download is UTF-8, and that a name is only a name" {
-  var sent = project.sample
+  var sent = lone_shot.sample
   sent.versions[1].name = "Carré"
   sent.versions[2].name = "9:16"
   tab = open_tab("/#{pack(Scene.of(sent))}")

@@ -5,7 +5,7 @@ import page
 import storage
 import widgets/toasts
 import ./earlier { Entry, listed }
-import ./project { Project }
+import ./lone_shot { LoneShot }
 import ./scene { Scene }
 
 const prefix = "earlier-scene/"
@@ -16,13 +16,13 @@ const shot_prefix = "earlier/"
 const undated_key = "earlier"
 
 // The page once kept them all in this one list, with no times. Nothing is added to it.
-live undated = storage.slot(undated_key, List<Project>())
+live undated = storage.slot(undated_key, List<LoneShot>())
 var dated = read_dated()
 live other_tabs = storage.watch("earlier", on.outside_change: @dated = read_dated())
 
 pub live entries = listed(
   @dated.values().filter_map(it => it)
-    + @undated.value.map(project => Entry { scene: Scene.of(project), set_aside_at: none })
+    + @undated.value.map(alone => Entry { scene: Scene.of(alone), set_aside_at: none })
 )
 
 live unreadable_keys: List<Text> = @dated.keys().filter(key => @dated[key] is none)

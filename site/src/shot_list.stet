@@ -132,7 +132,7 @@ fn open_by_key(event: KeyEvent) {
 // The open shot's row follows a drag, which costs the other rows nothing.
 view Row(saved: Listing) {
   live is_open = saved.id == open_shot.id
-  live shown = if @is_open { listing_of(open_shot.project, saved.id, saved.name) } else { saved }
+  live shown = if @is_open { listing_of(open_shot.alone, saved.id, saved.name) } else { saved }
 
   <button
     class="plain opener"

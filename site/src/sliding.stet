@@ -1,7 +1,7 @@
 // "Slide all", which does "Slide to keep it" wherever a card would offer that.
 import ./placing { Pan }
 import ./plan { Plan }
-import ./project { Project }
+import ./lone_shot { LoneShot }
 import ./scene { Scene }
 import ./version { Version }
 import ./zoom_limit { zoom_to_keep_region }
@@ -17,7 +17,7 @@ pub fn can_slide(plan: Plan) -> Bool {
   plan.cut() is not none and plan.rescuing_pan() is not none
 }
 
-// The move is the one that `Project.rescue` makes. Any other version is left just as it was.
+// The move is the one that `LoneShot.rescue` makes. Any other version is left just as it was.
 spec fn is_slid(after: Version, before: Plan) -> Bool {
   if offers_slide(before) {
     after == Version { ..before.version, pan: after.pan }
@@ -39,16 +39,16 @@ fn slid(plan: Plan) -> Version {
 }
 
 // Nothing changes but those moves, so no zoom does.
-spec fn is_all_slid(after: Project, before: Project) -> Bool {
+spec fn is_all_slid(after: LoneShot, before: LoneShot) -> Bool {
   after.shot == before.shot
     and after.versions.size == before.versions.size
     and every i, was in before.versions { is_slid(after.versions[i], Plan(before.shot, was)) }
 }
 
-fn all_slid(alone: Project) -> Project {
+fn all_slid(alone: LoneShot) -> LoneShot {
   claim is_all_slid(result, alone)
 
-  Project { ..alone, versions: alone.plans().map(slid) }
+  LoneShot { ..alone, versions: alone.plans().map(slid) }
 }
 
 pub fn slide_all(edit scene: Scene) {
@@ -57,7 +57,7 @@ pub fn slide_all(edit scene: Scene) {
   claim every i, was in before.clips {
     scene.clips[i].id == was.id
       and scene.clips[i].name == was.name
-      and is_all_slid(scene.project(i), before.project(i))
+      and is_all_slid(scene.alone(i), before.alone(i))
   }
 
   for index in 0..scene.clips.size {
@@ -65,9 +65,9 @@ pub fn slide_all(edit scene: Scene) {
       scene.clips[i].id == was.id and scene.clips[i].name == was.name
     }
 
-    invariant every done in 0..index { is_all_slid(scene.project(done), before.project(done)) }
-    invariant every next in index..scene.clips.size { scene.project(next) == before.project(next) }
+    invariant every done in 0..index { is_all_slid(scene.alone(done), before.alone(done)) }
+    invariant every next in index..scene.clips.size { scene.alone(next) == before.alone(next) }
 
-    scene.put(index, all_slid(scene.project(index)))
+    scene.put(index, all_slid(scene.alone(index)))
   }
 }

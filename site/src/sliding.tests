@@ -1,9 +1,9 @@
 import test_tabs { BrowserTab, css, open_tab }
-import ./cases { ProjectCase, usual_scene }
+import ./cases { LoneShotCase, usual_scene }
 import ./reading { enter, open_name, sheet_crops, shot_names, shot_row }
 
 // She goes through the cards, and presses each button that says "Slide to keep it".
-fn by_hand(take alone: Project) -> (Project, Int) {
+fn by_hand(take alone: LoneShot) -> (LoneShot, Int) {
   var presses = 0
   for plan in alone.plans() {
     if plan.cut() is none or zoom_to_keep_region(plan.shot, plan.version) != plan.shot.zoom {
@@ -21,17 +21,17 @@ fn check_against_hand(before: Scene) {
   var after = copy before, presses = 0
   slide_all(edit after)
   for index in 0..before.clips.size {
-    (wanted, count) = by_hand(before.project(index))
-    expect after.project(index) == wanted
+    (wanted, count) = by_hand(before.alone(index))
+    expect after.alone(index) == wanted
     presses += count
   }
 
   expect before.plans().count(can_slide) == presses and not after.plans().any(can_slide)
 }
 
-test "sliding a scene is the same as sliding each card by hand" (seed: u32, case: ProjectCase) {
+test "sliding a scene is the same as sliding each card by hand" (seed: u32, case: LoneShotCase) {
   check_against_hand(usual_scene(seed, 5))
-  check_against_hand(Scene.of(case.project()))
+  check_against_hand(Scene.of(case.alone()))
 }
 
 fn lefts(tab: BrowserTab, name: Str) -> List<Text> {

@@ -1,5 +1,5 @@
 import ./bars { Layout }
-import ./cases { ProjectCase }
+import ./cases { LoneShotCase }
 import ./figures { Figures, decimals_in, integers_in, strip }
 import ./geometry { Extent }
 import ./version { Version }
@@ -44,12 +44,12 @@ fn figures_in(crop: Step, bars: Step) -> Figures {
   }
 }
 
-test "the filter crops inside the recording, and pads to the delivery" (case: ProjectCase) {
-  for plan in case.project().plans() { check_filter(ffmpeg_filter(plan), plan.shot, plan.version) }
+test "the filter crops inside the recording, and pads to the delivery" (case: LoneShotCase) {
+  for plan in case.alone().plans() { check_filter(ffmpeg_filter(plan), plan.shot, plan.version) }
 }
 
-test "the sums in the working come out, and agree from step to step" (case: ProjectCase) {
-  for plan in case.project().plans() {
+test "the sums in the working come out, and agree from step to step" (case: LoneShotCase) {
+  for plan in case.alone().plans() {
     [unsqueeze, frame, crop, scale, bars, _] = steps_of(plan) else panic("there are six steps")
     (shot, figures) = (plan.shot, figures_in(crop, bars))
     figures.check(shot, plan.version)
@@ -74,8 +74,8 @@ test "the sums in the working come out, and agree from step to step" (case: Proj
   }
 }
 
-test "the working gives the room on the right sides" (case: ProjectCase) {
-  for plan in case.project().plans() {
+test "the working gives the room on the right sides" (case: LoneShotCase) {
+  for plan in case.alone().plans() {
     (step, room) = (steps_of(plan)[5], plan.room())
     expect integers_of(step) == [
       room.left + room.right,

@@ -2,14 +2,14 @@
 import storage
 import widgets/toasts
 import ./editor
-import ./project
+import ./lone_shot
 import ./scene { Scene }
 
 live slot = storage.slot("scene", scene.sample, on.outside_change: editor.follow_other_tab())
 
 // The page once saved one shot here, which stands in until a scene is saved. A scene has another
 // key, or a tab that still runs that page would write over it.
-live old_slot = storage.slot("project", project.sample)
+live old_slot = storage.slot("project", lone_shot.sample)
 live has_scene = @slot.found is not none or @slot.is_unreadable
 
 // If the last save failed, this is still the scene that it tried to save.

@@ -14,8 +14,8 @@ import ./zoom_limit { zoom_to_keep_region }
 pub view VersionCards() {
   var is_adding = false
   var editing_id: u8? = none
-  live next = open_shot.project.new_version()
-  live edited = open_shot.project.versions.first_where(it => it.id == @editing_id)
+  live next = open_shot.alone.new_version()
+  live edited = open_shot.alone.versions.first_where(it => it.id == @editing_id)
 
   // If another tab takes away what a dialog is for, it mustn't open again by itself later.
   task close_stale_dialogs {

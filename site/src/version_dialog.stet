@@ -7,7 +7,7 @@ import ./selection
 import ./version { Version }
 import ./version_form { Form, Preset }
 
-// `version` has to follow the project, which another tab may change while the dialog is open.
+// `version` has to follow the scene, which another tab may change while the dialog is open.
 pub view VersionDialog(title: Str, version: Version, on.close) {
   var entries = Form.of(version)
   var followed = Form.of(version)
@@ -21,7 +21,7 @@ pub view VersionDialog(title: Str, version: Version, on.close) {
   }
 
   fn save() {
-    edited = @entries.applied_to(version, open_shot.project.versions) catch mistake {
+    edited = @entries.applied_to(version, open_shot.alone.versions) catch mistake {
       @advice = mistake.advice
       return
     }

@@ -2,7 +2,7 @@
 import ./geometry { Extent }
 import ./merging { Refusal }
 import ./plan { Plan }
-import ./project { Project }
+import ./lone_shot { LoneShot }
 import ./protection { Margins }
 import ./scaling { Stretch }
 import ./scene { Scene, most_shots }
@@ -26,10 +26,10 @@ pub fn scene_text(scene: Scene) -> Text {
   "{scene.clips[0].name} · {scene.clips.size.with_noun("shot", "shots")}"
 }
 
-// Enough to tell one project from another, in a list.
-pub fn project_text(project: Project) -> Text {
-  names = project.versions.map(it => it.name).join(", ")
-  "{size_text(project.shot.recorded.extent())} at {short(project.shot.zoom)}%: {names}"
+// Enough to tell one shot from another, in a list.
+pub fn shot_text(alone: LoneShot) -> Text {
+  names = alone.versions.map(it => it.name).join(", ")
+  "{size_text(alone.shot.recorded.extent())} at {short(alone.shot.zoom)}%: {names}"
 }
 
 // The space before "px" doesn't break.

@@ -1,4 +1,4 @@
-import ./cases { ProjectCase }
+import ./cases { LoneShotCase }
 import ./figures { integers_in, numbers_in }
 import ./shot { Percentage, Zoom }
 
@@ -30,14 +30,14 @@ fn check_verdict(shot: Shot, versions: [Version]) {
   expect verdict.starts_with("This is the limit") == (shot.zoom == stated)
 }
 
-test "the verdict gives the true limit, and names the versions at fault" (case: ProjectCase) {
-  project = case.project()
-  versions = project.versions.map(it => Version { ..it, name: "<{Char('A' + it.id)}>" })
-  check_verdict(project.shot, versions)
+test "the verdict gives the true limit, and names the versions at fault" (case: LoneShotCase) {
+  alone = case.alone()
+  versions = alone.versions.map(it => Version { ..it, name: "<{Char('A' + it.id)}>" })
+  check_verdict(alone.shot, versions)
 
   // A generated zoom is seldom just at a version's limit.
-  for zoom in versions.filter_map(it => Zoom.of(sharp_limit(project.shot, it))) {
-    check_verdict(Shot { ..project.shot, zoom }, versions)
+  for zoom in versions.filter_map(it => Zoom.of(sharp_limit(alone.shot, it))) {
+    check_verdict(Shot { ..alone.shot, zoom }, versions)
   }
 }
 
@@ -51,8 +51,8 @@ test "a cut names each side that loses pixels, and no other" {
   expect text.contains("4000 px at the bottom") == (bottom > 0)
 }
 
-test "an enlargement is stated for just the directions that have one" (case: ProjectCase) {
-  for plan in case.project().plans() {
+test "an enlargement is stated for just the directions that have one" (case: LoneShotCase) {
+  for plan in case.alone().plans() {
     (text, crop, picture) = (enlargement_text(plan), plan.crop.extent(), plan.layout.picture())
     expect text.contains("×{plan.scale_across()} across") == (picture.width > crop.width)
     expect text.contains("×{plan.scale_down()} down") == (picture.height > crop.height)

@@ -14,11 +14,11 @@ pub view Working() {
       <tabs.Tabs
         id="working"
         aria-label="Version"
-        items={open_shot.project.versions.map(it => it.id)}
+        items={open_shot.alone.versions.map(it => it.id)}
         selected={plan.version.id}
         on.select={selection.select(value)}
       >
-        view label(id) { {open_shot.project.version(id)?.name else ""} }
+        view label(id) { {open_shot.alone.version(id)?.name else ""} }
       </tabs.Tabs>
     </header>
     <tabs.Panel id="working">

@@ -26,7 +26,7 @@ fn slide_to(whole_percent: Int) {
 }
 
 pub view ZoomPanel() {
-  (shot, versions) = (open_shot.shot, open_shot.project.versions)
+  (shot, versions) = (open_shot.shot, open_shot.alone.versions)
   limit = shared_sharp_limit(shot, versions)
 
   <section class="panel zoom" aria-label="Zoom and its limit">

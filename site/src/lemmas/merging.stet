@@ -3,7 +3,7 @@ part of merging
 
 spec fn keeps_frames(frame_aspect: Aspect, other: Scene) -> Bool {
   every index in 0..other.clips.size {
-    shot = other.project(index).shot
+    shot = other.alone(index).shot
     Shot { ..shot, frame_aspect }.frame() == shot.frame()
   }
 }
@@ -37,9 +37,9 @@ proof fn same_deliveries_suit(scene: Scene, other: Scene, position: Size) {
   if not have_same_deliveries(scene, other) { return }
 
   prove every index in 0..other.clips.size {
-    keeps_figures(scene.frame_aspect, scene.deliverables[position], other.project(index), position)
+    keeps_figures(scene.frame_aspect, scene.deliverables[position], other.alone(index), position)
   } by {
-    alone = other.project(index)
+    alone = other.alone(index)
     was = alone.versions[position]
     prove framed(scene.deliverables[position], Framing {
       is_opened_up: was.is_opened_up,
@@ -59,9 +59,9 @@ proof fn reframing_keeps_figures(scene: Scene, now: Size, other: Scene, was: Siz
   require places.size == other.deliverables.size and are_fit(places, scene, other)
   require keeps_frames(scene.frame_aspect, other)
   require is_reframed(scene.clips[now], other.clips[was], places, scene.deliverables.size)
-  claim has_arrived(scene.project(now), other.project(was), places)
+  claim has_arrived(scene.alone(now), other.alone(was), places)
 
-  spec (after, before) = (scene.project(now), other.project(was))
+  spec (after, before) = (scene.alone(now), other.alone(was))
   prove after.shot == Shot { ..before.shot, frame_aspect: scene.frame_aspect }
   prove every position, version in before.versions {
     arrived = after.versions[places[position]]

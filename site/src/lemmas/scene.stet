@@ -26,9 +26,9 @@ proof fn framings_follow_ids(after: Scene, before: Scene, index: Size) {
     after.clips[index].framings[k] == before.framing(before.clips[index], deliverable.id)
   }
 
-  claim keeps_its_own(after.project(index), before.project(index))
+  claim keeps_its_own(after.alone(index), before.alone(index))
 
-  spec (now, then) = (after.project(index).versions, before.project(index).versions)
+  spec (now, then) = (after.alone(index).versions, before.alone(index).versions)
   prove every k in 0..now.size {
     now[k] == framed(after.deliverables[k], after.clips[index].framings[k])
   }

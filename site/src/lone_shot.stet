@@ -1,4 +1,4 @@
-// One shot, and the versions to deliver. A scene gives one of these for each of its shots.
+// One shot and its versions, as it would be with no scene around it. See scene.stet for why.
 import json { Json }
 import ./geometry { Raster }
 import ./placing { Pan, is_same_move }
@@ -11,7 +11,7 @@ import ./zoom_limit { is_closest_to_keep, sharp_limit, zoom_to_keep_region }
 // Each version has a color, and more than this can't be told apart on the picture.
 pub const most_versions = 6
 
-pub data Project is Json { shot: Shot, versions: List<Version> }
+pub data LoneShot is Json { shot: Shot, versions: List<Version> }
   where not versions.is_empty() and have_distinct_colors(versions)
 
 // A version's id picks its color.
@@ -22,12 +22,12 @@ fn have_distinct_colors(versions: [Version]) -> Bool {
 }
 
 // The vertical version is left cutting the faces, so that there's something to mend.
-pub const sample = Project {
+pub const sample = LoneShot {
   shot: shot.sample,
   versions: [widescreen, Version { ..square, pan: Pan { across: 320 } }, vertical],
 }
 
-pub fn Project.plans(self) -> List<Plan> {
+pub fn LoneShot.plans(self) -> List<Plan> {
   claim result.size == @versions.size
   claim every i, plan in result { plan.shot == @shot and plan.version == @versions[i] }
 
@@ -35,7 +35,7 @@ pub fn Project.plans(self) -> List<Plan> {
 }
 
 // The region and the crops stay on the same parts of the picture.
-pub fn Project.set_recorded(edit self, recorded: Raster) {
+pub fn LoneShot.set_recorded(edit self, recorded: Raster) {
   spec from = old @shot.recorded
   claim never panics
   claim @shot == Shot { ..old @shot, recorded, region: @shot.region }
@@ -54,9 +54,9 @@ pub fn Project.set_recorded(edit self, recorded: Raster) {
   for edit version in @versions { version.pan = version.pan.rescaled(before, recorded) }
 }
 
-pub fn Project.version(self, id: u8) -> Version? { @versions.first_where(it => it.id == id) }
+pub fn LoneShot.version(self, id: u8) -> Version? { @versions.first_where(it => it.id == id) }
 
-pub fn Project.change_version(edit self, id: u8, make_change: fn(edit Version)) {
+pub fn LoneShot.change_version(edit self, id: u8, make_change: fn(edit Version)) {
   index = @versions.find_where(it => it.id == id) else return
   make_change(edit @versions[index])
 }
@@ -68,7 +68,7 @@ pub spec fn differ_by_a_pan(after: [Version], before: [Version], id: u8) -> Bool
   }
 }
 
-pub fn Project.set_pan(edit self, id: u8, pan: Pan) {
+pub fn LoneShot.set_pan(edit self, id: u8, pan: Pan) {
   claim never panics
   claim @shot == old @shot and differ_by_a_pan(@versions, old @versions, id)
   claim if old @version(id) is some(was) { @version(id) == Version { ..was, pan } }
@@ -77,7 +77,7 @@ pub fn Project.set_pan(edit self, id: u8, pan: Pan) {
 }
 
 // A version to begin from, with a color that's free, or none if they're all taken.
-pub fn Project.new_version(self) -> Version? {
+pub fn LoneShot.new_version(self) -> Version? {
   for id in 0..most_versions {
     if @version(u8(id)) is none {
       return Version {
@@ -92,7 +92,7 @@ pub fn Project.new_version(self) -> Version? {
 }
 
 // Replaces the version that has the same id, or else adds it.
-pub fn Project.put(edit self, version: Version) {
+pub fn LoneShot.put(edit self, version: Version) {
   match @versions.find_where(it => it.id == version.id) {
     some(index) => @versions[index] = version
     none => @versions.push(version)
@@ -100,7 +100,7 @@ pub fn Project.put(edit self, version: Version) {
 }
 
 // The last version stays, since there would be nothing to work out without it.
-pub fn Project.remove(edit self, id: u8) {
+pub fn LoneShot.remove(edit self, id: u8) {
   if @versions.size > 1 { @versions.retain(it => it.id != id) }
 }
 
@@ -118,7 +118,7 @@ proof fn zooming_out_spoils_nothing(shot: Shot, version: Version, zoom: Zoom) {
 }
 
 // Slides a version to keep the protected region, and zooms out first if it has to.
-pub fn Project.rescue(edit self, id: u8) {
+pub fn LoneShot.rescue(edit self, id: u8) {
   spec shot = old @shot
   spec is_possible = old @version(id) is some(version)
     and any zoom: Zoom { can_be_whole(Shot { ..shot, zoom }, version) }
@@ -155,7 +155,7 @@ pub fn Project.rescue(edit self, id: u8) {
 }
 
 test "a pan is scaled with the recording" {
-  var project = sample
-  project.set_recorded(Raster { width: 2304, height: 3164 })
-  expect project.versions[1].pan == Pan { across: 160, down: 0 }
+  var alone = sample
+  alone.set_recorded(Raster { width: 2304, height: 3164 })
+  expect alone.versions[1].pan == Pan { across: 160, down: 0 }
 }
