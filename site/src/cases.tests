@@ -6,7 +6,7 @@ import ./cameras { Camera }
 import ./geometry { Multiple, Raster, Rect, Side, Span }
 import ./placing { Pan }
 import ./lone_shot { LoneShot, most_versions }
-import ./scene { Clip, Scene }
+import ./scene { SceneShot, Scene }
 import ./shot { Coverage, Percentage, Shot, Squeeze, Zoom }
 import ./version { Name, Picture, Version }
 import ./version_form { Preset }
@@ -120,16 +120,16 @@ pub fn usual_lone_shot(seed: u32) -> LoneShot {
 pub fn usual_scene(seed: u32, size: Int) -> Scene {
   var rng = random.new(seed)
   first = usual_lone_shot(seed)
-  var clips = List<Clip>()
+  var shots = List<SceneShot>()
   for index in 0..size {
     var versions = List<Version>()
     for version in first.versions { versions.push(usual_version(version.id, edit rng)) }
-    clip = Scene.of(LoneShot { shot: usual_shot(edit rng), versions }).clips[0]
+    shot = Scene.of(LoneShot { shot: usual_shot(edit rng), versions }).shots[0]
     name = "{awkward_names[index % awkward_names.size]} {index}"
-    clips.push(Clip { ..clip, id: "{index}", name })
+    shots.push(SceneShot { ..shot, id: "{index}", name })
   }
 
-  Scene { ..Scene.of(first), clips }
+  Scene { ..Scene.of(first), shots }
 }
 
 fn usual_shot(edit rng: Rng) -> Shot {

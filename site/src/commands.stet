@@ -17,7 +17,7 @@ pub live slidable_crops = store.scene.plans().count(can_slide)
 
 // This is "Add a shot".
 pub fn duplicate_shot() {
-  if store.scene.clips.size == most_shots { return }
+  if store.scene.shots.size == most_shots { return }
 
   (index, id) = (open_shot.index, page.uuid())
   editor.change_scene(it => lineup.add_copy(edit it, index, id))
@@ -49,7 +49,7 @@ pub fn slide_all() {
 
 // This is "Add its shots". They get new ids, so they have no stills, and can be added again.
 pub fn merge_scene(other: Scene) {
-  first = store.scene.clips.size
+  first = store.scene.shots.size
   var merged = copy store.scene
   merging.add_shots(edit merged, other, page.uuid()) catch refusal {
     toasts.show(refusal_text(refusal), kind: :error, duration: 15s)
@@ -57,7 +57,7 @@ pub fn merge_scene(other: Scene) {
   }
 
   editor.change_scene(it => it = copy merged)
-  open_shot.go_to(merged.clips[first].id)
+  open_shot.go_to(merged.shots[first].id)
   toasts.show(added_text(other, merged))
 }
 

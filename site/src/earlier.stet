@@ -81,5 +81,5 @@ test "the latest is first, and entries with no time keep their order" {
     set_aside_at: if ms is some(it) { Moment.checked_from_ms(it) } else { none },
   })
 
-  expect listed(entries).map(it => it.scene.clips[0].zoom) == [110, 130, 160, 120, 150, 140]
+  expect listed(entries).map(it => it.scene.shots[0].zoom) == [110, 130, 160, 120, 150, 140]
 }

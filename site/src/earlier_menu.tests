@@ -7,7 +7,7 @@ import ./reading {
   as_once_saved, drop_still, enter, first_crops, has_still, open_desk, open_name, open_pair,
   second_crops, sheet_crops, shot_names, shot_row,
 }
-import ./scene { Clip, Scene }
+import ./scene { SceneShot, Scene }
 import ./sheet { check_download }
 import ./wording { short }
 
@@ -208,8 +208,8 @@ type Doing = add_shot | zoom | undo | redo | start_over | remove_entry | other_t
 // Whether a reload would bring back the shots that the page lists, and the open one's zoom.
 fn is_stored(tab: BrowserTab) -> Bool {
   stored = json.try_decode<Scene>(tab.stored(:local, "scene") else "") else return false
-  stored.clips.map(it => Text(it.name)) == shot_names(tab)
-    and stored.clips.any(it => it.name == open_name(tab) and short(it.zoom) == tab.value("Zoom"))
+  stored.shots.map(it => Text(it.name)) == shot_names(tab)
+    and stored.shots.any(it => it.name == open_name(tab) and short(it.zoom) == tab.value("Zoom"))
 }
 
 test "whatever she does as the storage fills and empties, the scene is saved or said not to be" {
@@ -482,14 +482,14 @@ test "each version's framing follows it to its place among hers, and her other v
 test "the largest entry that fits is added whole, and handed on with its figures" {
   set_time_limit(3m)
   (hers, theirs) = (usual_scene(0, 1), usual_scene(0, 99))
-  expect theirs.deliverables.size == 6
+  expect theirs.versions.size == 6
   tab = open_tab("/#{pack(theirs)}")
   tab.visit("/#{pack(hers)}")
   add_its_shots(tab)
   expect tab.is_visible("Added 99 shots.")
 
-  first = Clip { ..theirs.clips[0], id: "added", name: "Scope, 2K 0 (2)" }
-  whole = Scene { ..hers, clips: hers.clips + [first] + theirs.clips[1..] }
+  first = SceneShot { ..theirs.shots[0], id: "added", name: "Scope, 2K 0 (2)" }
+  whole = Scene { ..hers, shots: hers.shots + [first] + theirs.shots[1..] }
   tab.reload()
   tab.click("Download CSV")
   check_download(tab.downloads()[0].text(), whole)

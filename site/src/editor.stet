@@ -73,7 +73,7 @@ pub fn redo() {
 fn restore(restored: Scene) {
   changed = only_changed(restored, store.scene)
   save(restored)
-  if changed is some(index) { open_shot.go_to(restored.clips[index].id) }
+  if changed is some(index) { open_shot.go_to(restored.shots[index].id) }
 }
 
 // After another tab has saved, an undo here would erase its work.

@@ -2,7 +2,7 @@
 import unicode
 import ./plan { Plan }
 import ./lone_shot { LoneShot }
-import ./scene { Clip, Scene, most_shots }
+import ./scene { SceneShot, Scene, most_shots }
 import ./version { Name }
 
 // A shot in the list, with the names of the versions that have each flag.
@@ -28,25 +28,25 @@ pub fn listing_of(alone: LoneShot, id: Str, name: Name) -> Listing {
 }
 
 pub fn listings(scene: Scene) -> List<Listing> {
-  claim result.size == scene.clips.size
-  claim every i, clip in scene.clips {
-    result[i].id == clip.id
-      and result[i].name == clip.name
+  claim result.size == scene.shots.size
+  claim every i, shot in scene.shots {
+    result[i].id == shot.id
+      and result[i].name == shot.name
       and has_flags_of(result[i], scene.alone(i))
   }
 
-  clips = scene.clips
-  List.filled_by(clips.size, i => listing_of(scene.alone(i), clips[i].id, clips[i].name))
+  shots = scene.shots
+  List.filled_by(shots.size, i => listing_of(scene.alone(i), shots[i].id, shots[i].name))
 }
 
 // Names that differ only in case are the same, as versions' names are.
 spec fn is_taken(name: Str, scene: Scene) -> Bool {
-  any clip in scene.clips { unicode.name_key(clip.name) == unicode.name_key(name) }
+  any shot in scene.shots { unicode.name_key(shot.name) == unicode.name_key(name) }
 }
 
 // The shot at `now` in one scene is the one that was at `was` in the other, with all its figures.
 pub spec fn is_same_shot(after: Scene, now: Int, before: Scene, was: Int) -> Bool {
-  after.clips[now] == before.clips[was] and after.alone(now) == before.alone(was)
+  after.shots[now] == before.shots[was] and after.alone(now) == before.alone(was)
 }
 
 fn free_name(scene: Scene) -> Name {
@@ -56,7 +56,7 @@ fn free_name(scene: Scene) -> Name {
       and every lower in 1..number { is_taken("Shot {lower}", scene) }
   }
 
-  taken = Set.of(scene.clips.map(it => unicode.name_key(it.name)))
+  taken = Set.of(scene.shots.map(it => unicode.name_key(it.name)))
   for number in 1..=most_shots {
     if not taken.has(unicode.name_key("Shot {number}")) { return "Shot {number}" }
   }
@@ -66,50 +66,50 @@ fn free_name(scene: Scene) -> Name {
 
 // Puts a copy of the shot right after it.
 pub fn add_copy(edit scene: Scene, index: Size, id: Str) {
-  require index < scene.clips.size < most_shots
+  require index < scene.shots.size < most_shots
   spec before = old scene
-  claim scene.clips.size == before.clips.size + 1
+  claim scene.shots.size == before.shots.size + 1
   claim scene.alone(index + 1) == before.alone(index)
-  claim scene.clips[index + 1].id == id and scene.clips[index + 1].name == free_name(before)
-  claim every was in 0..before.clips.size {
+  claim scene.shots[index + 1].id == id and scene.shots[index + 1].name == free_name(before)
+  claim every was in 0..before.shots.size {
     is_same_shot(scene, if was <= index { was } else { was + 1 }, before, was)
   }
 
-  added = Clip { ..scene.clips[index], id, name: free_name(scene) }
-  scene.clips.insert(index + 1, added)
+  added = SceneShot { ..scene.shots[index], id, name: free_name(scene) }
+  scene.shots.insert(index + 1, added)
 }
 
 // Returns false, and changes nothing, if another shot has the name.
 pub fn rename(edit scene: Scene, index: Size, name: Name) -> Bool {
-  require index < scene.clips.size and unicode.trim(name) == name
+  require index < scene.shots.size and unicode.trim(name) == name
   spec before = old scene
-  claim result == every i, clip in before.clips {
-    i == index or unicode.name_key(clip.name) != unicode.name_key(name)
+  claim result == every i, shot in before.shots {
+    i == index or unicode.name_key(shot.name) != unicode.name_key(name)
   }
 
   claim if result {
-    scene.clips[index] == Clip { ..before.clips[index], name }
+    scene.shots[index] == SceneShot { ..before.shots[index], name }
   } else {
     scene == before
   }
 
-  claim scene.clips.size == before.clips.size and scene.alone(index) == before.alone(index)
-  claim every i in 0..scene.clips.size { i == index or is_same_shot(scene, i, before, i) }
+  claim scene.shots.size == before.shots.size and scene.alone(index) == before.alone(index)
+  claim every i in 0..scene.shots.size { i == index or is_same_shot(scene, i, before, i) }
 
-  for i, clip in scene.clips {
-    if i != index and unicode.name_key(clip.name) == unicode.name_key(name) { return false }
+  for i, shot in scene.shots {
+    if i != index and unicode.name_key(shot.name) == unicode.name_key(name) { return false }
   }
 
-  scene.clips[index].name = name
+  scene.shots[index].name = name
   true
 }
 
 // The other shots stay in their order.
 pub fn move(edit scene: Scene, from: Size, to: Size) {
-  require from < scene.clips.size and to < scene.clips.size
+  require from < scene.shots.size and to < scene.shots.size
   spec before = old scene
-  claim scene.clips.size == before.clips.size
-  claim every was in 0..before.clips.size {
+  claim scene.shots.size == before.shots.size
+  claim every was in 0..before.shots.size {
     now = if was == from {
       to
     } else if from < was <= to {
@@ -123,43 +123,43 @@ pub fn move(edit scene: Scene, from: Size, to: Size) {
     is_same_shot(scene, now, before, was)
   }
 
-  var clips = copy scene.clips
-  moved = clips.remove(from)
-  clips.insert(to, moved)
-  scene.clips = clips
+  var shots = copy scene.shots
+  moved = shots.remove(from)
+  shots.insert(to, moved)
+  scene.shots = shots
 }
 
 // The only shot stays.
 pub fn remove(edit scene: Scene, index: Size) {
-  require index < scene.clips.size
+  require index < scene.shots.size
   spec before = old scene
-  claim if before.clips.size == 1 {
+  claim if before.shots.size == 1 {
     scene == before
   } else {
-    scene.clips.size == before.clips.size - 1
+    scene.shots.size == before.shots.size - 1
   }
 
-  claim every was in 0..before.clips.size {
+  claim every was in 0..before.shots.size {
     was == index or is_same_shot(scene, if was < index { was } else { was - 1 }, before, was)
   }
 
-  if scene.clips.size > 1 { _ = scene.clips.remove(index) }
+  if scene.shots.size > 1 { _ = scene.shots.remove(index) }
 }
 
 // The ids of the shots that a tab would have open, from the best to the worst. That's the one at
 // `index`, then those after it, and then those before it, from the nearest.
 pub fn choices_from(scene: Scene, index: Size) -> List<Text> {
-  require index < scene.clips.size
+  require index < scene.shots.size
 
-  ids = scene.clips.map(it => it.id)
+  ids = scene.shots.map(it => it.id)
   ids[index..].list() + ids[..index].reversed()
 }
 
 // Where the best of them is now. If they've all gone, it's another scene, whose first shot opens.
 pub fn best_choice(scene: Scene, choices: [Text]) -> Size {
-  claim result < scene.clips.size
+  claim result < scene.shots.size
   claim if choices.first_where(id => scene.find(id) is not none) is some(best) {
-    scene.clips[result].id == best
+    scene.shots[result].id == best
   } else {
     result == 0
   }
@@ -173,31 +173,31 @@ pub fn best_choice(scene: Scene, choices: [Text]) -> Size {
 
 // However the list changes, the open shot stays open for as long as it's there.
 pub proof fn stays_open(before: Scene, open: Size, after: Scene) {
-  require open < before.clips.size
+  require open < before.shots.size
 
-  spec id = before.clips[open].id
-  claim if after.clips.any(it => it.id == id) {
-    after.clips[best_choice(after, choices_from(before, open))].id == id
+  spec id = before.shots[open].id
+  claim if after.shots.any(it => it.id == id) {
+    after.shots[best_choice(after, choices_from(before, open))].id == id
   }
 }
 
 // The shot is new to the scene, or its name or figures have changed. Its place doesn't count.
 fn has_changed(after: Scene, index: Size, before: Scene) -> Bool {
-  require index < after.clips.size
+  require index < after.shots.size
 
-  was = before.find(after.clips[index].id) else return true
-  after.clips[index].name != before.clips[was].name or after.alone(index) != before.alone(was)
+  was = before.find(after.shots[index].id) else return true
+  after.shots[index].name != before.shots[was].name or after.alone(index) != before.alone(was)
 }
 
 // Where the one shot that has changed is, or none unless there's just one.
 pub fn only_changed(after: Scene, before: Scene) -> Size? {
-  claim every one in 0..after.clips.size {
+  claim every one in 0..after.shots.size {
     (result == one)
-      == every i in 0..after.clips.size { has_changed(after, i, before) == (i == one) }
+      == every i in 0..after.shots.size { has_changed(after, i, before) == (i == one) }
   }
 
   var found: Size? = none
-  for index in 0..after.clips.size {
+  for index in 0..after.shots.size {
     invariant every i in 0..index { has_changed(after, i, before) == (found == i) }
     invariant if found is some(at) { at < index }
 

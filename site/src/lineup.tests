@@ -14,7 +14,7 @@ type Step = add | rename(Word) | move(u8) | remove
 
 test "the list agrees with a plain one of names and shots" (seed: u32, steps: List<(u8, Step)>) {
   var scene = usual_scene(seed, 3)
-  var model = List.filled_by(3, i => (Text(scene.clips[i].name), scene.alone(i)))
+  var model = List.filled_by(3, i => (Text(scene.shots[i].name), scene.alone(i)))
   for number, (choice, step) in steps {
     index = Int(choice) % model.size
     names = model.map(it => it.0.lower_ascii())
@@ -44,7 +44,7 @@ test "the list agrees with a plain one of names and shots" (seed: u32, steps: Li
       }
     }
 
-    expect List.filled_by(scene.clips.size, i => (Text(scene.clips[i].name), scene.alone(i)))
+    expect List.filled_by(scene.shots.size, i => (Text(scene.shots[i].name), scene.alone(i)))
       == model
   }
 }
@@ -53,7 +53,7 @@ test "when shots go, the next one that's left is opened, or else the nearest bef
   (open, kept) = (each(0..4), each(1..16))
   whole = usual_scene(0, 4)
   left = [0, 1, 2, 3].filter(i => (kept >> i) & 1 == 1)
-  after = Scene { ..whole, clips: left.map(i => whole.clips[i]) }
+  after = Scene { ..whole, shots: left.map(i => whole.shots[i]) }
   wanted = left.first_where(i => i >= open) else left[left.size - 1]
   expect left[best_choice(after, choices_from(whole, open))] == wanted
   expect best_choice(after.with_ids("other"), choices_from(whole, open)) == 0

@@ -92,8 +92,28 @@ const sent_scene = concat([
 
 test "a link to a scene still means the same" {
   opened = try unpack(codec.base64_url(sent_scene))
-  expect opened.clips.map(it => it.name) == ["Shot 1", "12A"]
+  expect opened.shots.map(it => it.name) == ["Shot 1", "12A"]
   expect Scene.of(opened.alone(0)) == unpack(codec.base64_url(sent))
+}
+
+test "a scene is written in the form that links and saves have always had" {
+  expect json.encode(scene.sample)
+    == [
+      `{"frame_aspect":{"across":2390,"down":1000},"deliverables":[`,
+      `{"id":0,"name":"Widescreen","delivery":{"width":1920,"height":1080},"multiple":2,`,
+      `"picture":"intended"},`,
+      `{"id":1,"name":"Square","delivery":{"width":1080,"height":1080},"multiple":2,`,
+      `"picture":"full"},`,
+      `{"id":2,"name":"Vertical","delivery":{"width":1080,"height":1920},"multiple":2,`,
+      `"picture":"full"}],"clips":[`,
+      `{"id":"0","name":"Shot 1","recorded":{"width":4608,"height":3164},"squeeze":1.33,`,
+      `"frame_coverage":90.0,"crop_multiple":2,`,
+      `"region":{"across":{"start":2340,"length":880},"down":{"start":1130,"length":620}},`,
+      `"is_protecting":true,"zoom":100.0,"framings":[`,
+      `{"is_opened_up":false,"pan":{"across":0,"down":0}},`,
+      `{"is_opened_up":false,"pan":{"across":320,"down":0}},`,
+      `{"is_opened_up":true,"pan":{"across":0,"down":0}}]}]}`,
+    ].join("")
 }
 
 test "a link that breaks a rule of a scene is refused" {
@@ -114,8 +134,8 @@ test "a link that breaks a rule of a scene is refused" {
 
 test "a link has to have 1 to 100 shots" {
   size = each(0, 1, 100, 101)
-  clip = json.encode(scene.sample.clips[0])
-  clips = List.filled_by(size, i => clip.replace(`"0"`, "\"{i}\"").replace("Shot 1", "{i}"))
-  written = json.encode(scene.sample).replace(clip, clips.join(","))
+  shot = json.encode(scene.sample.shots[0])
+  shots = List.filled_by(size, i => shot.replace(`"0"`, "\"{i}\"").replace("Shot 1", "{i}"))
+  written = json.encode(scene.sample).replace(shot, shots.join(","))
   expect (unpack(codec.base64_url(written)) is not none) == (size is 1 | 100)
 }

@@ -5,7 +5,7 @@ import ./lineup { is_same_shot }
 import ./placing { Pan }
 import ./plan { Plan }
 import ./lone_shot { LoneShot }
-import ./scene { Clip, Deliverable, Framing, Scene, framed, most_shots }
+import ./scene { SceneShot, SharedVersion, Framing, Scene, framed, most_shots }
 import ./shot { Shot }
 import ./version { Name, longest_name }
 
@@ -13,7 +13,7 @@ part lemmas/merging
 
 // A scene has one ratio and one list of versions, so a shot can't bring its own. Where this scene's
 // would change its figures, it's refused with the one that it needs.
-pub type Refusal = too_many(total: Int) | needs_ratio(Aspect) | needs_version(Deliverable)
+pub type Refusal = too_many(total: Int) | needs_ratio(Aspect) | needs_version(SharedVersion)
 
 spec fn have_same_figures(now: Plan, was: Plan) -> Bool {
   now.crop == was.crop
@@ -38,15 +38,15 @@ spec fn has_arrived(after: LoneShot, before: LoneShot, places: [Size]) -> Bool {
 }
 
 spec fn have_same_deliveries(scene: Scene, other: Scene) -> Bool {
-  scene.frame_aspect == other.frame_aspect and scene.deliverables == other.deliverables
+  scene.frame_aspect == other.frame_aspect and scene.versions == other.versions
 }
 
 // The added shots get ids that begin with `prefix`.
 pub fn add_shots(edit scene: Scene, other: Scene, prefix: Str) {
   spec before = old scene
-  spec first = before.clips.size
-  claim if fails { scene == before } else { scene.clips.size == first + other.clips.size }
-  claim if first + other.clips.size > most_shots {
+  spec first = before.shots.size
+  claim if fails { scene == before } else { scene.shots.size == first + other.shots.size }
+  claim if first + other.shots.size > most_shots {
     fails :too_many(_)
   } else if have_same_deliveries(before, other) {
     succeeds
@@ -57,47 +57,52 @@ pub fn add_shots(edit scene: Scene, other: Scene, prefix: Str) {
   claim every i in 0..first { is_same_shot(scene, i, before, i) }
 
   claim if succeeds {
-    every i in 0..other.clips.size {
+    every i in 0..other.shots.size {
       has_arrived(scene.alone(first + i), other.alone(i), places_in(before, other))
     }
   }
 
   claim if succeeds {
-    every i, was in other.clips {
-      is_named_after(scene.clips[first + i].name, scene.clips[..first + i], was.name)
+    every i, was in other.shots {
+      is_named_after(scene.shots[first + i].name, scene.shots[..first + i], was.name)
     }
   }
 
-  total = scene.clips.size + other.clips.size
+  total = scene.shots.size + other.shots.size
   if total > most_shots { fail Refusal.too_many(total) }
 
   places = places_in(scene, other)
-  var clips = copy scene.clips
-  for index, clip in other.clips {
-    invariant clips.size == first + index and clips[..first] == before.clips
+  var shots = copy scene.shots
+  for index, shot in other.shots {
+    invariant shots.size == first + index and shots[..first] == before.shots
     invariant every i in 0..index {
-      is_reframed(clips[first + i], other.clips[i], places, before.deliverables.size)
+      is_reframed(shots[first + i], other.shots[i], places, before.versions.size)
     }
 
     invariant every i in 0..index {
-      is_named_after(clips[first + i].name, clips[..first + i], other.clips[i].name)
+      is_named_after(shots[first + i].name, shots[..first + i], other.shots[i].name)
     }
 
-    framings = List.filled_by(scene.deliverables.size, place => framing_at(place, places, clip))
-    clips.push(Clip { ..clip, id: "{prefix}{index}", name: name_after(clips, clip.name), framings })
+    framings = List.filled_by(scene.versions.size, place => framing_at(place, places, shot))
+    shots.push(SceneShot {
+      ..shot,
+      id: "{prefix}{index}",
+      name: name_after(shots, shot.name),
+      framings,
+    })
   }
 
-  scene.clips = clips
-  prove every i in 0..other.clips.size {
+  scene.shots = shots
+  prove every i in 0..other.shots.size {
     has_arrived(scene.alone(first + i), other.alone(i), places)
   } by {
     reframing_keeps_figures(scene, first + i, other, i, places)
   }
 }
 
-fn framing_at(place: Size, places: [Size], clip: Clip) -> Framing {
+fn framing_at(place: Size, places: [Size], shot: SceneShot) -> Framing {
   position = places.find(place) else return Framing {}
-  clip.framings[position]
+  shot.framings[position]
 }
 
 // Where each of the other scene's versions is among this one's.
@@ -105,11 +110,11 @@ fn places_in(scene: Scene, other: Scene) -> List<Size> {
   claim if have_same_deliveries(scene, other) { succeeds }
   claim if succeeds { keeps_frames(scene.frame_aspect, other) }
   claim if succeeds {
-    result.size == other.deliverables.size and are_fit(result, scene, other)
+    result.size == other.versions.size and are_fit(result, scene, other)
   }
 
   (ratio, needed) = (scene.frame_aspect, other.frame_aspect)
-  for index in 0..other.clips.size {
+  for index in 0..other.shots.size {
     shot = other.alone(index).shot
     prove if ratio == needed { Shot { ..shot, frame_aspect: ratio } == shot }
     if Shot { ..shot, frame_aspect: ratio }.frame() != shot.frame() {
@@ -118,7 +123,7 @@ fn places_in(scene: Scene, other: Scene) -> List<Size> {
   }
 
   var places = List<Size>()
-  for position, wanted in other.deliverables {
+  for position, wanted in other.versions {
     invariant if have_same_deliveries(scene, other) { is_in_order(places) }
 
     place = free_place(scene, other, position, places) else {
@@ -139,7 +144,7 @@ fn places_in(scene: Scene, other: Scene) -> List<Size> {
 // A version is known by its name, unless neither scene has the other's name for it. Its id is only
 // its color, which a different version may have taken.
 fn free_place(scene: Scene, other: Scene, position: Size, taken: [Size]) -> Size? {
-  require position < other.deliverables.size
+  require position < other.versions.size
   claim if result is some(place) {
     not taken.has(place) and is_fit(scene, place, other, position)
   }
@@ -149,8 +154,8 @@ fn free_place(scene: Scene, other: Scene, position: Size, taken: [Size]) -> Size
   claim if is_next { result == position }
 
   proof same_deliveries_suit(scene, other, position)
-  wanted = other.deliverables[position]
-  for place, ours in scene.deliverables {
+  wanted = other.versions[position]
+  for place, ours in scene.versions {
     invariant if is_next { place <= position }
 
     prove if is_next and place < position { taken[place] == place }
@@ -164,11 +169,16 @@ fn free_place(scene: Scene, other: Scene, position: Size, taken: [Size]) -> Size
 }
 
 fn has_version(scene: Scene, name: Str) -> Bool {
-  scene.deliverables.any(it => unicode.name_key(it.name) == unicode.name_key(name))
+  scene.versions.any(it => unicode.name_key(it.name) == unicode.name_key(name))
 }
 
 // The figures are compared, and not the settings, since 2:1 is 4:2, and a multiple may not matter.
-fn keeps_figures(frame_aspect: Aspect, ours: Deliverable, alone: LoneShot, position: Size) -> Bool {
+fn keeps_figures(
+  frame_aspect: Aspect,
+  ours: SharedVersion,
+  alone: LoneShot,
+  position: Size,
+) -> Bool {
   require position < alone.versions.size
 
   was = alone.versions[position]
@@ -179,13 +189,13 @@ fn keeps_figures(frame_aspect: Aspect, ours: Deliverable, alone: LoneShot, posit
 }
 
 fn suits_every_shot(scene: Scene, place: Size, other: Scene, position: Size) -> Bool {
-  require place < scene.deliverables.size and position < other.deliverables.size
-  claim result == every index in 0..other.clips.size {
-    keeps_figures(scene.frame_aspect, scene.deliverables[place], other.alone(index), position)
+  require place < scene.versions.size and position < other.versions.size
+  claim result == every index in 0..other.shots.size {
+    keeps_figures(scene.frame_aspect, scene.versions[place], other.alone(index), position)
   }
 
-  ours = scene.deliverables[place]
-  for index in 0..other.clips.size {
+  ours = scene.versions[place]
+  for index in 0..other.shots.size {
     if not keeps_figures(scene.frame_aspect, ours, other.alone(index), position) { return false }
   }
 
@@ -197,27 +207,27 @@ fn numbered(name: Name, number: Int) -> Name {
   "{name.first_chars(longest_name - suffix.size)}{suffix}"
 }
 
-spec fn is_free(name: Str, clips: [Clip]) -> Bool {
-  every clip in clips { unicode.name_key(clip.name) != unicode.name_key(name) }
+spec fn is_free(name: Str, shots: [SceneShot]) -> Bool {
+  every shot in shots { unicode.name_key(shot.name) != unicode.name_key(name) }
 }
 
-spec fn is_named_after(name: Name, clips: [Clip], wanted: Name) -> Bool {
-  is_free(name, clips)
-    and if is_free(wanted, clips) {
+spec fn is_named_after(name: Name, shots: [SceneShot], wanted: Name) -> Bool {
+  is_free(name, shots)
+    and if is_free(wanted, shots) {
       name == wanted
     } else {
       any number in 2..=most_shots + 1 {
         name == numbered(wanted, number)
-          and every lower in 2..number { not is_free(numbered(wanted, lower), clips) }
+          and every lower in 2..number { not is_free(numbered(wanted, lower), shots) }
       }
     }
 }
 
 // The name that a shot gets when it comes after these.
-fn name_after(clips: [Clip], wanted: Name) -> Name {
-  claim is_named_after(result, clips, wanted)
+fn name_after(shots: [SceneShot], wanted: Name) -> Name {
+  claim is_named_after(result, shots, wanted)
 
-  taken = Set.of(clips.map(it => unicode.name_key(it.name)))
+  taken = Set.of(shots.map(it => unicode.name_key(it.name)))
   if not taken.has(unicode.name_key(wanted)) { return wanted }
 
   // A long name can be one of its own numbered forms, so the other 99 can have every number to 100.

@@ -8,7 +8,7 @@ import ./version { Picture, Version }
 import ./placing
 
 fn name_among(names: [Name], wanted: Name) -> Name {
-  name_after(names.map(name => Clip { ..scene.sample.clips[0], name }), wanted)
+  name_after(names.map(name => SceneShot { ..scene.sample.shots[0], name }), wanted)
 }
 
 test "a name is kept if it's free, and otherwise gets the smallest free number from 2" {
@@ -69,17 +69,17 @@ test "the shots are named in order, so one can take the name that the next had" 
   names: List<Name> = ["Shot 1", "Shot 1 (2)", "B", "b"]
   other = Scene {
     ..scene.sample,
-    clips: names.map(name => Clip { ..scene.sample.clips[0], id: name, name }),
+    shots: names.map(name => SceneShot { ..scene.sample.shots[0], id: name, name }),
   }
 
-  expect merged(scene.sample, other).clips.map(it => it.name)
+  expect merged(scene.sample, other).shots.map(it => it.name)
     == ["Shot 1", "Shot 1 (2)", "Shot 1 (2) (2)", "B", "b (2)"]
 }
 
 test "shots are added up to a hundred, and past that none is" {
   size = each(1, 50, 99)
   ours = usual_scene(3, size)
-  expect merged(ours, usual_scene(3, 100 - size)).clips.size == 100
+  expect merged(ours, usual_scene(3, 100 - size)).shots.size == 100
   expect merged(ours, usual_scene(3, 101 - size)) fails :too_many(101)
 }
 
@@ -127,7 +127,7 @@ test "a version that she lacks, or whose figures would change, is refused" {
       it.put(Version { ..version.square, id: 3, name: "Feed" })
     }),
   )
-  expect merged(ours, scene.sample) fails :needs_version(Deliverable { name: "Square", .. })
+  expect merged(ours, scene.sample) fails :needs_version(SharedVersion { name: "Square", .. })
 }
 
 test "a multiple or a picture's shape only matters if it changes a figure" {
@@ -135,14 +135,14 @@ test "a multiple or a picture's shape only matters if it changes a figure" {
     sample_with(it => it.versions[1] = Version { ..version.square, multiple: 8, picture: :square })
   expect figures_of(merged(ours, scene.sample), 1) == figures_of(scene.sample, 0)
   expect merged(sample_with(it => it.versions[0].multiple = 8), scene.sample) fails :needs_version(
-    Deliverable { name: "Widescreen", .. }
+    SharedVersion { name: "Widescreen", .. }
   )
 }
 
 test "two versions of one size keep their own framings, and can't share one of hers" {
   twin = Version { ..version.square, id: 3, name: "Feed" }
   other = sample_with(it => it.put(twin))
-  expect merged(scene.sample, other) fails :needs_version(Deliverable { name: "Feed", .. })
+  expect merged(scene.sample, other) fails :needs_version(SharedVersion { name: "Feed", .. })
 
   name: Name = each("square", "1:1")
   ours = sample_with(it => {
@@ -174,7 +174,7 @@ test "shots are added with their figures, or else not at all" (
       :rename(choice) => {
         // Two renamed versions of one size can't be told apart.
         edit renamed = alone.versions[Int(choice) % size]
-        if other.deliverables.count(it => it.delivery == renamed.delivery) == 1 {
+        if other.versions.count(it => it.delivery == renamed.delivery) == 1 {
           renamed.name = "Renamed {number}"
         }
       }
@@ -197,7 +197,7 @@ test "shots are added with their figures, or else not at all" (
 
   // This is what each shot would be like under her versions.
   var wanted = List<LoneShot>()
-  var keeps_all = origins.count(it => it is not none) == other.deliverables.size
+  var keeps_all = origins.count(it => it is not none) == other.versions.size
   for index in 0..3 {
     was = other.alone(index)
     var versions = List<Version>()
@@ -216,7 +216,7 @@ test "shots are added with their figures, or else not at all" (
   var ours = Scene.of(alone)
   if keeps_all {
     add_shots(edit ours, other, "added ")
-    expect List.filled_by(ours.clips.size, i => ours.alone(i)) == [alone] + wanted
+    expect List.filled_by(ours.shots.size, i => ours.alone(i)) == [alone] + wanted
   } else {
     expect add_shots(edit ours, other, "added ") fails :needs_version(_)
     expect ours == Scene.of(alone)

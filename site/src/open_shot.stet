@@ -11,8 +11,8 @@ var choices = choices_from(store.scene, 0)
 var draft: LoneShot? = none
 
 pub live index = best_choice(store.scene, @choices)
-pub live id = store.scene.clips[@index].id
-pub live name = store.scene.clips[@index].name
+pub live id = store.scene.shots[@index].id
+pub live name = store.scene.shots[@index].name
 pub live alone = @draft else store.scene.alone(@index)
 pub live shot = @alone.shot
 pub live plans = @alone.plans()

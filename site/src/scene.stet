@@ -15,7 +15,7 @@ part lemmas/scene
 pub const most_shots = 100
 
 // The part of a Version that every shot shares.
-pub data Deliverable is Json {
+pub data SharedVersion is Json {
   id: u8,
   name: Name,
   delivery: Raster,
@@ -26,8 +26,8 @@ pub data Deliverable is Json {
 // The part of a Version that's a shot's own.
 pub data Framing is Json { is_opened_up: Bool = false, pan: Pan = Pan {} }
 
-// All that's a shot's own. It has a framing for each of the scene's deliverables, in their order.
-pub data Clip is Json {
+// All that's a shot's own. It has a framing for each of the scene's versions, in their order.
+pub data SceneShot is Json {
   // A tab knows its open shot and its stills by this, through any move or new name.
   key id: Text,
   name: Name,
@@ -41,23 +41,29 @@ pub data Clip is Json {
   framings: List<Framing>,
 } where region.is_inside(recorded) and unicode.trim(name) == name
 
-pub data Scene is Json { frame_aspect: Aspect, deliverables: List<Deliverable>, clips: List<Clip> }
-  where not deliverables.is_empty()
-    and have_distinct_colors(deliverables)
-    and 1 <= clips.size <= most_shots
-    and clips.all(it => it.framings.size == deliverables.size)
-    and are_distinct(clips.map(it => it.id))
-    and are_distinct(clips.map(it => Text(it.name)))
+pub data Scene { frame_aspect: Aspect, versions: List<SharedVersion>, shots: List<SceneShot> }
+  where not versions.is_empty()
+    and have_distinct_colors(versions)
+    and 1 <= shots.size <= most_shots
+    and shots.all(it => it.framings.size == versions.size)
+    and are_distinct(shots.map(it => it.id))
+    and are_distinct(shots.map(it => Text(it.name)))
+
+// Links and saves keep the names that these fields had when they were first written.
+Scene is Json {
+  versions as "deliverables"
+  shots as "clips"
+}
 
 // This is the rule of a LoneShot's versions.
-fn have_distinct_colors(all: [Deliverable]) -> Bool {
+fn have_distinct_colors(all: [SharedVersion]) -> Bool {
   all.all(one => one.id < most_versions and all.count(it => it.id == one.id) == 1)
 }
 
 fn are_distinct(texts: [Text]) -> Bool { Set.of(texts).size == texts.size }
 
-pub fn framed(deliverable: Deliverable, framing: Framing) -> Version {
-  Deliverable { id, name, delivery, multiple, picture } = deliverable
+pub fn framed(shared: SharedVersion, framing: Framing) -> Version {
+  SharedVersion { id, name, delivery, multiple, picture } = shared
   Version {
     id,
     name,
@@ -69,16 +75,16 @@ pub fn framed(deliverable: Deliverable, framing: Framing) -> Version {
   }
 }
 
-fn deliverable_of(version: Version) -> Deliverable {
+fn shared_version_of(version: Version) -> SharedVersion {
   Version { id, name, delivery, multiple, picture, .. } = version
-  Deliverable { id, name, delivery, multiple, picture }
+  SharedVersion { id, name, delivery, multiple, picture }
 }
 
-fn clip_of(alone: LoneShot, id: Str, name: Name) -> Clip {
+fn scene_shot_of(alone: LoneShot, id: Str, name: Name) -> SceneShot {
   Shot { recorded, squeeze, frame_coverage, crop_multiple, region, is_protecting, zoom, .. } =
     alone.shot
   framings = alone.versions.map(it => Framing { is_opened_up: it.is_opened_up, pan: it.pan })
-  Clip {
+  SceneShot {
     id,
     name,
     recorded,
@@ -96,29 +102,30 @@ pub const sample = Scene.of(lone_shot.sample)
 
 pub fn Scene.of(alone: LoneShot) -> Scene {
   claim never panics
-  claim result.clips.size == 1 and result.clips[0].name == "Shot 1" and result.alone(0) == alone
+  claim result.shots.size == 1 and result.shots[0].name == "Shot 1" and result.alone(0) == alone
 
   Scene {
     frame_aspect: alone.shot.frame_aspect,
-    deliverables: alone.versions.map(deliverable_of),
-    clips: [clip_of(alone, "0", "Shot 1")],
+    versions: alone.versions.map(shared_version_of),
+    shots: [scene_shot_of(alone, "0", "Shot 1")],
   }
 }
 
-pub fn Scene.find(self, id: Str) -> Size? { @clips.find_where(it => it.id == id) }
+pub fn Scene.find(self, id: Str) -> Size? { @shots.find_where(it => it.id == id) }
 
 // One shot, as it would be by itself.
 pub fn Scene.alone(self, index: Size) -> LoneShot {
-  require index < @clips.size
+  require index < @shots.size
   claim never panics
 
-  clip = @clips[index]
-  Clip { recorded, squeeze, frame_coverage, crop_multiple, region, is_protecting, zoom, .. } = clip
-  versions = List.filled_by(@deliverables.size, i => framed(@deliverables[i], clip.framings[i]))
+  shot = @shots[index]
+  SceneShot { recorded, squeeze, frame_coverage, crop_multiple, region, is_protecting, zoom, .. } =
+    shot
+  versions = List.filled_by(@versions.size, i => framed(@versions[i], shot.framings[i]))
   prove every version in versions {
-    versions.count(it => it.id == version.id) == @deliverables.count(it => it.id == version.id)
+    versions.count(it => it.id == version.id) == @versions.count(it => it.id == version.id)
   } by {
-    counts_agree(versions, @deliverables, version.id)
+    counts_agree(versions, @versions, version.id)
   }
 
   LoneShot {
@@ -138,12 +145,12 @@ pub fn Scene.alone(self, index: Size) -> LoneShot {
 
 // Every version of every shot.
 pub fn Scene.plans(self) -> List<Plan> {
-  List.filled_by(@clips.size, i => @alone(i).plans()).flat_map(it => it)
+  List.filled_by(@shots.size, i => @alone(i).plans()).flat_map(it => it)
 }
 
 // A version has the same picture and bars in every shot, so its bars never jump at a cut.
 pub proof fn bars_never_jump(scene: Scene, one: Size, other: Size) {
-  require one < scene.clips.size and other < scene.clips.size
+  require one < scene.shots.size and other < scene.shots.size
 
   spec (first, second) = (scene.alone(one), scene.alone(other))
   claim first.versions.size == second.versions.size
@@ -176,51 +183,54 @@ spec fn keeps_its_own(after: LoneShot, before: LoneShot) -> Bool {
 
 // Takes a change to one shot. Its ratio and its versions become every shot's.
 pub fn Scene.put(edit self, index: Size, changed: LoneShot) {
-  require index < @clips.size
+  require index < @shots.size
   spec before = old self
-  claim @clips.size == before.clips.size and @alone(index) == changed
-  claim every i, was in before.clips { @clips[i].id == was.id and @clips[i].name == was.name }
-  claim every i in 0..@clips.size {
+  claim @shots.size == before.shots.size and @alone(index) == changed
+  claim every i, was in before.shots { @shots[i].id == was.id and @shots[i].name == was.name }
+  claim every i in 0..@shots.size {
     i == index or share_all(@alone(i), changed) and keeps_its_own(@alone(i), before.alone(i))
   }
 
   // Changing what's a shot's own never changes another shot.
   claim if share_all(changed, before.alone(index)) {
-    every i in 0..@clips.size { i == index or @alone(i) == before.alone(i) }
+    every i in 0..@shots.size { i == index or @alone(i) == before.alone(i) }
   }
 
-  proof ids_differ(@deliverables)
-  deliverables = changed.versions.map(deliverable_of)
-  prove if share_all(changed, @alone(index)) { deliverables == @deliverables }
-  var clips = copy @clips
-  if deliverables != @deliverables {
-    clips =
-      @clips.map(clip => Clip { ..clip, framings: deliverables.map(it => @framing(clip, it.id)) })
+  proof ids_differ(@versions)
+  shared = changed.versions.map(shared_version_of)
+  prove if share_all(changed, @alone(index)) { shared == @versions }
+  var shots = copy @shots
+  if shared != @versions {
+    shots =
+      @shots.map(shot => SceneShot { ..shot, framings: shared.map(it => @framing(shot, it.id)) })
   }
 
-  clips[index] = clip_of(changed, @clips[index].id, @clips[index].name)
+  shots[index] = scene_shot_of(changed, @shots[index].id, @shots[index].name)
 
   // allow(slow-guard): it's one pass over at most 100 shots, when a change is saved.
-  self = Scene { frame_aspect: changed.shot.frame_aspect, deliverables, clips }
-  prove every i in 0..@clips.size { i == index or keeps_its_own(@alone(i), before.alone(i)) } by {
+  self = Scene { frame_aspect: changed.shot.frame_aspect, versions: shared, shots }
+  prove every i in 0..@shots.size { i == index or keeps_its_own(@alone(i), before.alone(i)) } by {
     if i != index { framings_follow_ids(self, before, i) }
   }
 }
 
-fn Scene.framing(self, clip: Clip, id: u8) -> Framing {
-  position = @deliverables.find_where(it => it.id == id) else return Framing {}
-  clip.framings[position]
+fn Scene.framing(self, shot: SceneShot, id: u8) -> Framing {
+  position = @versions.find_where(it => it.id == id) else return Framing {}
+  shot.framings[position]
 }
 
 // The same shots, under ids that begin with `prefix`.
 pub fn Scene.with_ids(self, prefix: Str) -> Scene {
-  claim result.clips.size == @clips.size
-  claim every i, was in @clips {
-    result.clips[i].name == was.name and result.alone(i) == @alone(i)
+  claim result.shots.size == @shots.size
+  claim every i, was in @shots {
+    result.shots[i].name == was.name and result.alone(i) == @alone(i)
   }
 
   // allow(slow-guard): it's one pass over at most 100 shots.
-  Scene { ..self, clips: List.filled_by(@clips.size, i => Clip { ..@clips[i], id: "{prefix}{i}" }) }
+  Scene {
+    ..self,
+    shots: List.filled_by(@shots.size, i => SceneShot { ..@shots[i], id: "{prefix}{i}" }),
+  }
 }
 
 // Scenes with the same names and figures are equal in this form, however their shots came about.

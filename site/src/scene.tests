@@ -43,7 +43,7 @@ fn SharedChange.make(self, edit alone: LoneShot) {
 }
 
 fn shots_of(scene: Scene) -> List<LoneShot> {
-  List.filled_by(scene.clips.size, i => scene.alone(i))
+  List.filled_by(scene.shots.size, i => scene.alone(i))
 }
 
 // The model is what she did before there were scenes. She kept each shot by itself, and made a

@@ -34,7 +34,7 @@ task open_link {
 }
 
 fn follow_link(shared: Scene) {
-  if shared.plain() == store.plain_scene { return open_shot.go_to(store.scene.clips[0].id) }
+  if shared.plain() == store.plain_scene { return open_shot.go_to(store.scene.shots[0].id) }
   if not commands.switch_scene(shared) { return }
 
   toasts.show("This is the scene from the link. Any work of yours is under Earlier scenes.")

@@ -84,9 +84,9 @@ fn cells_of(shot_name: Str, plan: Plan) -> List<(Text, Text)> {
 // byte-order mark tells Excel that they're in UTF-8.
 pub fn csv_of(scene: Scene) -> Text {
   var writer = csv.Writer.for_people(',', [:words, :words])
-  for position, clip in scene.clips {
+  for position, shot in scene.shots {
     for index, plan in scene.alone(position).plans() {
-      cells = cells_of(clip.name, plan)
+      cells = cells_of(shot.name, plan)
       if position == 0 and index == 0 { writer.write_row(cells.map(cell => cell.0)) }
       writer.write_row(cells.map(cell => cell.1))
     }

@@ -27,13 +27,13 @@ pub fn check_row(cells: [Text], shot: Shot, version: Version) {
 
 pub fn check_download(text: Str, scene: Scene) {
   var reader = csv.named_reader(text, ',')
-  for index, clip in scene.clips {
+  for index, shot in scene.shots {
     alone = scene.alone(index)
     for version in alone.versions {
       expect reader.next()
       check_line(reader, alone.shot, version)
       name = cell(reader, "Shot")
-      expect csv.unescape_formula(name) == clip.name and not name.starts_with("=")
+      expect csv.unescape_formula(name) == shot.name and not name.starts_with("=")
     }
   }
 

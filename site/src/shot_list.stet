@@ -123,9 +123,9 @@ fn open_by_key(event: KeyEvent) {
   if event.ctrl or event.alt or event.meta { return }
 
   event.prevent_default()
-  clips = store.scene.clips
-  index = list_keys.item_after(move, open_shot.index, clips.size, :stop, _ => true) else return
-  open_shot.go_to(clips[index].id)
+  shots = store.scene.shots
+  index = list_keys.item_after(move, open_shot.index, shots.size, :stop, _ => true) else return
+  open_shot.go_to(shots[index].id)
   Window.focus_match("#shots .opener", index)
 }
 

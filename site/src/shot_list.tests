@@ -5,7 +5,7 @@ import ./reading {
   enter, first_crops, open_desk, open_name, open_pair, open_phone, second_crops, sheet_crops,
   shot_names, shot_row,
 }
-import ./scene { Clip, Scene }
+import ./scene { SceneShot, Scene }
 import ./version { Name }
 
 with test_tabs
@@ -84,8 +84,8 @@ test "the list flags just what each shot's own sheet does" {
   sent = usual_scene(each(0, 4), 6)
   tab = open_tab("/#{pack(sent)}")
   listed = rows(tab)
-  for index, clip in sent.clips {
-    tab.click(shot_row(clip.name))
+  for index, shot in sent.shots {
+    tab.click(shot_row(shot.name))
     lines = tab.texts(css(".sheet tbody td")).chunks(10).map(row => (Text(row[0]), Text(row[9])))
     var said = List<Text>()
     for flag in ["Cuts the region", "Enlarged"] {
@@ -94,7 +94,7 @@ test "the list flags just what each shot's own sheet does" {
     }
 
     wanted = if said.is_empty() { "Nothing cut or enlarged" } else { said.join(" ") }
-    expect listed[index] == "{clip.name} {wanted}" and rows(tab) == listed
+    expect listed[index] == "{shot.name} {wanted}" and rows(tab) == listed
   }
 }
 
@@ -142,9 +142,9 @@ test "a shot or a version can take its own name in capitals, which is still the 
 
 test "a link whose shots' names differ only in case opens, is saved and can be worked on" {
   names: List<Name> = ["Wide", "WIDE"]
-  clips = names.map(name => Clip { ..scene.sample.clips[0], id: name, name })
+  shots = names.map(name => SceneShot { ..scene.sample.shots[0], id: name, name })
   tab = open_desk()
-  tab.visit("/#{pack(Scene { ..scene.sample, clips })}")
+  tab.visit("/#{pack(Scene { ..scene.sample, shots })}")
   tab.reload()
   expect shot_names(tab) == ["Wide", "WIDE"]
   enter(tab, "Zoom", "120")

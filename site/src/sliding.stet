@@ -53,20 +53,20 @@ fn all_slid(alone: LoneShot) -> LoneShot {
 
 pub fn slide_all(edit scene: Scene) {
   spec before = old scene
-  claim scene.clips.size == before.clips.size
-  claim every i, was in before.clips {
-    scene.clips[i].id == was.id
-      and scene.clips[i].name == was.name
+  claim scene.shots.size == before.shots.size
+  claim every i, was in before.shots {
+    scene.shots[i].id == was.id
+      and scene.shots[i].name == was.name
       and is_all_slid(scene.alone(i), before.alone(i))
   }
 
-  for index in 0..scene.clips.size {
-    invariant every i, was in before.clips {
-      scene.clips[i].id == was.id and scene.clips[i].name == was.name
+  for index in 0..scene.shots.size {
+    invariant every i, was in before.shots {
+      scene.shots[i].id == was.id and scene.shots[i].name == was.name
     }
 
     invariant every done in 0..index { is_all_slid(scene.alone(done), before.alone(done)) }
-    invariant every next in index..scene.clips.size { scene.alone(next) == before.alone(next) }
+    invariant every next in index..scene.shots.size { scene.alone(next) == before.alone(next) }
 
     scene.put(index, all_slid(scene.alone(index)))
   }

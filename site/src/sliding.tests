@@ -20,7 +20,7 @@ fn by_hand(take alone: LoneShot) -> (LoneShot, Int) {
 fn check_against_hand(before: Scene) {
   var after = copy before, presses = 0
   slide_all(edit after)
-  for index in 0..before.clips.size {
+  for index in 0..before.shots.size {
     (wanted, count) = by_hand(before.alone(index))
     expect after.alone(index) == wanted
     presses += count

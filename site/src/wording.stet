@@ -23,7 +23,7 @@ pub fn short<D: Decimal>(number: D) -> Text {
 pub fn size_text(size: Extent) -> Text { "{size.width} × {size.height}" }
 
 pub fn scene_text(scene: Scene) -> Text {
-  "{scene.clips[0].name} · {scene.clips.size.with_noun("shot", "shots")}"
+  "{scene.shots[0].name} · {scene.shots.size.with_noun("shot", "shots")}"
 }
 
 // Enough to tell one shot from another, in a list.
@@ -51,8 +51,8 @@ pub fn sliding_text(slid: Int, still_cutting: Int) -> Text {
 }
 
 pub fn added_text(other: Scene, scene: Scene) -> Text {
-  added = "Added {other.clips.size.with_noun("shot", "shots")}."
-  if scene.deliverables.size == other.deliverables.size { return added }
+  added = "Added {other.shots.size.with_noun("shot", "shots")}."
+  if scene.versions.size == other.versions.size { return added }
 
   "{added} Any version that the earlier scene didn't have starts centered."
 }

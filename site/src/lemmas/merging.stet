@@ -2,7 +2,7 @@
 part of merging
 
 spec fn keeps_frames(frame_aspect: Aspect, other: Scene) -> Bool {
-  every index in 0..other.clips.size {
+  every index in 0..other.shots.size {
     shot = other.alone(index).shot
     Shot { ..shot, frame_aspect }.frame() == shot.frame()
   }
@@ -11,11 +11,11 @@ spec fn keeps_frames(frame_aspect: Aspect, other: Scene) -> Bool {
 // Her version at `place` gives every shot the figures of the one at `position`. It has that one's
 // name too, unless none of hers does.
 spec fn is_fit(scene: Scene, place: Size, other: Scene, position: Size) -> Bool {
-  key = unicode.name_key(other.deliverables[position].name)
-  place < scene.deliverables.size
+  key = unicode.name_key(other.versions[position].name)
+  place < scene.versions.size
     and suits_every_shot(scene, place, other, position)
-    and (unicode.name_key(scene.deliverables[place].name) == key
-      or every ours in scene.deliverables { unicode.name_key(ours.name) != key })
+    and (unicode.name_key(scene.versions[place].name) == key
+      or every ours in scene.versions { unicode.name_key(ours.name) != key })
 }
 
 // No two versions share a place.
@@ -31,34 +31,32 @@ spec fn is_in_order(places: [Size]) -> Bool {
 }
 
 proof fn same_deliveries_suit(scene: Scene, other: Scene, position: Size) {
-  require position < other.deliverables.size
+  require position < other.versions.size
   claim if have_same_deliveries(scene, other) { suits_every_shot(scene, position, other, position) }
 
   if not have_same_deliveries(scene, other) { return }
 
-  prove every index in 0..other.clips.size {
-    keeps_figures(scene.frame_aspect, scene.deliverables[position], other.alone(index), position)
+  prove every index in 0..other.shots.size {
+    keeps_figures(scene.frame_aspect, scene.versions[position], other.alone(index), position)
   } by {
     alone = other.alone(index)
     was = alone.versions[position]
-    prove framed(scene.deliverables[position], Framing {
-      is_opened_up: was.is_opened_up,
-      pan: was.pan,
-    }) == was
+    prove framed(scene.versions[position], Framing { is_opened_up: was.is_opened_up, pan: was.pan })
+      == was
   }
 }
 
-spec fn is_reframed(now: Clip, was: Clip, places: [Size], size: Int) -> Bool {
-  now == Clip { ..was, id: now.id, name: now.name, framings: now.framings }
+spec fn is_reframed(now: SceneShot, was: SceneShot, places: [Size], size: Int) -> Bool {
+  now == SceneShot { ..was, id: now.id, name: now.name, framings: now.framings }
     and now.framings.size == size
     and every place in 0..size { now.framings[place] == framing_at(place, places, was) }
 }
 
 proof fn reframing_keeps_figures(scene: Scene, now: Size, other: Scene, was: Size, places: [Size]) {
-  require now < scene.clips.size and was < other.clips.size
-  require places.size == other.deliverables.size and are_fit(places, scene, other)
+  require now < scene.shots.size and was < other.shots.size
+  require places.size == other.versions.size and are_fit(places, scene, other)
   require keeps_frames(scene.frame_aspect, other)
-  require is_reframed(scene.clips[now], other.clips[was], places, scene.deliverables.size)
+  require is_reframed(scene.shots[now], other.shots[was], places, scene.versions.size)
   claim has_arrived(scene.alone(now), other.alone(was), places)
 
   spec (after, before) = (scene.alone(now), other.alone(was))
@@ -70,8 +68,8 @@ proof fn reframing_keeps_figures(scene: Scene, now: Size, other: Scene, was: Siz
   } by {
     place = places[position]
     framing = Framing { is_opened_up: version.is_opened_up, pan: version.pan }
-    prove scene.clips[now].framings[place] == framing
-    prove after.versions[place] == framed(scene.deliverables[place], framing)
-    prove keeps_figures(scene.frame_aspect, scene.deliverables[place], before, position)
+    prove scene.shots[now].framings[place] == framing
+    prove after.versions[place] == framed(scene.versions[place], framing)
+    prove keeps_figures(scene.frame_aspect, scene.versions[place], before, position)
   }
 }

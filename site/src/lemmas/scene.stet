@@ -1,16 +1,16 @@
 // Facts about the ids of a scene's versions.
 part of scene
 
-proof fn counts_agree(versions: [Version], deliverables: [Deliverable], id: u8) {
-  require versions.size == deliverables.size
-  require every i, version in versions { version.id == deliverables[i].id }
-  claim versions.count(it => it.id == id) == deliverables.count(it => it.id == id)
+proof fn counts_agree(versions: [Version], shared: [SharedVersion], id: u8) {
+  require versions.size == shared.size
+  require every i, version in versions { version.id == shared[i].id }
+  claim versions.count(it => it.id == id) == shared.count(it => it.id == id)
 
-  if versions.size > 0 { counts_agree(versions[1..], deliverables[1..], id) }
+  if versions.size > 0 { counts_agree(versions[1..], shared[1..], id) }
 }
 
 // No two versions have the same id.
-proof fn ids_differ(all: [Deliverable]) {
+proof fn ids_differ(all: [SharedVersion]) {
   require have_distinct_colors(all)
   claim every i in 0..all.size {
     every j in 0..all.size { i == j or all[i].id != all[j].id }
@@ -19,21 +19,21 @@ proof fn ids_differ(all: [Deliverable]) {
 
 // A shot keeps its own so long as each framing is the one that it had for that id.
 proof fn framings_follow_ids(after: Scene, before: Scene, index: Size) {
-  require index < after.clips.size and index < before.clips.size
-  require after.clips[index]
-    == Clip { ..before.clips[index], framings: after.clips[index].framings }
-  require every k, deliverable in after.deliverables {
-    after.clips[index].framings[k] == before.framing(before.clips[index], deliverable.id)
+  require index < after.shots.size and index < before.shots.size
+  require after.shots[index]
+    == SceneShot { ..before.shots[index], framings: after.shots[index].framings }
+  require every k, shared in after.versions {
+    after.shots[index].framings[k] == before.framing(before.shots[index], shared.id)
   }
 
   claim keeps_its_own(after.alone(index), before.alone(index))
 
   spec (now, then) = (after.alone(index).versions, before.alone(index).versions)
   prove every k in 0..now.size {
-    now[k] == framed(after.deliverables[k], after.clips[index].framings[k])
+    now[k] == framed(after.versions[k], after.shots[index].framings[k])
   }
 
   prove every k in 0..then.size {
-    then[k] == framed(before.deliverables[k], before.clips[index].framings[k])
+    then[k] == framed(before.versions[k], before.shots[index].framings[k])
   }
 }
