@@ -5,10 +5,10 @@ import ./aspect { Aspect }
 import ./cameras { Camera }
 import ./geometry { Multiple, Raster, Rect, Side, Span }
 import ./placing { Pan }
-import ./lone_shot { LoneShot, most_versions }
+import ./lone_shot { LoneShot }
 import ./scene { SceneShot, Scene }
 import ./shot { Coverage, Percentage, Shot, Squeeze, Zoom }
-import ./version { Name, Picture, Version }
+import ./version { Name, Picture, Version, most_versions }
 import ./version_form { Preset }
 
 pub data Case {

@@ -5,21 +5,11 @@ import ./placing { Pan, is_same_move }
 import ./plan { Plan, can_be_whole, zooming_out_loses_nothing }
 import ./region { is_rescaled, rescaled }
 import ./shot { Shot, Zoom }
-import ./version { Version, square, vertical, widescreen }
+import ./version { Version, have_distinct_colors, most_versions, square, vertical, widescreen }
 import ./zoom_limit { is_closest_to_keep, sharp_limit, zoom_to_keep_region }
 
-// Each version has a color, and more than this can't be told apart on the picture.
-pub const most_versions = 6
-
 pub data LoneShot is Json { shot: Shot, versions: List<Version> }
-  where not versions.is_empty() and have_distinct_colors(versions)
-
-// A version's id picks its color.
-fn have_distinct_colors(versions: [Version]) -> Bool {
-  versions.all(
-    version => version.id < most_versions and versions.count(it => it.id == version.id) == 1
-  )
-}
+  where not versions.is_empty() and have_distinct_colors(versions.map(it => it.id))
 
 // The vertical version is left cutting the faces, so that there's something to mend.
 pub const sample = LoneShot {

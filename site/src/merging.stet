@@ -5,7 +5,7 @@ import ./lineup { is_same_shot }
 import ./placing { Pan }
 import ./plan { Plan }
 import ./lone_shot { LoneShot }
-import ./scene { SceneShot, SharedVersion, Framing, Scene, framed, most_shots }
+import ./scene { SceneShot, SharedVersion, Framing, Scene, most_shots }
 import ./shot { Shot }
 import ./version { Name, longest_name }
 
@@ -182,9 +182,8 @@ fn keeps_figures(
   require position < alone.versions.size
 
   was = alone.versions[position]
-  framing = Framing { is_opened_up: was.is_opened_up, pan: was.pan }
   before = Plan(alone.shot, was)
-  after = Plan(Shot { ..alone.shot, frame_aspect }, framed(ours, framing))
+  after = Plan(Shot { ..alone.shot, frame_aspect }, ours.framed(Framing.of(was)))
   after.crop == before.crop and after.layout == before.layout
 }
 

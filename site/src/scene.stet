@@ -1,14 +1,20 @@
-// Shots that go to the same deliveries. What they share is kept once, so they can't disagree on it.
-// Each is worked on as a LoneShot, which is all that the other rules know of.
+// Shots that go to the same deliveries.
+//
+// A shot and a version each have two shapes, and only this file converts between them.
+// - A Scene keeps the ratio and each SharedVersion once, so that its shots can't disagree on them.
+//   All the rest is in each SceneShot, with a Framing for each version. Links and saves have this.
+// - A LoneShot is one of those shots with the shared parts filled in, as a Shot and its Versions.
+//   The calculation and the controls take this, so they need know nothing of scenes. It's also the
+//   form of the links and saves from before there were scenes, which still have to open.
 import json { Json }
 import unicode
 import ./aspect { Aspect }
 import ./geometry { Multiple, Raster, Rect }
+import ./lone_shot { LoneShot }
 import ./placing { Pan }
 import ./plan { Plan }
-import ./lone_shot { LoneShot, most_versions }
 import ./shot { Coverage, Shot, Squeeze, Zoom }
-import ./version { Name, Picture, Version }
+import ./version { Name, Picture, Version, have_distinct_colors }
 
 part lemmas/scene
 
@@ -43,7 +49,7 @@ pub data SceneShot is Json {
 
 pub data Scene { frame_aspect: Aspect, versions: List<SharedVersion>, shots: List<SceneShot> }
   where not versions.is_empty()
-    and have_distinct_colors(versions)
+    and have_distinct_colors(versions.map(it => it.id))
     and 1 <= shots.size <= most_shots
     and shots.all(it => it.framings.size == versions.size)
     and are_distinct(shots.map(it => it.id))
@@ -55,15 +61,10 @@ Scene is Json {
   shots as "clips"
 }
 
-// This is the rule of a LoneShot's versions.
-fn have_distinct_colors(all: [SharedVersion]) -> Bool {
-  all.all(one => one.id < most_versions and all.count(it => it.id == one.id) == 1)
-}
-
 fn are_distinct(texts: [Text]) -> Bool { Set.of(texts).size == texts.size }
 
-pub fn framed(shared: SharedVersion, framing: Framing) -> Version {
-  SharedVersion { id, name, delivery, multiple, picture } = shared
+pub fn SharedVersion.framed(self, framing: Framing) -> Version {
+  SharedVersion { id, name, delivery, multiple, picture } = self
   Version {
     id,
     name,
@@ -75,15 +76,19 @@ pub fn framed(shared: SharedVersion, framing: Framing) -> Version {
   }
 }
 
-fn shared_version_of(version: Version) -> SharedVersion {
+fn SharedVersion.of(version: Version) -> SharedVersion {
   Version { id, name, delivery, multiple, picture, .. } = version
   SharedVersion { id, name, delivery, multiple, picture }
 }
 
-fn scene_shot_of(alone: LoneShot, id: Str, name: Name) -> SceneShot {
+pub fn Framing.of(version: Version) -> Framing {
+  Framing { is_opened_up: version.is_opened_up, pan: version.pan }
+}
+
+fn SceneShot.of(alone: LoneShot, id: Str, name: Name) -> SceneShot {
   Shot { recorded, squeeze, frame_coverage, crop_multiple, region, is_protecting, zoom, .. } =
     alone.shot
-  framings = alone.versions.map(it => Framing { is_opened_up: it.is_opened_up, pan: it.pan })
+  framings = alone.versions.map(Framing.of)
   SceneShot {
     id,
     name,
@@ -106,8 +111,8 @@ pub fn Scene.of(alone: LoneShot) -> Scene {
 
   Scene {
     frame_aspect: alone.shot.frame_aspect,
-    versions: alone.versions.map(shared_version_of),
-    shots: [scene_shot_of(alone, "0", "Shot 1")],
+    versions: alone.versions.map(SharedVersion.of),
+    shots: [SceneShot.of(alone, "0", "Shot 1")],
   }
 }
 
@@ -121,13 +126,8 @@ pub fn Scene.alone(self, index: Size) -> LoneShot {
   shot = @shots[index]
   SceneShot { recorded, squeeze, frame_coverage, crop_multiple, region, is_protecting, zoom, .. } =
     shot
-  versions = List.filled_by(@versions.size, i => framed(@versions[i], shot.framings[i]))
-  prove every version in versions {
-    versions.count(it => it.id == version.id) == @versions.count(it => it.id == version.id)
-  } by {
-    counts_agree(versions, @versions, version.id)
-  }
-
+  versions = List.filled_by(@versions.size, i => @versions[i].framed(shot.framings[i]))
+  prove versions.map(it => it.id) == @versions.map(it => it.id)
   LoneShot {
     shot: Shot {
       recorded,
@@ -197,7 +197,7 @@ pub fn Scene.put(edit self, index: Size, changed: LoneShot) {
   }
 
   proof ids_differ(@versions)
-  shared = changed.versions.map(shared_version_of)
+  shared = changed.versions.map(SharedVersion.of)
   prove if share_all(changed, @alone(index)) { shared == @versions }
   var shots = copy @shots
   if shared != @versions {
@@ -205,7 +205,7 @@ pub fn Scene.put(edit self, index: Size, changed: LoneShot) {
       @shots.map(shot => SceneShot { ..shot, framings: shared.map(it => @framing(shot, it.id)) })
   }
 
-  shots[index] = scene_shot_of(changed, @shots[index].id, @shots[index].name)
+  shots[index] = SceneShot.of(changed, @shots[index].id, @shots[index].name)
 
   // allow(slow-guard): it's one pass over at most 100 shots, when a change is saved.
   self = Scene { frame_aspect: changed.shot.frame_aspect, versions: shared, shots }

@@ -4,6 +4,9 @@ import ./geometry { Extent, Multiple, Raster }
 import ./placing { Pan }
 import ./shot { Shot }
 
+// Each version has a color, and more than this can't be told apart on the picture.
+pub const most_versions = 6
+
 pub const longest_name = 24
 
 pub type Name = Text where 1 <= it.char_count() <= longest_name
@@ -28,6 +31,11 @@ pub data Version is Json {
   is_opened_up: Bool = false,
   pan: Pan = Pan {},
 } where delivery.divides_by(multiple)
+
+// A version's id picks its color.
+pub fn have_distinct_colors(ids: [u8]) -> Bool {
+  ids.all(id => id < most_versions and ids.count(it => it == id) == 1)
+}
 
 // The picture's width to its height, as it's seen on a screen.
 pub fn Version.proportions(self, shot: Shot) -> Extent {

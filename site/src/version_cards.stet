@@ -66,7 +66,7 @@ view Card(plan: Plan, on.revise) {
       </button>
       <Checks plan={plan}/>
     </div>
-    if is_selected { <Framing version={version}/> }
+    if is_selected { <FramingControls version={version}/> }
   </article>
 }
 
@@ -134,7 +134,7 @@ view Rescue(plan: Plan) {
   }
 }
 
-view Framing(version: Version) {
+view FramingControls(version: Version) {
   <div class="framing">
     <small class="muted">"Picture shape, in every shot"</small>
     <small class="muted">"This shot"</small>

@@ -41,8 +41,7 @@ proof fn same_deliveries_suit(scene: Scene, other: Scene, position: Size) {
   } by {
     alone = other.alone(index)
     was = alone.versions[position]
-    prove framed(scene.versions[position], Framing { is_opened_up: was.is_opened_up, pan: was.pan })
-      == was
+    prove scene.versions[position].framed(Framing.of(was)) == was
   }
 }
 
@@ -67,9 +66,9 @@ proof fn reframing_keeps_figures(scene: Scene, now: Size, other: Scene, was: Siz
       and have_same_figures(Plan(after.shot, arrived), Plan(before.shot, version))
   } by {
     place = places[position]
-    framing = Framing { is_opened_up: version.is_opened_up, pan: version.pan }
+    framing = Framing.of(version)
     prove scene.shots[now].framings[place] == framing
-    prove after.versions[place] == framed(scene.versions[place], framing)
+    prove after.versions[place] == scene.versions[place].framed(framing)
     prove keeps_figures(scene.frame_aspect, scene.versions[place], before, position)
   }
 }

@@ -1,17 +1,9 @@
 // Facts about the ids of a scene's versions.
 part of scene
 
-proof fn counts_agree(versions: [Version], shared: [SharedVersion], id: u8) {
-  require versions.size == shared.size
-  require every i, version in versions { version.id == shared[i].id }
-  claim versions.count(it => it.id == id) == shared.count(it => it.id == id)
-
-  if versions.size > 0 { counts_agree(versions[1..], shared[1..], id) }
-}
-
 // No two versions have the same id.
 proof fn ids_differ(all: [SharedVersion]) {
-  require have_distinct_colors(all)
+  require have_distinct_colors(all.map(it => it.id))
   claim every i in 0..all.size {
     every j in 0..all.size { i == j or all[i].id != all[j].id }
   }
@@ -30,10 +22,10 @@ proof fn framings_follow_ids(after: Scene, before: Scene, index: Size) {
 
   spec (now, then) = (after.alone(index).versions, before.alone(index).versions)
   prove every k in 0..now.size {
-    now[k] == framed(after.versions[k], after.shots[index].framings[k])
+    now[k] == after.versions[k].framed(after.shots[index].framings[k])
   }
 
   prove every k in 0..then.size {
-    then[k] == framed(before.versions[k], before.shots[index].framings[k])
+    then[k] == before.versions[k].framed(before.shots[index].framings[k])
   }
 }
