@@ -4,11 +4,12 @@ import random { Rng }
 import ./aspect { Aspect }
 import ./cameras { Camera }
 import ./geometry { Multiple, Raster, Rect, Side, Span }
+import ./names { Name }
 import ./placing { Pan }
 import ./lone_shot { LoneShot }
 import ./scene { SceneShot, Scene }
 import ./shot { Coverage, Percentage, Shot, Squeeze, Zoom }
-import ./version { Name, Picture, Version, most_versions }
+import ./version { Picture, Version, most_versions }
 import ./version_form { Preset }
 
 pub data Case {

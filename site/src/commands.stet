@@ -5,12 +5,12 @@ import widgets/toasts
 import ./editor
 import ./lineup
 import ./merging
+import ./names { Name }
 import ./open_shot
 import ./scene { Scene, most_shots }
 import ./shelf
 import ./sliding { can_slide }
 import ./store
-import ./version { Name }
 import ./wording { added_text, refusal_text, sliding_text }
 
 pub live slidable_crops = store.scene.plans().count(can_slide)

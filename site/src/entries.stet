@@ -2,8 +2,8 @@
 import unicode
 import ./aspect { Aspect }
 import ./geometry { Length, Offset, Side }
+import ./names { Name, longest_name }
 import ./shot { Coverage, Hundredths, Percentage, Squeeze, Zoom }
-import ./version { Name, longest_name }
 
 // How to read one kind of entry, and what to say if that can't be done.
 pub data Reader<T> { read: fn(Str) -> T?, advice: Text }

@@ -1,9 +1,9 @@
 // A scene's list of shots: what it says, how it's changed, and which of them a tab has open.
 import unicode
+import ./names { Name, NameSet, is_same_name }
 import ./plan { Plan }
 import ./lone_shot { LoneShot }
 import ./scene { SceneShot, Scene, most_shots }
-import ./version { Name }
 
 // A shot in the list, with the names of the versions that have each flag.
 pub data Listing { id: Text, name: Name, cutting: List<Name>, enlarged: List<Name> }
@@ -39,7 +39,7 @@ pub fn listings(scene: Scene) -> List<Listing> {
   List.filled_by(shots.size, i => listing_of(scene.alone(i), shots[i].id, shots[i].name))
 }
 
-// Names that differ only in case are the same, as versions' names are.
+// The claims spell out what the same name is, so that a slip in names.stet can't change them too.
 spec fn is_taken(name: Str, scene: Scene) -> Bool {
   any shot in scene.shots { unicode.name_key(shot.name) == unicode.name_key(name) }
 }
@@ -56,9 +56,9 @@ fn free_name(scene: Scene) -> Name {
       and every lower in 1..number { is_taken("Shot {lower}", scene) }
   }
 
-  taken = Set.of(scene.shots.map(it => unicode.name_key(it.name)))
+  taken = NameSet.of(scene.shots.map(it => it.name))
   for number in 1..=most_shots {
-    if not taken.has(unicode.name_key("Shot {number}")) { return "Shot {number}" }
+    if not taken.has("Shot {number}") { return "Shot {number}" }
   }
 
   panic("a scene with room for a shot has a number that's free")
@@ -97,7 +97,7 @@ pub fn rename(edit scene: Scene, index: Size, name: Name) -> Bool {
   claim every i in 0..scene.shots.size { i == index or is_same_shot(scene, i, before, i) }
 
   for i, shot in scene.shots {
-    if i != index and unicode.name_key(shot.name) == unicode.name_key(name) { return false }
+    if i != index and is_same_name(shot.name, name) { return false }
   }
 
   scene.shots[index].name = name

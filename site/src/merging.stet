@@ -2,12 +2,12 @@
 import unicode
 import ./aspect { Aspect }
 import ./lineup { is_same_shot }
+import ./names { Name, NameSet, is_same_name, longest_name }
 import ./placing { Pan }
 import ./plan { Plan }
 import ./lone_shot { LoneShot }
 import ./scene { SceneShot, SharedVersion, Framing, Scene, most_shots }
 import ./shot { Shot }
-import ./version { Name, longest_name }
 
 part lemmas/merging
 
@@ -159,7 +159,7 @@ fn free_place(scene: Scene, other: Scene, position: Size, taken: [Size]) -> Size
     invariant if is_next { place <= position }
 
     prove if is_next and place < position { taken[place] == place }
-    is_named_alike = unicode.name_key(ours.name) == unicode.name_key(wanted.name)
+    is_named_alike = is_same_name(ours.name, wanted.name)
     may_be_renamed = not has_version(scene, wanted.name) and not has_version(other, ours.name)
     if taken.has(place) or not (is_named_alike or may_be_renamed) { continue }
     if suits_every_shot(scene, place, other, position) { return place }
@@ -169,7 +169,7 @@ fn free_place(scene: Scene, other: Scene, position: Size, taken: [Size]) -> Size
 }
 
 fn has_version(scene: Scene, name: Str) -> Bool {
-  scene.versions.any(it => unicode.name_key(it.name) == unicode.name_key(name))
+  scene.versions.any(it => is_same_name(it.name, name))
 }
 
 // The figures are compared, and not the settings, since 2:1 is 4:2, and a multiple may not matter.
@@ -226,13 +226,13 @@ spec fn is_named_after(name: Name, shots: [SceneShot], wanted: Name) -> Bool {
 fn name_after(shots: [SceneShot], wanted: Name) -> Name {
   claim is_named_after(result, shots, wanted)
 
-  taken = Set.of(shots.map(it => unicode.name_key(it.name)))
-  if not taken.has(unicode.name_key(wanted)) { return wanted }
+  taken = NameSet.of(shots.map(it => it.name))
+  if not taken.has(wanted) { return wanted }
 
   // A long name can be one of its own numbered forms, so the other 99 can have every number to 100.
   for number in 2..=most_shots + 1 {
     name = numbered(wanted, number)
-    if not taken.has(unicode.name_key(name)) { return name }
+    if not taken.has(name) { return name }
   }
 
   panic("a scene with room for a shot has a number that's free")

@@ -11,10 +11,11 @@ import unicode
 import ./aspect { Aspect }
 import ./geometry { Multiple, Raster, Rect }
 import ./lone_shot { LoneShot }
+import ./names { Name }
 import ./placing { Pan }
 import ./plan { Plan }
 import ./shot { Coverage, Shot, Squeeze, Zoom }
-import ./version { Name, Picture, Version, have_distinct_colors }
+import ./version { Picture, Version, have_distinct_colors }
 
 part lemmas/scene
 
@@ -47,6 +48,8 @@ pub data SceneShot is Json {
   framings: List<Framing>,
 } where region.is_inside(recorded) and unicode.trim(name) == name
 
+// Names are compared exactly here, and not by `is_same_name`. The page never gives two shots the
+// same name, but links and saves with both "Wide" and "WIDE" have always opened, and still have to.
 pub data Scene { frame_aspect: Aspect, versions: List<SharedVersion>, shots: List<SceneShot> }
   where not versions.is_empty()
     and have_distinct_colors(versions.map(it => it.id))

@@ -1,12 +1,12 @@
 import test_tabs { BrowserTab, css, open_tab, wait }
 import ./cases { usual_scene }
 import ./link { pack }
+import ./names { Name }
 import ./reading {
   enter, first_crops, open_desk, open_name, open_pair, open_phone, second_crops, sheet_crops,
   shot_names, shot_row,
 }
 import ./scene { SceneShot, Scene }
-import ./version { Name }
 
 with test_tabs
 

@@ -1,15 +1,12 @@
 // One of the shapes that the shot has to be delivered in.
 import json { Json }
 import ./geometry { Extent, Multiple, Raster }
+import ./names { Name }
 import ./placing { Pan }
 import ./shot { Shot }
 
 // Each version has a color, and more than this can't be told apart on the picture.
 pub const most_versions = 6
-
-pub const longest_name = 24
-
-pub type Name = Text where 1 <= it.char_count() <= longest_name
 
 // The shape of the picture inside a delivery. Whatever it leaves over is black.
 pub table Picture | label: Str {

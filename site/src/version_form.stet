@@ -1,8 +1,8 @@
 // What's typed to add a version or to change one, and whether it can be used.
-import unicode
 import ./entries
 import ./geometry { Multiple, Raster, Side, round_down }
-import ./version { Name, Version, longest_name }
+import ./names { Name, is_same_name, longest_name }
+import ./version { Version }
 
 pub data Form { name: Text, width: Text, height: Text, multiple: Multiple }
 
@@ -49,7 +49,7 @@ pub fn Form.take_size(edit self, preset: Preset) {
 
 // The version with these entries. How it's framed stays as it was.
 pub fn Form.applied_to(self, version: Version, all: [Version]) -> Version {
-  name = read_name(@name, all.filter(it => it.id != version.id))
+  name = read_free_name(@name, all.filter(it => it.id != version.id))
   delivery = Raster {
     width: read_side("width", @width, @multiple),
     height: read_side("height", @height, @multiple),
@@ -58,10 +58,10 @@ pub fn Form.applied_to(self, version: Version, all: [Version]) -> Version {
   Version { ..version, name, delivery, multiple: @multiple }
 }
 
-fn read_name(typed: Str, others: [Version]) -> Name {
-  name = Name.of(unicode.trim(typed))
+fn read_free_name(typed: Str, others: [Version]) -> Name {
+  name = (entries.name.read)(typed)
     else fail Mistake { advice: "Give it a name of 1 to {longest_name} characters." }
-  if others.any(it => unicode.name_key(it.name) == unicode.name_key(name)) {
+  if others.any(it => is_same_name(it.name, name)) {
     fail Mistake { advice: "There's already a version called {name}." }
   }
 
