@@ -1,6 +1,6 @@
 // What the editor's entries ask for, as the claims state it. None of this runs, and it calls none
 // of the code that it judges, so that one slip can't change both.
-import ./geometry { Extent, Multiple, Raster, Rect, Span }
+import ./geometry { Extent, Multiple, Rect, Span }
 import ./shot { Shot, Zoom }
 import ./version { Version }
 

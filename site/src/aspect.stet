@@ -1,6 +1,5 @@
 // Aspect ratios, as people write them.
 import json { Json }
-import ./exact { Shape }
 import ./geometry { Length }
 
 type Thousandths = Decimal(3)
@@ -40,8 +39,6 @@ pub fn Aspect.text(self) -> Text {
   decimal = "{Thousandths.units(@across)}"
   "{decimal.strip_suffix("0") else decimal}:1"
 }
-
-pub fn Aspect.shape(self) -> Shape { Shape { across: @across, down: @down } }
 
 test "a ratio can be written in the usual ways" {
   expect Aspect.parse("2.39") == scope and Aspect.parse(" 2,39 : 1 ") == scope

@@ -1,6 +1,6 @@
 // Sizes that haven't been rounded yet. They're fractions of whole numbers, so that a size is only
 // rounded once, and nothing depends on floating point.
-import ./asked { Ratio, are_equal, is_nearest, scaled, tallest, widest }
+import ./asked { Ratio, are_equal, is_nearest, tallest, widest }
 import ./geometry { Extent, Length, Multiple, most_pixels }
 
 // There's room for the longest side times the strongest squeeze, in hundredths.

@@ -9,14 +9,19 @@ pub fn percent(part: Int, whole: Int) -> F64 { 100.0 * F64(part) / F64(whole) }
 pub view Footage(shot: Shot) {
   match still.chosen {
     some(chosen) => <img class="footage" file={chosen.file} alt="" draggable="false"/>
-    none => <SampleScene width={1000.0 * shot.unsqueezed_ratio()}/>
+    none => <SamplePicture width={1000.0 * shot.unsqueezed_ratio()}/>
   }
 }
 
 // It's trimmed to the unsqueezed shape, so its sun is round wherever the proportions are true.
-view SampleScene(width: F64) {
+view SamplePicture(width: F64) {
   <svg class="footage" viewBox="0 0 {width} 1000" preserveAspectRatio="none" aria-hidden="true">
-    <image href="/scene.svg" width={width} height="1000" preserveAspectRatio="xMidYMid slice"/>
+    <image
+      href="/sample_picture.svg"
+      width={width}
+      height="1000"
+      preserveAspectRatio="xMidYMid slice"
+    />
   </svg>
 }
 

@@ -1,5 +1,4 @@
 // The shot that this tab has open, as the page shows it.
-import ./editor
 import ./lineup { best_choice, choices_from }
 import ./lone_shot { LoneShot }
 import ./store

@@ -115,7 +115,6 @@ pub fn rescaled(region: Rect, from: Raster, to: Raster) -> Rect {
 fn rescale(span: Span, from: Side, to: Side) -> Span {
   require span.end() <= from
   claim result.end() <= to
-  claim result.start * from <= span.start * to and span.end() * to <= result.end() * from
   claim is_rescaled(result, span, from, to)
 
   start = span.start * to / from

@@ -3,7 +3,7 @@ import csv
 import fields
 import ./plan { Plan }
 import ./scene { Scene }
-import ./wording { limit_text, size_text, stretch_text }
+import ./wording { limit_text, short_stretch_text, size_text, stretch_text }
 import ./zoom_limit { sharp_limit }
 
 pub data Row {
@@ -34,7 +34,7 @@ pub fn row_of(plan: Plan) -> Row {
     picture: size_text(plan.layout.picture()),
     side_bars: "{across.before}, {across.after}",
     end_bars: "{down.before}, {down.after}",
-    stretch: stretch_text(plan.stretch).replace(", from rounding", ""),
+    stretch: short_stretch_text(plan.stretch),
     flags: flags_of(plan),
   }
 }

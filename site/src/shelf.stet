@@ -15,10 +15,16 @@ const prefix = "earlier-scene/"
 const shot_prefix = "earlier/"
 const undated_key = "earlier"
 
+// Another tab may change any of those three kinds of key, so the watch is on what they all begin
+// with.
+const watched_prefix = "earlier"
+
+expect [prefix, shot_prefix, undated_key].all(key => key.starts_with(watched_prefix))
+
 // The page once kept them all in this one list, with no times. Nothing is added to it.
 live undated = storage.slot(undated_key, List<LoneShot>())
 var dated = read_dated()
-live other_tabs = storage.watch("earlier", on.outside_change: @dated = read_dated())
+live other_tabs = storage.watch(watched_prefix, on.outside_change: @dated = read_dated())
 
 pub live entries = listed(
   @dated.values().filter_map(it => it)

@@ -1,6 +1,6 @@
 // The footage, and what the editor wants from it. Every place is in recorded pixels.
 import json { Json }
-import ./asked { Ratio, is_asked_frame, scaled, tallest, widest }
+import ./asked { is_asked_frame, scaled, tallest, widest }
 import ./aspect { Aspect }
 import ./exact { Shape, rounds_to_nearest }
 import ./geometry { Extent, Multiple, Raster, Rect }

@@ -11,10 +11,15 @@ spec fn offers_slide(plan: Plan) -> Bool {
   plan.cut() is not none and zoom_to_keep_region(plan.shot, plan.version) == plan.shot.zoom
 }
 
+// Where the version would slide to, or none if it needn't or can't.
+fn slide_of(plan: Plan) -> Pan? {
+  if plan.cut() is none { none } else { plan.rescuing_pan() }
+}
+
 pub fn can_slide(plan: Plan) -> Bool {
   claim result == offers_slide(plan)
 
-  plan.cut() is not none and plan.rescuing_pan() is not none
+  slide_of(plan) is not none
 }
 
 // The move is the one that `LoneShot.rescue` makes. Any other version is left just as it was.
@@ -31,11 +36,8 @@ spec fn is_slid(after: Version, before: Plan) -> Bool {
 fn slid(plan: Plan) -> Version {
   claim is_slid(result, plan)
 
-  if plan.cut() is not none and plan.rescuing_pan() is some(pan) {
-    return Version { ..plan.version, pan }
-  }
-
-  plan.version
+  pan = slide_of(plan) else return plan.version
+  Version { ..plan.version, pan }
 }
 
 // Nothing changes but those moves, so no zoom does.

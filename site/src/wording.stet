@@ -79,12 +79,17 @@ pub fn enlargement_text(plan: Plan) -> Text {
   "Enlarged {parts.join(", ")}"
 }
 
-pub fn stretch_text(stretch: Stretch) -> Text {
+pub fn short_stretch_text(stretch: Stretch) -> Text {
   match stretch {
     :exact => "No stretch"
-    :wider(percentage) => "{percentage}% wider, from rounding"
-    :taller(percentage) => "{percentage}% taller, from rounding"
+    :wider(percentage) => "{percentage}% wider"
+    :taller(percentage) => "{percentage}% taller"
   }
+}
+
+pub fn stretch_text(stretch: Stretch) -> Text {
+  amount = short_stretch_text(stretch)
+  if stretch == :exact { amount } else { "{amount}, from rounding" }
 }
 
 pub fn limit_text(limit: Limit) -> Text {

@@ -1,6 +1,6 @@
 // How far a shot can be zoomed before something is lost.
 import ./exact { rounds_up_to }
-import ./geometry { Extent, Length, Multiple, Side, Span, round_down }
+import ./geometry { Extent, Length }
 import ./plan { Plan, can_be_whole, is_long_enough, layout_of, whole_when_long_enough }
 import ./protection { length_to_keep }
 import ./shot { Percentage, Shot, Zoom, closest_zoom, whole_percentage }
