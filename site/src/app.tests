@@ -1,8 +1,10 @@
 import test_tabs { BrowserTab, css, open_tab }
+import ./acting { enter }
 import ./cases { page_shots }
+import ./fixtures { odd_warning }
 import ./link { pack }
 import ./plan { Plan }
-import ./reading { checks, drawn, enter, odd_warning }
+import ./reading { checks, drawn }
 import ./scene { Scene }
 import ./sheet { check_download, check_limit, check_row }
 import ./steps { check_filter }

@@ -1,5 +1,6 @@
 import test_tabs { BrowserTab, css, open_tab, role, wait }
-import ./reading { entry_for_each_field, shot_row }
+import ./fixtures { entry_for_each_field }
+import ./reading { shot_row }
 
 with test_tabs
 

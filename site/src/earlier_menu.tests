@@ -1,12 +1,11 @@
 import json
 import random
 import test_tabs { BrowserTab, css, open_blank_tab, open_tab, wait }
+import ./acting { drop_still, enter, open_desk, open_pair }
 import ./cases { page_shots, usual_scene }
+import ./fixtures { as_once_saved, first_crops, second_crops }
 import ./link { pack }
-import ./reading {
-  as_once_saved, drop_still, enter, first_crops, has_still, open_desk, open_name, open_pair,
-  second_crops, sheet_crops, shot_names, shot_row,
-}
+import ./reading { has_still, open_name, sheet_crops, shot_names, shot_row }
 import ./scene { SceneShot, Scene }
 import ./sheet { check_download }
 import ./wording { short }

@@ -1,12 +1,12 @@
 import codec
 import random
 import test_tabs { BrowserTab, css, open_blank_tab, open_tab, wait }
+import ./acting { enter, open_desk }
 import ./cases { page_shots }
+import ./fixtures { as_once_saved, entry_for_each_field }
 import ./geometry { Rect }
 import ./link { pack }
-import ./reading {
-  as_once_saved, checks, drawn, enter, entry_for_each_field, open_desk, sheet_crops, shot_names,
-}
+import ./reading { checks, drawn, sheet_crops, shot_names }
 
 with test_tabs
 

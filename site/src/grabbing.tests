@@ -1,9 +1,11 @@
 import random
 import test_tabs { BrowserTab, css, open_blank_tab, open_tab }
+import ./acting { enter, open_desk, open_phone }
 import ./dragging { Grip, drag }
+import ./fixtures { first_crops }
 import ./geometry { Rect }
 import ./lone_shot
-import ./reading { checks, drawn, enter, first_crops, open_desk, open_phone, sheet_crops }
+import ./reading { checks, drawn, sheet_crops }
 
 with test_tabs
 

@@ -1,6 +1,8 @@
 import codec
 import test_tabs { BrowserTab, becomes_true, css, open_tab }
-import ./reading { drop, drop_still, enter, has_still, open_name, shot_row, white_png }
+import ./acting { drop, drop_still, enter }
+import ./fixtures { white_png }
+import ./reading { has_still, open_name, shot_row }
 
 with test_tabs
 

@@ -1,7 +1,8 @@
 import test_tabs { css, open_tab }
+import ./acting { enter }
 import ./cases { page_shots }
 import ./lone_shot
-import ./reading { checks, enter }
+import ./reading { checks }
 
 with test_tabs
 

@@ -1,8 +1,8 @@
 import csv
 import test_tabs { css, open_tab }
+import ./acting { enter, open_pair }
 import ./link { pack }
 import ./lone_shot
-import ./reading { enter, open_pair }
 import ./scene { Scene }
 
 with test_tabs

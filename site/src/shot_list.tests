@@ -1,11 +1,10 @@
 import test_tabs { BrowserTab, css, open_tab, wait }
+import ./acting { enter, open_desk, open_pair, open_phone }
 import ./cases { usual_scene }
+import ./fixtures { first_crops, second_crops }
 import ./link { pack }
 import ./names { Name }
-import ./reading {
-  enter, first_crops, open_desk, open_name, open_pair, open_phone, second_crops, sheet_crops,
-  shot_names, shot_row,
-}
+import ./reading { open_name, sheet_crops, shot_names, shot_row }
 import ./scene { SceneShot, Scene }
 
 with test_tabs

@@ -1,6 +1,7 @@
 import test_tabs { css, open_tab }
+import ./acting { enter, open_desk }
 import ./geometry { Rect }
-import ./reading { drawn, enter, open_desk, sheet_crops }
+import ./reading { drawn, sheet_crops }
 
 with test_tabs
 

@@ -1,6 +1,7 @@
 import test_tabs { BrowserTab, css, open_tab }
+import ./acting { enter }
 import ./cases { LoneShotCase, usual_scene }
-import ./reading { enter, open_name, sheet_crops, shot_names, shot_row }
+import ./reading { open_name, sheet_crops, shot_names, shot_row }
 
 // She goes through the cards, and presses each button that says "Slide to keep it".
 fn by_hand(take alone: LoneShot) -> (LoneShot, Int) {

@@ -1,5 +1,7 @@
 import test_tabs { BrowserTab, css, open_tab, role }
-import ./reading { checks, enter, odd_warning, open_desk, sheet_crops }
+import ./acting { enter, open_desk }
+import ./fixtures { odd_warning }
+import ./reading { checks, sheet_crops }
 
 with test_tabs
 

@@ -1,6 +1,7 @@
 import test_tabs { BrowserTab, becomes_true, css, open_tab }
+import ./acting { enter }
 import ./geometry { Rect }
-import ./reading { checks, drawn, enter, percentage }
+import ./reading { checks, drawn, percentage }
 
 with test_tabs
 

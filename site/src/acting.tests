@@ -1,0 +1,44 @@
+// Helpers that open the page and act on it, for the page tests.
+import codec
+import test_tabs { BrowserTab, becomes_true, css, open_blank_tab, open_tab }
+import ./fixtures { white_png }
+import ./reading { has_still }
+
+pub fn open_desk() -> BrowserTab {
+  tab = open_tab("/")
+  tab.resize(1440, 900)
+  tab
+}
+
+pub fn open_phone() -> BrowserTab {
+  tab = open_blank_tab()
+  tab.add_touch_screen()
+  tab.resize(390, 800)
+  tab.visit("/")
+  tab
+}
+
+// The sample, and then Shot 2, which is open. It's UHD, with no squeeze.
+pub fn open_pair() -> BrowserTab {
+  tab = open_tab("/")
+  tab.click("Add a shot")
+  enter(tab, "Recorded width", "3840")
+  enter(tab, "Recorded height", "2160")
+  tab.click("None")
+  tab
+}
+
+pub fn enter(tab: BrowserTab, field: Str, text: Str) {
+  tab.type(field, text)
+  tab.press("enter")
+}
+
+pub fn drop(tab: BrowserTab, name: Str, contents: [u8]) {
+  tab.add_file(name, "image/png", contents)
+  tab.drop_files(css(".stage"), [name])
+}
+
+pub fn drop_still(tab: BrowserTab) {
+  drop(tab, "still.png", codec.from_base64(white_png) else [])
+  expect becomes_true(5s, () => has_still(tab))
+}
