@@ -2,11 +2,18 @@
 import codec
 import test_tabs { BrowserTab, becomes_true, css, open_blank_tab, open_tab }
 import ./fixtures { white_png }
-import ./reading { has_still }
+import ./reading { copied_fragment, has_still }
 
-pub fn open_desk() -> BrowserTab {
+pub type Pointer = mouse | finger
+
+pub table Screen | width: Int | height: Int {
+  laptop         | 1440       | 900
+  wide           | 1920       | 1080
+}
+
+pub fn open_desk(screen: Screen = :laptop) -> BrowserTab {
   tab = open_tab("/")
-  tab.resize(1440, 900)
+  tab.resize(screen.width, screen.height)
   tab
 }
 
@@ -31,6 +38,17 @@ pub fn open_pair() -> BrowserTab {
 pub fn enter(tab: BrowserTab, field: Str, text: Str) {
   tab.type(field, text)
   tab.press("enter")
+}
+
+// Returns the part of the link that follows its "#".
+pub fn copy_link(tab: BrowserTab) -> Text {
+  tab.click("Copy link")
+  copied_fragment(tab) else panic("a link should have been copied")
+}
+
+pub fn open_entry(tab: BrowserTab, showing: Str) {
+  tab.click("Earlier scenes")
+  tab.click(css(".earlier-scene", showing: showing))
 }
 
 pub fn drop(tab: BrowserTab, name: Str, contents: [u8]) {

@@ -4,7 +4,7 @@ import ./cases { page_shots }
 import ./fixtures { odd_warning }
 import ./link { pack }
 import ./plan { Plan }
-import ./reading { checks, drawn }
+import ./reading { SheetRow, checks, drawn, sheet_rows }
 import ./scene { Scene }
 import ./sheet { check_download, check_limit, check_row }
 import ./steps { check_filter }
@@ -62,11 +62,11 @@ test "all that the page shows and hands on is right for each version" {
   tab.click("Download CSV")
   check_download(tab.downloads()[0].text(), Scene.of(opened))
 
-  cells: List<Text> =
-    tab.texts(css(".sheet tbody td")).map(it => if it == "None" { "" } else { it })
-  expect cells.size == 10 * opened.versions.size
+  rows =
+    sheet_rows(tab).map(it => if it.flags == "None" { SheetRow { ..it, flags: "" } } else { it })
+  expect rows.size == opened.versions.size
   for index, version in opened.versions {
-    check_row(cells[10 * index..10 * index + 10], opened.shot, version)
+    check_row(rows[index], opened.shot, version)
     check_limit(tab.texts(css(".lane.version-{version.id} .limit"))[0], opened.shot, version)
     check_card_and_outline(tab, Plan(opened.shot, version))
     tab.click(css(".version-{version.id} .thumbnail"))

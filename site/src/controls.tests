@@ -1,6 +1,7 @@
 import test_tabs { BrowserTab, css, open_tab, role, wait }
+import ./acting { Pointer, open_desk }
 import ./fixtures { entry_for_each_field }
-import ./reading { shot_row }
+import ./reading { copied_fragment, shot_row }
 
 with test_tabs
 
@@ -12,14 +13,8 @@ fn click_slowly(tab: BrowserTab, target: Str) {
   tab.pointer_up()
 }
 
-fn open_wide() -> BrowserTab {
-  tab = open_tab("/")
-  tab.resize(1920, 1080)
-  tab
-}
-
 test "a click on Copy, straight from Zoom, copies the new filter" {
-  tab = open_wide()
+  tab = open_desk(screen: :wide)
   tab.click("Copy code")
   tab.type("Zoom", "110")
   click_slowly(tab, "Copy code")
@@ -30,7 +25,7 @@ test "a click on Copy, straight from Zoom, copies the new filter" {
 }
 
 test "a click on Download CSV, straight from Squeeze, gives one file with the new figures" {
-  tab = open_wide()
+  tab = open_desk(screen: :wide)
   tab.type("Squeeze", "2")
   click_slowly(tab, "Download CSV")
   expect tab.downloads().size == 1
@@ -41,15 +36,13 @@ test "a click on Download CSV, straight from Squeeze, gives one file with the ne
 }
 
 test "a click straight from an entry that's refused goes by the figures as they were" {
-  tab = open_wide()
+  tab = open_desk(screen: :wide)
   tab.type("Zoom", "999")
   click_slowly(tab, "Download CSV")
   expect tab.screen().contains("Zoom can't be “999”.") and tab.value("Zoom") == "100"
   expect tab.downloads().size == 1
   expect tab.downloads()[0].text().contains("Vertical,4608,3164,1.33,100.0,1634,0,1338,3164,")
 }
-
-type Pointer = mouse | finger
 
 // Two browsers that take the same steps, except that only one has Enter pressed after an entry.
 data Twins { hasty: BrowserTab, careful: BrowserTab, pointer: Pointer }
@@ -73,9 +66,8 @@ fn Twins.check_click(self, field: Str, entry: Str, control: Str) {
   expect (field, control, outcome(@hasty)) == (field, control, outcome(@careful))
 }
 
-// Each browser has a host of its own, so that's left out of a link.
 fn outcome(tab: BrowserTab) -> (Text?, List<Text>, Text) {
-  copied: Text? = tab.copied().map(it => Text(it.cut('#').1 else it))
+  copied = copied_fragment(tab) else tab.copied()
   (copied, tab.downloads().map(it => it.text()), tab.screen())
 }
 
@@ -129,7 +121,7 @@ fn tap_place_of(tab: BrowserTab, target: Str) {
 
 test "a tap reaches the slider, or a button that was disabled, though the entry moves it" {
   (control, zoom) = each(("Zoom slider", "225"), ("Go to 124.0%", "103"))
-  tab = open_wide()
+  tab = open_desk(screen: :wide)
   tab.click("Go to 124.0%")
   tab.type("Squeeze", "1.6")
   tap_place_of(tab, control)
@@ -139,7 +131,7 @@ test "a tap reaches the slider, or a button that was disabled, though the entry 
 }
 
 test "a button that the entry disables or removes does nothing, and nor does any other" {
-  tab = open_wide()
+  tab = open_desk(screen: :wide)
   tab.click("2×")
   tab.type("Squeeze", "1.33")
   click_slowly(tab, "Start over")
@@ -154,7 +146,7 @@ test "a button that the entry disables or removes does nothing, and nor does any
 }
 
 test "an entry waits while she types, and a press that slides off a button only takes the entry" {
-  tab = open_wide()
+  tab = open_desk(screen: :wide)
   tab.type("Zoom", "110")
   wait(2s)
   expect tab.value("Zoom slider") == "100"

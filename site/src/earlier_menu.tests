@@ -1,9 +1,9 @@
 import json
 import random
 import test_tabs { BrowserTab, css, open_blank_tab, open_tab, wait }
-import ./acting { drop_still, enter, open_desk, open_pair }
+import ./acting { copy_link, drop_still, enter, open_desk, open_entry, open_pair }
 import ./cases { page_shots, usual_scene }
-import ./fixtures { as_once_saved, first_crops, second_crops }
+import ./fixtures { as_once_saved, as_once_set_aside, first_crops, second_crops }
 import ./link { pack }
 import ./reading { has_still, open_name, sheet_crops, shot_names, shot_row }
 import ./scene { SceneShot, Scene }
@@ -24,11 +24,6 @@ fn lines(tab: BrowserTab) -> List<Text> {
   found = tab.texts(css(".earlier-scene")).map(it => it.replace("\u{202f}", " "))
   tab.press("escape")
   found
-}
-
-fn open_entry(tab: BrowserTab, showing: Str) {
-  tab.click("Earlier scenes")
-  tab.click(css(".earlier-scene", showing: showing))
 }
 
 fn described(zoom: Int) -> Text {
@@ -301,8 +296,7 @@ test "damage to the list has a notice that stays, and costs no other entry" {
 
 test "a dated entry from before there were scenes keeps its time, and is listed and removed as one" {
   tab = open_blank_tab()
-  entry = "\{\"project\":{as_once_saved("110.0")},\"set_aside_at\":\"2027-01-08T10:00:00Z\"}"
-  tab.store(:local, "earlier/1", entry)
+  tab.store(:local, "earlier/1", as_once_set_aside("110.0"))
   tab.visit("/")
   expect lines(tab) == ["Jan 8, 2027, 10:00:00 AM {described(110)}"]
   if each(true, false) {
@@ -368,9 +362,10 @@ test "a colleague's half comes by a link, with the crops where they were slid" {
   theirs = open_tab("/", browser: "colleague")
   enter(theirs, "Shot name", "14B")
   enter(theirs, "Region left", "3600")
-  for button in ["Slide all", "Copy link"] { theirs.click(button) }
+  theirs.click("Slide all")
+  address = "/#{copy_link(theirs)}"
   tab = open_pair()
-  tab.visit("/#{(theirs.copied() else "").cut('#').1 else ""}")
+  tab.visit(address)
   open_entry(tab, "2 shots")
   add_its_shots(tab)
   expect tab.is_visible("Added 1 shot.") and shot_names(tab) == ["Shot 1", "Shot 2", "14B"]

@@ -1,9 +1,9 @@
 import codec
 import random
 import test_tabs { BrowserTab, css, open_blank_tab, open_tab, wait }
-import ./acting { enter, open_desk }
+import ./acting { enter, open_desk, open_entry }
 import ./cases { page_shots }
-import ./fixtures { as_once_saved, entry_for_each_field }
+import ./fixtures { as_once_saved, as_once_set_aside, entry_for_each_field }
 import ./geometry { Rect }
 import ./link { pack }
 import ./reading { checks, drawn, sheet_crops, shot_names }
@@ -226,14 +226,9 @@ test "however her work is replaced, all of it can be brought back in a later vis
   enter(tab, "Zoom", "203")
   for zoom in ["201", "202", "203", "201"] {
     tab.reload()
-    bring_back(tab, zoom)
+    open_entry(tab, " at {zoom}%")
     expect tab.value("Zoom") == zoom
   }
-}
-
-fn bring_back(tab: BrowserTab, zoom: Str) {
-  tab.click("Earlier scenes")
-  tab.click(css("[role=menuitem]", showing: " at {zoom}%"))
 }
 
 test "two tabs build on each other's changes, and can't undo them" {
@@ -307,16 +302,12 @@ test "a save, a link or an entry from before there were scenes opens with its fi
   match form {
     :save => tab.store(:local, "project", written)
     :link => {}
-    :entry => tab.store(
-      :local,
-      "earlier/1",
-      "\{\"project\":{written},\"set_aside_at\":\"2027-01-08T10:00:00Z\"}",
-    )
+    :entry => tab.store(:local, "earlier/1", as_once_set_aside("110.0"))
     :undated_entry => tab.store(:local, "earlier", "[{written}]")
   }
 
   tab.visit(if form == :link { "/#{codec.base64_url(written)}" } else { "/" })
-  if form is :entry | :undated_entry { bring_back(tab, "110") }
+  if form is :entry | :undated_entry { open_entry(tab, " at 110%") }
   expect sheet_crops(tab)[2] == "1216 × 2876 at 1696, 144" and tab.value("Zoom") == "110"
   expect shot_names(tab) == ["Shot 1"]
 }

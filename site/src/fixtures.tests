@@ -47,3 +47,8 @@ pub fn as_once_saved(zoom: Str) -> Text {
     `"picture":"full","is_opened_up":true,"pan":{"across":0,"down":0}}]}`,
   ].join("").replace("ZOOM", zoom)
 }
+
+// That shot as an earlier scene, once entries had times but before there were scenes.
+pub fn as_once_set_aside(zoom: Str) -> Text {
+  "\{\"project\":{as_once_saved(zoom)},\"set_aside_at\":\"2027-01-08T10:00:00Z\"}"
+}

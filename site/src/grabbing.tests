@@ -1,6 +1,6 @@
 import random
 import test_tabs { BrowserTab, css, open_blank_tab, open_tab }
-import ./acting { enter, open_desk, open_phone }
+import ./acting { Pointer, enter, open_desk, open_phone }
 import ./dragging { Grip, drag }
 import ./fixtures { first_crops }
 import ./geometry { Rect }
@@ -88,10 +88,10 @@ test "a touch that's interrupted changes nothing, and a second finger is ignored
   expect drawn(tab, ".outline.version-2") == vertical_at_first and tab.is_disabled("Undo")
 }
 
-// `drag_from` is how far it goes before a press is a drag, in screen pixels.
-table Pointer | drag_from: Int {
-  mouse       | 4
-  finger      | 8
+// How far it goes before a press is a drag, in screen pixels.
+table drag_from(pointer: Pointer) -> Int {
+  :mouse  => 4
+  :finger => 8
 }
 
 // Presses a handle, goes to each of these distances from the press, in screen pixels, and lets go.
@@ -172,7 +172,7 @@ const handles: List<(Text, Grip)> = [
 test "whatever its path, a press moves nothing unless it gets far enough to be a drag" {
   set_time_limit(3m)
   (tab, pointer) = (open_desk(), each(Pointer.all))
-  (stage, far) = (tab.bounding_box(css(".stage")), pointer.drag_from)
+  (stage, far) = (tab.bounding_box(css(".stage")), drag_from(pointer))
   var rng = random.new(each(1, 2))
   for (handle, grip) in handles {
     var paths: List<List<(Int, Int)>> = [[(1 - far, 0), (0, far - 1)], [(0, -far), (1, 1)]]

@@ -43,7 +43,8 @@ fn merged(take ours: Scene, other: Scene) -> Scene {
   ours
 }
 
-data Figures {
+// All that an added shot has to keep, for one of its versions.
+data Outcome {
   frame: Rect,
   crop: Rect,
   layout: Layout,
@@ -51,8 +52,8 @@ data Figures {
   flags: (Margins?, Bool, Bool),
 }
 
-fn figures(plan: Plan) -> Figures {
-  Figures {
+fn outcome(plan: Plan) -> Outcome {
+  Outcome {
     frame: plan.shot.frame(),
     crop: plan.crop,
     layout: plan.layout,
@@ -61,8 +62,8 @@ fn figures(plan: Plan) -> Figures {
   }
 }
 
-fn figures_of(scene: Scene, index: Size) -> List<Figures> {
-  scene.alone(index).plans().map(figures)
+fn outcomes_of(scene: Scene, index: Size) -> List<Outcome> {
+  scene.alone(index).plans().map(outcome)
 }
 
 test "the shots are named in order, so one can take the name that the next had" {
@@ -90,7 +91,7 @@ test "another ratio is refused, unless it comes to the same figures" {
   })) fails :needs_ratio(Aspect { across: 2, down: 1 })
 
   other = sample_with(it => it.shot.frame_aspect = Aspect { across: 239, down: 100 })
-  expect figures_of(merged(scene.sample, other), 1) == figures_of(other, 0)
+  expect outcomes_of(merged(scene.sample, other), 1) == outcomes_of(other, 0)
 }
 
 test "a ratio is refused if it would change just the frame, or just a picture" {
@@ -133,7 +134,7 @@ test "a version that she lacks, or whose figures would change, is refused" {
 test "a multiple or a picture's shape only matters if it changes a figure" {
   ours =
     sample_with(it => it.versions[1] = Version { ..version.square, multiple: 8, picture: :square })
-  expect figures_of(merged(ours, scene.sample), 1) == figures_of(scene.sample, 0)
+  expect outcomes_of(merged(ours, scene.sample), 1) == outcomes_of(scene.sample, 0)
   expect merged(sample_with(it => it.versions[0].multiple = 8), scene.sample) fails :needs_version(
     SharedVersion { name: "Widescreen", .. }
   )
@@ -205,7 +206,7 @@ test "shots are added with their figures, or else not at all" (
       centered = Version { ..ours, is_opened_up: false, pan: placing.Pan {} }
       own = if origins[place] is some(origin) { was.versions[origin] } else { centered }
       now = Version { ..ours, is_opened_up: own.is_opened_up, pan: own.pan }
-      if figures(Plan(was.shot, now)) != figures(Plan(was.shot, own)) { keeps_all = false }
+      if outcome(Plan(was.shot, now)) != outcome(Plan(was.shot, own)) { keeps_all = false }
 
       versions.push(now)
     }

@@ -31,10 +31,40 @@ pub fn percentage(style: Str, property: Str) -> F64 {
   panic("there's no {property} in {style}")
 }
 
+// The text of the sheet's cells, a row at a time.
+pub fn sheet_cells(tab: BrowserTab) -> List<List<Text>> {
+  tab.texts(css(".sheet tbody td")).chunks(10).map(row => row.list())
+}
+
+pub data SheetRow {
+  name: Text,
+  crop: Text,
+  corner: Text,
+  scale: Text,
+  picture: Text,
+  side_bars: Text,
+  end_bars: Text,
+  delivery: Text,
+  stretch: Text,
+  flags: Text,
+}
+
+pub fn sheet_rows(tab: BrowserTab) -> List<SheetRow> {
+  sheet_cells(tab).map(cells => {
+    [name, crop, corner, scale, picture, side_bars, end_bars, delivery, stretch, flags] =
+      cells else panic("there are ten columns")
+    SheetRow { name, crop, corner, scale, picture, side_bars, end_bars, delivery, stretch, flags }
+  })
+}
+
 // Each version's crop in the open shot: its size, and then its left and top.
 pub fn sheet_crops(tab: BrowserTab) -> List<Text> {
-  tab.texts(css(".sheet tbody td")).chunks(10).map(row => "{row[1]} at {row[2]}")
+  sheet_rows(tab).map(row => "{row.crop} at {row.corner}")
 }
+
+// What follows the "#" in the link that's been copied. Each browser has a host of its own, so the
+// rest is no use to another.
+pub fn copied_fragment(tab: BrowserTab) -> Text? { Text(try (try tab.copied()).cut('#').1) }
 
 pub fn shot_names(tab: BrowserTab) -> List<Text> { tab.texts(css(".opener strong")) }
 

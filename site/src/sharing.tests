@@ -1,5 +1,5 @@
 import test_tabs { css, open_tab }
-import ./acting { enter }
+import ./acting { copy_link, enter }
 import ./cases { page_shots }
 import ./lone_shot
 import ./reading { checks }
@@ -10,12 +10,11 @@ test "a link opens the same figures elsewhere, once, and can be undone" {
   mine = open_tab("/")
   mine.click("Slide to keep it")
   enter(mine, "Zoom", "112.5")
-  mine.click("Copy link")
-  (_, packed) = (mine.copied() else "").cut('#')
+  packed = copy_link(mine)
 
   theirs = open_tab("/", browser: "colleague")
   theirs.click("2×")
-  theirs.visit("/#{packed else ""}")
+  theirs.visit("/#{packed}")
   expect (theirs.value("Zoom"), theirs.value("Squeeze")) == ("112.5", "1.33")
   expect checks(theirs, 2) == checks(mine, 2)
   theirs.click("Undo")
@@ -45,9 +44,7 @@ test "a shot is the same once it's been opened, saved and copied again" {
   sent = page_shots[each(0..page_shots.size)]
   tab = open_tab("/#{pack(Scene.of(sent))}")
   tab.reload()
-  tab.click("Copy link")
-  (_, packed) = (tab.copied() else "").cut('#')
-  expect unpack(packed else "") == Scene.of(sent)
+  expect unpack(copy_link(tab)) == Scene.of(sent)
 }
 
 test "an unusual multiple from a link is shown, and isn't left blank" {

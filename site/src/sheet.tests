@@ -2,13 +2,13 @@ import ./bars { Layout }
 import ./cases { LoneShotCase, usual_scene }
 import ./figures { Figures, decimals_in, integers_in, strip }
 import ./geometry { Extent, Rect }
+import ./reading { SheetRow }
 import ./shot { Percentage, Shot, Zoom }
 import ./version { Version }
 
-// The cells are in the order of the sheet's columns.
-pub fn check_row(cells: [Text], shot: Shot, version: Version) {
-  [name, crop, corner, scale, picture, side_bars, end_bars, delivery, stretch, flags] =
-    cells else panic("there are ten columns")
+pub fn check_row(row: SheetRow, shot: Shot, version: Version) {
+  SheetRow { name, crop, corner, scale, picture, side_bars, end_bars, delivery, stretch, flags } =
+    row
   [width, height, x, y] = integers_in("{crop} {corner}") else panic("a crop has four figures")
   [across, down, left, right, top, bottom] =
     integers_in("{picture} {side_bars} {end_bars}") else panic("a layout has six figures")
@@ -110,21 +110,23 @@ test "a row of the sheet adds up, stays inside the recording and has the right f
 ) {
   alone = case.alone()
   for version in alone.versions {
-    row = row_of(Plan(alone.shot, version))
-    cells = [
-      row.name,
-      row.crop,
-      row.corner,
-      row.scale,
-      row.picture,
-      row.side_bars,
-      row.end_bars,
-      row.delivery,
-      row.stretch,
-      row.flags,
-    ]
-    check_row(cells, alone.shot, version)
-    expect row.id == version.id
+    Row { id, name, crop, corner, scale, picture, side_bars, end_bars, delivery, stretch, flags } =
+      row_of(Plan(alone.shot, version))
+    row = SheetRow {
+      name,
+      crop,
+      corner,
+      scale,
+      picture,
+      side_bars,
+      end_bars,
+      delivery,
+      stretch,
+      flags,
+    }
+
+    check_row(row, alone.shot, version)
+    expect id == version.id
   }
 }
 

@@ -3,6 +3,7 @@ import test_tabs { css, open_tab }
 import ./acting { enter, open_pair }
 import ./link { pack }
 import ./lone_shot
+import ./reading { sheet_cells, sheet_rows }
 import ./scene { Scene }
 
 with test_tabs
@@ -12,7 +13,7 @@ test "the sheet has each version's figures and flags" {
   tab.type("Picture shape", "4:5, with bars")
   enter(tab, "Zoom", "220")
   expect tab.texts(css(".sheet tbody tr")).size == 3
-  cells = tab.texts(css(".sheet tbody td")).chunks(10).map(row => row.join(" | "))
+  cells = sheet_cells(tab).map(row => row.join(" | "))
   expect cells == [
     "Widescreen | 1886 × 1050 | 1360, 1056 | 1.0180, 0.7657 | 1920 × 804 | 0, 0 | 138, 138 | 1920 × 1080 | 0.037% taller | Enlarged",
     "Square | 788 × 1050 | 2230, 1056 | 1.3706, 1.0286 | 1080 × 1080 | 0, 0 | 0, 0 | 1080 × 1080 | 0.188% wider | Cuts the region, Enlarged",
@@ -43,7 +44,8 @@ test "uneven bars are given the same way round in the sheet, the download and th
   tab.type("Picture and bars in multiples of", "8 px")
   tab.click("Save")
   tab.type("Picture shape", "4:5, with bars")
-  expect tab.texts(css(".sheet tbody td"))[14..17] == ["864 × 1080", "104, 112", "0, 0"]
+  row = sheet_rows(tab)[1]
+  expect (row.picture, row.side_bars, row.end_bars) == ("864 × 1080", "104, 112", "0, 0")
   expect tab.screen().contains("scale=864:1080,setsar=1,pad=1080:1080:104:0")
   tab.click("Download CSV")
   expect tab.downloads()[0].text().contains(",864,1080,104,112,0,0,1080,1080,")

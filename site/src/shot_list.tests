@@ -1,10 +1,10 @@
 import test_tabs { BrowserTab, css, open_tab, wait }
-import ./acting { enter, open_desk, open_pair, open_phone }
+import ./acting { copy_link, enter, open_desk, open_pair, open_phone }
 import ./cases { usual_scene }
 import ./fixtures { first_crops, second_crops }
 import ./link { pack }
 import ./names { Name }
-import ./reading { open_name, sheet_crops, shot_names, shot_row }
+import ./reading { open_name, sheet_crops, sheet_rows, shot_names, shot_row }
 import ./scene { SceneShot, Scene }
 
 with test_tabs
@@ -33,7 +33,8 @@ test "the ratio and a version's size are every shot's" {
   ] {
     tab.click(shot_row(name))
     expect sheet_crops(tab)[0] == crop
-    expect tab.texts(css(".sheet tbody td"))[4..7] == ["1920 × 960", "0, 0", "60, 60"]
+    row = sheet_rows(tab)[0]
+    expect (row.picture, row.side_bars, row.end_bars) == ("1920 × 960", "0, 0", "60, 60")
   }
 
   tab.click("Undo")
@@ -85,10 +86,10 @@ test "the list flags just what each shot's own sheet does" {
   listed = rows(tab)
   for index, shot in sent.shots {
     tab.click(shot_row(shot.name))
-    lines = tab.texts(css(".sheet tbody td")).chunks(10).map(row => (Text(row[0]), Text(row[9])))
+    lines = sheet_rows(tab)
     var said = List<Text>()
     for flag in ["Cuts the region", "Enlarged"] {
-      names = lines.filter(it => it.1.contains(flag)).map(it => it.0)
+      names = lines.filter(it => it.flags.contains(flag)).map(it => it.name)
       if not names.is_empty() { said.push("{flag}: {names.join(", ")}") }
     }
 
@@ -312,8 +313,7 @@ test "each tab follows its own open shot through another's changes" {
 test "a link, a reload and an earlier scene each bring every shot, and open the first" {
   set_time_limit(2m)
   mine = open_pair()
-  mine.click("Copy link")
-  address = "/#{(mine.copied() else "").cut('#').1 else ""}"
+  address = "/#{copy_link(mine)}"
   check_pair(open_tab(address, browser: "colleague"))
 
   // The link is to the scene that she has, so nothing is replaced.
@@ -392,8 +392,7 @@ test "the page says what applies to every shot" {
 
 test "a hundred shots are the most, and all are shown, handed on, saved and followed" {
   set_time_limit(5m)
-  tab = open_tab("/")
-  tab.resize(1440, 900)
+  tab = open_desk()
   for _ in 1..100 { tab.click("Add a shot") }
   all = List.filled_by(100, i => "Shot {i + 1}")
   expect shot_names(tab) == all and tab.is_disabled("Add a shot")
@@ -407,8 +406,7 @@ test "a hundred shots are the most, and all are shown, handed on, saved and foll
 
   tab.click("Download CSV")
   expect tab.downloads()[0].text().lines().size == 301
-  tab.click("Copy link")
-  address = "/#{(tab.copied() else "").cut('#').1 else ""}"
+  address = "/#{copy_link(tab)}"
   expect shot_names(open_tab(address, browser: "colleague")) == all
   tab.reload()
   expect shot_names(tab) == all and open_name(tab) == "Shot 1"

@@ -1,7 +1,7 @@
 import test_tabs { BrowserTab, css, open_tab }
 import ./acting { enter }
 import ./cases { LoneShotCase, usual_scene }
-import ./reading { open_name, sheet_crops, shot_names, shot_row }
+import ./reading { open_name, sheet_crops, sheet_rows, shot_names, shot_row }
 
 // She goes through the cards, and presses each button that says "Slide to keep it".
 fn by_hand(take alone: LoneShot) -> (LoneShot, Int) {
@@ -37,7 +37,7 @@ test "sliding a scene is the same as sliding each card by hand" (seed: u32, case
 
 fn lefts(tab: BrowserTab, name: Str) -> List<Text> {
   tab.click(shot_row(name))
-  tab.texts(css(".sheet tbody td")).chunks(10).map(row => Text(row[2].cut(',').0))
+  sheet_rows(tab).map(row => Text(row.corner.cut(',').0))
 }
 
 test "Slide all mends what it can, says how many, and is one step to undo" with test_tabs {
