@@ -87,6 +87,32 @@ test "entries from before there were times come last, in their old order, and st
     == ["Mar 1, 2027, 9:00:03 AM {described(130)}", "Mar 1, 2027, 9:00:02 AM {described(120)}"]
 }
 
+type Replacement = link_here | link_in_a_new_tab | starting_over
+
+test "however her work is replaced, all of it can be brought back in a later visit" {
+  set_time_limit(3m)
+  tab = open_tab("/")
+  for index, way in [each(Replacement.all), each(Replacement.all)] {
+    enter(tab, "Zoom", "{201 + index}")
+    address = "/#{pack(Scene.of(page_shots[index]))}"
+    match way {
+      :link_here => tab.visit(address)
+      :link_in_a_new_tab => open_tab(address).close()
+      :starting_over => tab.click("Start over")
+    }
+
+    expect tab.value("Zoom") != "{201 + index}"
+  }
+
+  // Bringing one back replaces her work too.
+  enter(tab, "Zoom", "203")
+  for zoom in ["201", "202", "203", "201"] {
+    tab.reload()
+    open_entry(tab, " at {zoom}%")
+    expect tab.value("Zoom") == zoom
+  }
+}
+
 test "a tab loses nothing that another set aside at the same moment" {
   (other, tab) = (open_tab("/", browser: "other"), open_tab("/"))
   set_aside_with(other, "1.5")

@@ -2,6 +2,8 @@
 
 pub const odd_warning = "FFmpeg may round an odd picture or bar. A multiple of 2 avoids that."
 
+pub const unreadable_notice = "The saved scene couldn't be read."
+
 pub const entry_for_each_field = [
   ("Shot name", "12A"),
   ("Recorded width", "4000"),
