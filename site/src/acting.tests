@@ -46,9 +46,29 @@ pub fn copy_link(tab: BrowserTab) -> Text {
   copied_fragment(tab) else panic("a link should have been copied")
 }
 
+pub fn set_aside_with(tab: BrowserTab, squeeze: Str) {
+  enter(tab, "Squeeze", squeeze)
+  tab.click("Start over")
+}
+
+// This opens the menu of earlier scenes to read it, and then closes it.
+pub fn list_entries(tab: BrowserTab) -> List<Text> {
+  if tab.is_disabled("Earlier scenes") { return [] }
+
+  tab.click("Earlier scenes")
+  found = tab.texts(css(".earlier-scene")).map(it => it.replace("\u{202f}", " "))
+  tab.press("escape")
+  found
+}
+
 pub fn open_entry(tab: BrowserTab, showing: Str) {
   tab.click("Earlier scenes")
   tab.click(css(".earlier-scene", showing: showing))
+}
+
+pub fn begin_removing(tab: BrowserTab, position: Int) {
+  tab.click("Earlier scenes")
+  tab.click(css(".entry:nth-child({position}) [aria-label^=Remove]"))
 }
 
 pub fn drop(tab: BrowserTab, name: Str, contents: [u8]) {

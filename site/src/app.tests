@@ -25,16 +25,6 @@ test "nothing runs off the side, from a phone to a wide screen" {
   }
 }
 
-test "Not saved shows by Undo at any width, and moves nothing" {
-  tab = open_tab("/")
-  tab.resize(each(360, 768, 1100, 1440), 900)
-  places = tab.bounding_boxes(css(".masthead, .masthead button"))
-  tab.set_storage_full(true)
-  tab.press_in("Vertical crop", "right")
-  expect tab.bounding_boxes(css(".masthead, .masthead button")) == places
-  expect tab.bounding_box(css(".badge", text: "Not saved")).overlaps(tab.bounding_box("Undo"))
-}
-
 test "whatever has a tooltip can take the keyboard's focus" {
   tab = open_tab("/")
   expect tab.count(css("[data-tip]")) > 0

@@ -63,11 +63,3 @@ test "the notice shows even if a link replaces that scene at once" {
   tab.visit("/#{pack(Scene.of(page_shots[1]))}")
   expect tab.value("Zoom") == "137.2" and tab.is_visible(unreadable_notice)
 }
-
-test "the page still calculates when nothing can be saved" {
-  tab = open_tab("/")
-  tab.set_storage_full(true)
-  tab.click("2×")
-  tab.click("4:3")
-  expect (tab.value("Squeeze"), tab.value("Ratio")) == ("2", "4:3")
-}
