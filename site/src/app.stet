@@ -2,6 +2,7 @@ import widgets/dialog
 import widgets/shortcuts { Command }
 import widgets/toasts
 import widgets/tooltips
+import ./click_from_field { watch_clicks_from_fields }
 import ./commands
 import ./editor
 import ./grabbing
@@ -9,7 +10,6 @@ import ./held_key
 import ./masthead { Masthead }
 import ./open_shot
 import ./picture_panel { PicturePanel }
-import ./pressing { watch_presses }
 import ./sheet_panel { SheetPanel }
 import ./shelf
 import ./shot_list { ShotList }
@@ -54,7 +54,7 @@ view Page() {
     class="app dark"
     on.keydown={press(event)}
     on.keyup={held_key.release(event.key)}
-    on.mount={watch_presses()}
+    on.mount={watch_clicks_from_fields()}
   >
     <Masthead/>
     <main class="desk">

@@ -4,10 +4,10 @@ import random { Rng }
 import ./aspect { Aspect }
 import ./cameras { Camera }
 import ./geometry { Multiple, Raster, Rect, Side, Span }
+import ./lone_shot { LoneShot }
 import ./names { Name }
 import ./placing { Pan }
-import ./lone_shot { LoneShot }
-import ./scene { SceneShot, Scene }
+import ./scene { Scene, SceneShot }
 import ./shot { Coverage, Percentage, Shot, Squeeze, Zoom }
 import ./version { Picture, Version, most_versions }
 import ./version_form { Preset }

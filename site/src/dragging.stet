@@ -1,8 +1,8 @@
 // What it does to a shot to take hold of something on the picture and move it.
 import ./asked { is_as_near }
 import ./geometry { Rect }
-import ./plan { Plan, forgets_no_move }
 import ./lone_shot { LoneShot, differ_by_a_pan }
+import ./plan { Plan, forgets_no_move }
 import ./region { Corner, moved, resized }
 import ./shot { Shot }
 

@@ -7,7 +7,7 @@ import ./commands
 import ./earlier { Entry }
 import ./shelf
 import ./store
-import ./wording { shot_text, scene_text }
+import ./wording { scene_text, shot_text }
 
 pub view EarlierScenes() {
   live entries = shelf.entries.filter(it => it.scene != store.plain_scene)

@@ -1,8 +1,8 @@
 // Every change to the scene comes through here, to be saved and to be undone.
 import extra/undo { History }
 import ./lineup { only_changed }
-import ./open_shot
 import ./lone_shot { LoneShot }
+import ./open_shot
 import ./scene { Scene }
 import ./store
 import ./version { Version }

@@ -1,9 +1,9 @@
 // A scene's list of shots: what it says, how it's changed, and which of them a tab has open.
 import unicode
+import ./lone_shot { LoneShot }
 import ./names { Name, NameSet, is_same_name }
 import ./plan { Plan }
-import ./lone_shot { LoneShot }
-import ./scene { SceneShot, Scene, most_shots }
+import ./scene { Scene, SceneShot, most_shots }
 
 // A shot in the list, with the names of the versions that have each flag.
 pub data Listing { id: Text, name: Name, cutting: List<Name>, enlarged: List<Name> }

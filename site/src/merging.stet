@@ -2,11 +2,11 @@
 import unicode
 import ./aspect { Aspect }
 import ./lineup { is_same_shot }
+import ./lone_shot { LoneShot }
 import ./names { Name, NameSet, is_same_name, longest_name }
 import ./placing { Pan }
 import ./plan { Plan }
-import ./lone_shot { LoneShot }
-import ./scene { SceneShot, SharedVersion, Framing, Scene, most_shots }
+import ./scene { Framing, Scene, SceneShot, SharedVersion, most_shots }
 import ./shot { Shot }
 
 part lemmas/merging

@@ -2,10 +2,10 @@ import ./bars { Layout }
 import ./cases { usual_scene }
 import ./geometry { Raster, Rect }
 import ./lone_shot { LoneShot }
+import ./placing
 import ./protection { Margins }
 import ./scaling { Factor, Stretch }
 import ./version { Picture, Version }
-import ./placing
 
 fn name_among(names: [Name], wanted: Name) -> Name {
   name_after(names.map(name => SceneShot { ..scene.sample.shots[0], name }), wanted)

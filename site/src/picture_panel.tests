@@ -18,7 +18,7 @@ test "the picture is shown unsqueezed, or as it was recorded" {
   expect stage_ratio(tab) == "1.46"
 }
 
-test "a still takes the scene's place everywhere, and can give the recorded size" {
+test "a still takes the sample picture's place everywhere, and can give the recorded size" {
   tab = open_tab("/")
   drop(tab, "still.png", codec.from_base64(white_png) else [])
   expect becomes_true(5s, () => tab.count(css("img.footage")) == 4)

@@ -5,7 +5,7 @@ import ./fixtures { first_crops, second_crops }
 import ./link { pack }
 import ./names { Name }
 import ./reading { open_name, sheet_crops, sheet_rows, shot_names, shot_row }
-import ./scene { SceneShot, Scene }
+import ./scene { Scene, SceneShot }
 
 with test_tabs
 
@@ -367,7 +367,7 @@ test "what's half typed in a shot that another tab removes never reaches the nex
   expect second.value(field) == first.value(field)
 }
 
-test "nor does a drag" {
+test "a drag in a shot that another tab removes never reaches the next one" {
   (first, second) = (open_tab("/"), open_tab("/"))
   first.click("Add a shot")
   first.click(shot_row("Shot 1"))

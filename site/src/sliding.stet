@@ -1,7 +1,7 @@
 // "Slide all", which does "Slide to keep it" wherever a card would offer that.
+import ./lone_shot { LoneShot }
 import ./placing { Pan }
 import ./plan { Plan }
-import ./lone_shot { LoneShot }
 import ./scene { Scene }
 import ./version { Version }
 import ./zoom_limit { zoom_to_keep_region }

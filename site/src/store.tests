@@ -57,7 +57,7 @@ test "a saved scene that can't be read has a notice, which stays until it's dism
   expect not tab.is_visible(unreadable_notice)
 }
 
-test "the notice shows even if a link replaces that scene at once" {
+test "a saved scene that can't be read has its notice even if a link replaces it at once" {
   tab = open_blank_tab()
   tab.store(:local, each("scene", "project"), "damaged")
   tab.visit("/#{pack(Scene.of(page_shots[1]))}")

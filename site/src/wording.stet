@@ -1,8 +1,8 @@
 // Puts figures into words.
 import ./geometry { Extent }
+import ./lone_shot { LoneShot }
 import ./merging { Refusal }
 import ./plan { Plan }
-import ./lone_shot { LoneShot }
 import ./protection { Margins }
 import ./scaling { Stretch }
 import ./scene { Scene, most_shots }

@@ -102,7 +102,7 @@ test "any control does straight from a field what it does after Enter" {
   }
 }
 
-test "a button that the entry enables takes the click too" {
+test "a button that an entry enables takes the click that comes straight from its field" {
   set_time_limit(2m)
   twins = Twins(1920, :mouse)
   twins.check_click("Squeeze", "2", "Undo")

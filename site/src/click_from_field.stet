@@ -17,7 +17,7 @@ type Press = still_in_field(control: Element) | out_of_field(control: Element, p
 var press: Press? = none
 
 // Listening here covers the buttons inside Stet's parts too. A tap also sends the mouse's events.
-pub fn watch_presses() {
+pub fn watch_clicks_from_fields() {
   document.on_pointerdown(event => begin(event), capture: true)
   document.on_mousedown(event => hold_focus(event), capture: true)
   document.on_mouseup(_ => release(), capture: true)
