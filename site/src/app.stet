@@ -2,6 +2,8 @@ import widgets/dialog
 import widgets/shortcuts { Command }
 import widgets/toasts
 import widgets/tooltips
+// Files start in this order. The shelf is first, so that its notice is under the saved scene's.
+import ./shelf
 import ./click_from_field { watch_clicks_from_fields }
 import ./commands
 import ./editor
@@ -11,7 +13,6 @@ import ./masthead { Masthead }
 import ./open_shot
 import ./picture_panel { PicturePanel }
 import ./sheet_panel { SheetPanel }
-import ./shelf
 import ./shot_list { ShotList }
 import ./shot_panel { ShotPanel }
 import ./version_cards { VersionCards }

@@ -57,6 +57,13 @@ test "a saved scene that can't be read has a notice, which stays until it's dism
   expect not tab.is_visible(unreadable_notice)
 }
 
+test "if the earlier scenes can't be read either, the saved scene's notice is on top" {
+  tab = open_blank_tab()
+  for key in ["scene", "earlier"] { tab.store(:local, key, "damaged") }
+  tab.visit("/")
+  expect tab.texts(css(".toast")).map(it => it.contains(unreadable_notice)) == [true, false]
+}
+
 test "a saved scene that can't be read has its notice even if a link replaces it at once" {
   tab = open_blank_tab()
   tab.store(:local, each("scene", "project"), "damaged")
