@@ -4,7 +4,7 @@ import ./lone_shot { LoneShot }
 import ./store
 
 // The open shot comes first, and then those that would take its place.
-var choices = choices_from(store.scene, 0)
+var choices = List<Text>()
 
 // The open shot in the middle of a gesture. It's saved, as one step, when the gesture ends.
 var draft: LoneShot? = none
@@ -15,6 +15,10 @@ pub live name = store.scene.shots[@index].name
 pub live alone = @draft else store.scene.alone(@index)
 pub live shot = @alone.shot
 pub live plans = @alone.plans()
+
+// This can't be the first value of `choices`, since the store may start after this file. It imports
+// the editor, which imports this.
+task open_first_shot { settle_at(0) }
 
 pub fn go_to(shot_id: Str) {
   if store.scene.find(shot_id) is some(position) { settle_at(position) }
